@@ -1,0 +1,17 @@
+# Notes
+
+## Open questions
+- **Which countdown?** The spec names none. We use the usual 5-4-1-0 of the Racing Rules of Sailing (rule 26), with their signals for a postponement and a general recall.
+- **What is "properly spaced"?** We keep the gaps that the officer scheduled, so a delay moves every later start by the same amount, even one that is hours away.
+- **How late is too late?** A timed signal has 1 second to be confirmed by both controllers. A postponement or recall signal has 5 seconds, since no boat sets its watch by it.
+- **How long has a fleet "just started"?** For 2 minutes.
+- **Does a start count if its signal wasn't confirmed?** We say no, so that fleet starts again. The officer can't overrule that, except by running a schedule without the fleet.
+
+## Rules that must always hold
+1. Once my postponement or recall is accepted, nothing from the abandoned countdown is sent, not even a retry.
+2. The horn never sounds twice for one signal.
+3. A signal goes out on time or not at all. If it isn't confirmed in time, the countdown halts and I'm told.
+4. A stopped countdown stays stopped until I resume it.
+5. Fleets start in the order and with the gaps that I scheduled, never early, and none is skipped.
+6. Every fleet gets its whole countdown, from the warning signal on, however often it was interrupted.
+7. When I ask it to stop, it stops at once and sends nothing more.
