@@ -1,0 +1,74 @@
+// The officer's schedule: which fleets start, and when. A file has a line for each fleet, such as
+// `Laser 11:00`.
+import time
+import zone
+
+// A countdown runs this long, from the warning signal to the start. Only one runs at a time, so
+// this is also the smallest gap between two starts.
+pub const countdown_length = 5m
+
+// A fleet's name is sent to the flag controller, and the message has to fit in one datagram.
+const max_name_bytes = 100
+
+// A moment in the years 1970 to 9999. Moments clamp at the ends of their range, and these are far
+// enough from there that sums are exact.
+pub type Time = Moment where 0 <= it.micros() < 253_402_300_800_000_000
+
+pub data Fleet { name: Text, start: Time }
+
+pub type Schedule { pub readonly fleets: List<Fleet> }
+  claim @fleets.size > 0
+  claim every i in 1..@fleets.size { @fleets[i].start - @fleets[i - 1].start >= countdown_length }
+
+pub table Problem | message: LogLine {
+  bad_line        | "expected a fleet's name in one word and its start, as in: Laser 11:00"
+  bad_name        | "a fleet's name has at most 100 bytes, and no control characters"
+  bad_time        | "expected a time such as 11:00, 11:00:30 or 2027-03-01T11:00:00+01:00"
+  unclear_time    | "the clocks change at that time, so give it in full, with its offset"
+  repeated_fleet  | "that fleet already has a start"
+  too_soon        | "a start has to be at least 5 minutes after the one above it"
+  no_fleets       | "the schedule ends without naming a fleet"
+}
+
+pub data Invalid { line_number: Int, problem: Problem }
+
+// A time of day is taken to be on the date that it is `now` in the `local` zone.
+pub fn parse(text: Str, local: zone.Zone, now: Moment) -> Schedule {
+  var fleets = List<Fleet>(), names = Set<Text>()
+  lines = text.trim_prefix("\u{feff}").lines()
+  for index, line in lines {
+    if line.is_blank() or line.trim().starts_with("#") { continue }
+    line_number = index + 1
+    fleet = parse_fleet(line, local, now) catch problem { fail Invalid { line_number, problem } }
+    if not names.add(fleet.name) { fail Invalid { line_number, problem: :repeated_fleet } }
+    if fleets.last() is some(previous) and fleet.start - previous.start < countdown_length {
+      fail Invalid { line_number, problem: :too_soon }
+    }
+
+    fleets.push(fleet)
+  }
+
+  if fleets.is_empty() {
+    fail Invalid { line_number: lines.size + 1, problem: :no_fleets }
+  }
+
+  Schedule { fleets }
+}
+
+fn parse_fleet(line: Str, local: zone.Zone, now: Moment) -> Fleet {
+  [name, start_text] = line.words().list() else fail Problem.bad_line
+  if name.size > max_name_bytes or name.char_list().any(c => c.is_unsafe_to_print()) {
+    fail Problem.bad_name
+  }
+
+  start = Time.of(parse_moment(start_text, local, now)) else fail Problem.bad_time
+  Fleet { name, start }
+}
+
+fn parse_moment(text: Str, local: zone.Zone, now: Moment) -> Moment {
+  if time.parse(text) is some(moment) { return moment }
+  time_of_day = time.TimeOfDay.parse(text) else fail Problem.bad_time
+  today = zone.LocalTime { date: local.to_local(now).date, time: time_of_day }
+  :unique(moment) = local.to_moment(today) else fail Problem.unclear_time
+  moment
+}

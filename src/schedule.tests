@@ -1,0 +1,49 @@
+import ./helpers { at, schedule_of }
+
+const oslo = "CET-1CEST,M3.5.0,M10.5.0/3"
+
+test "a schedule may have comments, blank lines and each form of time" {
+  text = "\u{feff}# Monday\r\nLaser 11:00\r\n\n  Europé\t11:05:30 \n49er 2027-03-01T13:00:00+01:00"
+  expect schedule_of(text).fleets == [
+    Fleet { name: "Laser", start: at("11:00:00") },
+    Fleet { name: "Europé", start: at("11:05:30") },
+    Fleet { name: "49er", start: at("12:00:00") },
+  ]
+}
+
+test "a time of day is local, and on the local date" {
+  local = zone.parse_posix(oslo) else panic("the zone is valid")
+  expect parse("Laser 11:00", local, at("23:30:00")).fleets[0].start == at("10:00:00") + 24h
+}
+
+test "a time that the clocks skip or repeat is refused" {
+  local = zone.parse_posix(oslo) else panic("the zone is valid")
+  now = time.parse(each("2027-03-28T00:00:00Z", "2027-10-31T00:00:00Z")) else panic("it's valid")
+  expect parse("Laser 02:30", local, now) fails Invalid { line_number: 1, problem: :unclear_time }
+}
+
+fn mistake_in(text: Str) -> Text {
+  _ = schedule_of(text) catch e { return "{e.line_number} {e.problem.name}" }
+  "none"
+}
+
+test mistake_in {
+  "Laser 11:00\nFinn 11:05"    => "none"
+  "Laser 11:00\nFinn 11:04:59" => "2 too_soon"
+  "Laser 11:00\nFinn 11:00"    => "2 too_soon"
+  "Laser 11:00\n\nFinn 10:00"  => "3 too_soon"
+  "Laser 11:00\nLaser 12:00"   => "2 repeated_fleet"
+  "Laser"                      => "1 bad_line"
+  "Laser Radial 11:00"         => "1 bad_line"
+  "La\u{1b}ser 11:00"          => "1 bad_name"
+  "Laser 24:00"                => "1 bad_time"
+  "Laser 1969-12-31T23:59:59Z" => "1 bad_time"
+  "Laser 9999-12-31T23:59:59Z" => "none"
+  ""                           => "1 no_fleets"
+  "# Monday\n"                 => "2 no_fleets"
+}
+
+test "a name may have up to 100 bytes" {
+  expect mistake_in("x".repeat(100) + " 11:00") == "none"
+  expect mistake_in("x".repeat(101) + " 11:00") == "1 bad_name"
+}
