@@ -1,0 +1,31 @@
+// The signals that a race committee makes, from the Racing Rules of Sailing. Each is a change of
+// flags and a sound.
+
+// What a signal tells the sailors. Each Text is a fleet's name.
+pub type Meaning =
+  | warning(Text)
+  | preparatory(Text)
+  | one_minute(Text)
+  | start(Text)
+  | rolling_start(starting: Text, warned: Text)  // One fleet's start is the next one's warning.
+
+pub data Signal { meaning: Meaning, due: Moment }
+
+pub type Flag = class(Text) | p
+pub type Sound = one | long
+
+// All the flags that fly once this signal has been made.
+pub fn Signal.flags(self) -> List<Flag> {
+  match @meaning {
+    :warning(fleet) | :one_minute(fleet) | :rolling_start(_, fleet) => [:class(fleet)]
+    :preparatory(fleet) => [:class(fleet), :p]
+    :start(_) => []
+  }
+}
+
+pub fn Signal.sound(self) -> Sound {
+  match @meaning {
+    :warning(_) | :preparatory(_) | :start(_) | :rolling_start(_, _) => :one
+    :one_minute(_) => :long
+  }
+}
