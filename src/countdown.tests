@@ -12,8 +12,21 @@ fn Countdown.play(edit self) -> Text {
   lines.join("\n")
 }
 
-test "each fleet gets signals at 5, 4, 1 and 0 minutes, and a rolling start shares one" {
+fn after_signals(count: Int) -> Countdown {
   var countdown = Countdown.new(schedule_of("Laser 11:00\nFinn 11:05\nStar 11:20"))
+  for _ in 0..count { countdown.advance() }
+  countdown
+}
+
+// The starts that are still to come.
+fn Countdown.starts(self) -> Text {
+  var starts = List<Text>()
+  for i in @started..@schedule.fleets.size { starts.push(zone.format("%T", @start_time(i))) }
+  starts.join(" ")
+}
+
+test "each fleet gets signals at 5, 4, 1 and 0 minutes, and a rolling start shares one" {
+  var countdown = after_signals(0)
   expect countdown.play() == """
     10:55:00 [class("Laser")] one
     10:56:00 [class("Laser"), p] one
@@ -28,4 +41,43 @@ test "each fleet gets signals at 5, 4, 1 and 0 minutes, and a rolling start shar
     11:20:00 [] one
     """
   expect countdown.phase == :all_started and countdown.started == 3
+}
+
+test "after a postponement the countdown begins again, and the later starts keep their gaps" {
+  var countdown = after_signals(2)
+  countdown.postpone(at("10:58:00"))
+  expect countdown.play() == "10:58:00 [ap] two"
+
+  countdown.resume(at("11:10:00.250"))
+  expect countdown.starts() == "11:16:01 11:21:01 11:36:01"
+  expect countdown.play().starts_with("11:10:01 [] one\n11:11:01 [class(\"Laser\")] one\n")
+}
+
+test "resuming early leaves the flag up, and brings no start forward" {
+  var countdown = after_signals(0)
+  countdown.postpone(at("10:00:00"))
+  countdown.advance()
+  countdown.resume(at("10:10:00"))
+  expect countdown.starts() == "11:00:00 11:05:00 11:20:00"
+  expect countdown.signal() == Signal { meaning: :resumption, due: at("10:54:00") }
+}
+
+test "a halted countdown can't resume until a postponement has been signaled" {
+  var countdown = after_signals(1)
+  now = at("10:57:00")
+  expect countdown.resume(now) fails :not_stopped
+  countdown.halt()
+  expect countdown.signal() is none
+  expect countdown.resume(now) fails :not_announced
+  countdown.postpone(now)
+  expect countdown.postpone(now) fails :already_stopped
+  expect countdown.resume(now) fails :still_announcing
+  countdown.advance()
+  expect countdown.postpone(now) fails :already_stopped
+  expect countdown.resume(now) succeeds
+}
+
+test "there's nothing to postpone after the last start" {
+  var countdown = after_signals(11)
+  expect countdown.postpone(at("11:20:01")) fails :all_started
 }

@@ -8,24 +8,28 @@ pub type Meaning =
   | one_minute(Text)
   | start(Text)
   | rolling_start(starting: Text, warned: Text)  // One fleet's start is the next one's warning.
+  | postponement
+  | resumption  // The flag that stopped the countdown comes down, a minute before the warning.
 
 pub data Signal { meaning: Meaning, due: Moment }
 
-pub type Flag = class(Text) | p
-pub type Sound = one | long
+pub type Flag = class(Text) | p | ap
+pub type Sound = one | long | two
 
 // All the flags that fly once this signal has been made.
 pub fn Signal.flags(self) -> List<Flag> {
   match @meaning {
     :warning(fleet) | :one_minute(fleet) | :rolling_start(_, fleet) => [:class(fleet)]
     :preparatory(fleet) => [:class(fleet), :p]
-    :start(_) => []
+    :start(_) | :resumption => []
+    :postponement => [:ap]
   }
 }
 
 pub fn Signal.sound(self) -> Sound {
   match @meaning {
-    :warning(_) | :preparatory(_) | :start(_) | :rolling_start(_, _) => :one
+    :warning(_) | :preparatory(_) | :start(_) | :rolling_start(_, _) | :resumption => :one
     :one_minute(_) => :long
+    :postponement => :two
   }
 }
