@@ -11,15 +11,32 @@ pub table Step | before_start: Duration {
   start        | 0s
 }
 
+// How long after its start a fleet can be recalled.
+const recall_window = 2m
+
+pub type Stop = postponement | recall
+
 pub type Phase =
-  | counting(Step)      // This step is the next one.
-  | announcing(Moment)  // The officer postponed at this time, and the sailors are being told.
-  | holding             // They have been told, and the officer may resume.
-  | halted              // The countdown can't be trusted, and the sailors haven't been told.
+  | counting(Step)            // This step is the next one.
+  | announcing(Stop, Moment)  // The officer stopped it at this time, and sailors are being told.
+  | holding(Stop)             // They have been told, and the officer may resume.
+  | halted                    // The countdown can't be trusted, and they haven't been told.
   | all_started
 
+// Which fleet a general recall would bring back.
+type Recallable =
+  | nobody
+  | last_started(until: Moment)
+  | next  // It doesn't count as started, but its boats may have gone.
+
 // Why an order can't be carried out.
-pub type Refusal = already_stopped | all_started | not_stopped | still_announcing | not_announced
+pub type Refusal =
+  | already_stopped
+  | all_started
+  | not_stopped
+  | still_announcing
+  | not_announced
+  | nobody_to_recall
 
 pub type Countdown {
   pub readonly schedule: Schedule,
@@ -28,9 +45,12 @@ pub type Countdown {
   pub readonly started: Size = 0,
   // How far behind the schedule the fleets that are still to start are.
   pub readonly delay: Duration = 0s,
+  recallable: Recallable = :nobody,
 }
   claim @started <= @schedule.fleets.size
   claim (@phase is :all_started) == (@started == @schedule.fleets.size)
+  claim if @recallable is :last_started(_) { @started > 0 }
+  claim if @recallable is :next { @phase is :announcing(_, _) | :holding(_) | :halted }
 
 pub fn Countdown.new(take starts: Schedule) -> Countdown { Countdown { schedule: starts } }
 
@@ -46,8 +66,9 @@ pub fn Countdown.signal(self) -> Signal? {
       meaning: @meaning(step),
       due: @start_time(@started) - step.before_start,
     }
-    :announcing(ordered) => Signal { meaning: :postponement, due: ordered }
-    :holding | :halted | :all_started => none
+    :announcing(:postponement, due) => Signal { meaning: :postponement, due }
+    :announcing(:recall, due) => Signal { meaning: :recall(@schedule.fleets[@started].name), due }
+    :holding(_) | :halted | :all_started => none
   }
 }
 
@@ -75,41 +96,73 @@ pub fn Countdown.advance(edit self) {
   require @signal() is not none
 
   match @phase {
-    :announcing(_) => @phase = :holding
+    :announcing(stop, _) => @phase = :holding(stop)
     :counting(:resumption) => @phase = :counting(:warning)
     :counting(:warning) => @phase = :counting(:preparatory)
     :counting(:preparatory) => @phase = :counting(:one_minute)
     :counting(:one_minute) => @phase = :counting(:start)
     :counting(:start) => {
       next_step: Step = if @is_rolling() { :preparatory } else { :warning }
+      @recallable = :last_started(@start_time(@started) + recall_window)
       @started += 1
       @phase = if @started < @schedule.fleets.size { :counting(next_step) } else { :all_started }
     }
-    :holding | :halted | :all_started => never
+    :holding(_) | :halted | :all_started => never
   }
 }
 
+// Whether the time for the next fleet's start has come, though its signal isn't confirmed yet.
+fn Countdown.is_starting(self, now: Time) -> Bool {
+  @phase is :counting(:start) and now >= @start_time(@started)
+}
+
 // Gives up on the current signal.
-pub fn Countdown.halt(edit self) {
+pub fn Countdown.halt(edit self, now: Time) {
   require @signal() is not none
 
+  if @is_starting(now) { @recallable = :next }
   @phase = :halted
 }
 
 pub fn Countdown.postpone(edit self, now: Time) {
   match @phase {
-    :counting(_) | :halted => @phase = :announcing(now)
-    :announcing(_) | :holding => fail Refusal.already_stopped
+    :counting(_) | :halted => {}
+    :announcing(_, _) | :holding(_) => fail Refusal.already_stopped
     :all_started => fail Refusal.all_started
   }
+
+  if @is_starting(now) { @recallable = :next }
+  @phase = :announcing(:postponement, now)
+}
+
+// Makes the fleet that just started the next one again.
+pub fn Countdown.recall(edit self, now: Time) {
+  if @phase is :announcing(:recall, _) | :holding(:recall) { fail Refusal.already_stopped }
+  @started = @fleet_to_recall(now) else fail Refusal.nobody_to_recall
+  @recallable = :next  // If the recall's own signal fails, the officer can order it again.
+  @phase = :announcing(:recall, now)
+}
+
+fn Countdown.fleet_to_recall(self, now: Time) -> Size? {
+  if @is_starting(now) { return @started }
+  match @recallable {
+    :next => @started
+    :last_started(until) if now < until => @started - 1
+    :last_started(_) | :nobody => none
+  }
+}
+
+// When there will be nothing left to do. This is none until the last fleet has started.
+pub fn Countdown.end(self) -> Moment? {
+  if @phase is :all_started and @recallable is :last_started(until) { until } else { none }
 }
 
 // Begins the next fleet's countdown again, as soon as it can be given in full, but no earlier than
 // was planned.
 pub fn Countdown.resume(edit self, now: Time) {
   match @phase {
-    :holding => {}
-    :announcing(_) => fail Refusal.still_announcing
+    :holding(_) => {}
+    :announcing(_, _) => fail Refusal.still_announcing
     // A class flag may still be up. Lowering that with one sound would look just like a start.
     :halted => fail Refusal.not_announced
     :counting(_) | :all_started => fail Refusal.not_stopped
@@ -117,5 +170,6 @@ pub fn Countdown.resume(edit self, now: Time) {
 
   earliest_start = now + Step.resumption.before_start
   @delay = max(@delay, (earliest_start - @schedule.fleets[@started].start).round_up(1s))
+  if @recallable is :next { @recallable = :nobody }
   @phase = :counting(:resumption)
 }

@@ -66,7 +66,7 @@ test "a halted countdown can't resume until a postponement has been signaled" {
   var countdown = after_signals(1)
   now = at("10:57:00")
   expect countdown.resume(now) fails :not_stopped
-  countdown.halt()
+  countdown.halt(now)
   expect countdown.signal() is none
   expect countdown.resume(now) fails :not_announced
   countdown.postpone(now)
@@ -80,4 +80,64 @@ test "a halted countdown can't resume until a postponement has been signaled" {
 test "there's nothing to postpone after the last start" {
   var countdown = after_signals(11)
   expect countdown.postpone(at("11:20:01")) fails :all_started
+}
+
+test "a recalled fleet starts again, ahead of the one whose countdown had begun" {
+  var countdown = after_signals(5)
+  countdown.recall(at("11:01:59.999"))
+  expect countdown.signal()?.meaning == :recall("Laser")
+  expect countdown.play() == "11:01:59 [first_substitute] two"
+
+  countdown.resume(at("11:04:00"))
+  expect countdown.starts() == "11:10:00 11:15:00 11:30:00"
+}
+
+test "a recall needs a start in the last 2 minutes" {
+  var before_start = after_signals(3), after_start = after_signals(5)
+  expect before_start.recall(at("10:59:59.999")) fails :nobody_to_recall
+  expect after_start.recall(at("11:02:00")) fails :nobody_to_recall
+}
+
+test "a second recall doesn't reach back to an earlier fleet" {
+  var countdown = after_signals(7)
+  now = at("11:05:10")
+  countdown.recall(now)
+  expect countdown.recall(now) fails :already_stopped
+
+  countdown.halt(now)
+  countdown.recall(now)
+  expect countdown.signal()?.meaning == :recall("Finn")
+
+  countdown.advance()
+  countdown.resume(now)
+  expect countdown.recall(now) fails :nobody_to_recall
+}
+
+test "a fleet can be recalled after the next one has been postponed" {
+  var countdown = after_signals(4)
+  countdown.postpone(at("11:00:10"))
+  countdown.advance()
+  countdown.recall(at("11:00:20"))
+  expect countdown.signal()?.meaning == :recall("Laser")
+}
+
+test "a start that wasn't confirmed doesn't count, and its fleet can be recalled" {
+  var countdown = after_signals(6)
+  now = at("11:05:00.500")
+  match each("halt", "postpone", "nothing") {
+    "halt" => countdown.halt(now)
+    "postpone" => countdown.postpone(now)
+    else => {}
+  }
+
+  expect countdown.started == 1
+  countdown.recall(at("11:09:00"))
+  expect countdown.signal()?.meaning == :recall("Finn")
+}
+
+test "the last fleet can be recalled until the end" {
+  var countdown = after_signals(11)
+  expect countdown.end() == at("11:22:00")
+  countdown.recall(at("11:21:00"))
+  expect countdown.end() is none and countdown.signal()?.meaning == :recall("Star")
 }

@@ -9,11 +9,12 @@ pub type Meaning =
   | start(Text)
   | rolling_start(starting: Text, warned: Text)  // One fleet's start is the next one's warning.
   | postponement
+  | recall(Text)
   | resumption  // The flag that stopped the countdown comes down, a minute before the warning.
 
 pub data Signal { meaning: Meaning, due: Moment }
 
-pub type Flag = class(Text) | p | ap
+pub type Flag = class(Text) | p | ap | first_substitute
 pub type Sound = one | long | two
 
 // All the flags that fly once this signal has been made.
@@ -23,6 +24,7 @@ pub fn Signal.flags(self) -> List<Flag> {
     :preparatory(fleet) => [:class(fleet), :p]
     :start(_) | :resumption => []
     :postponement => [:ap]
+    :recall(_) => [:first_substitute]
   }
 }
 
@@ -30,6 +32,6 @@ pub fn Signal.sound(self) -> Sound {
   match @meaning {
     :warning(_) | :preparatory(_) | :start(_) | :rolling_start(_, _) | :resumption => :one
     :one_minute(_) => :long
-    :postponement => :two
+    :postponement | :recall(_) => :two
   }
 }
