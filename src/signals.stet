@@ -35,3 +35,9 @@ pub fn Signal.sound(self) -> Sound {
     :postponement | :recall(_) => :two
   }
 }
+
+// From this time on, the signal is too late to be trusted.
+pub fn Signal.deadline(self) -> Moment {
+  // Nobody sets a watch by these two, and the horn may first have to finish another blast.
+  @due + if @meaning is :postponement | :recall(_) { 5s } else { 1s }
+}
