@@ -13,7 +13,7 @@ pub type Controller = flags | horn
 pub data Id { signal: Size, attempt: Size }
 
 pub type Action = show(List<Flag>) | sound(Sound) | check
-pub data Message { to: Controller, id: Id, action: Action }
+pub data Message { to: Controller, id: Id, action: Action, deadline: Moment }
 
 // With `busy`, a controller promises that it hasn't acted on that attempt, and never will.
 pub type Outcome = done | busy
@@ -49,7 +49,7 @@ pub fn Delivery.next_message(edit self, now: Moment) -> Message? {
     @flags.next_send = now + retry_interval
     @flags.attempts += 1
     id = Id { signal: @number, attempt: @flags.attempts }
-    return Message { to: :flags, id, action: :show(@signal.flags()) }
+    return Message { to: :flags, id, action: :show(@signal.flags()), deadline: @signal.deadline() }
   }
 
   if not @horn.is_due(now) { return none }
@@ -60,6 +60,7 @@ pub fn Delivery.next_message(edit self, now: Moment) -> Message? {
     to: :horn,
     id: Id { signal: @number, attempt: @horn.attempts },
     action: if may_have_sounded { :check } else { :sound(@signal.sound()) },
+    deadline: @signal.deadline(),
   }
 }
 

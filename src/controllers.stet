@@ -1,0 +1,89 @@
+// Talks to the flag and horn controllers, in the protocol that README.md describes.
+//
+// It uses UDP because a datagram is sent at once or not at all. With TCP, the system would go on
+// resending a signal after the officer had abandoned it.
+import clock
+import net
+import settings
+import tasks
+import ./delivery { Answer, Controller, Id, Message, Outcome }
+import ./signals { Flag }
+
+// No valid answer is longer.
+const max_answer_bytes = 128
+
+// A write only waits if the system's buffer is full, and the officer isn't heard meanwhile.
+const max_write_time = 100ms
+
+pub type Controllers {
+  flags: net.Socket,
+  horn: net.Socket,
+  run: Text,  // This starts every id, so that a controller can tell this run from an earlier one.
+}
+
+pub data Unreachable { controller: Controller }
+
+pub fn Controllers.open(flags: settings.Peer, horn: settings.Peer) -> Controllers {
+  :ok(to_flags) = take Udp.connect(flags.host, flags.port)
+    else fail Unreachable { controller: :flags }
+  :ok(to_horn) = take Udp.connect(horn.host, horn.port) else fail Unreachable { controller: :horn }
+  Controllers { flags: to_flags, horn: to_horn, run: clock.random_id(1 << 32).hex(8) }
+}
+
+fn Controllers.socket(self, controller: Controller) -> net.SocketId {
+  match controller {
+    :flags => @flags.id()
+    :horn => @horn.id()
+  }
+}
+
+// A write that fails is like a datagram that's lost. It gets no answer, which leads to a retry or
+// an alert.
+pub fn Controllers.send(self, message: Message, now: Moment) {
+  time_limit = min(max_write_time, message.deadline - now)
+  _ = tasks.limit_waits(time_limit, () => Udp.write(@socket(message.to), encode(@run, message)))
+}
+
+// Waits for one datagram. Returns none if it isn't an answer, or if the wait is canceled.
+pub fn Controllers.receive(self, from: Controller) -> Answer? {
+  var datagram = List<u8>()
+  match Udp.receive(@socket(from), edit datagram, max_answer_bytes) {
+    :ok(_, _) => decode(@run, from, datagram)
+    :closed => panic("the sockets stay open for as long as Controllers holds them")
+    // A refusal says that nothing was listening, but not for which message.
+    :refused | :timed_out | :canceled | :malformed => none
+  }
+}
+
+fn encode(run: Str, message: Message) -> Text {
+  words: Text = match message.action {
+    :show(flags) => "show" + flags.map(flag => " {flag_word(flag)}").join("")
+    :sound(sound) => "sound {sound.name}"
+    :check => "check"
+  }
+
+  "{run}.{message.id.signal}.{message.id.attempt} {words}\n"
+}
+
+fn flag_word(flag: Flag) -> Text {
+  match flag {
+    :class(fleet) => "class={fleet}"
+    :p => "P"
+    :ap => "AP"
+    :first_substitute => "first-substitute"
+  }
+}
+
+fn decode(run: Str, from: Controller, datagram: [u8]) -> Answer? {
+  text = try datagram.utf8()
+  [id, word] = text.words().list() else return none
+  [its_run, signal, attempt] = id.split('.').list() else return none
+  if its_run != run { return none }
+  Answer {
+    from,
+    id: Id { signal: try parse_number(signal), attempt: try parse_number(attempt) },
+    outcome: try Outcome.from_name(word),
+  }
+}
+
+fn parse_number(digits: Str) -> Size? { Size.of(try digits.parse_digits(10)) }
