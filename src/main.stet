@@ -1,30 +1,40 @@
-// rolling-start SCHEDULE
+// rolling-start SCHEDULE --flags HOST:PORT --horn HOST:PORT
 //
-// Reads the officer's schedule, and lists its starts.
+// Runs the countdown for each fleet in the schedule.
 import cli
 import io
+import settings
 import system
 import zone
+import ./controllers { Controllers }
+import ./runner
 import ./schedule
 
 // Times the flag and horn signals for a series of sailing race starts.
 data Options {
-  schedule: cli.File,  // a file with a line for each fleet, such as: Laser 11:00
+  schedule: cli.File,    // a file with a line for each fleet, such as: Laser 11:00
+  flags: settings.Peer,  // the flag controller's UDP address
+  horn: settings.Peer,   // the horn controller's UDP address
 }
 
-Options is cli.Cli { schedule as "SCHEDULE" }
+Options is cli.Cli {
+  schedule as "SCHEDULE", flags as "--flags HOST:PORT", horn as "--horn HOST:PORT"
+}
+
+fn cannot_start(reason: LogLine) -> u8 { io.report(2, "rolling-start: {reason}") }
 
 fn main() -> u8 {
   options = cli.read<Options>("rolling-start") catch e { return cli.report(e) }
-  local = zone.local(system.time_zone()) catch e { return io.report(2, "rolling-start: {e}") }
-  text = io.read_text(options.schedule.path()) catch e { return io.report(2, "rolling-start: {e}") }
+  local = zone.local(system.time_zone()) catch e { return cannot_start("{e}") }
+  text = io.read_text(options.schedule.path()) catch e { return cannot_start("{e}") }
   starts = schedule.parse(text, local, Clock.now()) catch e {
-    return io.report(2, "rolling-start: line {e.line_number} of the schedule: {e.problem.message}")
+    return cannot_start("line {e.line_number} of the schedule: {e.problem.message}")
   }
 
-  for fleet in starts.fleets {
-    Console.print("{fleet.name} starts at {local.format("%T", fleet.start)}")
+  links = Controllers.open(options.flags, options.horn) catch e {
+    return cannot_start("can't reach the address given for --{e.controller.name}")
   }
 
+  runner.run(starts, links, local)
   0
 }

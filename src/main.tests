@@ -1,22 +1,126 @@
-// These tests run the real main on a simulated machine.
-import server/scenarios { CommandResult, run_command }
+// These tests run the real main on a simulated machine, and play the officer, the clock and the
+// controllers. The clock begins just after 09:00.
+import sim
+import server/scenarios { CommandResult, HostProcess, run_command, start_command, wait }
+import ./fake_controllers { Boat, Equipment, addresses, done_by }
+import ./helpers { at }
+
+with scenarios, Boat = Equipment {}
 
 fn with_schedule(text: Str, scene: fn()) {
-  scenarios.run(main, autostart: false, settings: ["TZ=UTC"], files: [("starts", text)], scene)
+  scenarios.run(
+    main,
+    autostart: false,
+    settings: ["TZ=UTC"],
+    files: [("starts", text)],
+    beside: fake_controllers.serve,
+    scene,
+  )
 }
 
-test "the starts are listed" with scenarios {
-  with_schedule("Laser 09:06\nFinn 09:11", () => {
-    expect run_command("starts")
-      == CommandResult { stdout: "Laser starts at 09:06:00\nFinn starts at 09:11:00\n" }
+// Laser's warning is at 09:00:10, and its start is Finn's warning.
+fn with_timer(scene: fn(HostProcess)) {
+  sim.set_max_delay(0ms)
+  with_schedule("Laser 09:05:10\nFinn 09:10:10", () => scene(start_command("starts {addresses}")))
+}
+
+fn wait_until(time_of_day: Str) { wait(at(time_of_day) - Clock.now()) }
+
+fn last_line(text: Str) -> Text { text.lines().last() else "" }
+
+test "two fleets start on time, and then the program ends" {
+  with_timer(timer => {
+    expect timer.wait_for_exit(13m) == 0
+    expect done_by(:flags) == """
+      09:00:10 show class=Laser
+      09:01:10 show class=Laser P
+      09:04:10 show class=Laser
+      09:05:10 show class=Finn
+      09:06:10 show class=Finn P
+      09:09:10 show class=Finn
+      09:10:10 show
+      """
+    expect done_by(:horn) == """
+      09:00:10 sound one
+      09:01:10 sound one
+      09:04:10 sound long
+      09:05:10 sound one
+      09:06:10 sound one
+      09:09:10 sound long
+      09:10:10 sound one
+      """
+    expect timer.stdout() == """
+      09:00:00 starts: Laser 09:05:10, Finn 09:10:10
+      09:00:10 signal: warning for Laser
+      09:01:10 signal: preparatory for Laser
+      09:04:10 signal: one minute for Laser
+      09:05:10 signal: start for Laser, warning for Finn
+      09:06:10 signal: preparatory for Finn
+      09:09:10 signal: one minute for Finn
+      09:10:10 signal: start for Finn
+      09:12:10 all fleets have started
+
+      """
   })
 }
 
-test "a schedule that's missing or wrong is refused" with scenarios {
+test "a horn whose answer is slow or lost sounds once, and the countdown goes on" {
+  with_timer(timer => {
+    Boat.set(:horn, each(fake_controllers.Behavior.slow(900ms), :mute, :busy))
+    wait_until("09:00:10.400")
+    Boat.set(:horn, :prompt)
+    wait_until("09:01:11")
+    expect done_by(:horn) == "09:00:10 sound one\n09:01:10 sound one"
+    expect not timer.stdout().contains("ALERT")
+  })
+}
+
+test "flags that miss a message are told again" {
+  with_timer(timer => {
+    Boat.set(:flags, :deaf)
+    wait_until("09:00:10.600")
+    Boat.set(:flags, :prompt)
+    wait_until("09:00:12")
+    expect done_by(:flags) == "09:00:10 show class=Laser"
+    expect last_line(timer.stdout()) == "09:00:10 signal: warning for Laser"
+  })
+}
+
+test "a horn that confirms too late or never halts the countdown, and sounds only once" {
+  with_timer(timer => {
+    Boat.set(:horn, each(fake_controllers.Behavior.slow(1100ms), :mute))
+    wait_until("09:06:00")
+    expect done_by(:horn) == "09:00:10 sound one"
+    expect Boat.received().all(message => message.at < at("09:00:11"))
+    expect last_line(timer.stdout())
+      == "09:00:11 ALERT: warning for Laser: the horn didn't confirm it in time. "
+        + "The countdown is halted. Check the flags, then postpone or recall."
+  })
+}
+
+test "controllers that aren't there halt the countdown" {
+  with_schedule("Laser 09:05:10", () => {
+    timer = start_command("starts --flags 127.0.0.1:7008 --horn 127.0.0.1:7009")
+    wait_until("09:00:12")
+    expect timer.stdout().contains("ALERT: warning for Laser: neither controller confirmed it")
+  })
+}
+
+test "a countdown that should already have begun isn't joined halfway" {
+  with_schedule("Laser 09:03\nFinn 2027-03-02T09:00:00Z", () => {
+    timer = start_command("starts {addresses}")
+    wait_until("09:04:00")
+    expect timer.stdout().contains("starts: Laser 09:03:00, Finn 2027-03-02 09:00:00\n")
+    expect timer.stdout().contains("ALERT: warning for Laser: too late to send.")
+    expect Boat.received().is_empty()
+  })
+}
+
+test "a schedule that's missing or wrong is refused" {
   with_schedule("Laser 09:06\nFinn 09:07", () => {
-    expect run_command("x")
+    expect run_command("x {addresses}")
       == CommandResult { exit_code: 2, stderr: "rolling-start: \"x\": no such file or folder\n" }
-    expect run_command("starts") == CommandResult {
+    expect run_command("starts {addresses}") == CommandResult {
       exit_code: 2,
       stderr: "rolling-start: line 2 of the schedule: "
         + "a start has to be at least 5 minutes after the one above it\n",

@@ -1,0 +1,81 @@
+// Flag and horn controllers on the simulated network. They act on every message that reaches them,
+// even a repeat, so the program can't count on them to hide its mistakes.
+import net
+import tasks
+import zone
+import ./delivery { Controller }
+
+pub const addresses = "--flags 127.0.0.1:7001 --horn 127.0.0.1:7002"
+
+pub type Behavior =
+  | prompt
+  | slow(Duration)  // It acts at once, and answers after this long.
+  | mute            // It acts, but never answers.
+  | busy            // It doesn't act, and says so.
+  | deaf            // Nothing reaches it.
+
+pub data Received { at: Moment, by: Controller, id: Text, words: Text, was_done: Bool }
+data Reply { text: Text, delay: Duration }
+
+pub shared port Boat = Equipment { set, receive, received }
+
+pub data Equipment {
+  flags: Behavior = :prompt,
+  horn: Behavior = :prompt,
+  log: List<Received> = [],
+  outcomes: Map<Text, Bool> = Map(),  // Whether the horn sounded, for each id that it has had.
+}
+
+pub fn Equipment.set(edit self, controller: Controller, behavior: Behavior) {
+  match controller {
+    :flags => @flags = behavior
+    :horn => @horn = behavior
+  }
+}
+
+pub fn Equipment.received(self) -> List<Received> { @log }
+
+pub fn Equipment.receive(edit self, by: Controller, text: Text, at: Moment) -> Reply? {
+  (id, some(words)) = text.trim().cut(' ') else panic("a message has an id and a command")
+  behavior = if by == :flags { @flags } else { @horn }
+  was_done = words != "check" and behavior is not :busy | :deaf
+  @log.push(Received { at, by, id, words, was_done })
+  if behavior is :deaf { return none }
+  if words.starts_with("sound") { @outcomes[id] = was_done }
+  is_done = if words == "check" { try @outcomes.get(id) } else { was_done }
+  if behavior is :mute { return none }
+  Reply {
+    text: "{id} {if is_done { "done" } else { "busy" }}",
+    delay: if behavior is :slow(delay) { delay } else { 0s },
+  }
+}
+
+data Outgoing { to: net.Peer, reply: Reply }
+
+fn next_reply(controller: Controller, socket: net.Socket) -> tasks.Next<Outgoing> {
+  var datagram = List<u8>()
+  :ok(_, sender) = Udp.receive(socket, edit datagram, 1024) else return :done
+  reply = Boat.receive(controller, datagram.utf8_lossy(), Clock.now()) else return :not_yet
+  :ok(Outgoing { to: sender, reply })
+}
+
+fn serve_one(controller: Controller, port: net.Port) {
+  socket = net.listen_udp("127.0.0.1", port) catch e { panic("can't listen: {e}") }
+  tasks.workers(
+    () => next_reply(controller, socket),
+    outgoing => {
+      _ = tasks.sleep(outgoing.reply.delay)
+      _ = Udp.reply(socket, outgoing.to, outgoing.reply.text)
+    },
+  )
+}
+
+pub fn serve() {
+  _ = tasks.all(() => serve_one(:flags, 7001), () => serve_one(:horn, 7002))
+}
+
+// What the sailors have seen or heard from this controller, a line at a time.
+pub fn done_by(controller: Controller) -> Text {
+  done = Boat.received().filter(message => message.by == controller and message.was_done)
+  done.map(message => "{zone.format("%T", message.at)} {message.words}").join("\n")
+}

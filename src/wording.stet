@@ -1,0 +1,46 @@
+// The words in which the officer is told what's happening.
+import zone
+import ./countdown { Countdown }
+import ./race { Missed }
+import ./signals { Meaning }
+
+pub fn signal_name(meaning: Meaning) -> Text {
+  match meaning {
+    :warning(fleet) => "warning for {fleet}"
+    :preparatory(fleet) => "preparatory for {fleet}"
+    :one_minute(fleet) => "one minute for {fleet}"
+    :start(fleet) => "start for {fleet}"
+    :rolling_start(starting, warned) => "start for {starting}, warning for {warned}"
+    :postponement => "postponement"
+    :recall(fleet) => "general recall for {fleet}"
+    :resumption => "flag down, one minute to the warning"
+  }
+}
+
+const after_halt = "The countdown is halted. Check the flags, then postpone or recall."
+
+pub fn missed_alert(missed: Missed) -> Text {
+  "ALERT: {signal_name(missed.signal.meaning)}: {cause(missed)}. {after_halt}"
+}
+
+table cause_by(was_sent: Bool, has_flags: Bool, has_horn: Bool) -> Str {
+  false | _     | _     => "too late to send"
+  true  | true  | _     => "the horn didn't confirm it in time"
+  true  | false | true  => "the flags didn't confirm it in time"
+  true  | false | false => "neither controller confirmed it in time"
+}
+
+fn cause(missed: Missed) -> Str { cause_by(missed.was_sent, missed.has_flags, missed.has_horn) }
+
+// Lists the starts that are still to come. One that isn't today has its date too.
+pub fn starts(plan: Countdown, local: zone.Zone, now: Moment) -> Text {
+  var entries = List<Text>()
+  for position in plan.started..plan.schedule.fleets.size {
+    start = plan.start_time(position)
+    is_today = local.to_local(start).date == local.to_local(now).date
+    shown = local.format(if is_today { "%T" } else { "%F %T" }, start)
+    entries.push("{plan.schedule.fleets[position].name} {shown}")
+  }
+
+  "starts: " + entries.join(", ")
+}
