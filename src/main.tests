@@ -4,8 +4,11 @@ import sim
 import server/scenarios { CommandResult, HostProcess, run_command, start_command, wait }
 import ./fake_controllers { Boat, Equipment, addresses, done_by }
 import ./helpers { at }
+import ./wording
 
 with scenarios, Boat = Equipment {}
+
+const halted = "The countdown is halted. Check the flags, then postpone or recall."
 
 fn with_schedule(text: Str, scene: fn()) {
   scenarios.run(
@@ -24,7 +27,8 @@ fn with_timer(scene: fn(HostProcess)) {
   with_schedule("Laser 09:05:10\nFinn 09:10:10", () => scene(start_command("starts {addresses}")))
 }
 
-fn wait_until(time_of_day: Str) { wait(at(time_of_day) - Clock.now()) }
+// `wait` drops fractions of a millisecond, which would end it just before that time.
+fn wait_until(time_of_day: Str) { wait((at(time_of_day) - Clock.now()).round_up(1ms)) }
 
 fn last_line(text: Str) -> Text { text.lines().last() else "" }
 
@@ -93,8 +97,118 @@ test "a horn that confirms too late or never halts the countdown, and sounds onl
     expect done_by(:horn) == "09:00:10 sound one"
     expect Boat.received().all(message => message.at < at("09:00:11"))
     expect last_line(timer.stdout())
-      == "09:00:11 ALERT: warning for Laser: the horn didn't confirm it in time. "
-        + "The countdown is halted. Check the flags, then postpone or recall."
+      == "09:00:11 ALERT: warning for Laser: the horn didn't confirm it in time. {halted}"
+  })
+}
+
+test "a postponement stops the countdown, and resuming shifts both starts" {
+  with_timer(timer => {
+    wait_until("09:02:00")
+    timer.type_text("postpone\n")
+    wait_until("09:07:00.500")
+    timer.type_text("resume\n")
+    wait_until("09:08:02")
+    expect done_by(:flags).ends_with("""
+      09:01:10 show class=Laser P
+      09:02:00 show AP
+      09:07:01 show
+      09:08:01 show class=Laser
+      """)
+    expect done_by(:horn).ends_with("09:02:00 sound two\n09:07:01 sound one\n09:08:01 sound one")
+    expect timer.stdout().ends_with("""
+      09:02:00 accepted: postpone
+      09:02:00 signal: postponement
+      09:02:00 waiting for resume, with Laser next
+      09:07:00 accepted: resume
+      09:07:00 starts: Laser 09:13:01, Finn 09:18:01
+      09:07:01 signal: flag down, one minute to the warning
+      09:08:01 signal: warning for Laser
+
+      """)
+  })
+}
+
+test "an order drops the retries that were waiting" {
+  with_timer(timer => {
+    wait_until("09:05:00")
+    Boat.set(:flags, :deaf)
+    Boat.set(:horn, :busy)
+    wait_until("09:05:10.400")
+    expect Boat.received().count(message => not message.was_done) == 4
+
+    (order, flag) = each(("postpone", "AP"), ("recall", "first-substitute"))
+    earlier = Boat.received().size
+    Boat.set(:flags, :prompt)
+    Boat.set(:horn, :prompt)
+    timer.type_text("{order}\n")
+    wait_until("09:11:00")
+    expect Boat.received()[earlier..].map(message => message.words).sorted()
+      == ["show {flag}", "sound two"]
+    expect last_line(timer.stdout()) == "09:05:10 waiting for resume, with Laser next"
+  })
+}
+
+test "a recalled fleet starts again, and the next one follows it" {
+  with_timer(timer => {
+    wait_until("09:05:20")
+    timer.type_text("recall\n")
+    wait_until("09:06:59.500")
+    timer.type_text("resume\n")
+    expect timer.wait_for_exit(14m) == 0
+    expect done_by(:flags).ends_with("""
+      09:05:10 show class=Finn
+      09:05:20 show first-substitute
+      09:07:00 show
+      09:08:00 show class=Laser
+      09:09:00 show class=Laser P
+      09:12:00 show class=Laser
+      09:13:00 show class=Finn
+      09:14:00 show class=Finn P
+      09:17:00 show class=Finn
+      09:18:00 show
+      """)
+  })
+}
+
+test "orders that make no sense are refused, and the countdown goes on" {
+  with_timer(timer => {
+    timer.type_text("recall\nresume\nahoy\nstatus\n")
+    wait_until("09:00:11")
+    expect timer.stdout().ends_with("""
+      09:00:00 refused: no fleet has just started
+      09:00:00 refused: the countdown isn't stopped
+      09:00:00 refused: {wording.list_of_orders}
+      09:00:00 starts: Laser 09:05:10, Finn 09:10:10
+      09:00:10 signal: warning for Laser
+
+      """)
+  })
+}
+
+test "after a halt, the officer postpones and then resumes" {
+  with_timer(timer => {
+    Boat.set(:flags, :deaf)
+    wait_until("09:00:20")
+    timer.type_text("status\nresume\npostpone\nresume\n")
+    wait_until("09:00:30")
+    Boat.set(:flags, :prompt)
+    timer.type_text("postpone\n")
+    wait_until("09:00:39.500")
+    timer.type_text("resume\n")
+    wait_until("09:00:39.900")
+    expect timer.stdout().ends_with("""
+      09:00:20 halted, with Laser next
+      09:00:20 refused: postpone or recall first, so that the sailors know
+      09:00:20 accepted: postpone
+      09:00:20 refused: the controllers haven't confirmed the last signal yet
+      09:00:25 ALERT: postponement: the flags didn't confirm it in time. {halted}
+      09:00:30 accepted: postpone
+      09:00:30 signal: postponement
+      09:00:30 waiting for resume, with Laser next
+      09:00:39 accepted: resume
+      09:00:39 starts: Laser 09:06:40, Finn 09:11:40
+
+      """)
   })
 }
 

@@ -1,6 +1,6 @@
 // The words in which the officer is told what's happening.
 import zone
-import ./countdown { Countdown }
+import ./countdown { Countdown, Refusal }
 import ./race { Missed }
 import ./signals { Meaning }
 
@@ -32,8 +32,29 @@ table cause_by(was_sent: Bool, has_flags: Bool, has_horn: Bool) -> Str {
 
 fn cause(missed: Missed) -> Str { cause_by(missed.was_sent, missed.has_flags, missed.has_horn) }
 
+pub const list_of_orders = "the orders are postpone, recall, resume and status"
+
+pub table reason(refusal: Refusal) -> Str {
+  :already_stopped  => "the countdown is already stopped"
+  :all_started      => "all fleets have started"
+  :not_stopped      => "the countdown isn't stopped"
+  :still_announcing => "the controllers haven't confirmed the last signal yet"
+  :not_announced    => "postpone or recall first, so that the sailors know"
+  :nobody_to_recall => "no fleet has just started"
+}
+
+pub fn status(plan: Countdown, local: zone.Zone, now: Moment) -> Text {
+  match plan.phase {
+    :counting(_) => starts(plan, local, now)
+    :announcing(stop, _) => "signaling the {stop.name}"
+    :holding(_) => "waiting for resume, with {plan.schedule.fleets[plan.started].name} next"
+    :halted => "halted, with {plan.schedule.fleets[plan.started].name} next"
+    :all_started => "all fleets have started, and the last can still be recalled"
+  }
+}
+
 // Lists the starts that are still to come. One that isn't today has its date too.
-pub fn starts(plan: Countdown, local: zone.Zone, now: Moment) -> Text {
+fn starts(plan: Countdown, local: zone.Zone, now: Moment) -> Text {
   var entries = List<Text>()
   for position in plan.started..plan.schedule.fleets.size {
     start = plan.start_time(position)

@@ -1,0 +1,32 @@
+// Reads what the officer types, an order on each line.
+import streams
+import ./race { Order }
+
+// A longer line can't be an order, so it isn't kept.
+const max_line_bytes = 1024
+
+pub type Request = order(Order) | status | unknown
+
+pub type Reader { lines: streams.LineReader }
+
+pub fn Reader.new() -> Reader { Reader { lines: streams.LineReader.new(max_line_bytes) } }
+
+// Returns the requests whose lines these bytes complete.
+pub fn Reader.add(edit self, take bytes: List<u8>) -> List<Request> {
+  var requests = List<Request>(), unread = bytes
+  loop {
+    has_line = @lines.next_from_buffer(edit unread, ended: false) catch _ {
+      requests.push(:unknown)
+      continue
+    }
+
+    if not has_line { return requests }
+    word = @lines.line().utf8_lossy().trim().lower_ascii()
+    if not word.is_empty() { requests.push(parse(word)) }
+  }
+}
+
+fn parse(word: Str) -> Request {
+  if Order.from_name(word) is some(order) { return :order(order) }
+  if word == "status" { :status } else { :unknown }
+}
