@@ -1,7 +1,9 @@
 // These tests run the real main on a simulated machine, and play the officer, the clock and the
 // controllers. The clock begins just after 09:00.
 import sim
-import server/scenarios { CommandResult, HostProcess, run_command, start_command, wait }
+import server/scenarios {
+  CommandResult, HostProcess, main_host, move_clock, run_command, start_command, wait,
+}
 import ./fake_controllers { Boat, Equipment, addresses, done_by }
 import ./helpers { at }
 import ./wording
@@ -209,6 +211,40 @@ test "after a halt, the officer postpones and then resumes" {
       09:00:39 starts: Laser 09:06:40, Finn 09:11:40
 
       """)
+  })
+}
+
+test "a jump of the clock halts the countdown, and doesn't shorten or stretch it" {
+  with_timer(timer => {
+    wait_until("09:00:30")
+    (jump, words) =
+      each((39s, "forward by 39.0 s"), (-1h, "back by 3600.0 s"), (600ms, "forward by 0.6 s"))
+    move_clock(jump)
+    wait(1100ms)
+    expect last_line(timer.stdout()).ends_with("ALERT: the clock jumped {words}. {halted}")
+    wait(6m)
+    expect done_by(:horn) == "09:00:10 sound one"
+  })
+}
+
+test "a small correction of the clock leaves the minutes exact" {
+  with_timer(timer => {
+    wait_until("09:00:30")
+    move_clock(400ms)
+    wait_until("09:01:10.350")
+    expect last_line(timer.stdout()) == "09:00:10 signal: warning for Laser"
+    wait_until("09:01:10.450")
+    expect last_line(timer.stdout()) == "09:01:10 signal: preparatory for Laser"
+  })
+}
+
+test "a machine that stalls past a signal's time doesn't send it late" {
+  with_timer(timer => {
+    wait_until("09:01:09")
+    main_host().pause(3s)
+    wait_until("09:05:00")
+    expect done_by(:horn) == "09:00:10 sound one"
+    expect last_line(timer.stdout()).contains("ALERT: preparatory for Laser: too late to send.")
   })
 }
 

@@ -66,15 +66,16 @@ pub fn Race.halt_if_late(edit self, now: Time) -> Missed? {
     has_horn: current.horn.is_done,
   }
 
-  @halt(now)
+  _ = @halt(now)
   missed
 }
 
-// Does nothing if no signal is waiting to be made.
-pub fn Race.halt(edit self, now: Time) {
-  if @delivery is none { return }
+// Returns false, and does nothing, if no signal is waiting to be made.
+pub fn Race.halt(edit self, now: Time) -> Bool {
+  if @delivery is none { return false }
   @countdown.halt(now)
   @delivery = none
+  true
 }
 
 // When there will next be something to do, unless an order or an answer comes first.

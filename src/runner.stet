@@ -7,15 +7,31 @@ import ./delivery { Answer }
 import ./orders
 import ./race { Order, Race }
 import ./schedule { Schedule, Time }
+import ./timekeeper { Timekeeper }
 import ./wording
 
-type Runner { race: Race, local: zone.Zone, orders: orders.Reader, is_stopping: Bool = false }
+// The loop wakes at least this often, to notice a jump of the clock.
+const max_idle_time = 1s
+
+type Runner {
+  race: Race,
+  clock: Timekeeper,
+  local: zone.Zone,
+  orders: orders.Reader,
+  is_stopping: Bool = false,
+}
 
 // Returns once every fleet has started, and the last can no longer be recalled.
 pub fn run(take starts: Schedule, links: Controllers, take local: zone.Zone) {
-  var runner = Runner { race: Race.new(starts), local, orders: orders.Reader.new() }
+  var runner = Runner {
+    race: Race.new(starts),
+    clock: Timekeeper.new(),
+    local,
+    orders: orders.Reader.new(),
+  }
+
   runner.tell_status()
-  while not runner.race.is_over(runner.now()) {
+  while not runner.race.is_over(runner.clock.now()) {
     if runner.is_stopping { return }
     runner.send_what_is_due(links)
     runner.handle_next_events(links)
@@ -24,17 +40,22 @@ pub fn run(take starts: Schedule, links: Controllers, take local: zone.Zone) {
   runner.tell("all fleets have started")
 }
 
-fn Runner.now(self) -> Time {
-  Time.of(Clock.now()) else panic("the date is between 1970 and 9999")
+fn Runner.tell(self, news: Str) { Console.print("{@local.format("%T", @clock.now())} {news}") }
+
+fn Runner.tell_status(self) { @tell(wording.status(@race.countdown, @local, @clock.now())) }
+
+// Returns the time, after halting the countdown if the clock has jumped. Nothing is sent,
+// confirmed or obeyed without this check.
+fn Runner.checked_time(edit self) -> Time {
+  before = @clock.now()
+  jump = @clock.follow_jump() else return before
+  @tell(wording.jump_alert(jump, has_halted: @race.halt(before)))
+  @clock.now()
 }
-
-fn Runner.tell(self, news: Str) { Console.print("{@local.format("%T", @now())} {news}") }
-
-fn Runner.tell_status(self) { @tell(wording.status(@race.countdown, @local, @now())) }
 
 fn Runner.send_what_is_due(edit self, links: Controllers) {
   loop {
-    now = @now()  // A send can take time, so this is read again for each.
+    now = @checked_time()  // A send can take time, so this is read again for each.
     if @race.halt_if_late(now) is some(missed) { @tell(wording.missed_alert(missed)) }
     message = @race.next_message(now) else return
     links.send(message, now)
@@ -42,7 +63,11 @@ fn Runner.send_what_is_due(edit self, links: Controllers) {
 }
 
 fn Runner.handle_next_events(edit self, links: Controllers) {
-  idle_time = if @race.wake_time() is some(wake) { wake - @now() } else { forever }
+  idle_time = if @race.wake_time() is some(wake) {
+    min(wake - @clock.now(), max_idle_time)
+  } else {
+    max_idle_time
+  }
 
   // The last side starts first, so a flood of datagrams can't keep an order waiting.
   (_, from_flags, from_horn, input) = tasks.race(
@@ -62,7 +87,8 @@ fn Runner.handle_next_events(edit self, links: Controllers) {
 }
 
 fn Runner.hear(edit self, answer: Answer) {
-  made = @race.hear(answer, @now()) else return
+  now = @checked_time()
+  made = @race.hear(answer, now) else return
   @tell("signal: {wording.signal_name(made.meaning)}")
   if @race.countdown.phase is :holding(_) { @tell_status() }
 }
@@ -76,7 +102,8 @@ fn Runner.handle(edit self, request: orders.Request) {
 }
 
 fn Runner.obey(edit self, order: Order) {
-  @race.obey(order, @now()) catch refusal {
+  now = @checked_time()
+  @race.obey(order, now) catch refusal {
     @tell("refused: {wording.reason(refusal)}")
     return
   }

@@ -32,6 +32,12 @@ table cause_by(was_sent: Bool, has_flags: Bool, has_horn: Bool) -> Str {
 
 fn cause(missed: Missed) -> Str { cause_by(missed.was_sent, missed.has_flags, missed.has_horn) }
 
+pub fn jump_alert(jump: Duration, has_halted: Bool) -> Text {
+  direction = if jump > 0s { "forward" } else { "back" }
+  alert = "ALERT: the clock jumped {direction} by {jump.abs().float_seconds().to_fixed(1)} s."
+  if has_halted { "{alert} {after_halt}" } else { alert }
+}
+
 pub const list_of_orders = "the orders are postpone, recall, resume and status"
 
 pub table reason(refusal: Refusal) -> Str {
