@@ -14,4 +14,4 @@
 4. A stopped countdown stays stopped until I resume it.
 5. Fleets start in the order and with the gaps that I scheduled, never early, and none is skipped.
 6. Every fleet gets its whole countdown, from the warning signal on, however often it was interrupted.
-7. When I ask it to stop, it stops at once and sends nothing more.
+7. When I ask it to stop, it sends no more of the countdown, and ends within seconds.

@@ -4,6 +4,7 @@
 import cli
 import io
 import settings
+import sockets
 import system
 import zone
 import ./controllers { Controllers }
@@ -35,6 +36,12 @@ fn main() -> u8 {
     return cannot_start("can't reach the address given for --{e.controller.name}")
   }
 
-  runner.run(starts, links, local)
-  0
+  ending = sockets.receive_signals(
+    [:int, :term, :hup],
+    interrupts => runner.run(starts, links, copy local, interrupts),
+  )
+  match ending {
+    :finished | :asked_to_stop => 0
+    :input_lost => io.report(1, "rolling-start: stopped, because orders can't be read")
+  }
 }

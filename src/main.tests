@@ -248,6 +248,52 @@ test "a machine that stalls past a signal's time doesn't send it late" {
   })
 }
 
+type StopRequest = quit | end_of_input | ctrl_c | sigterm | hangup
+
+fn ask_to_stop(timer: HostProcess, request: StopRequest) {
+  match request {
+    :quit => timer.type_text("quit\npostpone\n")  // Nothing after quit is obeyed.
+    :end_of_input => timer.close_input()
+    :ctrl_c => timer.signal(:int)
+    :sigterm => timer.signal(:term)
+    :hangup => timer.signal(:hup)
+  }
+}
+
+test "asked to stop, it ends at once, and drops the retries that were waiting" {
+  with_timer(timer => {
+    Boat.set(:flags, :deaf)
+    Boat.set(:horn, :busy)
+    wait_until("09:00:10.100")
+    ask_to_stop(timer, each(StopRequest.all))
+    expect timer.wait_for_exit(100ms) == 0
+    expect Boat.received().size == 2
+    expect last_line(timer.stdout()) == "09:00:10 {wording.stopped_early}"
+  })
+}
+
+test "a postponement that was accepted before a stop is still signaled" {
+  with_timer(timer => {
+    Boat.set(:flags, :deaf)
+    timer.type_text("postpone\n")
+    wait(100ms)
+    ask_to_stop(timer, each(StopRequest.all))
+    wait(2s)
+    Boat.set(:flags, :prompt)
+    expect timer.wait_for_exit(300ms) == 0
+    expect done_by(:flags) == "09:00:02 show AP" and done_by(:horn) == "09:00:00 sound two"
+  })
+}
+
+test "a dead controller holds up a stop for at most 5 seconds" {
+  with_timer(timer => {
+    Boat.set(:horn, :deaf)
+    timer.type_text("postpone\nquit\n")
+    expect timer.wait_for_exit(5100ms) == 0
+    expect timer.stdout().contains("ALERT: postponement: the horn didn't confirm it in time.")
+  })
+}
+
 test "controllers that aren't there halt the countdown" {
   with_schedule("Laser 09:05:10", () => {
     timer = start_command("starts --flags 127.0.0.1:7008 --horn 127.0.0.1:7009")

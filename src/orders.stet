@@ -5,7 +5,7 @@ import ./race { Order }
 // A longer line can't be an order, so it isn't kept.
 const max_line_bytes = 1024
 
-pub type Request = order(Order) | status | unknown
+pub type Request = order(Order) | status | quit | unknown
 
 pub type Reader { lines: streams.LineReader }
 
@@ -28,5 +28,9 @@ pub fn Reader.add(edit self, take bytes: List<u8>) -> List<Request> {
 
 fn parse(word: Str) -> Request {
   if Order.from_name(word) is some(order) { return :order(order) }
-  if word == "status" { :status } else { :unknown }
+  match word {
+    "status" => :status
+    "quit" => :quit
+    else => :unknown
+  }
 }

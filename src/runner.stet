@@ -1,5 +1,6 @@
 // The event loop. It waits for the clock, both controllers and the officer at once, and passes what
 // happens to the Race. Only this loop sends signals.
+import sockets
 import tasks
 import zone
 import ./controllers { Controllers }
@@ -13,16 +14,23 @@ import ./wording
 // The loop wakes at least this often, to notice a jump of the clock.
 const max_idle_time = 1s
 
+pub type Ending = finished | asked_to_stop | input_lost
+
 type Runner {
   race: Race,
   clock: Timekeeper,
   local: zone.Zone,
   orders: orders.Reader,
-  is_stopping: Bool = false,
+  stop_reason: Ending? = none,
 }
 
-// Returns once every fleet has started, and the last can no longer be recalled.
-pub fn run(take starts: Schedule, links: Controllers, take local: zone.Zone) {
+// Returns once the last fleet has started and can no longer be recalled, or when asked to stop.
+pub fn run(
+  take starts: Schedule,
+  links: Controllers,
+  take local: zone.Zone,
+  interrupts: sockets.SignalQueue,
+) -> Ending {
   var runner = Runner {
     race: Race.new(starts),
     clock: Timekeeper.new(),
@@ -31,13 +39,26 @@ pub fn run(take starts: Schedule, links: Controllers, take local: zone.Zone) {
   }
 
   runner.tell_status()
-  while not runner.race.is_over(runner.clock.now()) {
-    if runner.is_stopping { return }
-    runner.send_what_is_due(links)
-    runner.handle_next_events(links)
-  }
+  loop {
+    // Both halves of a round can end the run.
+    if runner.ending() is none { runner.send_what_is_due(links) }
+    if runner.ending() is some(ending) {
+      runner.tell(
+        if ending is :finished { "all fleets have started" } else { wording.stopped_early }
+      )
+      return ending
+    }
 
-  runner.tell("all fleets have started")
+    runner.handle_next_events(links, interrupts)
+  }
+}
+
+fn Runner.ending(self) -> Ending? {
+  if @race.is_over(@clock.now()) { return :finished }
+
+  // The sailors have to learn of a postponement or recall that was accepted, so that signal is
+  // seen through first. It's confirmed or given up within seconds.
+  if @race.countdown.phase is :announcing(_, _) { none } else { @stop_reason }
 }
 
 fn Runner.tell(self, news: Str) { Console.print("{@local.format("%T", @clock.now())} {news}") }
@@ -62,7 +83,7 @@ fn Runner.send_what_is_due(edit self, links: Controllers) {
   }
 }
 
-fn Runner.handle_next_events(edit self, links: Controllers) {
+fn Runner.handle_next_events(edit self, links: Controllers, interrupts: sockets.SignalQueue) {
   idle_time = if @race.wake_time() is some(wake) {
     min(wake - @clock.now(), max_idle_time)
   } else {
@@ -70,11 +91,12 @@ fn Runner.handle_next_events(edit self, links: Controllers) {
   }
 
   // The last side starts first, so a flood of datagrams can't keep an order waiting.
-  (_, from_flags, from_horn, input) = tasks.race(
+  (_, from_flags, from_horn, interrupt, input) = tasks.race(
     () => tasks.sleep(idle_time),
     () => links.receive(:flags),
     () => links.receive(:horn),
-    () => Stdin.read(4096),
+    () => interrupts.next(),
+    () => @read_input(),
   )
   if from_flags is some(answer) { @hear(answer) }
   if from_horn is some(answer) { @hear(answer) }
@@ -82,9 +104,22 @@ fn Runner.handle_next_events(edit self, links: Controllers) {
     :ok(bytes) => for request in @orders.add(bytes) { @handle(request) }
     :timed_out | :canceled => {}
     // A countdown that nobody could postpone mustn't go on.
-    :closed | :failed(_) | :malformed => @is_stopping = true
+    :closed => @stop(:asked_to_stop)
+    :failed(_) | :malformed => @stop(:input_lost)
   }
+
+  if interrupt is not none { @stop(:asked_to_stop) }
 }
+
+fn Runner.read_input(self) -> Stdin.read {
+  if @stop_reason is none { return Stdin.read(4096) }
+
+  // Input that has ended would wake the loop at once, every time.
+  _ = tasks.sleep(forever)
+  :canceled
+}
+
+fn Runner.stop(edit self, reason: Ending) { @stop_reason = @stop_reason else reason }
 
 fn Runner.hear(edit self, answer: Answer) {
   now = @checked_time()
@@ -94,9 +129,11 @@ fn Runner.hear(edit self, answer: Answer) {
 }
 
 fn Runner.handle(edit self, request: orders.Request) {
+  if @stop_reason is not none { return }
   match request {
     :order(order) => @obey(order)
     :status => @tell_status()
+    :quit => @stop(:asked_to_stop)
     :unknown => @tell("refused: {wording.list_of_orders}")
   }
 }

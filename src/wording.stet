@@ -38,7 +38,9 @@ pub fn jump_alert(jump: Duration, has_halted: Bool) -> Text {
   if has_halted { "{alert} {after_halt}" } else { alert }
 }
 
-pub const list_of_orders = "the orders are postpone, recall, resume and status"
+pub const list_of_orders = "the orders are postpone, recall, resume, status and quit"
+
+pub const stopped_early = "stopped: no more signals will be sent, and the flags stay as they are"
 
 pub table reason(refusal: Refusal) -> Str {
   :already_stopped  => "the countdown is already stopped"
