@@ -8,6 +8,7 @@ import sockets
 import system
 import zone
 import ./controllers { Controllers }
+import ./display { Display }
 import ./runner
 import ./schedule
 
@@ -36,12 +37,14 @@ fn main() -> u8 {
     return cannot_start("can't reach the address given for --{e.controller.name}")
   }
 
-  ending = sockets.receive_signals(
-    [:int, :term, :hup],
-    interrupts => runner.run(starts, links, copy local, interrupts),
-  )
-  match ending {
-    :finished | :asked_to_stop => 0
-    :input_lost => io.report(1, "rolling-start: stopped, because orders can't be read")
+  with Display = display.Backlog {} {
+    ending = sockets.receive_signals([:int, :term, :hup], interrupts => {
+      display.while_writing(() => runner.run(starts, links, copy local, interrupts))
+    })
+
+    if Display.is_lost() { return io.report(1, "rolling-start: output was lost") }
+    if ending is :input_lost { return io.report(1, "rolling-start: orders can't be read") }
   }
+
+  0
 }

@@ -294,6 +294,29 @@ test "a dead controller holds up a stop for at most 5 seconds" {
   })
 }
 
+test "it stops when the officer's display is gone, but signals a postponement first" {
+  with_timer(timer => {
+    wait(1s)
+    timer.close_output()
+    Boat.set(:horn, :busy)
+    timer.type_text("postpone\n")
+    wait(1900ms)
+    Boat.set(:horn, :prompt)
+    expect timer.wait_for_exit(1s) == 1
+    expect done_by(:horn) == "09:00:03 sound two"
+    expect timer.stderr() == "rolling-start: output was lost\n"
+  })
+}
+
+test "a countdown doesn't go on without the officer's display" {
+  with_timer(timer => {
+    wait(1s)
+    timer.close_output()
+    expect timer.wait_for_exit(11s) == 1  // It finds out when it reports the warning.
+    expect done_by(:horn) == "09:00:10 sound one"
+  })
+}
+
 test "controllers that aren't there halt the countdown" {
   with_schedule("Laser 09:05:10", () => {
     timer = start_command("starts --flags 127.0.0.1:7008 --horn 127.0.0.1:7009")

@@ -5,6 +5,7 @@ import tasks
 import zone
 import ./controllers { Controllers }
 import ./delivery { Answer }
+import ./display { Display }
 import ./orders
 import ./race { Order, Race }
 import ./schedule { Schedule, Time }
@@ -14,7 +15,7 @@ import ./wording
 // The loop wakes at least this often, to notice a jump of the clock.
 const max_idle_time = 1s
 
-pub type Ending = finished | asked_to_stop | input_lost
+pub type Ending = finished | asked_to_stop | input_lost | output_lost
 
 type Runner {
   race: Race,
@@ -58,10 +59,13 @@ fn Runner.ending(self) -> Ending? {
 
   // The sailors have to learn of a postponement or recall that was accepted, so that signal is
   // seen through first. It's confirmed or given up within seconds.
-  if @race.countdown.phase is :announcing(_, _) { none } else { @stop_reason }
+  if @race.countdown.phase is :announcing(_, _) { return none }
+
+  // A countdown mustn't go on if the officer couldn't be told that it had halted.
+  if Display.is_lost() { :output_lost } else { @stop_reason }
 }
 
-fn Runner.tell(self, news: Str) { Console.print("{@local.format("%T", @clock.now())} {news}") }
+fn Runner.tell(self, news: Str) { Display.add("{@local.format("%T", @clock.now())} {news}") }
 
 fn Runner.tell_status(self) { @tell(wording.status(@race.countdown, @local, @clock.now())) }
 
