@@ -141,3 +141,14 @@ test "the last fleet can be recalled until the end" {
   countdown.recall(at("11:21:00"))
   expect countdown.end() is none and countdown.signal()?.meaning == :recall("Star")
 }
+
+test "a recall after a resumption keeps the gaps as they were scheduled" {
+  var countdown = after_signals(4)
+  countdown.postpone(at("11:00:05"))
+  countdown.advance()
+  countdown.resume(at("11:00:10"))
+  countdown.recall(at("11:00:20"))
+  countdown.advance()
+  countdown.resume(at("11:01:00"))
+  expect countdown.starts() == "11:07:00 11:12:00 11:27:00"
+}

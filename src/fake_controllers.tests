@@ -1,5 +1,5 @@
-// Flag and horn controllers on the simulated network. They act on every message that reaches them,
-// even a repeat, so the program can't count on them to hide its mistakes.
+// Flag and horn controllers on the simulated network. As the protocol asks, the horn acts on an id
+// only once, since the network may deliver a datagram twice. Each new id sounds it again.
 import net
 import tasks
 import zone
@@ -38,11 +38,12 @@ pub fn Equipment.received(self) -> List<Received> { @log }
 pub fn Equipment.receive(edit self, by: Controller, text: Text, at: Moment) -> Reply? {
   (id, some(words)) = text.trim().cut(' ') else panic("a message has an id and a command")
   behavior = if by == :flags { @flags } else { @horn }
-  was_done = words != "check" and behavior is not :busy | :deaf
+  is_repeat = words == "check" or (by == :horn and @outcomes.has(id))
+  was_done = not is_repeat and behavior is not :busy | :deaf
   @log.push(Received { at, by, id, words, was_done })
   if behavior is :deaf { return none }
-  if words.starts_with("sound") { @outcomes[id] = was_done }
-  is_done = if words == "check" { try @outcomes.get(id) } else { was_done }
+  if by == :horn and not is_repeat { @outcomes[id] = was_done }
+  is_done = if is_repeat { try @outcomes.get(id) } else { was_done }
   if behavior is :mute { return none }
   Reply {
     text: "{id} {if is_done { "done" } else { "busy" }}",

@@ -4,7 +4,7 @@ import sim
 import server/scenarios {
   CommandResult, HostProcess, main_host, move_clock, run_command, start_command, wait,
 }
-import ./fake_controllers { Boat, Equipment, addresses, done_by }
+import ./fake_controllers { Boat, Equipment, Received, addresses, done_by }
 import ./helpers { at }
 import ./wording
 
@@ -77,6 +77,7 @@ test "a horn whose answer is slow or lost sounds once, and the countdown goes on
     Boat.set(:horn, :prompt)
     wait_until("09:01:11")
     expect done_by(:horn) == "09:00:10 sound one\n09:01:10 sound one"
+    expect_no_signal_sounded_twice()
     expect not timer.stdout().contains("ALERT")
   })
 }
@@ -97,6 +98,7 @@ test "a horn that confirms too late or never halts the countdown, and sounds onl
     Boat.set(:horn, each(fake_controllers.Behavior.slow(1100ms), :mute))
     wait_until("09:06:00")
     expect done_by(:horn) == "09:00:10 sound one"
+    expect_no_signal_sounded_twice()
     expect Boat.received().all(message => message.at < at("09:00:11"))
     expect last_line(timer.stdout())
       == "09:00:11 ALERT: warning for Laser: the horn didn't confirm it in time. {halted}"
@@ -344,5 +346,58 @@ test "a schedule that's missing or wrong is refused" {
       stderr: "rolling-start: line 2 of the schedule: "
         + "a start has to be at least 5 minutes after the one above it\n",
     }
+  })
+}
+
+// The number of the signal that a message belongs to.
+fn signal_number(message: Received) -> Int {
+  message.id.split('.').get(1)?.to_int() else panic("an id has three parts")
+}
+
+fn sent_messages() -> List<Text> { Udp.write.calls.map(call => call.args.bytes.utf8_lossy()) }
+
+fn expect_no_signal_sounded_twice() {
+  sounded = Boat.received().filter(message => message.by == :horn and message.was_done)
+  expect Set.of(sounded.map(signal_number)).size == sounded.size
+
+  // The horn ignores a repeated id, but that mustn't be what saves the program.
+  commands = sent_messages().filter(text => text.contains(" sound "))
+  expect Set.of(commands).size == commands.size
+}
+
+test "an order, a retry and a late answer may all come at the same instant" {
+  with_timer(timer => {
+    Boat.set(:flags, :slow(250ms))
+    Boat.set(:horn, :busy)
+    wait_until("09:00:10.100")
+    simulate(only: [], () => {
+      Boat.set(:horn, :prompt)
+      wait(149ms + each(0ms, 1ms))
+      timer.type_text("postpone\n")
+      wait(70s)
+    })
+
+    // What was sent is compared, since a datagram that left before the order may arrive after it.
+    sent = sent_messages()
+    postponed = sent.find_where(text => text.ends_with("show AP\n")) else panic("AP was sent")
+    allowed = ["show AP\n", "sound two\n", "check\n"]
+    expect sent[postponed..].all(text => allowed.any(words => text.ends_with(words)))
+    expect_no_signal_sounded_twice()
+    expect last_line(timer.stdout()).ends_with("waiting for resume, with Laser next")
+  })
+}
+
+test "whatever fails, no signal is sounded twice, and no countdown follows a postponement" {
+  with_timer(timer => {
+    wait_until("09:00:09")
+    simulate(() => {
+      wait(3s)
+      timer.type_text("postpone\n")
+      wait(6s)
+    })
+
+    wait(70s)
+    expect_no_signal_sounded_twice()
+    expect not done_by(:flags).contains("class=Laser P")
   })
 }

@@ -1,5 +1,6 @@
 import ./delivery { Action, Controller, Id }
 import ./helpers { at, schedule_of }
+import ./signals { Flag, Sound }
 
 fn two_fleets() -> Race { Race.new(schedule_of("Laser 11:00\nFinn 11:05")) }
 
@@ -47,4 +48,134 @@ test "a signal that one controller never confirms halts the countdown" {
     is some(Missed { was_sent: true, has_flags: true, has_horn: false, .. })
   expect race.hear(done(sent[1]), at("10:55:01")) is none
   expect race.messages(at("10:56:00")).is_empty() and race.wake_time() is none
+}
+
+// A plain model of a race officer's day, in seconds after 11:00. It works from a list of the
+// signals that are still to come, which it writes out afresh at each resumption.
+data Model {
+  starts: List<Int>,
+  started: Int = 0,
+  to_come: List<Planned> = [],
+  state: ModelState = :running,
+  now: Int = -400,
+  last_start: Int? = none,
+  boats_may_have_gone: Bool = false,
+}
+
+type ModelState = running | postponed | recalled | halted
+data Planned { time: Int, flags: List<Flag>, sound: Sound = :one, is_start: Bool = false }
+
+const names = ["A", "B", "C"]
+
+fn Model.plan(edit self) {
+  for i in @started..names.size {
+    (start, flag) = (@starts[i], Flag.class(names[i]))
+    if i > @started and @starts[i - 1] == start - 300 {
+      @to_come[@to_come.size - 1].flags = [flag]
+    } else {
+      @to_come.push(Planned { time: start - 300, flags: [flag] })
+    }
+
+    @to_come.push(Planned { time: start - 240, flags: [flag, :p] })
+    @to_come.push(Planned { time: start - 60, flags: [flag], sound: :long })
+    @to_come.push(Planned { time: start, flags: [], is_start: true })
+  }
+}
+
+// Returns whether the order is accepted.
+fn Model.obey(edit self, order: Order) -> Bool {
+  is_stopped = @state is :postponed | :recalled
+  match order {
+    :postpone => {
+      if is_stopped or @started == names.size { return false }
+      @state = :postponed
+      @to_come = []
+    }
+    :recall => {
+      if @state is :recalled { return false }
+      if not @boats_may_have_gone {
+        if not (@last_start is some(start) and @now - start < 120) { return false }
+        @started -= 1
+      }
+
+      @last_start = none
+      @boats_may_have_gone = true
+      @state = :recalled
+      @to_come = []
+    }
+    :resume => {
+      if not is_stopped { return false }
+      shift = max(0, @now + 360 - @starts[@started])
+
+      // A fleet that's recalled later keeps its gap too.
+      for edit start in @starts { start += shift }
+      @state = :running
+      @boats_may_have_gone = false
+      @to_come = [Planned { time: @starts[@started] - 360, flags: [] }]
+      @plan()
+    }
+  }
+
+  true
+}
+
+fn Model.time(self) -> Time { Time(at("11:00:00") + @now * 1s) }
+
+type Event = signals(SignalCount) | missed_signal | pause(u8) | order(Order)
+type SignalCount = Int where 1 <= it <= 6
+
+// Expects exactly these two messages now, and confirms them.
+fn Race.expect_signal(edit self, flags: List<Flag>, sound: Sound, now: Time) {
+  sent = @messages(now)
+  expect sent.map(message => message.action) == [:show(flags), :sound(sound)]
+  for message in sent { _ = @hear(done(message), now) }
+}
+
+test "any day's events give the signals that a plain model does" (
+  is_rolling: (Bool, Bool),
+  events: List<Event>,
+) {
+  second = if is_rolling.0 { 5 } else { 8 }
+  third = second + if is_rolling.1 { 5 } else { 30 }
+  var race = Race.new(schedule_of("A 11:00\nB 11:{second.zero_pad(2)}\nC 11:{third}"))
+  var model = Model { starts: [0, second * 60, third * 60] }
+  model.plan()
+  for event in events {
+    match event {
+      :signals(count) => for _ in 0..min(count, model.to_come.size) {
+        next = model.to_come.remove(0)
+        model.now = next.time
+        expect race.messages(Time(model.time() - 1ms)).is_empty()
+        race.expect_signal(next.flags, next.sound, model.time())
+        if next.is_start {
+          model.started += 1
+          model.last_start = model.now
+        }
+      }
+      :missed_signal => if model.to_come.first() is some(next) {
+        model.now = next.time + 1
+        model.boats_may_have_gone = next.is_start
+        model.state = :halted
+        model.to_come = []
+      }
+      // A pause ends before the next signal is due.
+      :pause(seconds) => {
+        limit = if model.to_come.first() is some(next) { next.time - 1 } else { Int.max_value() }
+        model.now = max(model.now, min(model.now + Int(seconds), limit))
+      }
+      :order(order) => if model.obey(order) {
+        race.obey(order, model.time())
+        if order is :postpone { race.expect_signal([:ap], :two, model.time()) }
+        if order is :recall { race.expect_signal([:first_substitute], :two, model.time()) }
+      } else {
+        expect race.obey(order, model.time()) fails _
+      }
+    }
+
+    _ = race.halt_if_late(model.time())
+    expect (race.countdown.phase is :halted) == (model.state is :halted)
+    expect race.delivery?.signal.due
+      == model.to_come.first().map(next => at("11:00:00") + next.time * 1s)
+    expect race.countdown.started == model.started
+  }
 }
