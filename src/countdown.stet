@@ -14,6 +14,9 @@ pub table Step | before_start: Duration {
 // How long after its start a fleet can be recalled.
 const recall_window = 2m
 
+// No two Times are this far apart. It's here so that proofs know that no sum is clamped.
+const max_delay = 24h * 366 * 8100
+
 pub type Stop = postponement | recall
 
 pub type Phase =
@@ -48,6 +51,7 @@ pub type Countdown {
   recallable: Recallable = :nobody,
 }
   claim @started <= @schedule.fleets.size
+  claim 0s <= @delay <= max_delay
   claim (@phase is :all_started) == (@started == @schedule.fleets.size)
   claim if @recallable is :last_started(_) { @started > 0 }
   claim if @recallable is :next { @phase is :announcing(_, _) | :holding(_) | :halted }
@@ -56,11 +60,28 @@ pub fn Countdown.new(take starts: Schedule) -> Countdown { Countdown { schedule:
 
 // When the fleet at this position is to start, if it hasn't yet.
 pub fn Countdown.start_time(self, position: Size) -> Moment {
+  require position < @schedule.fleets.size
+
+  // No start is early, and the gaps are the scheduled ones.
+  claim result >= @schedule.fleets[position].start
+  claim result - @schedule.fleets[position].start == @delay
+
   @schedule.fleets[position].start + @delay
+}
+
+pub spec fn Countdown.is_stopped(self) -> Bool {
+  @phase is :announcing(_, _) | :holding(_) | :halted
 }
 
 // The only signal that may be made next, if there's one.
 pub fn Countdown.signal(self) -> Signal? {
+  claim if result is some(signal) and signal.meaning is :start(fleet) | :rolling_start(fleet, _) {
+    fleet == @schedule.fleets[@started].name and signal.due == @start_time(@started)
+  }
+
+  claim (result is none) == (@phase is :holding(_) | :halted | :all_started)
+  claim if result is some(signal) and @is_stopped() { signal.meaning is :postponement | :recall(_) }
+
   match @phase {
     :counting(step) => Signal {
       meaning: @meaning(step),
@@ -73,6 +94,8 @@ pub fn Countdown.signal(self) -> Signal? {
 }
 
 fn Countdown.meaning(self, step: Step) -> Meaning {
+  require @started < @schedule.fleets.size
+
   fleet = @schedule.fleets[@started].name
   match step {
     :resumption => :resumption
@@ -91,9 +114,28 @@ fn Countdown.is_rolling(self) -> Bool {
     and @schedule.fleets[@started + 1].start - @schedule.fleets[@started].start == countdown_length
 }
 
+// The order and timing of signals in the Racing Rules of Sailing, as the sailors expect them.
+spec fn follows(made: Signal, next: Signal) -> Bool {
+  gap = next.due - made.due
+  match made.meaning {
+    :resumption => next.meaning is :warning(_) and gap == 1m
+    :warning(fleet) | :rolling_start(_, fleet) => next.meaning == :preparatory(fleet) and gap == 1m
+    :preparatory(fleet) => next.meaning == :one_minute(fleet) and gap == 3m
+    :one_minute(fleet) => (next.meaning is :start(starting) | :rolling_start(starting, _)
+        and starting == fleet)
+      and gap == 1m
+    :start(_) => next.meaning is :warning(_) and gap > 0s
+    :postponement | :recall(_) => false
+  }
+}
+
 // Moves on, because the current signal has been made.
 pub fn Countdown.advance(edit self) {
   require @signal() is not none
+  claim @schedule == old @schedule and @delay == old @delay
+  claim @is_stopped() == old @is_stopped()
+  claim @started == old @started + if old @phase is :counting(:start) { 1 } else { 0 }
+  claim if old @signal() is some(made) and @signal() is some(next) { follows(made, next) }
 
   match @phase {
     :announcing(stop, _) => @phase = :holding(stop)
@@ -119,12 +161,18 @@ fn Countdown.is_starting(self, now: Time) -> Bool {
 // Gives up on the current signal.
 pub fn Countdown.halt(edit self, now: Time) {
   require @signal() is not none
+  claim @phase is :halted
+  claim @schedule == old @schedule and @delay == old @delay and @started == old @started
 
   if @is_starting(now) { @recallable = :next }
   @phase = :halted
 }
 
 pub fn Countdown.postpone(edit self, now: Time) {
+  claim succeeds == (old @phase is :counting(_) | :halted)
+  claim if succeeds { @phase == :announcing(:postponement, now) } else { self == old self }
+  claim @schedule == old @schedule and @delay == old @delay and @started == old @started
+
   match @phase {
     :counting(_) | :halted => {}
     :announcing(_, _) | :holding(_) => fail Refusal.already_stopped
@@ -137,6 +185,10 @@ pub fn Countdown.postpone(edit self, now: Time) {
 
 // Makes the fleet that just started the next one again.
 pub fn Countdown.recall(edit self, now: Time) {
+  claim if succeeds { @phase == :announcing(:recall, now) } else { self == old self }
+  claim @schedule == old @schedule and @delay == old @delay
+  claim old @started - 1 <= @started <= old @started
+
   if @phase is :announcing(:recall, _) | :holding(:recall) { fail Refusal.already_stopped }
   @started = @fleet_to_recall(now) else fail Refusal.nobody_to_recall
   @recallable = :next  // If the recall's own signal fails, the officer can order it again.
@@ -160,6 +212,15 @@ pub fn Countdown.end(self) -> Moment? {
 // Begins the next fleet's countdown again, as soon as it can be given in full, but no earlier than
 // was planned.
 pub fn Countdown.resume(edit self, now: Time) {
+  claim succeeds == (old @phase is :holding(_))
+  claim if fails { self == old self }
+  claim @schedule == old @schedule and @delay >= old @delay and @started == old @started
+
+  // The countdown begins from the top, and none of it is in the past.
+  claim if succeeds {
+    @signal() is some(first) and first.meaning == :resumption and first.due >= now
+  }
+
   match @phase {
     :holding(_) => {}
     :announcing(_, _) => fail Refusal.still_announcing

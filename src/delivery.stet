@@ -33,6 +33,9 @@ pub type Delivery {
   pub readonly flags: Progress,
   pub readonly horn: Progress,
 }
+  // Every attempt to sound the horn, apart from the latest, was refused.
+  claim @horn.refusals <= @horn.attempts <= @horn.refusals + 1
+  claim @flags.next_send >= @signal.due and @horn.next_send >= @signal.due
 
 pub fn Delivery.new(number: Size, take signal: Signal) -> Delivery {
   untried = Progress { next_send: signal.due }
@@ -42,8 +45,44 @@ pub fn Delivery.new(number: Size, take signal: Signal) -> Delivery {
 pub fn Delivery.is_confirmed(self) -> Bool { @flags.is_done and @horn.is_done }
 pub fn Delivery.is_late(self, now: Moment) -> Bool { now >= @signal.deadline() }
 
+pub spec fn is_on_time(signal: Signal, now: Moment) -> Bool {
+  signal.due <= now < signal.deadline()
+}
+
+// Whether a message is part of the signal with this number, and goes to the right controller.
+pub spec fn carries(message: Message, number: Int, signal: Signal) -> Bool {
+  message.id.signal == number and match message.action {
+    :show(flags) => message.to == :flags and flags == signal.flags()
+    :sound(sound) => message.to == :horn and sound == signal.sound()
+    :check => message.to == :horn
+  }
+}
+
 // Returns a message that has to be sent right now, if there's one, and counts it as sent.
 pub fn Delivery.next_message(edit self, now: Moment) -> Message? {
+  claim @number == old @number and @signal == old @signal
+  claim if result is some(message) {
+    carries(message, @number, @signal) and is_on_time(@signal, now)
+  }
+
+  // The horn is told to sound only if it has refused every earlier attempt, and each is counted.
+  claim if result is some(message) and message.action is :sound(_) {
+    old @horn.refusals == old @horn.attempts
+      and not old @horn.is_done
+      and @horn.attempts == old @horn.attempts + 1
+      and message.id.attempt == @horn.attempts
+  } else {
+    @horn.attempts == old @horn.attempts
+  }
+
+  claim @horn.refusals == old @horn.refusals
+  claim @flags.is_done == old @flags.is_done and @horn.is_done == old @horn.is_done
+
+  // Nothing that's due is held back.
+  claim if now < @signal.deadline() and old (@flags.is_due(now) or @horn.is_due(now)) {
+    result is not none
+  }
+
   if @is_late(now) { return none }
   if @flags.is_due(now) {
     @flags.next_send = now + retry_interval
@@ -68,6 +107,22 @@ fn Progress.is_due(self, now: Moment) -> Bool { not @is_done and now >= @next_se
 
 // Ignores an answer that's late, or that is to something that this delivery didn't send.
 pub fn Delivery.hear(edit self, answer: Answer, now: Moment) {
+  claim @number == old @number and @signal == old @signal and @horn.attempts == old @horn.attempts
+
+  // Only the horn's own refusal of the latest attempt allows another.
+  claim if @horn.refusals != old @horn.refusals {
+    answer.from == :horn
+      and answer.outcome == :busy
+      and answer.id.signal == @number
+      and answer.id.attempt == @horn.attempts
+  }
+
+  // A controller has confirmed only if it said so itself, of this signal, and in time.
+  spec confirms =
+    answer.outcome == :done and answer.id.signal == (old @number) and now < (old @signal).deadline()
+  claim if @flags.is_done { old @flags.is_done or (confirms and answer.from == :flags) }
+  claim if @horn.is_done { old @horn.is_done or (confirms and answer.from == :horn) }
+
   if answer.id.signal != @number or @is_late(now) { return }
   match answer.from {
     :flags => @flags.hear(answer)

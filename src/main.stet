@@ -1,6 +1,8 @@
 // rolling-start SCHEDULE --flags HOST:PORT --horn HOST:PORT
 //
 // Runs the countdown for each fleet in the schedule.
+must only panic explicitly
+
 import cli
 import io
 import settings
@@ -9,8 +11,16 @@ import system
 import zone
 import ./controllers { Controllers }
 import ./display { Display }
+import ./race { Race }
 import ./runner
 import ./schedule
+
+// Nothing is sent but what the Race has just asked for.
+claim before Controllers.send(_, message, now) {
+  last Race.next_message(_, now) returned some(asked) and asked == message
+}
+
+claim never uses Udp.write except [Controllers.send]
 
 // Times the flag and horn signals for a series of sailing race starts.
 data Options {

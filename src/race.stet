@@ -1,7 +1,7 @@
 // All of the program's state: the countdown, and the delivery of its current signal. Every event
 // comes here with its time, and nothing here uses a port.
 import ./countdown { Countdown }
-import ./delivery { Answer, Delivery, Message }
+import ./delivery { Answer, Delivery, Message, carries, is_on_time }
 import ./schedule { Schedule, Time }
 import ./signals { Signal }
 
@@ -16,6 +16,12 @@ pub type Race {
   pub readonly delivery: Delivery?,
   pub readonly last_number: Size,
 }
+  claim match @delivery {
+    some(current) => @countdown.signal() == current.signal
+      and current.number == @last_number
+      and not current.is_confirmed()
+    none => @countdown.signal() is none
+  }
 
 pub fn Race.new(take starts: Schedule) -> Race {
   plan = Countdown.new(starts)
@@ -28,11 +34,60 @@ fn delivery_for(plan: Countdown, number: Size) -> Delivery? {
 
 // Returns a message that has to be sent right now, if there's one, and counts it as sent.
 pub fn Race.next_message(edit self, now: Time) -> Message? {
+  claim @countdown == old @countdown and @last_number == old @last_number
+
+  // Only the countdown's current signal is ever sent, and only on time.
+  claim if result is some(message) {
+    @countdown.signal() is some(signal)
+      and carries(message, @last_number, signal)
+      and is_on_time(signal, now)
+  }
+
+  // The horn is told to sound only if it has refused every earlier attempt at this signal.
+  claim if old @delivery is some(before) and @delivery is some(after) {
+    sounds = result is some(message) and message.action is :sound(_)
+    after.horn.refusals == before.horn.refusals
+      and after.horn.attempts == before.horn.attempts + (if sounds { 1 } else { 0 })
+      and (not sounds or before.horn.refusals == before.horn.attempts)
+  }
+
+  // Once it's stopped, the sailors see and hear nothing that belongs to a countdown.
+  claim if @countdown.is_stopped() and result is some(message) {
+    match message.action {
+      :show(flags) => flags == [:ap] or flags == [:first_substitute]
+      :sound(sound) => sound == :two
+      :check => true
+    }
+  }
+
   if edit @delivery is some(current) { current.next_message(now) } else { none }
 }
 
 // Returns the signal that this answer completes, if any.
 pub fn Race.hear(edit self, answer: Answer, now: Time) -> Signal? {
+  claim @countdown.is_stopped() == old @countdown.is_stopped()
+
+  // The countdown moves on only when its signal is confirmed in time.
+  claim if result is some(signal) {
+    old @countdown.signal() == signal
+      and now < signal.deadline()
+      and @last_number > old @last_number
+  } else {
+    @countdown == old @countdown and @last_number == old @last_number
+  }
+
+  // That takes both controllers: this one now, and the other earlier.
+  claim if result is not none and old @delivery is some(before) {
+    answer.outcome == :done
+      and answer.id.signal == before.number
+      and if answer.from == :horn { before.flags.is_done } else { before.horn.is_done }
+  }
+
+  // No answer makes it forget that the horn was told to sound.
+  claim if result is none and old @delivery is some(before) {
+    @delivery is some(after) and after.horn.attempts == before.horn.attempts
+  }
+
   edit current = @delivery else return none
   current.hear(answer, now)
   if not current.is_confirmed() { return none }
@@ -45,6 +100,14 @@ pub fn Race.hear(edit self, answer: Answer, now: Time) -> Signal? {
 
 // Fails with a Refusal, and changes nothing, if the order makes no sense now.
 pub fn Race.obey(edit self, order: Order, now: Time) {
+  claim if fails { self == old self }
+  claim if order == :postpone and old @countdown.phase is :counting(_) { succeeds }
+
+  // The new number means that no message or answer from before the order belongs to what follows.
+  claim if succeeds {
+    @last_number > old @last_number and @countdown.is_stopped() == (order != :resume)
+  }
+
   match order {
     :postpone => @countdown.postpone(now)
     :recall => @countdown.recall(now)
@@ -57,6 +120,10 @@ pub fn Race.obey(edit self, order: Order, now: Time) {
 
 // Halts the countdown if its signal can no longer be confirmed in time.
 pub fn Race.halt_if_late(edit self, now: Time) -> Missed? {
+  claim (result is not none)
+    == (old @countdown.signal() is some(signal) and now >= signal.deadline())
+  claim if result is none { self == old self } else { @countdown.phase is :halted }
+
   current = try @delivery
   if not current.is_late(now) { return none }
   missed = Missed {
@@ -72,6 +139,9 @@ pub fn Race.halt_if_late(edit self, now: Time) -> Missed? {
 
 // Returns false, and does nothing, if no signal is waiting to be made.
 pub fn Race.halt(edit self, now: Time) -> Bool {
+  claim result == (old @delivery is not none)
+  claim if result { @countdown.phase is :halted } else { self == old self }
+
   if @delivery is none { return false }
   @countdown.halt(now)
   @delivery = none
