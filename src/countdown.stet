@@ -75,8 +75,23 @@ pub spec fn Countdown.is_stopped(self) -> Bool {
 
 // The only signal that may be made next, if there's one.
 pub fn Countdown.signal(self) -> Signal? {
-  claim if result is some(signal) and signal.meaning is :start(fleet) | :rolling_start(fleet, _) {
-    fleet == @schedule.fleets[@started].name and signal.due == @start_time(@started)
+  // Each signal is for the next fleet, and tells it how long it really has until its start.
+  claim if result is some(signal) {
+    fleet = @schedule.fleets[@started].name
+    time_left = @start_time(@started) - signal.due
+    match signal.meaning {
+      :resumption => time_left == 6m
+      :warning(named) => named == fleet and time_left == 5m
+      :preparatory(named) => named == fleet and time_left == 4m
+      :one_minute(named) => named == fleet and time_left == 1m
+      :start(named) => named == fleet and time_left == 0s
+      :rolling_start(named, warned) => named == fleet
+        and time_left == 0s
+        and warned == @schedule.fleets[@started + 1].name
+        and @start_time(@started + 1) - signal.due == 5m
+      :postponement => @is_stopped()
+      :recall(named) => named == fleet and @is_stopped()
+    }
   }
 
   claim (result is none) == (@phase is :holding(_) | :halted | :all_started)
@@ -115,7 +130,7 @@ fn Countdown.is_rolling(self) -> Bool {
 }
 
 // The order and timing of signals in the Racing Rules of Sailing, as the sailors expect them.
-spec fn follows(made: Signal, next: Signal) -> Bool {
+pub spec fn follows(made: Signal, next: Signal) -> Bool {
   gap = next.due - made.due
   match made.meaning {
     :resumption => next.meaning is :warning(_) and gap == 1m

@@ -1,6 +1,6 @@
 // All of the program's state: the countdown, and the delivery of its current signal. Every event
 // comes here with its time, and nothing here uses a port.
-import ./countdown { Countdown }
+import ./countdown { Countdown, follows }
 import ./delivery { Answer, Delivery, Message, carries, is_on_time }
 import ./schedule { Schedule, Time }
 import ./signals { Signal }
@@ -22,8 +22,21 @@ pub type Race {
       and not current.is_confirmed()
     none => @countdown.signal() is none
   }
+  claim every method { @countdown.schedule == old @countdown.schedule }
+  // Only a confirmation or an order moves the countdown. Anything else can at most halt it.
+  claim every method except [hear, obey] {
+    @last_number == old @last_number
+      and @countdown.started == old @countdown.started
+      and @countdown.delay == old @countdown.delay
+      and (@countdown == old @countdown or @countdown.phase is :halted)
+  }
 
 pub fn Race.new(take starts: Schedule) -> Race {
+  // The day begins with the first fleet's warning, as scheduled.
+  claim result.countdown.schedule == starts
+  claim result.countdown.started == 0 and result.countdown.delay == 0s
+  claim result.countdown.signal() is some(first) and first.meaning is :warning(_)
+
   plan = Countdown.new(starts)
   Race { delivery: delivery_for(plan, 1), countdown: plan, last_number: 1 }
 }
@@ -76,6 +89,17 @@ pub fn Race.hear(edit self, answer: Answer, now: Time) -> Signal? {
     @countdown == old @countdown and @last_number == old @last_number
   }
 
+  // It then moves on by just one signal, and only a start counts a fleet as started.
+  claim if result is some(made) and @countdown.signal() is some(next) { follows(made, next) }
+  claim @countdown.delay == old @countdown.delay
+  claim @countdown.started
+    == old @countdown.started
+      + if result is some(made) and made.meaning is :start(_) | :rolling_start(_, _) {
+        1
+      } else {
+        0
+      }
+
   // That takes both controllers: this one now, and the other earlier.
   claim if result is not none and old @delivery is some(before) {
     answer.outcome == :done
@@ -107,6 +131,22 @@ pub fn Race.obey(edit self, order: Order, now: Time) {
   claim if succeeds {
     @last_number > old @last_number and @countdown.is_stopped() == (order != :resume)
   }
+
+  // No order skips a fleet or a signal, or brings a start forward.
+  claim if succeeds {
+    started = old @countdown.started
+    @countdown.signal() is some(next) and match order {
+      :postpone =>
+        next == Signal { meaning: :postponement, due: now } and @countdown.started == started
+      :recall => next.meaning is :recall(_)
+        and next.due == now
+        and started - 1 <= @countdown.started <= started
+      :resume => next.meaning == :resumption and next.due >= now and @countdown.started == started
+    }
+  }
+
+  claim @countdown.delay >= old @countdown.delay
+  claim if order != :resume { @countdown.delay == old @countdown.delay }
 
   match order {
     :postpone => @countdown.postpone(now)

@@ -65,11 +65,9 @@ data Model {
 type ModelState = running | postponed | recalled | halted
 data Planned { time: Int, flags: List<Flag>, sound: Sound = :one, is_start: Bool = false }
 
-const names = ["A", "B", "C"]
-
 fn Model.plan(edit self) {
-  for i in @started..names.size {
-    (start, flag) = (@starts[i], Flag.class(names[i]))
+  for i in @started..@starts.size {
+    (start, flag) = (@starts[i], Flag.class("F{i}"))
     if i > @started and @starts[i - 1] == start - 300 {
       @to_come[@to_come.size - 1].flags = [flag]
     } else {
@@ -87,7 +85,7 @@ fn Model.obey(edit self, order: Order) -> Bool {
   is_stopped = @state is :postponed | :recalled
   match order {
     :postpone => {
-      if is_stopped or @started == names.size { return false }
+      if is_stopped or @started == @starts.size { return false }
       @state = :postponed
       @to_come = []
     }
@@ -122,7 +120,14 @@ fn Model.obey(edit self, order: Order) -> Bool {
 fn Model.time(self) -> Time { Time(at("11:00:00") + @now * 1s) }
 
 type Event = signals(SignalCount) | missed_signal | pause(u8) | order(Order)
-type SignalCount = Int where 1 <= it <= 6
+type SignalCount = Int where 1 <= it <= 12
+
+table Gap | seconds: Int {
+  rolling | 300
+  barely  | 301
+  short   | 480
+  long    | 1800
+}
 
 // Expects exactly these two messages now, and confirms them.
 fn Race.expect_signal(edit self, flags: List<Flag>, sound: Sound, now: Time) {
@@ -131,14 +136,15 @@ fn Race.expect_signal(edit self, flags: List<Flag>, sound: Sound, now: Time) {
   for message in sent { _ = @hear(done(message), now) }
 }
 
-test "any day's events give the signals that a plain model does" (
-  is_rolling: (Bool, Bool),
-  events: List<Event>,
-) {
-  second = if is_rolling.0 { 5 } else { 8 }
-  third = second + if is_rolling.1 { 5 } else { 30 }
-  var race = Race.new(schedule_of("A 11:00\nB 11:{second.zero_pad(2)}\nC 11:{third}"))
-  var model = Model { starts: [0, second * 60, third * 60] }
+// The day has one more fleet than it has gaps.
+fn expect_same_as_model(gaps: [Gap], events: [Event]) {
+  var model = Model { starts: [0] }, text = "F0 11:00"
+  for i, gap in gaps {
+    model.starts.push(model.starts[i] + gap.seconds)
+    text.add("\nF{i + 1} {at("11:00:00") + model.starts[i + 1] * 1s}")
+  }
+
+  var race = Race.new(schedule_of(text))
   model.plan()
   for event in events {
     match event {
@@ -178,4 +184,20 @@ test "any day's events give the signals that a plain model does" (
       == model.to_come.first().map(next => at("11:00:00") + next.time * 1s)
     expect race.countdown.started == model.started
   }
+}
+
+test "any day's events give the signals that a plain model does" (
+  gaps: List<Gap>,
+  events: List<Event>,
+) {
+  expect_same_as_model(gaps, events)
+}
+
+test "each of twelve fleets gets every signal, wherever the day is interrupted" {
+  gaps = List.filled_by(11, i => Gap.all[i % 4])
+  var events = List.filled(each(0..45), Event.signals(1))
+  events.append([each(Event.order(:postpone), :order(:recall), :missed_signal), :order(:postpone)])
+  events.append([:pause(100), :order(:resume)])
+  events.append(List.filled(4, Event.signals(12)))
+  expect_same_as_model(gaps, events)
 }
