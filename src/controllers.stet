@@ -40,6 +40,14 @@ fn Controllers.socket(self, controller: Controller) -> net.SocketId {
 // A write that fails is like a datagram that's lost. It gets no answer, which leads to a retry or
 // an alert.
 pub fn Controllers.send(self, message: Message, now: Moment) {
+  // It makes one datagram of the message, and sends that to the message's own controller.
+  claim Udp.write.calls.size == 1
+  claim never uses Udp except [Udp.write]
+  claim before Udp.write(socket, bytes) {
+    socket == (if message.to == :horn { @horn.id() } else { @flags.id() })
+      and bytes == encode(@run, message).bytes
+  }
+
   time_limit = min(max_write_time, message.deadline - now)
   _ = tasks.limit_waits(time_limit, () => Udp.write(@socket(message.to), encode(@run, message)))
 }

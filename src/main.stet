@@ -20,7 +20,15 @@ claim before Controllers.send(_, message, now) {
   last Race.next_message(_, now) returned some(asked) and asked == message
 }
 
-claim never uses Udp.write except [Controllers.send]
+// It's sent only once, and before any order, answer or halt can have overtaken it.
+claim before Controllers.send(_, _, _) {
+  after Controllers.send returned _ { Race.next_message called }
+    and after Race.obey returned _ { Race.next_message called }
+    and after Race.hear returned _ { Race.next_message called }
+    and after Race.halt returned _ { Race.next_message called }
+}
+
+claim never uses Udp except [Udp.connect, Udp.receive, Controllers.send]
 
 // Times the flag and horn signals for a series of sailing race starts.
 data Options {
