@@ -3,6 +3,7 @@
 // It uses UDP because a datagram is sent at once or not at all. With TCP, the system would go on
 // resending a signal after the officer had abandoned it.
 import clock
+import cost
 import net
 import settings
 import tasks
@@ -47,6 +48,10 @@ pub fn Controllers.send(self, message: Message, now: Moment) {
     socket == (if message.to == :horn { @horn.id() } else { @flags.id() })
       and bytes == encode(@run, message).bytes
   }
+
+  // It keeps the officer waiting only briefly, and gives up by the message's deadline.
+  claim cost.wait_time() <= 100ms
+  claim cost.wait_time() <= max(message.deadline - now, 0s)
 
   time_limit = min(max_write_time, message.deadline - now)
   _ = tasks.limit_waits(time_limit, () => Udp.write(@socket(message.to), encode(@run, message)))

@@ -51,7 +51,7 @@ pub spec fn is_on_time(signal: Signal, now: Moment) -> Bool {
 
 // Whether a message is part of the signal with this number, and goes to the right controller.
 pub spec fn carries(message: Message, number: Int, signal: Signal) -> Bool {
-  message.id.signal == number and match message.action {
+  message.id.signal == number and message.deadline == signal.deadline() and match message.action {
     :show(flags) => message.to == :flags and flags == signal.flags()
     :sound(sound) => message.to == :horn and sound == signal.sound()
     :check => message.to == :horn

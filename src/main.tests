@@ -1,6 +1,8 @@
 // These tests run the real main on a simulated machine, and play the officer, the clock and the
 // controllers. The clock begins just after 09:00.
+import net
 import sim
+import tasks
 import server/scenarios {
   CommandResult, HostProcess, main_host, move_clock, run_command, start_command, wait,
 }
@@ -247,6 +249,52 @@ test "a machine that stalls past a signal's time doesn't send it late" {
     wait_until("09:05:00")
     expect done_by(:horn) == "09:00:10 sound one"
     expect last_line(timer.stdout()).contains("ALERT: preparatory for Laser: too late to send.")
+  })
+}
+
+// The system's buffer is full, so a write waits for as long as it's allowed to.
+data FullBuffer {}
+
+FullBuffer is Udp {
+  forward listen, connect, connect_public, write_all, send, send_public
+  forward receive, receive_now, reply, reply_all, close
+
+  fn write(self, _socket: net.Socket, _bytes: [u8]) -> Udp.write {
+    _ = tasks.sleep(forever)
+    :timed_out
+  }
+}
+
+fn main_with_full_buffer() -> u8 {
+  with Udp = FullBuffer {} { main() }
+}
+
+fn with_stalled_writes(scene: fn(HostProcess)) {
+  sim.set_max_delay(0ms)
+  scenarios.run(
+    main_with_full_buffer,
+    autostart: false,
+    settings: ["TZ=UTC"],
+    files: [("starts", "Laser 09:05:10")],
+    () => scene(start_command("starts {addresses}")),
+  )
+}
+
+test "writes that stall keep an order waiting for at most 200 ms" {
+  with_stalled_writes(timer => {
+    wait_until("09:00:10.001")
+    wait(each(0..10) * 100ms)
+    timer.type_text("postpone\n")
+    wait(202ms)
+    expect timer.stdout().contains("accepted: postpone")
+  })
+}
+
+test "writes that stall don't hold up the alert" {
+  with_stalled_writes(timer => {
+    wait_until("09:00:11.002")
+    expect last_line(timer.stdout())
+      == "09:00:11 ALERT: warning for Laser: neither controller confirmed it in time. {halted}"
   })
 }
 
