@@ -28,6 +28,20 @@ claim before Controllers.send(_, _, _) {
     and after Race.halt returned _ { Race.next_message called }
 }
 
+// Nothing is sent, confirmed or obeyed without a check for a jump of the clock since the last wait.
+claim before Race.next_message(_, now) { is_checked(now) }
+claim before Race.halt_if_late(_, now) { is_checked(now) }
+claim before Race.hear(_, _, now) { is_checked(now) }
+claim before Race.obey(_, _, now) { is_checked(now) }
+
+// The loop waits while it sends, and for its next event, which includes reading the input.
+spec fn is_checked(now: Moment) -> Bool {
+  last runner.Runner.checked_time returned checked
+    and checked == now
+    and after Controllers.send returned _ { runner.Runner.checked_time called }
+    and after runner.Runner.read_input returned _ { runner.Runner.checked_time called }
+}
+
 claim never uses Udp except [Udp.connect, Udp.receive, Controllers.send]
 
 // Times the flag and horn signals for a series of sailing race starts.

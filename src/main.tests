@@ -231,6 +231,31 @@ test "a jump of the clock halts the countdown, and doesn't shorten or stretch it
   })
 }
 
+test "an answer that's the first event after a jump of the clock confirms nothing" {
+  with_timer(timer => {
+    Boat.set(:horn, :slow(200ms))
+    wait_until("09:00:10.100")
+    move_clock(1m)
+    wait(2s)
+    expect timer.stdout().lines()[1..]
+      == ["09:01:10 ALERT: the clock jumped forward by 60.0 s. {halted}"]
+  })
+}
+
+test "an order that's the first event after a jump of the clock is judged by the new time" {
+  with_timer(timer => {
+    wait_until("09:05:20.500")
+    move_clock(10m)
+    timer.type_text("recall\n")
+    wait(2s)
+    expect timer.stdout().ends_with("""
+      09:15:20 ALERT: the clock jumped forward by 600.0 s. {halted}
+      09:15:20 refused: no fleet has just started
+
+      """)
+  })
+}
+
 test "a small correction of the clock leaves the minutes exact" {
   with_timer(timer => {
     wait_until("09:00:30")

@@ -1,5 +1,6 @@
 // The event loop. It waits for the clock, both controllers and the officer at once, and passes what
 // happens to the Race. Only this loop sends signals.
+import cost
 import sockets
 import tasks
 import zone
@@ -24,6 +25,8 @@ type Runner {
   orders: orders.Reader,
   stop_reason: Ending? = none,
 }
+  // No other wait can make a time stale, or keep the officer from being heard.
+  claim every method except [send_what_is_due, handle_next_events] { cost.wait_time() == 0s }
 
 // Returns once the last fleet has started and can no longer be recalled, or when asked to stop.
 pub fn run(
@@ -69,9 +72,15 @@ fn Runner.tell(self, news: Str) { Display.add("{@local.format("%T", @clock.now()
 
 fn Runner.tell_status(self) { @tell(wording.status(@race.countdown, @local, @clock.now())) }
 
-// Returns the time, after halting the countdown if the clock has jumped. Nothing is sent,
-// confirmed or obeyed without this check.
+// Returns the time, after halting the countdown if the clock has jumped.
 fn Runner.checked_time(edit self) -> Time {
+  claim Timekeeper.follow_jump.calls.size == 1 and Timekeeper.now returned result
+  claim if Timekeeper.follow_jump returned some(_) {
+    @race.countdown.signal() is none
+  } else {
+    @race == old @race
+  }
+
   before = @clock.now()
   jump = @clock.follow_jump() else return before
   @tell(wording.jump_alert(jump, has_halted: @race.halt(before)))
@@ -79,6 +88,8 @@ fn Runner.checked_time(edit self) -> Time {
 }
 
 fn Runner.send_what_is_due(edit self, links: Controllers) {
+  claim never uses tasks except [Controllers.send, Display]
+
   loop {
     now = @checked_time()  // A send can take time, so this is read again for each.
     if @race.halt_if_late(now) is some(missed) { @tell(wording.missed_alert(missed)) }

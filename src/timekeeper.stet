@@ -20,6 +20,15 @@ pub fn Timekeeper.now(self) -> Time {
 
 // If the wall clock has jumped, this follows it, and returns how far it went.
 pub fn Timekeeper.follow_jump(edit self) -> Duration? {
+  // The time is only trusted if the wall clock has just agreed with it to within half a second.
+  claim if result is none {
+    self == old self
+      and any Clock.now() returned wall {
+        any Timekeeper.now(_) returned counted { wall <= counted + 500ms }
+          and any Timekeeper.now(_) returned counted { wall >= counted - 500ms }
+      }
+  }
+
   // The wall clock is read between two other readings, so that a pause here isn't taken for a jump.
   before = @now()
   wall = Clock.now()
