@@ -219,6 +219,13 @@ fn Countdown.fleet_to_recall(self, now: Time) -> Size? {
   }
 }
 
+// Keeps the time that's left for a recall as it was, when the clock is set back by this much.
+pub fn Countdown.set_clock_back(edit self, amount: Duration) {
+  require amount > 0s
+
+  if @recallable is :last_started(until) { @recallable = :last_started(until - amount) }
+}
+
 // When there will be nothing left to do. This is none until the last fleet has started.
 pub fn Countdown.end(self) -> Moment? {
   if @phase is :all_started and @recallable is :last_started(until) { until } else { none }

@@ -31,8 +31,13 @@ fn with_timer(scene: fn(HostProcess)) {
   with_schedule("Laser 09:05:10\nFinn 09:10:10", () => scene(start_command("starts {addresses}")))
 }
 
-// `wait` drops fractions of a millisecond, which would end it just before that time.
-fn wait_until(time_of_day: Str) { wait((at(time_of_day) - Clock.now()).round_up(1ms)) }
+fn wait_until(time_of_day: Str) {
+  // A `wait` of over ten minutes moves in jumps, which would make the signals late.
+  while at(time_of_day) - Clock.now() > 5m { wait(5m) }
+
+  // It also drops fractions of a millisecond, which would end it just before that time.
+  wait((at(time_of_day) - Clock.now()).round_up(1ms))
+}
 
 fn last_line(text: Str) -> Text { text.lines().last() else "" }
 
@@ -253,6 +258,29 @@ test "an order that's the first event after a jump of the clock is judged by the
       09:15:20 refused: no fleet has just started
 
       """)
+  })
+}
+
+test "a clock that's set back doesn't reopen the time for a recall" {
+  with_schedule("Laser 09:05:10\nFinn 10:00", () => {
+    sim.set_max_delay(0ms)
+    timer = start_command("starts {addresses}")
+    wait_until("09:35:00")
+    expect last_line(timer.stdout()) == "09:05:10 signal: start for Laser"
+    move_clock(-1h)
+    wait(2s)
+    timer.type_text("recall\n")
+    wait(1s)
+    expect last_line(timer.stdout()) == "08:35:02 refused: no fleet has just started"
+  })
+}
+
+test "a clock that's set back leaves the last fleet its 2 minutes, and no more" {
+  with_timer(timer => {
+    wait_until("09:10:40")
+    move_clock(-1h)
+    expect timer.wait_for_exit(89s) is none
+    expect timer.wait_for_exit(2s) == 0
   })
 }
 

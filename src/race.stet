@@ -28,7 +28,7 @@ pub type Race {
     @last_number == old @last_number
       and @countdown.started == old @countdown.started
       and @countdown.delay == old @countdown.delay
-      and (@countdown == old @countdown or @countdown.phase is :halted)
+      and (@countdown.phase == old @countdown.phase or @countdown.phase is :halted)
   }
 
 pub fn Race.new(take starts: Schedule) -> Race {
@@ -177,8 +177,20 @@ pub fn Race.halt_if_late(edit self, now: Time) -> Missed? {
   missed
 }
 
+// The clock has jumped from the time `before`. Returns whether that halted the countdown.
+pub fn Race.follow_jump(edit self, before: Time, jump: Duration) -> Bool {
+  claim result == (old @countdown.signal() is not none)
+  claim @countdown.signal() is none
+
+  has_halted = @halt(before)
+
+  // A jump forward may be time that really passed, while the machine slept. A jump back can't be.
+  if jump < 0s { @countdown.set_clock_back(-jump) }
+  has_halted
+}
+
 // Returns false, and does nothing, if no signal is waiting to be made.
-pub fn Race.halt(edit self, now: Time) -> Bool {
+fn Race.halt(edit self, now: Time) -> Bool {
   claim result == (old @delivery is not none)
   claim if result { @countdown.phase is :halted } else { self == old self }
 

@@ -83,7 +83,7 @@ fn Runner.checked_time(edit self) -> Time {
 
   before = @clock.now()
   jump = @clock.follow_jump() else return before
-  @tell(wording.jump_alert(jump, has_halted: @race.halt(before)))
+  @tell(wording.jump_alert(jump, has_halted: @race.follow_jump(before, jump)))
   @clock.now()
 }
 
