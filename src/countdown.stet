@@ -53,7 +53,10 @@ pub type Countdown {
   claim @started <= @schedule.fleets.size
   claim 0s <= @delay <= max_delay
   claim (@phase is :all_started) == (@started == @schedule.fleets.size)
-  claim if @recallable is :last_started(_) { @started > 0 }
+  claim if @recallable is :last_started(until) {
+    @started > 0 and until <= @schedule.fleets[@started - 1].start + @delay + 2m
+  }
+  claim if @phase is :announcing(:recall, _) | :holding(:recall) { @recallable is :next }
   claim if @recallable is :next { @phase is :announcing(_, _) | :holding(_) | :halted }
 
 pub fn Countdown.new(take starts: Schedule) -> Countdown { Countdown { schedule: starts } }
@@ -71,6 +74,11 @@ pub fn Countdown.start_time(self, position: Size) -> Moment {
 
 pub spec fn Countdown.is_stopped(self) -> Bool {
   @phase is :announcing(_, _) | :holding(_) | :halted
+}
+
+// Until when the last fleet that counts as started can be recalled, if it can be at all.
+pub spec fn Countdown.recall_deadline(self) -> Moment? {
+  if @recallable is :last_started(until) { until } else { none }
 }
 
 // The only signal that may be made next, if there's one.

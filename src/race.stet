@@ -30,6 +30,12 @@ pub type Race {
       and @countdown.delay == old @countdown.delay
       and (@countdown.phase == old @countdown.phase or @countdown.phase is :halted)
   }
+  // Only a start gives any more time for a recall.
+  claim every method except [hear] {
+    if @countdown.recall_deadline() is some(until) {
+      old @countdown.recall_deadline() is some(earlier) and until <= earlier
+    }
+  }
 
 pub fn Race.new(take starts: Schedule) -> Race {
   // The day begins with the first fleet's warning, as scheduled.
@@ -100,7 +106,14 @@ pub fn Race.hear(edit self, answer: Answer, now: Time) -> Signal? {
         0
       }
 
-  // That takes both controllers: this one now, and the other earlier.
+  // A start leaves 2 minutes for a recall.
+  claim if result is some(made) and made.meaning is :start(_) | :rolling_start(_, _) {
+    @countdown.recall_deadline() == made.due + 2m
+  } else {
+    @countdown.recall_deadline() == old @countdown.recall_deadline()
+  }
+
+  // A confirmation takes both controllers: this one now, and the other earlier.
   claim if result is not none and old @delivery is some(before) {
     answer.outcome == :done
       and answer.id.signal == before.number
@@ -125,7 +138,12 @@ pub fn Race.hear(edit self, answer: Answer, now: Time) -> Signal? {
 // Fails with a Refusal, and changes nothing, if the order makes no sense now.
 pub fn Race.obey(edit self, order: Order, now: Time) {
   claim if fails { self == old self }
-  claim if order == :postpone and old @countdown.phase is :counting(_) { succeeds }
+  claim if order == :postpone and old @countdown.phase is :counting(_) | :halted { succeeds }
+  claim if order == :resume { succeeds == (old @countdown.phase is :holding(_)) }
+
+  // A recall brings back the last fleet to start for as long as its time lasts, and no longer.
+  claim (@countdown.started == old @countdown.started - 1)
+    == (order == :recall and old @countdown.recall_deadline() is some(until) and now < until)
 
   // The new number means that no message or answer from before the order belongs to what follows.
   claim if succeeds {
@@ -181,6 +199,9 @@ pub fn Race.halt_if_late(edit self, now: Time) -> Missed? {
 pub fn Race.follow_jump(edit self, before: Time, jump: Duration) -> Bool {
   claim result == (old @countdown.signal() is not none)
   claim @countdown.signal() is none
+  claim if jump < 0s and @countdown.recall_deadline() is some(until) {
+    old @countdown.recall_deadline() is some(earlier) and until == earlier + jump
+  }
 
   has_halted = @halt(before)
 
@@ -205,4 +226,12 @@ pub fn Race.wake_time(self) -> Moment? {
   if @delivery is some(current) { current.wake_time() } else { @countdown.end() }
 }
 
-pub fn Race.is_over(self, now: Time) -> Bool { @countdown.end() is some(end) and now >= end }
+pub fn Race.is_over(self, now: Time) -> Bool {
+  // It's never over while a fleet has yet to start, or can be recalled.
+  claim result
+    == (@countdown.started == @countdown.schedule.fleets.size
+      and @countdown.recall_deadline() is some(until)
+      and now >= until)
+
+  @countdown.end() is some(end) and now >= end
+}
