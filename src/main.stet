@@ -28,6 +28,20 @@ claim before Controllers.send(_, _, _) {
     and after Race.halt returned _ { Race.next_message called }
 }
 
+// The horn never sounds twice. Before it's told to, it has refused each earlier try at that signal.
+claim before Controllers.send(_, message, _) {
+  every Controllers.send(_, earlier, _) returned _ {
+    if message.action is :sound(_)
+        and earlier.action is :sound(_)
+        and earlier.id.signal == message.id.signal {
+      earlier.id != message.id and runner.was_refused(earlier.id)
+    }
+  }
+}
+
+// No answer is made up, or put down to the other controller.
+claim before Race.hear(_, answer, _) { Controllers.receive(_, answer.from) returned some(answer) }
+
 // Nothing is sent, confirmed or obeyed without a check for a jump of the clock since the last wait.
 claim before Race.next_message(_, now) { is_checked(now) }
 claim before Race.halt_if_late(_, now) { is_checked(now) }

@@ -1,7 +1,7 @@
 // All of the program's state: the countdown, and the delivery of its current signal. Every event
 // comes here with its time, and nothing here uses a port.
 import ./countdown { Countdown, follows }
-import ./delivery { Answer, Delivery, Message, carries, is_on_time }
+import ./delivery { Answer, Delivery, Id, Message, carries, is_on_time }
 import ./schedule { Schedule, Time }
 import ./signals { Signal }
 
@@ -36,6 +36,22 @@ pub type Race {
       old @countdown.recall_deadline() is some(earlier) and until <= earlier
     }
   }
+
+// Whether this id has been used for a sound, or else belongs to a signal that's over.
+pub spec fn Race.has_used(self, id: Id) -> Bool {
+  id.signal < @last_number
+    or (id.signal == @last_number and match @delivery {
+      some(current) => 1 <= id.attempt <= current.horn.attempts
+      none => true
+    })
+}
+
+// Whether this id is a try at the current signal that counts as refused by the horn.
+pub spec fn Race.has_refusal(self, id: Id) -> Bool {
+  @delivery is some(current)
+    and id.signal == @last_number
+    and 1 <= id.attempt <= current.horn.refusals
+}
 
 pub fn Race.new(take starts: Schedule) -> Race {
   // The day begins with the first fleet's warning, as scheduled.

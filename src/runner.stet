@@ -5,7 +5,7 @@ import sockets
 import tasks
 import zone
 import ./controllers { Controllers }
-import ./delivery { Answer }
+import ./delivery { Answer, Id }
 import ./display { Display }
 import ./orders
 import ./race { Order, Race }
@@ -27,6 +27,7 @@ type Runner {
 }
   // No other wait can make a time stale, or keep the officer from being heard.
   claim every method except [send_what_is_due, handle_next_events] { cost.wait_time() == 0s }
+  claim every method { is_faithful(old @race, @race) }
 
 // Returns once the last fleet has started and can no longer be recalled, or when asked to stop.
 pub fn run(
@@ -42,8 +43,11 @@ pub fn run(
     orders: orders.Reader.new(),
   }
 
+  spec first = runner.race
   runner.tell_status()
   loop {
+    invariant is_faithful(first, runner.race)
+
     // Both halves of a round can end the run.
     if runner.ending() is none { runner.send_what_is_due(links) }
     if runner.ending() is some(ending) {
@@ -91,6 +95,8 @@ fn Runner.send_what_is_due(edit self, links: Controllers) {
   claim never uses tasks except [Controllers.send, Display]
 
   loop {
+    invariant is_faithful(old @race, @race)
+
     now = @checked_time()  // A send can take time, so this is read again for each.
     if @race.halt_if_late(now) is some(missed) { @tell(wording.missed_alert(missed)) }
     message = @race.next_message(now) else return
@@ -162,4 +168,23 @@ fn Runner.obey(edit self, order: Order) {
 
   @tell("accepted: {order.name}")
   if order is :resume { @tell_status() }
+}
+
+pub spec fn was_refused(id: Id) -> Bool {
+  any Race.hear(_, answer, _) returned _ {
+    answer.from == :horn and answer.id == id and answer.outcome == :busy
+  }
+}
+
+// Whether the Race agrees with what has been sent and heard since it was `earlier`.
+spec fn is_faithful(earlier: Race, race: Race) -> Bool {
+  (every id: Id {
+    if earlier.has_used(id) { race.has_used(id) }
+  })
+    and (every id: Id {
+      if race.has_refusal(id) { earlier.has_refusal(id) or was_refused(id) }
+    })
+    and every Controllers.send(_, sent, _) returned _ {
+      if sent.action is :sound(_) { race.has_used(sent.id) }
+    }
 }
