@@ -58,6 +58,15 @@ pub spec fn carries(message: Message, number: Int, signal: Signal) -> Bool {
   }
 }
 
+// Whether the sailors would see or hear nothing from this message but a postponement or a recall.
+pub spec fn Message.announces_stop(self) -> Bool {
+  match @action {
+    :show(flags) => flags == [:ap] or flags == [:first_substitute]
+    :sound(sound) => sound == :two
+    :check => true
+  }
+}
+
 // Returns a message that has to be sent right now, if there's one, and counts it as sent.
 pub fn Delivery.next_message(edit self, now: Moment) -> Message? {
   claim @number == old @number and @signal == old @signal

@@ -11,6 +11,7 @@ import system
 import zone
 import ./controllers { Controllers }
 import ./display { Display }
+import ./orders
 import ./race { Race }
 import ./runner
 import ./schedule
@@ -26,6 +27,16 @@ claim before Controllers.send(_, _, _) {
     and after Race.obey returned _ { Race.next_message called }
     and after Race.hear returned _ { Race.next_message called }
     and after Race.halt returned _ { Race.next_message called }
+}
+
+// Once an order is accepted, no message of an earlier signal is ever sent.
+claim before Controllers.send(_, message, _) {
+  every Race.obey(race, _, _) returned _ { message.id.signal >= race.last_number }
+}
+
+// Only the officer gives orders.
+claim before Race.obey(_, order, _) inside runner.Runner.handle_next_events {
+  any orders.Reader.add returned requests { requests.has(:order(order)) }
 }
 
 // The horn never sounds twice. Before it's told to, it has refused each earlier try at that signal.

@@ -30,6 +30,17 @@ pub type Race {
       and @countdown.delay == old @countdown.delay
       and (@countdown.phase == old @countdown.phase or @countdown.phase is :halted)
   }
+  // It never forgets that the horn was told to sound, and only an answer can be a refusal.
+  claim every method {
+    every id: Id {
+      if (old self).has_used(id) { @has_used(id) }
+    }
+  }
+  claim every method except [hear] {
+    every id: Id {
+      if @has_refusal(id) { (old self).has_refusal(id) }
+    }
+  }
   // Only a start gives any more time for a recall.
   claim every method except [hear] {
     if @countdown.recall_deadline() is some(until) {
@@ -86,14 +97,12 @@ pub fn Race.next_message(edit self, now: Time) -> Message? {
       and (not sounds or before.horn.refusals == before.horn.attempts)
   }
 
-  // Once it's stopped, the sailors see and hear nothing that belongs to a countdown.
-  claim if @countdown.is_stopped() and result is some(message) {
-    match message.action {
-      :show(flags) => flags == [:ap] or flags == [:first_substitute]
-      :sound(sound) => sound == :two
-      :check => true
-    }
+  claim if result is some(message) and message.action is :sound(_) {
+    @has_used(message.id) and not (old self).has_used(message.id)
   }
+
+  // Once it's stopped, the sailors see and hear nothing that belongs to a countdown.
+  claim if @countdown.is_stopped() and result is some(message) { message.announces_stop() }
 
   if edit @delivery is some(current) { current.next_message(now) } else { none }
 }
@@ -139,6 +148,12 @@ pub fn Race.hear(edit self, answer: Answer, now: Time) -> Signal? {
   // No answer makes it forget that the horn was told to sound.
   claim if result is none and old @delivery is some(before) {
     @delivery is some(after) and after.horn.attempts == before.horn.attempts
+  }
+
+  claim every id: Id {
+    if @has_refusal(id) {
+      (old self).has_refusal(id) or answer == Answer { from: :horn, id, outcome: :busy }
+    }
   }
 
   edit current = @delivery else return none

@@ -28,6 +28,12 @@ type Runner {
   // No other wait can make a time stale, or keep the officer from being heard.
   claim every method except [send_what_is_due, handle_next_events] { cost.wait_time() == 0s }
   claim every method { is_faithful(old @race, @race) }
+  // A stopped countdown stays stopped until a `resume` is accepted.
+  claim every method {
+    if old @race.countdown.is_stopped() {
+      @race.countdown.is_stopped() or Race.obey(order: :resume) returned _
+    }
+  }
 
 // Returns once the last fleet has started and can no longer be recalled, or when asked to stop.
 pub fn run(
@@ -178,9 +184,11 @@ pub spec fn was_refused(id: Id) -> Bool {
 
 // Whether the Race agrees with what has been sent and heard since it was `earlier`.
 spec fn is_faithful(earlier: Race, race: Race) -> Bool {
-  (every id: Id {
-    if earlier.has_used(id) { race.has_used(id) }
-  })
+  race.last_number >= earlier.last_number
+    and (every Race.obey(ordered, _, _) returned _ { race.last_number >= ordered.last_number })
+    and (every id: Id {
+      if earlier.has_used(id) { race.has_used(id) }
+    })
     and (every id: Id {
       if race.has_refusal(id) { earlier.has_refusal(id) or was_refused(id) }
     })
