@@ -67,6 +67,10 @@ spec fn is_checked(now: Moment) -> Bool {
     and after runner.Runner.read_input returned _ { runner.Runner.checked_time called }
 }
 
+// These two see to it that a request to stop is respected.
+claim never uses Controllers.send except [runner.Runner.send_what_is_due]
+claim never uses Race.obey except [runner.Runner.obey]
+
 claim never uses Udp except [Udp.connect, Udp.receive, Controllers.send]
 
 // Times the flag and horn signals for a series of sailing race starts.

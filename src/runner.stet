@@ -34,6 +34,10 @@ type Runner {
       @race.countdown.is_stopped() or Race.obey(order: :resume) returned _
     }
   }
+  // A request to stop is never forgotten.
+  claim every method {
+    if old @stop_reason is not none { @stop_reason == old @stop_reason }
+  }
 
 // Returns once the last fleet has started and can no longer be recalled, or when asked to stop.
 pub fn run(
@@ -98,6 +102,12 @@ fn Runner.checked_time(edit self) -> Time {
 }
 
 fn Runner.send_what_is_due(edit self, links: Controllers) {
+  // After a request to stop, only a postponement or a recall is still signaled.
+  proved require @stop_reason is none or @race.countdown.is_stopped()
+  claim before Controllers.send(_, message, _) {
+    old @stop_reason is none or message.announces_stop()
+  }
+
   claim never uses tasks except [Controllers.send, Display]
 
   loop {
@@ -111,6 +121,10 @@ fn Runner.send_what_is_due(edit self, links: Controllers) {
 }
 
 fn Runner.handle_next_events(edit self, links: Controllers, interrupts: sockets.SignalQueue) {
+  claim if sockets.SignalQueue.next returned some(_) or Stdin.read returned :closed {
+    @stop_reason is not none
+  }
+
   idle_time = if @race.wake_time() is some(wake) {
     min(wake - @clock.now(), max_idle_time)
   } else {
@@ -156,6 +170,8 @@ fn Runner.hear(edit self, answer: Answer) {
 }
 
 fn Runner.handle(edit self, request: orders.Request) {
+  claim if request == :quit { @stop_reason is not none }
+
   if @stop_reason is not none { return }
   match request {
     :order(order) => @obey(order)
@@ -166,6 +182,8 @@ fn Runner.handle(edit self, request: orders.Request) {
 }
 
 fn Runner.obey(edit self, order: Order) {
+  proved require @stop_reason is none
+
   now = @checked_time()
   @race.obey(order, now) catch refusal {
     @tell("refused: {wording.reason(refusal)}")
