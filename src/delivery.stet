@@ -36,6 +36,9 @@ pub type Delivery {
   // Every attempt to sound the horn, apart from the latest, was refused.
   claim @horn.refusals <= @horn.attempts <= @horn.refusals + 1
   claim @flags.next_send >= @signal.due and @horn.next_send >= @signal.due
+  // Each controller's first message is due at the signal's own time.
+  claim if @flags.attempts == 0 { @flags.next_send == @signal.due and not @flags.is_done }
+  claim if @horn.attempts == 0 { @horn.next_send == @signal.due and not @horn.is_done }
 
 pub fn Delivery.new(number: Size, take signal: Signal) -> Delivery {
   untried = Progress { next_send: signal.due }
@@ -44,6 +47,9 @@ pub fn Delivery.new(number: Size, take signal: Signal) -> Delivery {
 
 pub fn Delivery.is_confirmed(self) -> Bool { @flags.is_done and @horn.is_done }
 pub fn Delivery.is_late(self, now: Moment) -> Bool { now >= @signal.deadline() }
+
+// Whether either controller has yet to be sent its first message.
+pub spec fn Delivery.is_unsent(self) -> Bool { @flags.attempts == 0 or @horn.attempts == 0 }
 
 pub spec fn is_on_time(signal: Signal, now: Moment) -> Bool {
   signal.due <= now < signal.deadline()
@@ -114,6 +120,21 @@ pub fn Delivery.next_message(edit self, now: Moment) -> Message? {
 
 fn Progress.is_due(self, now: Moment) -> Bool { not @is_done and now >= @next_send }
 
+// Whether this answer is that controller's `done`, in time, to a message that it was really sent.
+pub spec fn Delivery.is_confirmed_by(
+  self,
+  controller: Controller,
+  answer: Answer,
+  now: Moment,
+) -> Bool {
+  attempts = if controller == :horn { @horn.attempts } else { @flags.attempts }
+  answer.from == controller
+    and answer.outcome == :done
+    and answer.id.signal == @number
+    and 1 <= answer.id.attempt <= attempts
+    and now < @signal.deadline()
+}
+
 // Ignores an answer that's late, or that is to something that this delivery didn't send.
 pub fn Delivery.hear(edit self, answer: Answer, now: Moment) {
   claim @number == old @number and @signal == old @signal and @horn.attempts == old @horn.attempts
@@ -126,11 +147,12 @@ pub fn Delivery.hear(edit self, answer: Answer, now: Moment) {
       and answer.id.attempt == @horn.attempts
   }
 
-  // A controller has confirmed only if it said so itself, of this signal, and in time.
-  spec confirms =
-    answer.outcome == :done and answer.id.signal == (old @number) and now < (old @signal).deadline()
-  claim if @flags.is_done { old @flags.is_done or (confirms and answer.from == :flags) }
-  claim if @horn.is_done { old @horn.is_done or (confirms and answer.from == :horn) }
+  // A controller has confirmed exactly when it has said so itself.
+  claim @flags.is_done == old (@flags.is_done or @is_confirmed_by(:flags, answer, now))
+  claim @horn.is_done == old (@horn.is_done or @is_confirmed_by(:horn, answer, now))
+
+  // No answer puts off a retry.
+  claim @flags.next_send == old @flags.next_send and @horn.next_send == old @horn.next_send
 
   if answer.id.signal != @number or @is_late(now) { return }
   match answer.from {

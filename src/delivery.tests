@@ -1,4 +1,5 @@
 import ./helpers { at }
+import ./signals { Meaning }
 
 fn warning() -> Delivery {
   Delivery.new(7, Signal { meaning: :warning("Finn"), due: at("11:00:00") })
@@ -48,6 +49,19 @@ test "a busy horn is tried again, but not because of an old answer" {
   expect delivery.is_confirmed() and delivery.sent_after(999ms) == ""
 }
 
+test "busy flags are told again, and their answer to any attempt confirms the signal" {
+  var delivery = warning()
+  _ = delivery.sent_after(0s)
+  delivery.answer(:horn, 1, :done, 10ms)
+  delivery.answer(:flags, 1, :busy, 10ms)
+  expect delivery.sent_after(250ms) == "show 2" and delivery.sent_after(500ms) == "show 3"
+
+  delivery.answer(:flags, 4, :done, 510ms)
+  expect not delivery.is_confirmed()
+  delivery.answer(:flags, each(2, 3), :done, 510ms)
+  expect delivery.is_confirmed()
+}
+
 test "answers that are late, or to something that wasn't sent, confirm nothing" {
   var delivery = warning()
   _ = delivery.sent_after(0s)
@@ -66,8 +80,9 @@ test "a signal that's already too late is never sent" {
   expect delivery.sent_after(1s) == ""
 }
 
-test "a postponement is retried for 5 seconds" {
-  var delivery = Delivery.new(7, Signal { meaning: :postponement, due: at("11:00:00") })
-  expect delivery.sent_after(4s) == "show 1, sound 1"
+test "a postponement or a recall is retried for 5 seconds" {
+  meaning = each(Meaning.postponement, :recall("Finn"))
+  var delivery = Delivery.new(7, Signal { meaning, due: at("11:00:00") })
+  expect delivery.sent_after(4999ms) == "show 1, sound 1"
   expect delivery.sent_after(5s) == ""
 }

@@ -41,6 +41,19 @@ pub type Race {
       if @has_refusal(id) { (old self).has_refusal(id) }
     }
   }
+  // Only an answer counts as a confirmation, so each new signal begins with none.
+  claim every method {
+    if @delivery is some(after) and @last_number != old @last_number {
+      after.flags.attempts == 0 and after.horn.attempts == 0
+    }
+  }
+  claim every method except [hear] {
+    if @delivery is some(after) and @last_number == old @last_number {
+      old @delivery is some(before)
+        and after.flags.is_done == before.flags.is_done
+        and after.horn.is_done == before.horn.is_done
+    }
+  }
   // Only a start gives any more time for a recall.
   claim every method except [hear] {
     if @countdown.recall_deadline() is some(until) {
@@ -69,6 +82,7 @@ pub fn Race.new(take starts: Schedule) -> Race {
   claim result.countdown.schedule == starts
   claim result.countdown.started == 0 and result.countdown.delay == 0s
   claim result.countdown.signal() is some(first) and first.meaning is :warning(_)
+  claim result.delivery is some(first) and first.flags.attempts == 0 and first.horn.attempts == 0
 
   plan = Countdown.new(starts)
   Race { delivery: delivery_for(plan, 1), countdown: plan, last_number: 1 }
@@ -87,6 +101,11 @@ pub fn Race.next_message(edit self, now: Time) -> Message? {
     @countdown.signal() is some(signal)
       and carries(message, @last_number, signal)
       and is_on_time(signal, now)
+  }
+
+  // From its time until its deadline, a signal isn't held back from either controller.
+  claim if old @delivery is some(before) and is_on_time(before.signal, now) and before.is_unsent() {
+    result is not none
   }
 
   // The horn is told to sound only if it has refused every earlier attempt at this signal.
@@ -138,11 +157,18 @@ pub fn Race.hear(edit self, answer: Answer, now: Time) -> Signal? {
     @countdown.recall_deadline() == old @countdown.recall_deadline()
   }
 
-  // A confirmation takes both controllers: this one now, and the other earlier.
-  claim if result is not none and old @delivery is some(before) {
-    answer.outcome == :done
-      and answer.id.signal == before.number
-      and if answer.from == :horn { before.flags.is_done } else { before.horn.is_done }
+  // It's confirmed exactly when both controllers have said so, and neither is ever taken on trust.
+  claim if old @delivery is some(before) {
+    has_flags = before.flags.is_done or before.is_confirmed_by(:flags, answer, now)
+    has_horn = before.horn.is_done or before.is_confirmed_by(:horn, answer, now)
+    if has_flags and has_horn {
+      result is not none
+    } else {
+      result is none
+        and @delivery is some(after)
+        and after.flags.is_done == has_flags
+        and after.horn.is_done == has_horn
+    }
   }
 
   // No answer makes it forget that the horn was told to sound.
@@ -254,6 +280,12 @@ fn Race.halt(edit self, now: Time) -> Bool {
 
 // When there will next be something to do, unless an order or an answer comes first.
 pub fn Race.wake_time(self) -> Moment? {
+  // It's no later than the signal's time, or once that has been sent, than its deadline.
+  claim if @delivery is some(current) {
+    result is some(wake)
+      and wake <= if current.is_unsent() { current.signal.due } else { current.signal.deadline() }
+  }
+
   if @delivery is some(current) { current.wake_time() } else { @countdown.end() }
 }
 

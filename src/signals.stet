@@ -38,8 +38,11 @@ pub fn Signal.sound(self) -> Sound {
 
 // From this time on, the signal is too late to be trusted.
 pub fn Signal.deadline(self) -> Moment {
-  claim result <= @due + 5s
-  claim if @meaning is not :postponement | :recall(_) { result == @due + 1s }
+  claim if @meaning is :postponement | :recall(_) {
+    result == @due + 5s
+  } else {
+    result == @due + 1s
+  }
 
   // Nobody sets a watch by these two, and the horn may first have to finish another blast.
   @due + if @meaning is :postponement | :recall(_) { 5s } else { 1s }
