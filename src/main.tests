@@ -26,10 +26,19 @@ fn with_schedule(text: Str, scene: fn()) {
 }
 
 // Laser's warning is at 09:00:10, and its start is Finn's warning.
-fn with_timer(scene: fn(HostProcess)) {
+fn with_program(program: concurrent fn() -> u8, scene: fn(HostProcess)) {
   sim.set_max_delay(0ms)
-  with_schedule("Laser 09:05:10\nFinn 09:10:10", () => scene(start_command("starts {addresses}")))
+  scenarios.run(
+    program,
+    autostart: false,
+    settings: ["TZ=UTC"],
+    files: [("starts", "Laser 09:05:10\nFinn 09:10:10")],
+    beside: fake_controllers.serve,
+    () => scene(start_command("starts {addresses}")),
+  )
 }
+
+fn with_timer(scene: fn(HostProcess)) { with_program(main, scene) }
 
 fn wait_until(time_of_day: Str) {
   // A `wait` of over ten minutes moves in jumps, which would make the signals late.
@@ -322,19 +331,8 @@ fn main_with_full_buffer() -> u8 {
   with Udp = FullBuffer {} { main() }
 }
 
-fn with_stalled_writes(scene: fn(HostProcess)) {
-  sim.set_max_delay(0ms)
-  scenarios.run(
-    main_with_full_buffer,
-    autostart: false,
-    settings: ["TZ=UTC"],
-    files: [("starts", "Laser 09:05:10")],
-    () => scene(start_command("starts {addresses}")),
-  )
-}
-
 test "writes that stall keep an order waiting for at most 200 ms" {
-  with_stalled_writes(timer => {
+  with_program(main_with_full_buffer, timer => {
     wait_until("09:00:10.001")
     wait(each(0..10) * 100ms)
     timer.type_text("postpone\n")
@@ -344,7 +342,7 @@ test "writes that stall keep an order waiting for at most 200 ms" {
 }
 
 test "writes that stall don't hold up the alert" {
-  with_stalled_writes(timer => {
+  with_program(main_with_full_buffer, timer => {
     wait_until("09:00:11.002")
     expect last_line(timer.stdout())
       == "09:00:11 ALERT: warning for Laser: neither controller confirmed it in time. {halted}"
@@ -388,6 +386,21 @@ test "a postponement that was accepted before a stop is still signaled" {
   })
 }
 
+test "a recall that was accepted before a stop is still signaled" {
+  with_timer(timer => {
+    wait_until("09:05:20")
+    Boat.set(:horn, :busy)
+    timer.type_text("recall\n")
+    wait(100ms)
+    ask_to_stop(timer, each(StopRequest.all))
+    wait(4s)
+    Boat.set(:horn, :prompt)
+    expect timer.wait_for_exit(300ms) == 0
+    expect last_line(done_by(:flags)) == "09:05:20 show first-substitute"
+    expect last_line(done_by(:horn)) == "09:05:24 sound two"
+  })
+}
+
 test "a dead controller holds up a stop for at most 5 seconds" {
   with_timer(timer => {
     Boat.set(:horn, :deaf)
@@ -418,6 +431,69 @@ test "a countdown doesn't go on without the officer's display" {
     expect timer.wait_for_exit(11s) == 1  // It finds out when it reports the warning.
     expect done_by(:horn) == "09:00:10 sound one"
   })
+}
+
+// A display that takes this long over each write.
+data SlowDisplay { delay: Duration }
+
+SlowDisplay is Stdout {
+  forward write, flush
+
+  fn write_unbuffered(self, data: [u8], more_ms: Int) -> Stdout.write_unbuffered {
+    if tasks.sleep(@delay) is not :woke { return :canceled }
+    Stdout.write_unbuffered(data, more_ms)
+  }
+}
+
+fn main_with_display_delay(delay: Duration) -> u8 {
+  with Stdout = SlowDisplay { delay } { main() }
+}
+
+test "a stalled display holds up no signal or order, and a stop for only 2 seconds" {
+  with_program(
+    () => main_with_display_delay(forever),
+    timer => {
+      wait_until("09:00:20")
+      timer.type_text("postpone\nquit\n")
+      expect timer.wait_for_exit(2100ms) == 1
+      expect done_by(:horn) == "09:00:10 sound one\n09:00:20 sound two"
+      expect timer.stderr() == "rolling-start: output was lost\n"
+    },
+  )
+}
+
+test "a slow display still gets the last lines" {
+  with_program(
+    () => main_with_display_delay(1500ms),
+    timer => {
+      wait_until("09:00:05")
+      timer.type_text("quit\n")
+      expect timer.wait_for_exit(2s) == 0
+      expect last_line(timer.stdout()) == "09:00:05 {wording.stopped_early}"
+    },
+  )
+}
+
+// A terminal that has hung up.
+data BrokenInput {}
+
+BrokenInput is Stdin {
+  forward read_into, open_file, stat_file
+
+  fn read(self, _max_bytes: Int) -> Stdin.read { :failed(:other) }
+}
+
+test "a countdown doesn't go on if orders can't be read" {
+  with_program(
+    () => {
+      with Stdin = BrokenInput {} { main() }
+    },
+    timer => {
+      expect timer.wait_for_exit(100ms) == 1
+      expect timer.stderr() == "rolling-start: orders can't be read\n"
+      expect Boat.received().is_empty()
+    },
+  )
 }
 
 test "controllers that aren't there halt the countdown" {
