@@ -135,6 +135,17 @@ test "a start that wasn't confirmed doesn't count, and its fleet can be recalled
   expect countdown.signal()?.meaning == :recall("Finn")
 }
 
+test "a fleet whose last minute is interrupted can be recalled only if its start had come" {
+  var countdown = after_signals(3)
+  (now, has_come) = each((at("10:59:59.999"), false), (at("11:00:00"), true))
+  if each(true, false) { countdown.halt(now) } else { countdown.postpone(now) }
+  if has_come {
+    expect countdown.recall(at("11:00:30")) succeeds
+  } else {
+    expect countdown.recall(at("11:00:30")) fails :nobody_to_recall
+  }
+}
+
 test "the last fleet can be recalled until the end" {
   var countdown = after_signals(11)
   expect countdown.end() == at("11:22:00")

@@ -205,6 +205,30 @@ test "orders that make no sense are refused, and the countdown goes on" {
   })
 }
 
+test "the officer is told where things stand, and asking changes nothing" {
+  with_timer(timer => {
+    wait_until("09:10:20")
+    timer.type_text("status\npostpone\nrecall\nstatus\n")
+    wait_until("09:10:29.500")
+    timer.type_text("status\npostpone\nrecall\nresume\n")
+    wait_until("09:10:29.900")
+    expect timer.stdout().ends_with("""
+      09:10:20 all fleets have started, and the last can still be recalled
+      09:10:20 refused: all fleets have started
+      09:10:20 accepted: recall
+      09:10:20 signaling the recall
+      09:10:20 signal: general recall for Finn
+      09:10:20 waiting for resume, with Finn next
+      09:10:29 waiting for resume, with Finn next
+      09:10:29 refused: the countdown is already stopped
+      09:10:29 refused: the countdown is already stopped
+      09:10:29 accepted: resume
+      09:10:29 starts: Finn 09:16:30
+
+      """)
+  })
+}
+
 test "after a halt, the officer postpones and then resumes" {
   with_timer(timer => {
     Boat.set(:flags, :deaf)
@@ -242,6 +266,30 @@ test "a jump of the clock halts the countdown, and doesn't shorten or stretch it
     expect last_line(timer.stdout()).ends_with("ALERT: the clock jumped {words}. {halted}")
     wait(6m)
     expect done_by(:horn) == "09:00:10 sound one"
+  })
+}
+
+test "a jump of the clock during a postponement is reported at once, and halts nothing" {
+  with_timer(timer => {
+    timer.type_text("postpone\n")
+    wait_until("09:00:30.500")
+    move_clock(1h)
+    wait(1s)
+    expect last_line(timer.stdout()) == "10:00:31 ALERT: the clock jumped forward by 3600.0 s."
+    timer.type_text("resume\n")
+    wait(100ms)
+    expect last_line(timer.stdout()) == "10:00:31 starts: Laser 10:06:32, Finn 10:11:32"
+  })
+}
+
+test "a fleet can't be recalled from a start that the clock jumped over" {
+  with_timer(timer => {
+    wait_until("09:05:00")
+    move_clock(20s)
+    wait(2s)
+    timer.type_text("recall\n")
+    wait(100ms)
+    expect last_line(timer.stdout()) == "09:05:22 refused: no fleet has just started"
   })
 }
 
@@ -296,10 +344,10 @@ test "a clock that's set back leaves the last fleet its 2 minutes, and no more" 
 test "a small correction of the clock leaves the minutes exact" {
   with_timer(timer => {
     wait_until("09:00:30")
-    move_clock(400ms)
-    wait_until("09:01:10.350")
+    move_clock(each(400ms, -400ms))
+    wait(39_950ms)
     expect last_line(timer.stdout()) == "09:00:10 signal: warning for Laser"
-    wait_until("09:01:10.450")
+    wait(100ms)
     expect last_line(timer.stdout()) == "09:01:10 signal: preparatory for Laser"
   })
 }
@@ -523,6 +571,58 @@ test "a schedule that's missing or wrong is refused" {
       stderr: "rolling-start: line 2 of the schedule: "
         + "a start has to be at least 5 minutes after the one above it\n",
     }
+  })
+}
+
+data NoRoute { to: net.Port }
+
+NoRoute is Udp {
+  forward listen, connect_public, write, write_all, send, send_public
+  forward receive, receive_now, reply, reply_all, close
+
+  fn connect(self, host: net.Host, port: net.Port) -> Udp.connect {
+    if port == @to { :denied } else { Udp.connect(host, port) }
+  }
+}
+
+fn main_without_route(to: net.Port) -> u8 {
+  with Udp = NoRoute { to } { main() }
+}
+
+test "an address that can't be reached is refused" {
+  (name, port) = each(("flags", net.Port(7001)), ("horn", net.Port(7002)))
+  with_program(
+    () => main_without_route(port),
+    timer => {
+      expect timer.wait_for_exit(1s) == 2
+      expect timer.stderr() == "rolling-start: can't reach the address given for --{name}\n"
+    },
+  )
+}
+
+test "the schedule and the display are in local time" {
+  scenarios.run(
+    main,
+    autostart: false,
+    settings: ["TZ=CET-1"],
+    files: [("starts", "Laser 10:05:10")],
+    beside: fake_controllers.serve,
+    () => {
+      timer = start_command("starts {addresses}")
+      wait_until("09:00:11")
+      expect done_by(:horn) == "09:00:10 sound one"
+      expect last_line(timer.stdout()) == "10:00:10 signal: warning for Laser"
+    },
+  )
+}
+
+test "the horn doesn't take a new run's signal for a repeat of an earlier run's" {
+  with_timer(timer => {
+    timer.type_text("postpone\nquit\n")
+    expect timer.wait_for_exit(1s) == 0
+    wait_until("09:00:05")
+    expect run_command("starts {addresses}", input: "postpone\n").exit_code == 0
+    expect done_by(:horn) == "09:00:00 sound two\n09:00:05 sound two"
   })
 }
 

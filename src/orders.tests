@@ -10,3 +10,12 @@ test "a line that only resembles an order isn't obeyed, and doesn't hide the nex
   line = each("recall later", "postpon", "x".repeat(5000) + "recall")
   expect reader.add(concat([line, "\nresume\n"])) == [:unknown, :order(:resume)]
 }
+
+test "no order is lost, however the input is cut up" (picks: List<u8>, piece_size: u8) {
+  words = ["postpone", "recall", "resume", "status", "quit"]
+  requests: List<Request> = [:order(:postpone), :order(:recall), :order(:resume), :status, :quit]
+  text = picks.map(pick => "{words[pick % 5]}\n").join("")
+  var reader = Reader.new(), found = List<Request>()
+  for piece in text.bytes.chunks(Int(piece_size) + 1) { found.append(reader.add(copy piece)) }
+  expect found == picks.map(pick => requests[pick % 5])
+}
