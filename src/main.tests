@@ -6,8 +6,10 @@ import tasks
 import server/scenarios {
   CommandResult, HostProcess, main_host, move_clock, run_command, start_command, wait,
 }
-import ./fake_controllers { Boat, Equipment, Received, addresses, done_by }
+import ./delivery { Controller }
+import ./fake_controllers { Behavior, Boat, Equipment, Received, addresses, done_by }
 import ./helpers { at }
+import ./race { Order }
 import ./wording
 
 with scenarios, Boat = Equipment {}
@@ -88,7 +90,7 @@ test "two fleets start on time, and then the program ends" {
 
 test "a horn whose answer is slow or lost sounds once, and the countdown goes on" {
   with_timer(timer => {
-    Boat.set(:horn, each(fake_controllers.Behavior.slow(900ms), :mute, :busy))
+    Boat.set(:horn, each(Behavior.slow(900ms), :mute, :busy))
     wait_until("09:00:10.400")
     Boat.set(:horn, :prompt)
     wait_until("09:01:11")
@@ -111,7 +113,7 @@ test "flags that miss a message are told again" {
 
 test "a horn that confirms too late or never halts the countdown, and sounds only once" {
   with_timer(timer => {
-    Boat.set(:horn, each(fake_controllers.Behavior.slow(1100ms), :mute))
+    Boat.set(:horn, each(Behavior.slow(1100ms), :mute))
     wait_until("09:06:00")
     expect done_by(:horn) == "09:00:10 sound one"
     expect_no_signal_sounded_twice()
@@ -676,5 +678,133 @@ test "whatever fails, no signal is sounded twice, and no countdown follows a pos
     wait(70s)
     expect_no_signal_sounded_twice()
     expect not done_by(:flags).contains("class=Laser P")
+  })
+}
+
+test "a day of eight fleets has every signal, though the sixth is recalled" {
+  sim.set_max_delay(0ms)
+  lines = List.filled_by(8, i => "F{i} 09:{(5 + 5 * i).zero_pad(2)}:10")
+  with_schedule(lines.join("\n"), () => {
+    timer = start_command("starts {addresses}")
+    wait_until("09:30:20")
+    timer.type_text("recall\n")
+    wait_until("09:34:09.500")
+    timer.type_text("resume\n")
+    wait_until("09:52:11")
+    expect timer.exit_code() == 0
+
+    // Each countdown is a fleet and the minute of its warning.
+    var flags = List<Text>()
+    for (fleet, minute) in [
+      (0, 0),
+      (1, 5),
+      (2, 10),
+      (3, 15),
+      (4, 20),
+      (5, 25),
+      (5, 35),
+      (6, 40),
+      (7, 45),
+    ] {
+      if minute == 35 {
+        flags.append(["09:30:10 show class=F6", "09:30:20 show first-substitute", "09:34:10 show"])
+      }
+
+      for (later, p) in [(0, ""), (1, " P"), (4, "")] {
+        flags.push("09:{(minute + later).zero_pad(2)}:10 show class=F{fleet}{p}")
+      }
+    }
+
+    flags.push("09:50:10 show")
+    expect done_by(:flags) == flags.join("\n")
+    expect done_by(:horn).lines().map(line => line[..8]) == flags.map(line => line[..8])
+  })
+}
+
+// Whole minutes keep a generated day close to the times at which signals are under way.
+type Happening = minutes(Minutes) | instant(u8) | order(Order) | trouble(Controller, Trouble)
+type Happenings = List<Happening> where it.size <= 24
+type Minutes = Int where 1 <= it <= 4
+
+table Trouble | behavior: Behavior {
+  over        | :prompt
+  slow        | :slow(600ms)
+  late        | :slow(1100ms)
+  mute        | :mute
+  busy        | :busy
+  deaf        | :deaf
+}
+
+// What the flags were asked to show, with one message for each signal.
+fn first_requests() -> List<Received> {
+  Boat.received().filter(message => message.by == :flags and message.id.ends_with(".1"))
+}
+
+fn is_stop_flag(message: Received) -> Bool { message.words is "show AP" | "show first-substitute" }
+
+fn expect_no_stale_message() {
+  requests = first_requests()
+  for message in Boat.received() {
+    // It belongs to the latest signal to have begun, and that one's time isn't up.
+    own = requests.first_where(first => signal_number(first) == signal_number(message))
+      else panic("every signal has flags")
+    expect message.at - own.at < if is_stop_flag(own) { 5s } else { 1s }
+    expect requests.all(
+      other => signal_number(other) <= signal_number(own) or other.at >= message.at
+    )
+  }
+
+  // Only lowering it, or another stop, may follow the flag of a postponement or a recall.
+  for i in 1..requests.size {
+    if is_stop_flag(requests[i - 1]) {
+      expect is_stop_flag(requests[i]) or requests[i].words == "show"
+    }
+  }
+}
+
+fn expect_alert_if_halted(timer: HostProcess) {
+  display = timer.stdout()
+  news = display.lines().last_where(line => not line.contains(" refused: ")) else ""
+  timer.type_text("status\n")
+  wait(1ms)
+  expect timer.stdout().contains(" halted, with ") == news.contains(" ALERT: ")
+}
+
+test "whatever the officer and the controllers do, the rules hold and the day can be finished" (
+  happenings: Happenings,
+) {
+  set_time_limit(120s)
+  with_timer(timer => {
+    wait_until("09:00:09.900")
+    for happening in happenings {
+      if timer.exit_code() is not none { break }
+      match happening {
+        :minutes(count) => wait(count * 1m)
+        :instant(length) => wait(Int(length) * 4ms)
+        :order(order) => timer.type_text("{order.name}\n")
+        :trouble(controller, trouble) => Boat.set(controller, trouble.behavior)
+      }
+    }
+
+    for controller in Controller.all { Boat.set(controller, :prompt) }
+    wait(6s)
+    if timer.exit_code() is none { expect_alert_if_halted(timer) }
+    for order in ["postpone", "resume"] {
+      if timer.exit_code() is none { timer.type_text("{order}\n") }
+      wait(1s)
+    }
+
+    expect timer.wait_for_exit(15m) == 0
+    expect_no_signal_sounded_twice()
+    expect_no_stale_message()
+    expect timer.stdout().count(" signal: ") <= done_by(:horn).lines().size
+
+    // The last fleet had its whole countdown, to the second.
+    countdown = first_requests().last_items(4)
+    expect countdown.map(message => (countdown[3].at - message.at + 500ms).seconds())
+      == [300, 240, 60, 0]
+    expect countdown.map(message => message.words)
+      == ["show class=Finn", "show class=Finn P", "show class=Finn", "show"]
+    expect timer.stdout().count("signal: start for Laser") >= 1
   })
 }
