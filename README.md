@@ -63,17 +63,36 @@ A network can repeat and reorder datagrams, which the program can't prevent. So 
 Messages aren't authenticated, so keep the controllers on a private network.
 
 ## What's proved
-These hold for any orders, answers and times that reach the program's rules, in src/race.stet and the modules that it uses.
-- Every message belongs to the countdown's current signal, and is released no earlier than its time and before its deadline. The program sends no other datagram.
-- A running countdown can always be postponed. From an accepted postponement or recall until `resume`, the only flags asked for are AP and the First Substitute, and the only sound is two blasts. Nothing but `resume` sets a stopped countdown going, and it starts from the top.
-- For one signal, the horn is told to sound again only if it answered `busy` to the last attempt.
-- The countdown moves on only when both controllers have confirmed its signal in time. A check at or after the deadline halts it.
-- A fleet's signals come in the right order, at 5, 4, 1 and 0 minutes.
+These hold for any orders, answers and times.
+
+**What's sent,** over a whole run (src/main.stet, src/runner.stet and src/controllers.stet):
+- Each datagram is a message that the rules have just released, written once, to its own controller's socket. No order, answer or halt comes in between, and the program sends nothing else.
+- Once an order is accepted, no message of an earlier signal is sent.
+- The horn is told to sound again for a signal only if it has answered `busy` to every earlier attempt.
+- Every order that's obeyed was read from the officer's input, and every answer that counts came from that controller's socket.
+- Nothing is sent, confirmed or obeyed without a check for a jump of the clock since the loop last waited. A jump halts any signal that's waiting or under way.
+- A send waits for at most 100 ms, and no longer than its message had left. This rests on Stet's model of waits.
+- Once the loop has read `quit`, the end of input or a signal such as Ctrl-C, it obeys no order, and sends only a postponement or a recall.
+
+**The rules,** for each event (src/race.stet and the modules that it uses):
+- Every message belongs to the countdown's current signal, and is released no earlier than its time and before its deadline. Between those times, neither controller's first message is held back.
+- A running or halted countdown can always be postponed. From a postponement, a recall or a halt until `resume`, the only flags asked for are AP and the First Substitute, and the only sound is two blasts. Nothing but `resume` sets a stopped countdown going, and it starts from the top.
+- A signal is made exactly when both controllers have confirmed it in time. A check at or after the deadline halts the countdown.
+- The countdown then moves on by one signal, so a fleet's signals come in the right order, at 5, 4, 1 and 0 minutes.
 - Fleets start in order and none is skipped. Those still to start keep their scheduled gaps, and none is early.
+- A recall brings back the last fleet whose start was confirmed, for 2 minutes and no longer, even if the clock is set back. The day isn't over before then.
+
+**Where the proofs stop.**
+- "On time" is by the clock as it was last read. A machine that stalls between that reading and the write still sends the datagram, and the network can delay one.
+- They're about messages, and not their text, or what a controller does. One that breaks the protocol can sound twice.
+- They don't say that the loop ever wakes, or that a request to stop ever ends it.
 
 ## What's only tested
-- Which flags and sound each countdown signal has, which fleet a recall brings back, and the 2 minutes that it's allowed for.
-- Reading the schedule, orders and answers, and writing messages and alerts.
-- The event loop: that it wakes on time, checks the deadline, notices a clock jump and shuts down.
+- Which flags and sound each countdown signal has, when retries are made, and the recall of a fleet whose start wasn't confirmed.
+- Reading the command line, the schedule, orders and answers, writing messages, and counting time from the two clocks.
+- All that the officer is told, including the alert after a halt.
+- The event loop: that it wakes on time, checks the deadline, passes on every order and answer, and shuts down within seconds.
 
-src/race.tests compares generated days with a plain model. src/main.tests plays the officer, the clock and the controllers on a simulated machine, with network faults. test/live.py uses real sockets and signals, and slow/whole_start.py times a whole countdown.
+src/race.tests compares generated days of any number of fleets with a plain model. src/main.tests plays the officer, the clock and the controllers on a simulated machine, with generated days, network faults, and input and output that stall or fail. test/live.py uses real sockets and signals, and slow/whole_start.py times a whole countdown.
+
+At run time, the program checks that the clock's date is between 1970 and 9999, and panics if it isn't.

@@ -116,6 +116,7 @@ pub fn Race.next_message(edit self, now: Time) -> Message? {
       and (not sounds or before.horn.refusals == before.horn.attempts)
   }
 
+  // Each of those attempts has a new id.
   claim if result is some(message) and message.action is :sound(_) {
     @has_used(message.id) and not (old self).has_used(message.id)
   }
@@ -176,6 +177,7 @@ pub fn Race.hear(edit self, answer: Answer, now: Time) -> Signal? {
     @delivery is some(after) and after.horn.attempts == before.horn.attempts
   }
 
+  // An attempt counts as refused only when the horn says so.
   claim every id: Id {
     if @has_refusal(id) {
       (old self).has_refusal(id) or answer == Answer { from: :horn, id, outcome: :busy }
