@@ -89,7 +89,7 @@ These hold for any orders, answers and times.
 
 ## What's only tested
 - Which flags and sound each countdown signal has, when retries are made, and the recall of a fleet whose start wasn't confirmed.
-- Reading the command line, the schedule, orders and answers, writing messages, and counting time from the two clocks.
+- Reading the command line, the schedule, orders and answers, writing messages, counting time from the two clocks, and measuring a jump.
 - All that the officer is told, including the alert after a halt.
 - The event loop: that it wakes on time, checks the deadline, passes on every order and answer, and shuts down within seconds.
 

@@ -43,7 +43,7 @@ fn Controllers.socket(self, controller: Controller) -> net.SocketId {
 pub fn Controllers.send(self, message: Message, now: Moment) {
   // It makes one datagram of the message, and sends that to the message's own controller.
   claim Udp.write.calls.size == 1
-  claim never uses Udp except [Udp.write]
+  claim never uses network except [Udp.write]
   claim before Udp.write(socket, bytes) {
     socket == (if message.to == :horn { @horn.id() } else { @flags.id() })
       and bytes == encode(@run, message).bytes
@@ -59,6 +59,10 @@ pub fn Controllers.send(self, message: Message, now: Moment) {
 
 // Waits for one datagram. Returns none if it isn't an answer, or if the wait is canceled.
 pub fn Controllers.receive(self, from: Controller) -> Answer? {
+  claim before Udp.receive(socket, _, _) {
+    socket == if from == :horn { @horn.id() } else { @flags.id() }
+  }
+
   var datagram = List<u8>()
   match Udp.receive(@socket(from), edit datagram, max_answer_bytes) {
     :ok(_, _) => decode(@run, from, datagram)

@@ -71,7 +71,7 @@ spec fn is_checked(now: Moment) -> Bool {
 claim never uses Controllers.send except [runner.Runner.send_what_is_due]
 claim never uses Race.obey except [runner.Runner.obey]
 
-claim never uses Udp except [Udp.connect, Udp.receive, Controllers.send]
+claim never uses network except [Udp.connect, Udp.receive, Controllers.send]
 
 // Times the flag and horn signals for a series of sailing race starts.
 data Options {
