@@ -71,7 +71,7 @@ These hold for any orders, answers and times.
 - The horn is told to sound again for a signal only if it has answered `busy` to every earlier attempt.
 - Every order that's obeyed was read from the officer's input, and every answer that counts came from that controller's socket.
 - Nothing is sent, confirmed or obeyed without a check for a jump of the clock since the loop last waited. A jump halts any signal that's waiting or under way.
-- A send waits for at most 100 ms, and no longer than its message had left. This rests on Stet's model of waits.
+- Each write is given a time limit of at most 100 ms, and no more than its message had left. That it keeps to the limit is only tested.
 - Once the loop has read `quit`, the end of input or a signal such as Ctrl-C, it obeys no order, and sends only a postponement or a recall.
 
 **The rules,** for each event (src/race.stet and the modules that it uses):

@@ -3,7 +3,6 @@
 // It uses UDP because a datagram is sent at once or not at all. With TCP, the system would go on
 // resending a signal after the officer had abandoned it.
 import clock
-import cost
 import net
 import settings
 import tasks
@@ -50,10 +49,16 @@ pub fn Controllers.send(self, message: Message, now: Moment) {
   }
 
   // It keeps the officer waiting only briefly, and gives up by the message's deadline.
-  claim cost.wait_time() <= 100ms
-  claim cost.wait_time() <= max(message.deadline - now, 0s)
+  claim never uses tasks except [Controllers.write_within]
+  claim never uses Udp.write except [Controllers.write_within]
+  claim before Controllers.write_within(_, time_limit, _) {
+    time_limit <= 100ms and time_limit <= message.deadline - now
+  }
 
-  time_limit = min(max_write_time, message.deadline - now)
+  @write_within(min(max_write_time, message.deadline - now), message)
+}
+
+fn Controllers.write_within(self, time_limit: Duration, message: Message) {
   _ = tasks.limit_waits(time_limit, () => Udp.write(@socket(message.to), encode(@run, message)))
 }
 

@@ -1,6 +1,5 @@
 // The event loop. It waits for the clock, both controllers and the officer at once, and passes what
 // happens to the Race. Only this loop sends signals.
-import cost
 import sockets
 import tasks
 import zone
@@ -25,8 +24,6 @@ type Runner {
   orders: orders.Reader,
   stop_reason: Ending? = none,
 }
-  // No other wait can make a time stale, or keep the officer from being heard.
-  claim every method except [send_what_is_due, handle_next_events] { cost.wait_time() == 0s }
   claim every method { is_faithful(old @race, @race) }
   // A stopped countdown stays stopped until a `resume` is accepted.
   claim every method {
@@ -108,6 +105,7 @@ fn Runner.send_what_is_due(edit self, links: Controllers) {
     old @stop_reason is none or message.announces_stop()
   }
 
+  // No other wait can make a time stale, or keep the officer from being heard.
   claim never uses tasks except [Controllers.send, Display]
 
   loop {
@@ -163,6 +161,8 @@ fn Runner.read_input(self) -> Stdin.read {
 fn Runner.stop(edit self, reason: Ending) { @stop_reason = @stop_reason else reason }
 
 fn Runner.hear(edit self, answer: Answer) {
+  claim never uses tasks except [Display]
+
   now = @checked_time()
   made = @race.hear(answer, now) else return
   @tell("signal: {wording.signal_name(made.meaning)}")
@@ -170,6 +170,7 @@ fn Runner.hear(edit self, answer: Answer) {
 }
 
 fn Runner.handle(edit self, request: orders.Request) {
+  claim never uses tasks except [Display]
   claim if request == :quit { @stop_reason is not none }
 
   if @stop_reason is not none { return }
