@@ -1,5 +1,5 @@
-// Flag and horn controllers on the simulated network. As the protocol asks, the horn acts on an id
-// only once, since the network may deliver a datagram twice. Each new id sounds it again.
+// Flag and horn controllers on the simulated network. As the protocol asks, each acts on an id only
+// once, since the network may deliver a datagram twice. Each new id sounds the horn again.
 import net
 import tasks
 import zone
@@ -23,7 +23,8 @@ pub data Equipment {
   flags: Behavior = :prompt,
   horn: Behavior = :prompt,
   log: List<Received> = [],
-  outcomes: Map<Text, Bool> = Map(),  // Whether the horn sounded, for each id that it has had.
+  // Whether it acted, for each id that it has had.
+  outcomes: Map<(Controller, Text), Bool> = Map(),
 }
 
 pub fn Equipment.set(edit self, controller: Controller, behavior: Behavior) {
@@ -38,12 +39,13 @@ pub fn Equipment.received(self) -> List<Received> { @log }
 pub fn Equipment.receive(edit self, by: Controller, text: Text, at: Moment) -> Reply? {
   (id, some(words)) = text.trim().cut(' ') else panic("a message has an id and a command")
   behavior = if by == :flags { @flags } else { @horn }
-  is_repeat = words == "check" or (by == :horn and @outcomes.has(id))
-  was_done = not is_repeat and behavior is not :busy | :deaf
+  is_new_command =
+    words.starts_with(if by == :flags { "show" } else { "sound" }) and not @outcomes.has((by, id))
+  was_done = is_new_command and behavior is not :busy | :deaf
   @log.push(Received { at, by, id, words, was_done })
   if behavior is :deaf { return none }
-  if by == :horn and not is_repeat { @outcomes[id] = was_done }
-  is_done = if is_repeat { try @outcomes.get(id) } else { was_done }
+  if is_new_command { @outcomes[(by, id)] = was_done }
+  is_done = try @outcomes.get((by, id))
   if behavior is :mute { return none }
   Reply {
     text: "{id} {if is_done { "done" } else { "busy" }}",

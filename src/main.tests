@@ -554,6 +554,16 @@ test "controllers that aren't there halt the countdown" {
   })
 }
 
+test "one controller that's given for both addresses can't confirm the other's part" {
+  with_schedule("Laser 09:05:10", () => {
+    (port, missing) = each((7001, "horn"), (7002, "flags"))
+    timer = start_command("starts --flags 127.0.0.1:{port} --horn 127.0.0.1:{port}")
+    wait_until("09:00:12")
+    expect last_line(timer.stdout())
+      == "09:00:11 ALERT: warning for Laser: the {missing} didn't confirm it in time. {halted}"
+  })
+}
+
 test "a countdown that should already have begun isn't joined halfway" {
   with_schedule("Laser 09:03\nFinn 2027-03-02T09:00:00Z", () => {
     timer = start_command("starts {addresses}")
