@@ -772,6 +772,15 @@ fn expect_no_stale_message() {
   }
 }
 
+// A controller answers by the id alone, so its answer is only true if no id has two meanings.
+fn expect_each_id_means_one_thing() {
+  var meanings = Map<Text, (Controller, Text)>()
+  for message in Boat.received() {
+    (controller, command) = meanings.get_or_insert(message.id, (message.by, message.words))
+    expect message.by == controller and (message.words == command or message.words == "check")
+  }
+}
+
 fn expect_alert_if_halted(timer: HostProcess) {
   display = timer.stdout()
   news = display.lines().last_where(line => not line.contains(" refused: ")) else ""
@@ -807,6 +816,7 @@ test "whatever the officer and the controllers do, the rules hold and the day ca
     expect timer.wait_for_exit(15m) == 0
     expect_no_signal_sounded_twice()
     expect_no_stale_message()
+    expect_each_id_means_one_thing()
     expect timer.stdout().count(" signal: ") <= done_by(:horn).lines().size
 
     // The last fleet had its whole countdown, to the second.
