@@ -46,11 +46,11 @@ If both controllers haven't confirmed a signal within 1 second of its time (5 fo
 The program ends 2 minutes after the last start. It exits with 0 then or when it's asked to stop, with 1 if its input or output fails, and with 2 if it can't start. It saves nothing, so before you run it again, take the fleets that have started out of the schedule.
 
 ## Controllers
-Each message is one UDP datagram, with an id, a command and a newline. An id is `RUN.SIGNAL.ATTEMPT`, where RUN is random for each run of the program, and the two numbers count up.
+Each message is one UDP datagram, with an id, a command and a newline. An id is `RUN.SIGNAL.ATTEMPT`, where RUN is random for each run of the program and differs between the two controllers, and the two numbers count up.
 
 | To | Example | Meaning |
 |-|-|-|
-| flags | `5f3a09c1.2.1 show class=Laser P` | Fly exactly these flags, which may be none. The others are `AP` and `first-substitute`. |
+| flags | `5f3a09c0.2.1 show class=Laser P` | Fly exactly these flags, which may be none. The others are `AP` and `first-substitute`. |
 | horn | `5f3a09c1.2.1 sound one` | Sound `one`, `long` or `two`. |
 | horn | `5f3a09c1.2.1 check` | Repeat your answer to this id. If you have none, say nothing. |
 

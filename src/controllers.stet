@@ -18,7 +18,7 @@ const max_write_time = 100ms
 pub type Controllers {
   flags: net.Socket,
   horn: net.Socket,
-  run: Text,  // This starts every id, so that a controller can tell this run from an earlier one.
+  run_number: u32,  // This is random, so that a controller can tell this run from an earlier one.
 }
 
 pub data Unreachable { controller: Controller }
@@ -27,7 +27,7 @@ pub fn Controllers.open(flags: settings.Peer, horn: settings.Peer) -> Controller
   :ok(to_flags) = take Udp.connect(flags.host, flags.port)
     else fail Unreachable { controller: :flags }
   :ok(to_horn) = take Udp.connect(horn.host, horn.port) else fail Unreachable { controller: :horn }
-  Controllers { flags: to_flags, horn: to_horn, run: clock.random_id(1 << 32).hex(8) }
+  Controllers { flags: to_flags, horn: to_horn, run_number: u32(clock.random_id(1 << 31)) }
 }
 
 fn Controllers.socket(self, controller: Controller) -> net.SocketId {
@@ -35,6 +35,12 @@ fn Controllers.socket(self, controller: Controller) -> net.SocketId {
     :flags => @flags.id()
     :horn => @horn.id()
   }
+}
+
+// The text that starts each of this controller's ids. It differs between the two, or one that got
+// the other's message would take it for a repeat of its own, and confirm it.
+fn Controllers.run(self, controller: Controller) -> Text {
+  (Int(@run_number) * 2 + Int(controller)).hex(8)
 }
 
 // A write that fails is like a datagram that's lost. It gets no answer, which leads to a retry or
@@ -45,7 +51,7 @@ pub fn Controllers.send(self, message: Message, now: Moment) {
   claim never uses network except [Udp.write]
   claim before Udp.write(socket, bytes) {
     socket == (if message.to == :horn { @horn.id() } else { @flags.id() })
-      and bytes == encode(@run, message).bytes
+      and bytes == encode(@run(message.to), message).bytes
   }
 
   // It keeps the officer waiting only briefly, and gives up by the message's deadline.
@@ -59,7 +65,8 @@ pub fn Controllers.send(self, message: Message, now: Moment) {
 }
 
 fn Controllers.write_within(self, time_limit: Duration, message: Message) {
-  _ = tasks.limit_waits(time_limit, () => Udp.write(@socket(message.to), encode(@run, message)))
+  text = encode(@run(message.to), message)
+  _ = tasks.limit_waits(time_limit, () => Udp.write(@socket(message.to), text))
 }
 
 // Waits for one datagram. Returns none if it isn't an answer, or if the wait is canceled.
@@ -70,7 +77,7 @@ pub fn Controllers.receive(self, from: Controller) -> Answer? {
 
   var datagram = List<u8>()
   match Udp.receive(@socket(from), edit datagram, max_answer_bytes) {
-    :ok(_, _) => decode(@run, from, datagram)
+    :ok(_, _) => decode(@run(from), from, datagram)
     :closed => panic("the sockets stay open for as long as Controllers holds them")
     // A refusal says that nothing was listening, but not for which message.
     :refused | :timed_out | :canceled | :malformed => none
