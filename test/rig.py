@@ -16,8 +16,8 @@ def time_limit(seconds):
 
 
 @contextlib.contextmanager
-def started(*command):
-    process = subprocess.Popen(command, stdin=subprocess.PIPE, stdout=subprocess.PIPE, text=True)
+def started(*command, stdin=subprocess.PIPE, stdout=subprocess.PIPE, stderr=None):
+    process = subprocess.Popen(command, stdin=stdin, stdout=stdout, stderr=stderr, text=True)
     try:
         yield process
     finally:
@@ -26,7 +26,7 @@ def started(*command):
 
 
 @contextlib.contextmanager
-def regatta(first_start, fleets=1):
+def regatta(first_start, fleets=1, **streams):
     """Yields the timer and both controllers. The first start is that many seconds from now."""
     controller = (sys.executable, CONTROLLER, "0")
     with started(*controller) as flags, started(*controller) as horn:
@@ -37,7 +37,7 @@ def regatta(first_start, fleets=1):
                 start = now + datetime.timedelta(seconds=first_start + 300 * i)
                 print(f"F{i} {start.isoformat()}", file=schedule)
         options = ("--flags", addresses[0], "--horn", addresses[1])
-        with started(os.environ["PROGRAM"], "starts", *options) as timer:
+        with started(os.environ["PROGRAM"], "starts", *options, **streams) as timer:
             yield timer, flags, horn
 
 
