@@ -71,6 +71,12 @@ spec fn is_checked(now: Moment) -> Bool {
 claim never uses Controllers.send except [runner.Runner.send_what_is_due]
 claim never uses Race.obey except [runner.Runner.obey]
 
+// These wait for their reader with no time limit, and can't be canceled. So they're only for a run
+// that doesn't start, which has no signal to hold up and no request to stop.
+claim never uses Log except [cannot_start, cli.report]
+claim never uses Stderr
+claim never uses Console except [cli.read, cli.report, io.write_stdout]
+
 claim never uses network except [Udp.connect, Udp.receive, Controllers.send]
 
 // Times the flag and horn signals for a series of sailing race starts.
