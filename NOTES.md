@@ -26,3 +26,4 @@
 - A fleet appears once in a schedule. Its name has at most 100 bytes, so that it fits in a datagram. A time of day that a change of the clocks skips or repeats is refused.
 - Orders may be in any case. Nothing typed after `quit` is obeyed.
 - A display that has stalled doesn't hold up signals or orders. One that has closed stops the program when it next has something to say.
+- When its input or output fails, the program says so on standard error as it ends. If that has stalled too, it gives up after a second, and only the exit code tells.

@@ -66,7 +66,7 @@ Messages aren't authenticated, so keep the controllers on a private network.
 These hold for any orders, answers and times.
 
 **What's sent,** over a whole run (src/main.stet, src/runner.stet and src/controllers.stet):
-- Each datagram is a message that the rules have just released, written once, to its own controller's socket. No order, answer or halt comes in between, and the program sends nothing else.
+- Each datagram is a message that the rules have just released, written once, to its own controller's socket. No order, answer or halt comes in between, and the program sends nothing else over the network.
 - Once an order is accepted, no message of an earlier signal is sent.
 - The horn is told to sound again for a signal only if it has answered `busy` to every earlier attempt.
 - Every order that's obeyed was read from the officer's input, and every answer that counts came from that controller's socket.
@@ -93,6 +93,6 @@ These hold for any orders, answers and times.
 - All that the officer is told, including the alert after a halt.
 - The event loop: that it wakes on time, checks the deadline, passes on every order and answer, and shuts down within seconds.
 
-src/race.tests compares generated days of any number of fleets with a plain model. src/main.tests plays the officer, the clock and the controllers on a simulated machine, with generated days, network faults, and input and output that stall or fail. test/live.py uses real sockets and signals, and slow/whole_start.py times a whole countdown.
+src/race.tests compares generated days of any number of fleets with a plain model. src/main.tests plays the officer, the clock and the controllers on a simulated machine, with generated days, network faults, and input and output that stall or fail. test/live.py uses real sockets and signals, test/streams.py a frozen terminal and broken pipes, and slow/whole_start.py times a whole countdown.
 
 At run time, the program checks that the clock's date is between 1970 and 9999, and panics if it isn't.

@@ -1,10 +1,15 @@
 // The officer's display, which is standard output. A task of its own writes it, so that a terminal
 // or a pipe that has stalled can't hold up a signal or an order.
+import exec
 import io
+import net
 import tasks
 
 // How long the last lines get to reach a slow reader.
 const flush_time = 2s
+
+// How long a line gets to reach standard error.
+const error_time = 1s
 
 const changed = tasks.Notify.new()
 
@@ -44,4 +49,14 @@ fn write_until_closed() {
     if text.is_empty() { return }
     io.write_stdout(text) catch _ { Display.lose() }
   }
+}
+
+// Prints a line on standard error, unless that has stalled, as it may have along with the display.
+pub fn try_print_error(line: Str) {
+  // A stream counts as the network, but this writes to nothing else.
+  claim never uses network except [Net.write]
+  claim before Net.write(to, _) { Exec.standard_stream(:error) returned :ok(to) }
+
+  :ok(stream) = Exec.standard_stream(:error) else return
+  _ = tasks.limit_waits(error_time, () => Net.write(stream, "{line}\n"))
 }

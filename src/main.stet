@@ -77,7 +77,12 @@ claim never uses Log except [cannot_start, cli.report]
 claim never uses Stderr
 claim never uses Console except [cli.read, cli.report, io.write_stdout]
 
-claim never uses network except [Udp.connect, Udp.receive, Controllers.send]
+claim never uses network except [
+  Udp.connect,
+  Udp.receive,
+  Controllers.send,
+  display.try_print_error,
+]
 
 // Times the flag and horn signals for a series of sailing race starts.
 data Options {
@@ -91,6 +96,11 @@ Options is cli.Cli {
 }
 
 fn cannot_start(reason: LogLine) -> u8 { io.report(2, "rolling-start: {reason}") }
+
+fn broke_down(reason: Str) -> u8 {
+  display.try_print_error("rolling-start: {reason}")
+  1
+}
 
 fn main() -> u8 {
   options = cli.read<Options>("rolling-start") catch e { return cli.report(e) }
@@ -109,8 +119,8 @@ fn main() -> u8 {
       display.while_writing(() => runner.run(starts, links, copy local, interrupts))
     })
 
-    if Display.is_lost() { return io.report(1, "rolling-start: output was lost") }
-    if ending is :input_lost { return io.report(1, "rolling-start: orders can't be read") }
+    if Display.is_lost() { return broke_down("output was lost") }
+    if ending is :input_lost { return broke_down("orders can't be read") }
   }
 
   0

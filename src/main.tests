@@ -470,7 +470,6 @@ test "it stops when the officer's display is gone, but signals a postponement fi
     Boat.set(:horn, :prompt)
     expect timer.wait_for_exit(1s) == 1
     expect done_by(:horn) == "09:00:03 sound two"
-    expect timer.stderr() == "rolling-start: output was lost\n"
   })
 }
 
@@ -507,7 +506,6 @@ test "a stalled display holds up no signal or order, and a stop for only 2 secon
       timer.type_text("postpone\nquit\n")
       expect timer.wait_for_exit(2100ms) == 1
       expect done_by(:horn) == "09:00:10 sound one\n09:00:20 sound two"
-      expect timer.stderr() == "rolling-start: output was lost\n"
     },
   )
 }
@@ -540,7 +538,6 @@ test "a countdown doesn't go on if orders can't be read" {
     },
     timer => {
       expect timer.wait_for_exit(100ms) == 1
-      expect timer.stderr() == "rolling-start: orders can't be read\n"
       expect Boat.received().is_empty()
     },
   )
