@@ -76,11 +76,11 @@ These hold for any orders, answers and times.
 
 **The rules,** for each event (src/race.stet and the modules that it uses):
 - Every message belongs to the countdown's current signal, and is released no earlier than its time and before its deadline. Between those times, neither controller's first message is held back.
-- A running or halted countdown can always be postponed. From a postponement, a recall or a halt until `resume`, the only flags asked for are AP and the First Substitute, and the only sound is two blasts. Nothing but `resume` sets a stopped countdown going, and it starts from the top.
+- A running or halted countdown can always be postponed. From a postponement, a recall or a halt until `resume`, the only flags asked for are AP and the First Substitute, and the only sound is two blasts. Nothing but `resume` sets a stopped countdown going, and it starts from the top. It delays the starts no more than that takes, to the next whole second.
 - A signal is made exactly when both controllers have confirmed it in time. A check at or after the deadline halts the countdown.
 - The countdown then moves on by one signal, so a fleet's signals come in the right order, at 5, 4, 1 and 0 minutes.
 - Fleets start in order and none is skipped. Those still to start keep their scheduled gaps, and none is early.
-- A recall brings back the last fleet whose start was confirmed, for 2 minutes and no longer, even if the clock is set back. The day isn't over before then.
+- A recall brings back the last fleet whose start was confirmed, for 2 minutes and no longer, even if the clock is set back. No postponement, resumption or halt cuts that short, and the day isn't over before then.
 
 **Where the proofs stop.**
 - "On time" is by the clock as it was last read. A machine that stalls between that reading and the write still sends the datagram, and the network can delay one.
@@ -90,8 +90,9 @@ These hold for any orders, answers and times.
 ## What's only tested
 - Which flags and sound each countdown signal has, when retries are made, and the recall of a fleet whose start wasn't confirmed.
 - Reading the command line, the schedule, orders and answers, writing messages, counting time from the two clocks, and measuring a jump.
+- That each address is used for its own controller, and that the two get different ids.
 - All that the officer is told, including the alert after a halt.
-- The event loop: that it wakes on time, checks the deadline, passes on every order and answer, and shuts down within seconds.
+- The event loop: that it wakes on time, checks the deadline, passes on every order and answer, and shuts down within seconds, even if its output has stalled.
 
 src/race.tests compares generated days of any number of fleets with a plain model. src/main.tests plays the officer, the clock and the controllers on a simulated machine, with generated days, network faults, and input and output that stall or fail. test/live.py uses real sockets and signals, test/streams.py a frozen terminal and broken pipes, and slow/whole_start.py times a whole countdown.
 

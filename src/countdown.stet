@@ -251,6 +251,9 @@ pub fn Countdown.resume(edit self, now: Time) {
     @signal() is some(first) and first.meaning == :resumption and first.due >= now
   }
 
+  // It adds no more delay than that takes, to the next whole second.
+  claim if @delay != old @delay { @signal() is some(first) and first.due < now + 1s }
+
   match @phase {
     :holding(_) => {}
     :announcing(_, _) => fail Refusal.still_announcing

@@ -34,9 +34,13 @@ claim before Controllers.send(_, message, _) {
   every Race.obey(race, _, _) returned _ { message.id.signal >= race.last_number }
 }
 
-// Only the officer gives orders.
+// Only the officer gives orders, and nothing is added to what's typed.
 claim before Race.obey(_, order, _) inside runner.Runner.handle_next_events {
   any orders.Reader.add returned requests { requests.has(:order(order)) }
+}
+
+claim before orders.Reader.add(_, bytes) inside runner.Runner.handle_next_events {
+  last Stdin.read returned :ok(typed) and typed == bytes
 }
 
 // The horn never sounds twice. Before it's told to, it has refused each earlier try at that signal.

@@ -77,6 +77,15 @@ pub spec fn Race.has_refusal(self, id: Id) -> Bool {
     and 1 <= id.attempt <= current.horn.refusals
 }
 
+// Whether a fleet that could be recalled at `now` still can be, and for just as long.
+spec fn keeps_recall(before: Countdown, after: Countdown, now: Moment) -> Bool {
+  if before.recall_deadline() is some(until) and now < until {
+    after.recall_deadline() == until
+  } else {
+    true
+  }
+}
+
 pub fn Race.new(take starts: Schedule) -> Race {
   // The day begins with the first fleet's warning, as scheduled.
   claim result.countdown.schedule == starts
@@ -203,6 +212,7 @@ pub fn Race.obey(edit self, order: Order, now: Time) {
   // A recall brings back the last fleet to start for as long as its time lasts, and no longer.
   claim (@countdown.started == old @countdown.started - 1)
     == (order == :recall and old @countdown.recall_deadline() is some(until) and now < until)
+  claim if order != :recall { keeps_recall(old @countdown, @countdown, now) }
 
   // The new number means that no message or answer from before the order belongs to what follows.
   claim if succeeds {
@@ -240,6 +250,7 @@ pub fn Race.halt_if_late(edit self, now: Time) -> Missed? {
   claim (result is not none)
     == (old @countdown.signal() is some(signal) and now >= signal.deadline())
   claim if result is none { self == old self } else { @countdown.phase is :halted }
+  claim keeps_recall(old @countdown, @countdown, now)
 
   current = try @delivery
   if not current.is_late(now) { return none }
@@ -262,6 +273,11 @@ pub fn Race.follow_jump(edit self, before: Time, jump: Duration) -> Bool {
     old @countdown.recall_deadline() is some(earlier) and until == earlier + jump
   }
 
+  // A fleet that could be recalled keeps its time, by the clock if that went forward.
+  claim if old @countdown.recall_deadline() is some(until) and before < until {
+    @countdown.recall_deadline() == until + min(jump, 0s)
+  }
+
   has_halted = @halt(before)
 
   // A jump forward may be time that really passed, while the machine slept. A jump back can't be.
@@ -273,6 +289,7 @@ pub fn Race.follow_jump(edit self, before: Time, jump: Duration) -> Bool {
 fn Race.halt(edit self, now: Time) -> Bool {
   claim result == (old @delivery is not none)
   claim if result { @countdown.phase is :halted } else { self == old self }
+  claim keeps_recall(old @countdown, @countdown, now)
 
   if @delivery is none { return false }
   @countdown.halt(now)

@@ -24,6 +24,7 @@ type Runner {
   orders: orders.Reader,
   stop_reason: Ending? = none,
 }
+  claim @stop_reason is not some(:finished)
   claim every method { is_faithful(old @race, @race) }
   // A stopped countdown stays stopped until a `resume` is accepted.
   claim every method {
@@ -69,6 +70,11 @@ pub fn run(
 }
 
 fn Runner.ending(self) -> Ending? {
+  // The day is finished only when the Race says so, by the present time.
+  claim if result is some(:finished) {
+    any Timekeeper.now(_) returned now { Race.is_over(@race, now) returned true }
+  }
+
   if @race.is_over(@clock.now()) { return :finished }
 
   // The sailors have to learn of a postponement or recall that was accepted, so that signal is
@@ -91,6 +97,9 @@ fn Runner.checked_time(edit self) -> Time {
   } else {
     @race == old @race
   }
+
+  // The Race is told of the jump just as it was measured.
+  claim before Race.follow_jump(_, _, jump) { Timekeeper.follow_jump returned some(jump) }
 
   before = @clock.now()
   jump = @clock.follow_jump() else return before
@@ -158,7 +167,11 @@ fn Runner.read_input(self) -> Stdin.read {
   :canceled
 }
 
-fn Runner.stop(edit self, reason: Ending) { @stop_reason = @stop_reason else reason }
+fn Runner.stop(edit self, reason: Ending) {
+  require reason != :finished
+
+  @stop_reason = @stop_reason else reason
+}
 
 fn Runner.hear(edit self, answer: Answer) {
   claim never uses tasks except [Display]
