@@ -6,6 +6,15 @@
 - **How late is too late?** A timed signal has 1 second to be confirmed by both controllers. A postponement or recall signal has 5 seconds, since no boat sets its watch by it.
 - **How long has a fleet "just started"?** For 2 minutes.
 - **Does a start count if its signal wasn't confirmed?** We say no, so that fleet starts again. The officer can't overrule that, except by running a schedule without the fleet.
+- **Should a late message expire?** A stalled controller or a slow network can still sound an abandoned signal after a postponement. We only promise not to send one.
+- **Should a silent horn be told to sound again?** We say no, so one lost datagram halts the countdown.
+- **Should a restart remember a postponement?** We save nothing, so a new run follows the schedule as written, and two copies at once both sound the horn.
+- **How close may two signals come?** There's no minimum, so starts just over 5 minutes apart give two blasts that can sound like a recall.
+- **May a delay be taken back?** We say no, even if a wrong clock caused it.
+- **Does an order count without its newline?** We say no, so one that's unfinished at the end of input is dropped.
+- **Should the controllers be tried at the start?** They aren't, so a wrong address shows at the first signal.
+
+REVIEWS.md says what happened when the last seven were tried, and what each change would cost.
 
 ## Rules that must always hold
 1. Once my postponement or recall is accepted, nothing from the abandoned countdown is sent, not even a retry.

@@ -4,6 +4,8 @@
 I read the spec, the code and the claims, ran the generated tests for three minutes, and planted seven slips to see what the proofs permit. I ran the built program against controllers that were dead, restarted, stalled, flooding or sending junk, and with socket calls that fail. I also tried a frozen, closed and full display, long and unfinished orders, odd schedules and time zones, two copies at once, and a restart. Jumps of the clock were simulated.
 
 ### Bugs
+Both are fixed.
+
 1. **Signals were confirmed though the horn never sounded.** Give the flag controller's address for both `--flags` and `--horn`, with a controller that keeps to README.md's protocol. No horn has confirmed the warning, so the countdown should halt with an alert. It printed `signal: warning for F0` and went on.
 2. **`quit` didn't end the program while the terminal was frozen.** Press Ctrl-S, and type `quit`. It should end within seconds (rule 7 in NOTES.md). It was still running 20 seconds later, when I killed it.
 
@@ -27,3 +29,5 @@ Each of these passed `stet prove`, against what README.md called proved:
 - The loop adds an order of its own to what the officer typed.
 
 Two more passed that README.md didn't list as proved or as tested: swapping the two addresses, and a `resume` that waits an hour.
+
+Claims now rule out all of these but the swapped addresses, which README.md lists as only tested.
