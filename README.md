@@ -5,7 +5,7 @@ Times the flag and horn signals for a series of sailing race starts, and resched
     stet build
     tmp/main SCHEDULE --flags HOST:PORT --horn HOST:PORT
 
-The schedule has a line for each fleet, in order, with starts at least 5 minutes apart. A time is local and today, or else is written in full.
+The schedule has a line for each fleet, in order. Starts are exactly 5 minutes apart, or at least 5 minutes 10 seconds, so that a start and the next warning can't sound like a recall. A time is local and today, or else is written in full.
 
     # One word for the fleet, and then its start.
     Laser 11:00

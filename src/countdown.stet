@@ -147,7 +147,7 @@ pub spec fn follows(made: Signal, next: Signal) -> Bool {
     :one_minute(fleet) => (next.meaning is :start(starting) | :rolling_start(starting, _)
         and starting == fleet)
       and gap == 1m
-    :start(_) => next.meaning is :warning(_) and gap > 0s
+    :start(_) => next.meaning is :warning(_) and gap >= 10s
     :postponement | :recall(_) => false
   }
 }

@@ -583,6 +583,22 @@ test "a schedule that's missing or wrong is refused" {
   })
 }
 
+test "a schedule whose signals would run together is refused" {
+  exactly = "exactly 5 minutes after the one above it, or at least 5 minutes 10 seconds"
+  (text, line, rule) = each(
+    ("Laser 10:06\nFinn 10:11:01\n", 2, exactly),
+    ("Laser 10:06\nFinn 10:11\nStar 10:16:10\nOpti 10:21:19\n", 4, exactly),
+    ("Laser 2027-06-12T10:06:00Z\nFinn 2027-06-12T12:11:00.2+02:00\n", 2, exactly),
+    ("Laser 10:06\nFinn 10:10:59\n", 2, "at least 5 minutes after the one above it"),
+  )
+  with_schedule(text, () => {
+    expect run_command("starts {addresses}") == CommandResult {
+      exit_code: 2,
+      stderr: "rolling-start: line {line} of the schedule: a start has to be {rule}\n",
+    }
+  })
+}
+
 data NoRoute { to: net.Port }
 
 NoRoute is Udp {

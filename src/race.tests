@@ -124,7 +124,7 @@ type SignalCount = Int where 1 <= it <= 12
 
 table Gap | seconds: Int {
   rolling | 300
-  barely  | 301
+  barely  | 310
   short   | 480
   long    | 1800
 }

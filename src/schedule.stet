@@ -2,6 +2,7 @@
 // `Laser 11:00`.
 import time
 import zone
+import ./signals { min_pause }
 
 // A countdown runs this long, from the warning signal to the start. Only one runs at a time, so
 // this is also the smallest gap between two starts.
@@ -18,7 +19,10 @@ pub data Fleet { name: Text, start: Time }
 
 pub type Schedule { pub readonly fleets: List<Fleet> }
   claim @fleets.size > 0
-  claim every i in 1..@fleets.size { @fleets[i].start - @fleets[i - 1].start >= countdown_length }
+  claim every i in 1..@fleets.size {
+    gap = @fleets[i].start - @fleets[i - 1].start
+    gap == 5m or gap >= 5m + 10s
+  }
 
 pub table Problem | message: LogLine {
   bad_line        | "expected a fleet's name in one word and its start, as in: Laser 11:00"
@@ -27,6 +31,7 @@ pub table Problem | message: LogLine {
   unclear_time    | "the clocks change at that time, so give it in full, with its offset"
   repeated_fleet  | "that fleet already has a start"
   too_soon        | "a start has to be at least 5 minutes after the one above it"
+  nearly_rolling  | "a start has to be exactly 5 minutes after the one above it, or at least 5 minutes 10 seconds"
   no_fleets       | "the schedule ends without naming a fleet"
 }
 
@@ -41,8 +46,9 @@ pub fn parse(text: Str, local: zone.Zone, now: Moment) -> Schedule {
     line_number = index + 1
     fleet = parse_fleet(line, local, now) catch problem { fail Invalid { line_number, problem } }
     if not names.add(fleet.name) { fail Invalid { line_number, problem: :repeated_fleet } }
-    if fleets.last() is some(previous) and fleet.start - previous.start < countdown_length {
-      fail Invalid { line_number, problem: :too_soon }
+    if fleets.last() is some(previous)
+        and gap_problem(fleet.start - previous.start) is some(problem) {
+      fail Invalid { line_number, problem }
     }
 
     fleets.push(fleet)
@@ -53,6 +59,14 @@ pub fn parse(text: Str, local: zone.Zone, now: Moment) -> Schedule {
   }
 
   Schedule { fleets }
+}
+
+// A fleet's warning has to be the start before it, or else be heard as a separate signal.
+fn gap_problem(gap: Duration) -> Problem? {
+  claim (result is none) == (gap == 5m or gap >= 5m + 10s)
+
+  pause = gap - countdown_length
+  if pause < 0s { :too_soon } else if 0s < pause < min_pause { :nearly_rolling } else { none }
 }
 
 fn parse_fleet(line: Str, local: zone.Zone, now: Moment) -> Fleet {

@@ -43,6 +43,12 @@ test mistake_in {
   "# Monday\n"                 => "2 no_fleets"
 }
 
+test "starts that aren't exactly 5 minutes apart need 10 seconds more" {
+  extra = each(1us, 200ms, 1s, 10s - 1us, 10s, 11s)
+  expect mistake_in("Laser 11:00\nFinn {at("11:05:00") + extra}")
+    == if extra < 10s { "2 nearly_rolling" } else { "none" }
+}
+
 test "a name may have up to 100 bytes" {
   expect mistake_in("x".repeat(100) + " 11:00") == "none"
   expect mistake_in("x".repeat(101) + " 11:00") == "1 bad_name"

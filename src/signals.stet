@@ -1,6 +1,10 @@
 // The signals that a race committee makes, from the Racing Rules of Sailing. Each is a change of
 // flags and a sound.
 
+// Signals that came closer together than this could sound like one. Only a postponement or a recall
+// doesn't wait for it.
+pub const min_pause = 10s
+
 // What a signal tells the sailors. Each Text is a fleet's name.
 pub type Meaning =
   | warning(Text)
