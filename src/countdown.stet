@@ -1,7 +1,7 @@
 // Decides which signal comes next, and when. It knows nothing of controllers or retries, and moves
 // on only when it's told that a signal has been made.
 import ./schedule { Schedule, Time, countdown_length }
-import ./signals { Meaning, Signal }
+import ./signals { Meaning, Signal, min_pause }
 
 pub table Step | before_start: Duration {
   resumption   | countdown_length + 1m
@@ -22,7 +22,7 @@ pub type Stop = postponement | recall
 pub type Phase =
   | counting(Step)            // This step is the next one.
   | announcing(Stop, Moment)  // The officer stopped it at this time, and sailors are being told.
-  | holding(Stop)             // They have been told, and the officer may resume.
+  | holding(Stop, Moment)     // They had been told by this time, and the officer may resume.
   | halted                    // The countdown can't be trusted, and they haven't been told.
   | all_started
 
@@ -56,8 +56,8 @@ pub type Countdown {
   claim if @recallable is :last_started(until) {
     @started > 0 and until <= @schedule.fleets[@started - 1].start + @delay + 2m
   }
-  claim if @phase is :announcing(:recall, _) | :holding(:recall) { @recallable is :next }
-  claim if @recallable is :next { @phase is :announcing(_, _) | :holding(_) | :halted }
+  claim if @phase is :announcing(:recall, _) | :holding(:recall, _) { @recallable is :next }
+  claim if @recallable is :next { @phase is :announcing(_, _) | :holding(_, _) | :halted }
 
 pub fn Countdown.new(take starts: Schedule) -> Countdown { Countdown { schedule: starts } }
 
@@ -73,7 +73,7 @@ pub fn Countdown.start_time(self, position: Size) -> Moment {
 }
 
 pub spec fn Countdown.is_stopped(self) -> Bool {
-  @phase is :announcing(_, _) | :holding(_) | :halted
+  @phase is :announcing(_, _) | :holding(_, _) | :halted
 }
 
 // Until when the last fleet that counts as started can be recalled, if it can be at all.
@@ -102,7 +102,7 @@ pub fn Countdown.signal(self) -> Signal? {
     }
   }
 
-  claim (result is none) == (@phase is :holding(_) | :halted | :all_started)
+  claim (result is none) == (@phase is :holding(_, _) | :halted | :all_started)
   claim if result is some(signal) and @is_stopped() { signal.meaning is :postponement | :recall(_) }
 
   match @phase {
@@ -112,7 +112,7 @@ pub fn Countdown.signal(self) -> Signal? {
     }
     :announcing(:postponement, due) => Signal { meaning: :postponement, due }
     :announcing(:recall, due) => Signal { meaning: :recall(@schedule.fleets[@started].name), due }
-    :holding(_) | :halted | :all_started => none
+    :holding(_, _) | :halted | :all_started => none
   }
 }
 
@@ -153,7 +153,7 @@ pub spec fn follows(made: Signal, next: Signal) -> Bool {
 }
 
 // Moves on, because the current signal has been made.
-pub fn Countdown.advance(edit self) {
+pub fn Countdown.advance(edit self, now: Time) {
   require @signal() is not none
   claim @schedule == old @schedule and @delay == old @delay
   claim @is_stopped() == old @is_stopped()
@@ -161,7 +161,7 @@ pub fn Countdown.advance(edit self) {
   claim if old @signal() is some(made) and @signal() is some(next) { follows(made, next) }
 
   match @phase {
-    :announcing(stop, _) => @phase = :holding(stop)
+    :announcing(stop, _) => @phase = :holding(stop, now)
     :counting(:resumption) => @phase = :counting(:warning)
     :counting(:warning) => @phase = :counting(:preparatory)
     :counting(:preparatory) => @phase = :counting(:one_minute)
@@ -172,7 +172,7 @@ pub fn Countdown.advance(edit self) {
       @started += 1
       @phase = if @started < @schedule.fleets.size { :counting(next_step) } else { :all_started }
     }
-    :holding(_) | :halted | :all_started => never
+    :holding(_, _) | :halted | :all_started => never
   }
 }
 
@@ -198,7 +198,7 @@ pub fn Countdown.postpone(edit self, now: Time) {
 
   match @phase {
     :counting(_) | :halted => {}
-    :announcing(_, _) | :holding(_) => fail Refusal.already_stopped
+    :announcing(_, _) | :holding(_, _) => fail Refusal.already_stopped
     :all_started => fail Refusal.all_started
   }
 
@@ -212,7 +212,7 @@ pub fn Countdown.recall(edit self, now: Time) {
   claim @schedule == old @schedule and @delay == old @delay
   claim old @started - 1 <= @started <= old @started
 
-  if @phase is :announcing(:recall, _) | :holding(:recall) { fail Refusal.already_stopped }
+  if @phase is :announcing(:recall, _) | :holding(:recall, _) { fail Refusal.already_stopped }
   @started = @fleet_to_recall(now) else fail Refusal.nobody_to_recall
   @recallable = :next  // If the recall's own signal fails, the officer can order it again.
   @phase = :announcing(:recall, now)
@@ -227,11 +227,15 @@ fn Countdown.fleet_to_recall(self, now: Time) -> Size? {
   }
 }
 
-// Keeps the time that's left for a recall as it was, when the clock is set back by this much.
-pub fn Countdown.set_clock_back(edit self, amount: Duration) {
-  require amount > 0s
+// Corrects the times that run from an earlier signal, when the clock has jumped by this much.
+pub fn Countdown.follow_jump(edit self, jump: Duration) {
+  // Only time that was really counted keeps two signals apart.
+  if @phase is :holding(stop, confirmed) { @phase = :holding(stop, confirmed + jump) }
 
-  if @recallable is :last_started(until) { @recallable = :last_started(until - amount) }
+  // A jump forward may be time that really passed, while the machine slept, so it uses up the time
+  // for a recall. A jump back can't be.
+  if jump >= 0s { return }
+  if @recallable is :last_started(until) { @recallable = :last_started(until + jump) }
 }
 
 // When there will be nothing left to do. This is none until the last fleet has started.
@@ -242,27 +246,31 @@ pub fn Countdown.end(self) -> Moment? {
 // Begins the next fleet's countdown again, as soon as it can be given in full, but no earlier than
 // was planned.
 pub fn Countdown.resume(edit self, now: Time) {
-  claim succeeds == (old @phase is :holding(_))
+  claim succeeds == (old @phase is :holding(_, _))
   claim if fails { self == old self }
   claim @schedule == old @schedule and @delay >= old @delay and @started == old @started
 
-  // The countdown begins from the top, and none of it is in the past.
-  claim if succeeds {
-    @signal() is some(first) and first.meaning == :resumption and first.due >= now
+  // The countdown begins from the top, not in the past, and 10 seconds or more after the last
+  // signal. It adds no more delay than that takes, to the next whole second.
+  claim if old @phase is :holding(_, since) {
+    soonest = max(now, since + 10s)
+    @signal() is some(first)
+      and first.meaning == :resumption
+      and first.due >= soonest
+      and (@delay == old @delay or first.due < soonest + 1s)
   }
 
-  // It adds no more delay than that takes, to the next whole second.
-  claim if @delay != old @delay { @signal() is some(first) and first.due < now + 1s }
-
-  match @phase {
-    :holding(_) => {}
+  confirmed = match @phase {
+    :holding(_, time) => time
     :announcing(_, _) => fail Refusal.still_announcing
     // A class flag may still be up. Lowering that with one sound would look just like a start.
     :halted => fail Refusal.not_announced
     :counting(_) | :all_started => fail Refusal.not_stopped
   }
 
-  earliest_start = now + Step.resumption.before_start
+  earliest_signal =
+    Time.of(max(now, confirmed + min_pause)) else panic("the clock's date is between 1970 and 9999")
+  earliest_start = earliest_signal + Step.resumption.before_start
   @delay = max(@delay, (earliest_start - @schedule.fleets[@started].start).round_up(1s))
   if @recallable is :next { @recallable = :nobody }
   @phase = :counting(:resumption)

@@ -1,12 +1,18 @@
 import zone
 import ./helpers { at, schedule_of }
 
+// The signal is confirmed at the instant that it's due.
+fn Countdown.make_signal(edit self) {
+  signal = @signal() else panic("a signal is waiting")
+  @advance(Time(signal.due))
+}
+
 // Makes every signal that's still to come, and returns a line for each.
 fn Countdown.play(edit self) -> Text {
   var lines = List<Text>()
   while @signal() is some(signal) {
     lines.push("{zone.format("%T", signal.due)} {signal.flags()} {signal.sound()}")
-    @advance()
+    @make_signal()
   }
 
   lines.join("\n")
@@ -14,7 +20,7 @@ fn Countdown.play(edit self) -> Text {
 
 fn after_signals(count: Int) -> Countdown {
   var countdown = Countdown.new(schedule_of("Laser 11:00\nFinn 11:05\nStar 11:20"))
-  for _ in 0..count { countdown.advance() }
+  for _ in 0..count { countdown.make_signal() }
   countdown
 }
 
@@ -56,10 +62,30 @@ test "after a postponement the countdown begins again, and the later starts keep
 test "resuming early leaves the flag up, and brings no start forward" {
   var countdown = after_signals(0)
   countdown.postpone(at("10:00:00"))
-  countdown.advance()
+  countdown.make_signal()
   countdown.resume(at("10:10:00"))
   expect countdown.starts() == "11:00:00 11:05:00 11:20:00"
   expect countdown.signal() == Signal { meaning: :resumption, due: at("10:54:00") }
+}
+
+test "the flag stays up for 10 seconds after a postponement or a recall is confirmed" {
+  var countdown = after_signals(4)
+  if each(true, false) {
+    countdown.postpone(at("11:00:30"))
+  } else {
+    countdown.recall(at("11:00:30"))
+  }
+
+  (confirmed, resumed, lowered) = each(
+    ("11:00:30", "11:00:30", "11:00:40"),
+    ("11:00:30.001", "11:00:32", "11:00:41"),
+    ("11:00:34.900", "11:00:41", "11:00:45"),
+    ("11:00:30", "11:00:40", "11:00:40"),
+    ("11:00:30", "11:00:40.001", "11:00:41"),
+  )
+  countdown.advance(at(confirmed))
+  countdown.resume(at(resumed))
+  expect countdown.signal() == Signal { meaning: :resumption, due: at(lowered) }
 }
 
 test "a halted countdown can't resume until a postponement has been signaled" {
@@ -72,7 +98,7 @@ test "a halted countdown can't resume until a postponement has been signaled" {
   countdown.postpone(now)
   expect countdown.postpone(now) fails :already_stopped
   expect countdown.resume(now) fails :still_announcing
-  countdown.advance()
+  countdown.make_signal()
   expect countdown.postpone(now) fails :already_stopped
   expect countdown.resume(now) succeeds
 }
@@ -108,7 +134,7 @@ test "a second recall doesn't reach back to an earlier fleet" {
   countdown.recall(now)
   expect countdown.signal()?.meaning == :recall("Finn")
 
-  countdown.advance()
+  countdown.make_signal()
   countdown.resume(now)
   expect countdown.recall(now) fails :nobody_to_recall
 }
@@ -116,7 +142,7 @@ test "a second recall doesn't reach back to an earlier fleet" {
 test "a fleet can be recalled after the next one has been postponed" {
   var countdown = after_signals(4)
   countdown.postpone(at("11:00:10"))
-  countdown.advance()
+  countdown.make_signal()
   countdown.recall(at("11:00:20"))
   expect countdown.signal()?.meaning == :recall("Laser")
 }
@@ -156,10 +182,10 @@ test "the last fleet can be recalled until the end" {
 test "a recall after a resumption keeps the gaps as they were scheduled" {
   var countdown = after_signals(4)
   countdown.postpone(at("11:00:05"))
-  countdown.advance()
+  countdown.make_signal()
   countdown.resume(at("11:00:10"))
   countdown.recall(at("11:00:20"))
-  countdown.advance()
+  countdown.make_signal()
   countdown.resume(at("11:01:00"))
   expect countdown.starts() == "11:07:00 11:12:00 11:27:00"
 }

@@ -42,6 +42,11 @@ fn with_program(program: concurrent fn() -> u8, scene: fn(HostProcess)) {
 
 fn with_timer(scene: fn(HostProcess)) { with_program(main, scene) }
 
+fn with_timer_for(text: Str, scene: fn(HostProcess)) {
+  sim.set_max_delay(0ms)
+  with_schedule(text, () => scene(start_command("starts {addresses}")))
+}
+
 fn wait_until(time_of_day: Str) {
   // A `wait` of over ten minutes moves in jumps, which would make the signals late.
   while at(time_of_day) - Clock.now() > 5m { wait(5m) }
@@ -51,6 +56,15 @@ fn wait_until(time_of_day: Str) {
 }
 
 fn last_line(text: Str) -> Text { text.lines().last() else "" }
+
+// Types an order at that time, and returns what the officer is told in the next 100 ms.
+fn order_at(timer: HostProcess, time_of_day: Str, order: Str) -> Text {
+  wait_until(time_of_day)
+  seen = timer.stdout().size
+  timer.type_text("{order}\n")
+  wait(100ms)
+  timer.stdout()[seen..].trim()
+}
 
 test "two fleets start on time, and then the program ends" {
   with_timer(timer => {
@@ -150,6 +164,33 @@ test "a postponement stops the countdown, and resuming shifts both starts" {
   })
 }
 
+test "a prompt resume is accepted, but the flag stays up for 10 seconds" {
+  with_timer_for("Laser 10:06", timer => {
+    wait_until("10:02:29")
+    Boat.set(:horn, :slow(600ms))
+    _ = order_at(timer, "10:02:30", "postpone")
+    expect order_at(timer, "10:02:32", "resume")
+      == "10:02:32 accepted: resume\n10:02:32 starts: Laser 10:08:41"
+
+    // A postponement doesn't wait.
+    _ = order_at(timer, "10:02:42", "postpone")
+    expect done_by(:flags).ends_with("10:02:30 show AP\n10:02:41 show\n10:02:42 show AP")
+    expect done_by(:horn).ends_with("10:02:30 sound two\n10:02:41 sound one\n10:02:42 sound two")
+  })
+}
+
+test "a jump of the clock neither shortens nor stretches those 10 seconds" {
+  with_timer(timer => {
+    _ = order_at(timer, "09:03:00.500", "postpone")
+    move_clock(each(1h, 5s, -5s, -2m))
+    timer.type_text("resume\n")
+    wait(10s)
+    expect last_line(done_by(:horn)).ends_with("sound two")
+    wait(1s)
+    expect last_line(done_by(:horn)).ends_with("sound one")
+  })
+}
+
 test "an order drops the retries that were waiting" {
   with_timer(timer => {
     wait_until("09:05:00")
@@ -225,7 +266,7 @@ test "the officer is told where things stand, and asking changes nothing" {
       09:10:29 refused: the countdown is already stopped
       09:10:29 refused: the countdown is already stopped
       09:10:29 accepted: resume
-      09:10:29 starts: Finn 09:16:30
+      09:10:29 starts: Finn 09:16:31
 
       """)
   })
@@ -252,7 +293,7 @@ test "after a halt, the officer postpones and then resumes" {
       09:00:30 signal: postponement
       09:00:30 waiting for resume, with Laser next
       09:00:39 accepted: resume
-      09:00:39 starts: Laser 09:06:40, Finn 09:11:40
+      09:00:39 starts: Laser 09:06:41, Finn 09:11:41
 
       """)
   })
@@ -785,6 +826,13 @@ fn expect_no_stale_message() {
   }
 }
 
+fn expect_signals_apart() {
+  requests = first_requests()
+  for i in 1..requests.size {
+    expect is_stop_flag(requests[i]) or requests[i].at - requests[i - 1].at >= 10s
+  }
+}
+
 // A controller answers by the id alone, so its answer is only true if no id has two meanings.
 fn expect_each_id_means_one_thing() {
   var meanings = Map<Text, (Controller, Text)>()
@@ -829,6 +877,7 @@ test "whatever the officer and the controllers do, the rules hold and the day ca
     expect timer.wait_for_exit(15m) == 0
     expect_no_signal_sounded_twice()
     expect_no_stale_message()
+    expect_signals_apart()
     expect_each_id_means_one_thing()
     expect timer.stdout().count(" signal: ") <= done_by(:horn).lines().size
 

@@ -28,7 +28,9 @@ pub type Race {
     @last_number == old @last_number
       and @countdown.started == old @countdown.started
       and @countdown.delay == old @countdown.delay
-      and (@countdown.phase == old @countdown.phase or @countdown.phase is :halted)
+  }
+  claim every method except [hear, obey, follow_jump] {
+    @countdown.phase == old @countdown.phase or @countdown.phase is :halted
   }
   // It never forgets that the horn was told to sound, and only an answer can be a refusal.
   claim every method {
@@ -167,6 +169,11 @@ pub fn Race.hear(edit self, answer: Answer, now: Time) -> Signal? {
     @countdown.recall_deadline() == old @countdown.recall_deadline()
   }
 
+  // The pause after a postponement or a recall runs from its confirmation.
+  claim if result is some(made) and made.meaning is :postponement | :recall(_) {
+    @countdown.phase is :holding(_, confirmed) and confirmed == now
+  }
+
   // It's confirmed exactly when both controllers have said so, and neither is ever taken on trust.
   claim if old @delivery is some(before) {
     has_flags = before.flags.is_done or before.is_confirmed_by(:flags, answer, now)
@@ -197,7 +204,7 @@ pub fn Race.hear(edit self, answer: Answer, now: Time) -> Signal? {
   current.hear(answer, now)
   if not current.is_confirmed() { return none }
   made = current.signal
-  @countdown.advance()
+  @countdown.advance(now)
   @last_number += 1
   @delivery = delivery_for(@countdown, @last_number)
   made
@@ -207,7 +214,7 @@ pub fn Race.hear(edit self, answer: Answer, now: Time) -> Signal? {
 pub fn Race.obey(edit self, order: Order, now: Time) {
   claim if fails { self == old self }
   claim if order == :postpone and old @countdown.phase is :counting(_) | :halted { succeeds }
-  claim if order == :resume { succeeds == (old @countdown.phase is :holding(_)) }
+  claim if order == :resume { succeeds == (old @countdown.phase is :holding(_, _)) }
 
   // A recall brings back the last fleet to start for as long as its time lasts, and no longer.
   claim (@countdown.started == old @countdown.started - 1)
@@ -278,10 +285,15 @@ pub fn Race.follow_jump(edit self, before: Time, jump: Duration) -> Bool {
     @countdown.recall_deadline() == until + min(jump, 0s)
   }
 
-  has_halted = @halt(before)
+  // It can at most halt the countdown, and neither shortens nor stretches the pause after a stop.
+  claim match old @countdown.phase {
+    :holding(stop, confirmed) => @countdown.phase == :holding(stop, confirmed + jump)
+    :all_started => @countdown.phase is :all_started
+    :counting(_) | :announcing(_, _) | :halted => @countdown.phase is :halted
+  }
 
-  // A jump forward may be time that really passed, while the machine slept. A jump back can't be.
-  if jump < 0s { @countdown.set_clock_back(-jump) }
+  has_halted = @halt(before)
+  @countdown.follow_jump(jump)
   has_halted
 }
 

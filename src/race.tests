@@ -59,6 +59,7 @@ data Model {
   state: ModelState = :running,
   now: Int = -400,
   last_start: Int? = none,
+  last_stop: Int = 0,
   boats_may_have_gone: Bool = false,
 }
 
@@ -87,6 +88,7 @@ fn Model.obey(edit self, order: Order) -> Bool {
     :postpone => {
       if is_stopped or @started == @starts.size { return false }
       @state = :postponed
+      @last_stop = @now
       @to_come = []
     }
     :recall => {
@@ -99,11 +101,12 @@ fn Model.obey(edit self, order: Order) -> Bool {
       @last_start = none
       @boats_may_have_gone = true
       @state = :recalled
+      @last_stop = @now
       @to_come = []
     }
     :resume => {
       if not is_stopped { return false }
-      shift = max(0, @now + 360 - @starts[@started])
+      shift = max(0, max(@now, @last_stop + 10) + 360 - @starts[@started])
 
       // A fleet that's recalled later keeps its gap too.
       for edit start in @starts { start += shift }

@@ -179,7 +179,7 @@ fn Runner.hear(edit self, answer: Answer) {
   now = @checked_time()
   made = @race.hear(answer, now) else return
   @tell("signal: {wording.signal_name(made.meaning)}")
-  if @race.countdown.phase is :holding(_) { @tell_status() }
+  if @race.countdown.phase is :holding(_, _) { @tell_status() }
 }
 
 fn Runner.handle(edit self, request: orders.Request) {

@@ -55,7 +55,7 @@ pub fn status(plan: Countdown, local: zone.Zone, now: Moment) -> Text {
   match plan.phase {
     :counting(_) => starts(plan, local, now)
     :announcing(stop, _) => "signaling the {stop.name}"
-    :holding(_) => "waiting for resume, with {plan.schedule.fleets[plan.started].name} next"
+    :holding(_, _) => "waiting for resume, with {plan.schedule.fleets[plan.started].name} next"
     :halted => "halted, with {plan.schedule.fleets[plan.started].name} next"
     :all_started => "all fleets have started, and the last can still be recalled"
   }
