@@ -37,7 +37,7 @@ The officer types these on standard input. Each answer, signal and alert is a li
 |-|-|
 | `postpone` | Abandons the countdown, and shows AP with two blasts. |
 | `recall` | Within 2 minutes of a start, makes that fleet the next one again. It abandons any countdown, and shows the First Substitute with two blasts. |
-| `resume` | Lowers that flag with one blast, a minute before a new warning, and no sooner than 10 seconds after the postponement or recall was confirmed. Every later start moves by the same amount. No start comes forward, so if there's time to spare, the flag stays up until then. |
+| `resume` | Lowers that flag with one blast, a minute before a new warning, and no sooner than 10 seconds after the postponement or recall was confirmed. Later starts keep a scheduled gap of 15 minutes or less. A longer gap shrinks, down to 15 minutes, before the start after it moves. No start comes forward, so if there's time to spare, the flag stays up until then. |
 | `status` | Lists the coming starts, or says why the countdown is stopped. |
 | `quit` | Stops, and leaves the flags as they are. So do Ctrl-C, SIGTERM, SIGHUP and the end of input. A postponement or recall that was already accepted is signaled first. |
 

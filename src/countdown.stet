@@ -46,7 +46,8 @@ pub type Countdown {
   pub readonly phase: Phase = :counting(:warning),
   // How many fleets have started, which is also the position of the next one.
   pub readonly started: Size = 0,
-  // How far behind the schedule the fleets that are still to start are.
+  // How far the day is behind the schedule, as a delay of its first start. A fleet that's still to
+  // start is late by as much of this as the spare time before it doesn't absorb.
   pub readonly delay: Duration = 0s,
   recallable: Recallable = :nobody,
 }
@@ -54,7 +55,7 @@ pub type Countdown {
   claim 0s <= @delay <= max_delay
   claim (@phase is :all_started) == (@started == @schedule.fleets.size)
   claim if @recallable is :last_started(until) {
-    @started > 0 and until <= @schedule.fleets[@started - 1].start + @delay + 2m
+    @started > 0 and until <= @schedule.delayed_start(@started - 1, @delay) + 2m
   }
   claim if @phase is :announcing(:recall, _) | :holding(:recall, _) { @recallable is :next }
   claim if @recallable is :next { @phase is :announcing(_, _) | :holding(_, _) | :halted }
@@ -65,11 +66,31 @@ pub fn Countdown.new(take starts: Schedule) -> Countdown { Countdown { schedule:
 pub fn Countdown.start_time(self, position: Size) -> Moment {
   require position < @schedule.fleets.size
 
-  // No start is early, and the gaps are the scheduled ones.
+  // No start is early, and none is late until there has been a delay.
   claim result >= @schedule.fleets[position].start
-  claim result - @schedule.fleets[position].start == @delay
+  claim if @delay == 0s { result == @schedule.fleets[position].start }
 
-  @schedule.fleets[position].start + @delay
+  // A gap of 15 minutes or less is kept exactly. A longer one can only shrink, and no further.
+  claim if position > 0 {
+    scheduled = @scheduled_gap(position)
+    min(scheduled, 15m) <= result - @schedule.delayed_start(position - 1, @delay) <= scheduled
+  }
+
+  @schedule.delayed_start(position, @delay)
+}
+
+spec fn Countdown.scheduled_gap(self, position: Int) -> Duration {
+  @schedule.fleets[position].start - @schedule.fleets[position - 1].start
+}
+
+// Whether no start has come forward, and those after the next have moved only as their gaps
+// require.
+pub spec fn moves_no_more_than_needed(before: Countdown, after: Countdown) -> Bool {
+  after.start_time(after.started) >= before.start_time(after.started)
+    and every i in after.started + 1..after.schedule.fleets.size {
+      after.start_time(i)
+        == max(before.start_time(i), after.start_time(i - 1) + min(after.scheduled_gap(i), 15m))
+    }
 }
 
 pub spec fn Countdown.is_stopped(self) -> Bool {
@@ -260,6 +281,12 @@ pub fn Countdown.resume(edit self, now: Time) {
       and (@delay == old @delay or first.due < soonest + 1s)
   }
 
+  claim if succeeds {
+    (@start_time(@started) - old @start_time(@started)).micros() % 1_000_000 == 0
+  }
+
+  claim if succeeds { moves_no_more_than_needed(old self, self) }
+
   confirmed = match @phase {
     :holding(_, time) => time
     :announcing(_, _) => fail Refusal.still_announcing
@@ -270,8 +297,14 @@ pub fn Countdown.resume(edit self, now: Time) {
 
   earliest_signal =
     Time.of(max(now, confirmed + min_pause)) else panic("the clock's date is between 1970 and 9999")
-  earliest_start = earliest_signal + Step.resumption.before_start
-  @delay = max(@delay, (earliest_start - @schedule.fleets[@started].start).round_up(1s))
+  planned = @start_time(@started)
+  shift = (earliest_signal + Step.resumption.before_start - planned).round_up(1s)
+
+  // Spare time before the next fleet is already past, so it can't absorb any of the shift.
+  if shift > 0s {
+    @delay = max(@delay, @schedule.spare_before[@started]) + shift
+  }
+
   if @recallable is :next { @recallable = :nobody }
   @phase = :counting(:resumption)
 }

@@ -189,3 +189,51 @@ test "a recall after a resumption keeps the gaps as they were scheduled" {
   countdown.resume(at("11:01:00"))
   expect countdown.starts() == "11:07:00 11:12:00 11:27:00"
 }
+
+// Postpones, and resumes a minute later, at this time.
+fn Countdown.hold_until(edit self, time_of_day: Str) {
+  @postpone(Time(at(time_of_day) - 1m))
+  @make_signal()
+  @resume(at(time_of_day))
+}
+
+fn second_start_after_delay(scheduled: Str) -> Text {
+  var countdown = Countdown.new(schedule_of("Laser 11:00\nFinn {scheduled}"))
+  countdown.hold_until("11:04:00")
+  zone.format("%T", countdown.start_time(1))
+}
+
+// The first start moves from 11:00 to 11:10.
+test second_start_after_delay {
+  "11:14:59" => "11:24:59"
+  "11:15:00" => "11:25:00"
+  "11:15:01" => "11:25:00"
+  "11:25:00" => "11:25:00"
+  "11:25:01" => "11:25:01"
+}
+
+test "spare time that has passed absorbs nothing, and a later gap takes what's left of a delay" {
+  var countdown = Countdown.new(schedule_of("Opti 10:00\nLaser 11:00\nFinn 11:18\nStar 11:38"))
+  for _ in 0..8 { countdown.make_signal() }
+  countdown.recall(at("11:00:30"))
+  countdown.make_signal()
+  countdown.resume(at("11:04:00"))
+  expect countdown.starts() == "11:10:00 11:25:00 11:40:00"
+}
+
+test "a start moves by whole seconds, even after a gap absorbed a fraction of one" {
+  var countdown = Countdown.new(schedule_of("Laser 11:00\nFinn {at("11:15:00.300")}"))
+  countdown.hold_until("11:04:00")
+  expect countdown.start_time(1) == at("11:25:00")
+  for _ in 0..5 { countdown.make_signal() }
+  countdown.hold_until("11:20:00.100")
+  expect countdown.start_time(1) == at("11:26:01")
+}
+
+test "a start that's thousands of years away doesn't move" {
+  var countdown =
+    Countdown.new(schedule_of("Laser 1970-01-01T00:00:00Z\nFinn 9999-12-31T23:59:59Z"))
+  countdown.hold_until("11:04:00")
+  expect countdown.start_time(0) == at("11:10:00")
+  expect countdown.start_time(1) == countdown.schedule.fleets[1].start
+}

@@ -191,6 +191,17 @@ test "a jump of the clock neither shortens nor stretches those 10 seconds" {
   })
 }
 
+test "spare time absorbs one delay after another" {
+  with_timer_for("Laser 10:06\nFinn 10:11\nStar 10:31\nOpti 14:00", timer => {
+    _ = order_at(timer, "10:01:30", "postpone")
+    expect last_line(order_at(timer, "10:01:59.500", "resume"))
+      == "10:01:59 starts: Laser 10:08:00, Finn 10:13:00, Star 10:31:00, Opti 14:00:00"
+    _ = order_at(timer, "10:04:30", "postpone")
+    expect last_line(order_at(timer, "10:05:00.500", "resume"))
+      == "10:05:00 starts: Laser 10:11:01, Finn 10:16:01, Star 10:31:01, Opti 14:00:00"
+  })
+}
+
 test "an order drops the retries that were waiting" {
   with_timer(timer => {
     wait_until("09:05:00")

@@ -1,6 +1,6 @@
 // All of the program's state: the countdown, and the delivery of its current signal. Every event
 // comes here with its time, and nothing here uses a port.
-import ./countdown { Countdown, follows }
+import ./countdown { Countdown, follows, moves_no_more_than_needed }
 import ./delivery { Answer, Delivery, Id, Message, carries, is_on_time }
 import ./schedule { Schedule, Time }
 import ./signals { Signal }
@@ -241,6 +241,7 @@ pub fn Race.obey(edit self, order: Order, now: Time) {
 
   claim @countdown.delay >= old @countdown.delay
   claim if order != :resume { @countdown.delay == old @countdown.delay }
+  claim if order == :resume and succeeds { moves_no_more_than_needed(old @countdown, @countdown) }
 
   match order {
     :postpone => @countdown.postpone(now)

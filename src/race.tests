@@ -53,6 +53,7 @@ test "a signal that one controller never confirms halts the countdown" {
 // A plain model of a race officer's day, in seconds after 11:00. It works from a list of the
 // signals that are still to come, which it writes out afresh at each resumption.
 data Model {
+  gaps: List<Gap>,
   starts: List<Int>,
   started: Int = 0,
   to_come: List<Planned> = [],
@@ -106,10 +107,16 @@ fn Model.obey(edit self, order: Order) -> Bool {
     }
     :resume => {
       if not is_stopped { return false }
-      shift = max(0, max(@now, @last_stop + 10) + 360 - @starts[@started])
+      @starts[@started] = max(@starts[@started], max(@now, @last_stop + 10) + 360)
+      for i in @started + 1..@starts.size {
+        gap = @gaps[i - 1].seconds
+        @starts[i] = if gap <= 900 {
+          @starts[i - 1] + gap
+        } else {
+          max(@starts[i], @starts[i - 1] + 900)
+        }
+      }
 
-      // A fleet that's recalled later keeps its gap too.
-      for edit start in @starts { start += shift }
       @state = :running
       @boats_may_have_gone = false
       @to_come = [Planned { time: @starts[@started] - 360, flags: [] }]
@@ -129,6 +136,7 @@ table Gap | seconds: Int {
   rolling | 300
   barely  | 310
   short   | 480
+  roomy   | 960
   long    | 1800
 }
 
@@ -141,7 +149,7 @@ fn Race.expect_signal(edit self, flags: List<Flag>, sound: Sound, now: Time) {
 
 // The day has one more fleet than it has gaps.
 fn expect_same_as_model(gaps: [Gap], events: [Event]) {
-  var model = Model { starts: [0] }, text = "F0 11:00"
+  var model = Model { gaps, starts: [0] }, text = "F0 11:00"
   for i, gap in gaps {
     model.starts.push(model.starts[i] + gap.seconds)
     text.add("\nF{i + 1} {at("11:00:00") + model.starts[i + 1] * 1s}")
@@ -197,7 +205,7 @@ test "any day's events give the signals that a plain model does" (
 }
 
 test "each of twelve fleets gets every signal, wherever the day is interrupted" {
-  gaps = List.filled_by(11, i => Gap.all[i % 4])
+  gaps = List.filled_by(11, i => Gap.all[i % Gap.all.size])
   var events = List.filled(each(0..45), Event.signals(1))
   events.append([each(Event.order(:postpone), :order(:recall), :missed_signal), :order(:postpone)])
   events.append([:pause(100), :order(:resume)])
