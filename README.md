@@ -38,12 +38,15 @@ The officer types these on standard input. Each answer, signal and alert is a li
 | `postpone` | Abandons the countdown, and shows AP with two blasts. |
 | `recall` | Within 2 minutes of a start, makes that fleet the next one again. It abandons any countdown, and shows the First Substitute with two blasts. |
 | `resume` | Lowers that flag with one blast, a minute before a new warning, and no sooner than 10 seconds after the postponement or recall was confirmed. Later starts keep a scheduled gap of 15 minutes or less. A longer gap shrinks, down to 15 minutes, before the start after it moves. No start comes forward, so if there's time to spare, the flag stays up until then. |
+| `started` | Says that a start in doubt was good. The fleet counts as started at its start time, and can be recalled until 2 minutes after that. It sends nothing, and the countdown stays halted or postponed. |
 | `status` | Lists the coming starts, or says why the countdown is stopped. |
 | `quit` | Stops, and leaves the flags as they are. So do Ctrl-C, SIGTERM, SIGHUP and the end of input. A postponement or recall that was already accepted is signaled first. |
 
 If both controllers haven't confirmed a signal within 1 second of its time (5 for a postponement or recall), or the clock jumps, the countdown halts and prints an `ALERT`. To go on, `postpone` or `recall`, and then `resume`.
 
-The program ends 2 minutes after the last start. It exits with 0 then or when it's asked to stop, with 1 if its input or output fails, and with 2 if it can't start. It saves nothing, so before you run it again, take the fleets that have started out of the schedule.
+A start is in doubt if its countdown ran to the time of the start, and was then halted or postponed with that signal unconfirmed. Say `started` before you `resume`, or that fleet gets another countdown. `recall` ends the doubt too. The next fleet gets its whole countdown, even if the doubtful signal was also its warning.
+
+The program ends 2 minutes after the last start, or at once if `started` comes later than that. It exits with 0 then or when it's asked to stop, with 1 if its input or output fails, and with 2 if it can't start. It saves nothing, so before you run it again, take the fleets that have started out of the schedule.
 
 ## Controllers
 Each message is one UDP datagram, with an id, a command and a newline. An id is `RUN.SIGNAL.ATTEMPT`, where RUN is random for each run of the program and differs between the two controllers, and the two numbers count up.

@@ -30,7 +30,10 @@ pub type Phase =
 type Recallable =
   | nobody
   | last_started(until: Moment)
-  | next  // It doesn't count as started, but its boats may have gone.
+  // The next fleet's start wasn't confirmed, but its boats may have gone. The time limit applies
+  // only once the officer says that they did.
+  | in_doubt(until: Moment)
+  | recalled  // The next fleet has been recalled already.
 
 // Why an order can't be carried out.
 pub type Refusal =
@@ -40,6 +43,7 @@ pub type Refusal =
   | still_announcing
   | not_announced
   | nobody_to_recall
+  | not_in_doubt
 
 pub type Countdown {
   pub readonly schedule: Schedule,
@@ -57,8 +61,13 @@ pub type Countdown {
   claim if @recallable is :last_started(until) {
     @started > 0 and until <= @schedule.delayed_start(@started - 1, @delay) + 2m
   }
-  claim if @phase is :announcing(:recall, _) | :holding(:recall, _) { @recallable is :next }
-  claim if @recallable is :next { @phase is :announcing(_, _) | :holding(_, _) | :halted }
+  claim if @phase is :announcing(:recall, _) | :holding(:recall, _) { @recallable is :recalled }
+  claim if @recallable is :in_doubt(_) | :recalled {
+    @phase is :announcing(_, _) | :holding(_, _) | :halted
+  }
+  claim if @recallable is :in_doubt(until) {
+    until <= @schedule.delayed_start(@started, @delay) + 2m
+  }
 
 pub fn Countdown.new(take starts: Schedule) -> Countdown { Countdown { schedule: starts } }
 
@@ -100,6 +109,11 @@ pub spec fn Countdown.is_stopped(self) -> Bool {
 // Until when the last fleet that counts as started can be recalled, if it can be at all.
 pub spec fn Countdown.recall_deadline(self) -> Moment? {
   if @recallable is :last_started(until) { until } else { none }
+}
+
+// While a start is in doubt, what `recall_deadline` would be if it counted. Otherwise none.
+pub spec fn Countdown.doubt(self) -> Moment? {
+  if @recallable is :in_doubt(until) { until } else { none }
 }
 
 // The only signal that may be made next, if there's one.
@@ -208,7 +222,10 @@ pub fn Countdown.halt(edit self, now: Time) {
   claim @phase is :halted
   claim @schedule == old @schedule and @delay == old @delay and @started == old @started
 
-  if @is_starting(now) { @recallable = :next }
+  if @is_starting(now) {
+    @recallable = :in_doubt(@start_time(@started) + recall_window)
+  }
+
   @phase = :halted
 }
 
@@ -223,7 +240,10 @@ pub fn Countdown.postpone(edit self, now: Time) {
     :all_started => fail Refusal.all_started
   }
 
-  if @is_starting(now) { @recallable = :next }
+  if @is_starting(now) {
+    @recallable = :in_doubt(@start_time(@started) + recall_window)
+  }
+
   @phase = :announcing(:postponement, now)
 }
 
@@ -235,17 +255,29 @@ pub fn Countdown.recall(edit self, now: Time) {
 
   if @phase is :announcing(:recall, _) | :holding(:recall, _) { fail Refusal.already_stopped }
   @started = @fleet_to_recall(now) else fail Refusal.nobody_to_recall
-  @recallable = :next  // If the recall's own signal fails, the officer can order it again.
+  @recallable = :recalled  // If the recall's own signal fails, the officer can order it again.
   @phase = :announcing(:recall, now)
 }
 
 fn Countdown.fleet_to_recall(self, now: Time) -> Size? {
   if @is_starting(now) { return @started }
   match @recallable {
-    :next => @started
+    :in_doubt(_) | :recalled => @started
     :last_started(until) if now < until => @started - 1
     :last_started(_) | :nobody => none
   }
+}
+
+// Takes the officer's word that the start in doubt was good.
+pub fn Countdown.count_as_started(edit self) {
+  claim if fails { self == old self } else { @started == old @started + 1 and @signal() is none }
+  claim @schedule == old @schedule and @delay == old @delay
+
+  :in_doubt(until) = @recallable else fail Refusal.not_in_doubt
+  if @phase is :announcing(_, _) { fail Refusal.still_announcing }
+  @recallable = :last_started(until)
+  @started += 1
+  if @started == @schedule.fleets.size { @phase = :all_started }
 }
 
 // Corrects the times that run from an earlier signal, when the clock has jumped by this much.
@@ -257,6 +289,7 @@ pub fn Countdown.follow_jump(edit self, jump: Duration) {
   // for a recall. A jump back can't be.
   if jump >= 0s { return }
   if @recallable is :last_started(until) { @recallable = :last_started(until + jump) }
+  if @recallable is :in_doubt(until) { @recallable = :in_doubt(until + jump) }
 }
 
 // When there will be nothing left to do. This is none until the last fleet has started.
@@ -305,6 +338,6 @@ pub fn Countdown.resume(edit self, now: Time) {
     @delay = max(@delay, @schedule.spare_before[@started]) + shift
   }
 
-  if @recallable is :next { @recallable = :nobody }
+  if @recallable is :in_doubt(_) | :recalled { @recallable = :nobody }
   @phase = :counting(:resumption)
 }

@@ -237,3 +237,35 @@ test "a start that's thousands of years away doesn't move" {
   expect countdown.start_time(0) == at("11:10:00")
   expect countdown.start_time(1) == countdown.schedule.fleets[1].start
 }
+
+test "a start is in doubt only if its time had come when the countdown stopped" {
+  (signals, now) = (each(2, 3), at(each("10:59:59.999", "11:00:00")))
+  var countdown = after_signals(signals)
+  expect countdown.count_as_started() fails :not_in_doubt
+  if each(true, false) {
+    countdown.halt(now)
+  } else {
+    countdown.postpone(now)
+    countdown.make_signal()
+  }
+
+  if signals == 3 and now == at("11:00:00") {
+    expect countdown.count_as_started() succeeds
+  } else {
+    expect countdown.count_as_started() fails :not_in_doubt
+  }
+}
+
+test "a doubt outlasts a postponement whose signal fails, but not such a recall" {
+  var postponed = after_signals(3), recalled = after_signals(3)
+  postponed.postpone(at("11:00:00"))
+  expect postponed.count_as_started() fails :still_announcing
+  postponed.halt(at("11:00:05"))
+  expect postponed.count_as_started() succeeds
+
+  recalled.halt(at("11:00:01"))
+  recalled.recall(at("11:00:02"))
+  expect recalled.count_as_started() fails :not_in_doubt
+  recalled.halt(at("11:00:07"))
+  expect recalled.count_as_started() fails :not_in_doubt
+}

@@ -251,7 +251,7 @@ test "orders that make no sense are refused, and the countdown goes on" {
     expect timer.stdout().ends_with("""
       09:00:00 refused: no fleet has just started
       09:00:00 refused: the countdown isn't stopped
-      09:00:00 refused: {wording.list_of_orders}
+      09:00:00 refused: the orders are postpone, recall, resume, started, status and quit
       09:00:00 starts: Laser 09:05:10, Finn 09:10:10
       09:00:10 signal: warning for Laser
 
@@ -310,6 +310,106 @@ test "after a halt, the officer postpones and then resumes" {
   })
 }
 
+// Laser starts at 10:06, but the horn's answers are lost, so the countdown halts at 10:06:01.
+fn with_start_in_doubt(later_fleets: Str, scene: fn(HostProcess)) {
+  with_timer_for("Laser 10:06\n{later_fleets}", timer => {
+    expect order_at(timer, "10:05:30", "started") == "10:05:30 refused: no start is in doubt"
+    Boat.set(:horn, :mute)
+    wait_until("10:06:02")
+    Boat.set(:horn, :prompt)
+    expect last_line(timer.stdout()).starts_with("10:06:01 ALERT: start for Laser")
+    scene(timer)
+  })
+}
+
+fn with_laser_counted(scene: fn(HostProcess)) {
+  with_start_in_doubt("Finn 10:11", timer => {
+    sent = Boat.received().size
+    expect order_at(timer, "10:06:05", "started\nstarted\nresume") == """
+      10:06:05 accepted: started
+      10:06:05 halted, with Finn next
+      10:06:05 refused: no start is in doubt
+      10:06:05 refused: postpone or recall first, so that the sailors know
+      """
+    wait_until("10:06:09")
+    expect Boat.received().size == sent
+    scene(timer)
+  })
+}
+
+test "after `started`, the next fleet gets its whole countdown" {
+  with_laser_counted(timer => {
+    _ = order_at(timer, "10:06:10", "postpone")
+    _ = order_at(timer, "10:06:29.500", "resume")
+    wait_until("10:12:31")
+    expect done_by(:flags).ends_with("""
+      10:06:00 show class=Finn
+      10:06:10 show AP
+      10:06:30 show
+      10:07:30 show class=Finn
+      10:08:30 show class=Finn P
+      10:11:30 show class=Finn
+      10:12:30 show
+      """)
+  })
+}
+
+test "after `started`, the fleet can be recalled until 2 minutes after its start" {
+  with_laser_counted(timer => {
+    if each(true, false) {
+      expect order_at(timer, "10:07:59", "recall").contains("signal: general recall for Laser")
+      expect order_at(timer, "10:08:00", "started") == "10:08:00 refused: no start is in doubt"
+    } else {
+      expect order_at(timer, "10:08:01", "recall") == "10:08:01 refused: no fleet has just started"
+    }
+  })
+}
+
+test "`started` waits for a postponement to be signaled, and leaves it in place" {
+  with_start_in_doubt("Finn 10:11", timer => {
+    expect order_at(timer, "10:06:05", "postpone\nstarted")
+      .contains("refused: the controllers haven't confirmed the last signal yet")
+    expect order_at(timer, "10:06:06", "started\nresume") == """
+      10:06:06 accepted: started
+      10:06:06 waiting for resume, with Finn next
+      10:06:06 accepted: resume
+      10:06:06 starts: Finn 10:12:16
+      """
+  })
+}
+
+test "after `started` for the last fleet, the program ends 2 minutes after its start" {
+  with_start_in_doubt("", timer => {
+    if each(true, false) { _ = order_at(timer, "10:06:03", "postpone") }
+    expect order_at(timer, "10:06:05", "started") == """
+      10:06:05 accepted: started
+      10:06:05 all fleets have started, and the last can still be recalled
+      """
+    expect timer.wait_for_exit(2m) == 0
+    expect last_line(timer.stdout()) == "10:08:00 all fleets have started"
+  })
+}
+
+test "it ends at once if those 2 minutes have passed" {
+  with_start_in_doubt("", timer => {
+    expect order_at(timer, "10:09:00", "started") == """
+      10:09:00 accepted: started
+      10:09:00 all fleets have started, and the time for a recall is over
+      10:09:00 all fleets have started
+      """
+    expect timer.exit_code() == 0
+  })
+}
+
+test "a clock that's set back while a start is in doubt adds no time for a recall" {
+  with_start_in_doubt("", timer => {
+    move_clock(-1h)
+    timer.type_text("started\n")
+    expect timer.wait_for_exit(117s) is none
+    expect timer.wait_for_exit(2s) == 0
+  })
+}
+
 test "a jump of the clock halts the countdown, and doesn't shorten or stretch it" {
   with_timer(timer => {
     wait_until("09:00:30")
@@ -344,6 +444,9 @@ test "a fleet can't be recalled from a start that the clock jumped over" {
     timer.type_text("recall\n")
     wait(100ms)
     expect last_line(timer.stdout()) == "09:05:22 refused: no fleet has just started"
+    timer.type_text("started\n")
+    wait(100ms)
+    expect last_line(timer.stdout()) == "09:05:22 refused: no start is in doubt"
   })
 }
 
@@ -854,17 +957,27 @@ fn expect_each_id_means_one_thing() {
 }
 
 fn expect_alert_if_halted(timer: HostProcess) {
+  // A halt outlasts refusals, and `started` with the status that follows it.
+  no_news = [" refused: ", " accepted: started", " halted, with "]
   display = timer.stdout()
-  news = display.lines().last_where(line => not line.contains(" refused: ")) else ""
+  news = display.lines().last_where(line => not no_news.any(words => line.contains(words))) else ""
   timer.type_text("status\n")
   wait(1ms)
-  expect timer.stdout().contains(" halted, with ") == news.contains(" ALERT: ")
+  expect last_line(timer.stdout()).contains(" halted, with ") == news.contains(" ALERT: ")
 }
 
-test "whatever the officer and the controllers do, the rules hold and the day can be finished" (
-  happenings: Happenings,
-) {
-  set_time_limit(120s)
+// Whether `started` was accepted, and followed by a status with these words.
+fn was_counted(timer: HostProcess, status: Str) -> Bool {
+  display = timer.stdout()
+  lines = display.lines()
+  for i in 1..lines.size {
+    if lines[i - 1].ends_with(" accepted: started") and lines[i].contains(status) { return true }
+  }
+
+  false
+}
+
+fn expect_day_to_finish(happenings: [Happening]) {
   with_timer(timer => {
     wait_until("09:00:09.900")
     for happening in happenings {
@@ -892,12 +1005,36 @@ test "whatever the officer and the controllers do, the rules hold and the day ca
     expect_each_id_means_one_thing()
     expect timer.stdout().count(" signal: ") <= done_by(:horn).lines().size
 
-    // The last fleet had its whole countdown, to the second.
-    countdown = first_requests().last_items(4)
+    // The last fleet had its whole countdown, to the second. AP may follow a start that was in
+    // doubt.
+    var requests = first_requests()
+    if was_counted(timer, "all fleets have started") {
+      while requests.last()?.words == "show AP" { _ = requests.pop() }
+    }
+
+    countdown = requests.last_items(4)
     expect countdown.map(message => (countdown[3].at - message.at + 500ms).seconds())
       == [300, 240, 60, 0]
     expect countdown.map(message => message.words)
       == ["show class=Finn", "show class=Finn P", "show class=Finn", "show"]
     expect timer.stdout().count("signal: start for Laser") >= 1
+      or was_counted(timer, "with Finn next")
   })
+}
+
+test "whatever the officer and the controllers do, the rules hold and the day can be finished" (
+  happenings: Happenings,
+) {
+  set_time_limit(120s)
+  expect_day_to_finish(happenings)
+}
+
+test "the same goes for a day that has come to a start in doubt" (
+  is_last: Bool,
+  happenings: Happenings,
+) {
+  set_time_limit(120s)
+  var opening = List.filled(if is_last { 10 } else { 5 }, Happening.minutes(1))
+  opening.append([:trouble(:horn, :mute), :instant(250), :instant(50), :trouble(:horn, :over)])
+  expect_day_to_finish(opening + happenings)
 }

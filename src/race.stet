@@ -5,7 +5,7 @@ import ./delivery { Answer, Delivery, Id, Message, carries, is_on_time }
 import ./schedule { Schedule, Time }
 import ./signals { Signal }
 
-pub type Order = postpone | recall | resume
+pub type Order = postpone | recall | resume | started
 
 // A signal that was given up, and which controllers had confirmed it.
 pub data Missed { signal: Signal, was_sent: Bool, has_flags: Bool, has_horn: Bool }
@@ -57,11 +57,7 @@ pub type Race {
     }
   }
   // Only a start gives any more time for a recall.
-  claim every method except [hear] {
-    if @countdown.recall_deadline() is some(until) {
-      old @countdown.recall_deadline() is some(earlier) and until <= earlier
-    }
-  }
+  claim every method except [hear, obey] { adds_no_recall_time(old @countdown, @countdown) }
 
 // Whether this id has been used for a sound, or else belongs to a signal that's over.
 pub spec fn Race.has_used(self, id: Id) -> Bool {
@@ -88,10 +84,30 @@ spec fn keeps_recall(before: Countdown, after: Countdown, now: Moment) -> Bool {
   }
 }
 
+spec fn adds_no_recall_time(before: Countdown, after: Countdown) -> Bool {
+  if after.recall_deadline() is some(until) {
+    before.recall_deadline() is some(earlier) and until <= earlier
+  } else {
+    true
+  }
+}
+
+// A halt or a postponement puts a start in doubt if that signal was due, and not yet confirmed.
+spec fn doubt_after_stop(before: Countdown, now: Moment) -> Moment? {
+  if before.signal() is some(signal)
+      and signal.meaning is :start(_) | :rolling_start(_, _)
+      and now >= signal.due {
+    signal.due + 2m
+  } else {
+    before.doubt()
+  }
+}
+
 pub fn Race.new(take starts: Schedule) -> Race {
   // The day begins with the first fleet's warning, as scheduled.
   claim result.countdown.schedule == starts
   claim result.countdown.started == 0 and result.countdown.delay == 0s
+  claim result.countdown.doubt() is none
   claim result.countdown.signal() is some(first) and first.meaning is :warning(_)
   claim result.delivery is some(first) and first.flags.attempts == 0 and first.horn.attempts == 0
 
@@ -141,6 +157,7 @@ pub fn Race.next_message(edit self, now: Time) -> Message? {
 // Returns the signal that this answer completes, if any.
 pub fn Race.hear(edit self, answer: Answer, now: Time) -> Signal? {
   claim @countdown.is_stopped() == old @countdown.is_stopped()
+  claim @countdown.doubt() == old @countdown.doubt()
 
   // The countdown moves on only when its signal is confirmed in time.
   claim if result is some(signal) {
@@ -220,14 +237,32 @@ pub fn Race.obey(edit self, order: Order, now: Time) {
   claim (@countdown.started == old @countdown.started - 1)
     == (order == :recall and old @countdown.recall_deadline() is some(until) and now < until)
   claim if order != :recall { keeps_recall(old @countdown, @countdown, now) }
+  claim if order != :started { adds_no_recall_time(old @countdown, @countdown) }
 
-  // The new number means that no message or answer from before the order belongs to what follows.
-  claim if succeeds {
-    @last_number > old @last_number and @countdown.is_stopped() == (order != :resume)
+  // The officer's word counts only for a start in doubt. Any order but `postpone` ends the doubt.
+  claim if order == :started {
+    succeeds == old (@countdown.doubt() is not none and @countdown.signal() is none)
   }
 
-  // No order skips a fleet or a signal, or brings a start forward.
   claim if succeeds {
+    @countdown.doubt()
+      == if order == :postpone { doubt_after_stop(old @countdown, now) } else { none }
+  }
+
+  // It counts that one fleet, sends nothing, and leaves any other fleet halted or postponed.
+  claim if succeeds and order == :started {
+    @countdown.started == old @countdown.started + 1
+      and @countdown.recall_deadline() == old @countdown.doubt()
+      and @delivery is none
+      and (@countdown.phase == old @countdown.phase or @countdown.phase is :all_started)
+  }
+
+  // The new number means that no message or answer from before the order belongs to what follows.
+  claim if succeeds { @last_number > old @last_number }
+  claim if succeeds and order != :started { @countdown.is_stopped() == (order != :resume) }
+
+  // No other order skips a fleet or a signal, and none brings a start forward.
+  claim if succeeds and order != :started {
     started = old @countdown.started
     @countdown.signal() is some(next) and match order {
       :postpone =>
@@ -236,6 +271,7 @@ pub fn Race.obey(edit self, order: Order, now: Time) {
         and next.due == now
         and started - 1 <= @countdown.started <= started
       :resume => next.meaning == :resumption and next.due >= now and @countdown.started == started
+      :started => false
     }
   }
 
@@ -247,6 +283,7 @@ pub fn Race.obey(edit self, order: Order, now: Time) {
     :postpone => @countdown.postpone(now)
     :recall => @countdown.recall(now)
     :resume => @countdown.resume(now)
+    :started => @countdown.count_as_started()
   }
 
   @last_number += 1
@@ -259,6 +296,7 @@ pub fn Race.halt_if_late(edit self, now: Time) -> Missed? {
     == (old @countdown.signal() is some(signal) and now >= signal.deadline())
   claim if result is none { self == old self } else { @countdown.phase is :halted }
   claim keeps_recall(old @countdown, @countdown, now)
+  claim if result is not none { @countdown.doubt() == doubt_after_stop(old @countdown, now) }
 
   current = try @delivery
   if not current.is_late(now) { return none }
@@ -284,6 +322,12 @@ pub fn Race.follow_jump(edit self, before: Time, jump: Duration) -> Bool {
   // A fleet that could be recalled keeps its time, by the clock if that went forward.
   claim if old @countdown.recall_deadline() is some(until) and before < until {
     @countdown.recall_deadline() == until + min(jump, 0s)
+  }
+
+  // So does one whose start is in doubt.
+  claim match doubt_after_stop(old @countdown, before) {
+    some(until) => @countdown.doubt() == until + min(jump, 0s)
+    none => @countdown.doubt() is none
   }
 
   // It can at most halt the countdown, and neither shortens nor stretches the pause after a stop.

@@ -35,7 +35,7 @@ test "a refused order leaves the signal that's under way alone" {
   var race = two_fleets()
   now = at("10:55:00")
   _ = race.messages(now)
-  expect race.obey(each(Order.recall, :resume), now) fails _
+  expect race.obey(each(Order.recall, :resume, :started), now) fails _
   expect race.messages(now).is_empty() and race.wake_time() == now + 250ms
 }
 
@@ -62,6 +62,7 @@ data Model {
   last_start: Int? = none,
   last_stop: Int = 0,
   boats_may_have_gone: Bool = false,
+  is_in_doubt: Bool = false,
 }
 
 type ModelState = running | postponed | recalled | halted
@@ -122,8 +123,16 @@ fn Model.obey(edit self, order: Order) -> Bool {
       @to_come = [Planned { time: @starts[@started] - 360, flags: [] }]
       @plan()
     }
+    :started => {
+      if not @is_in_doubt { return false }
+      @last_start = @starts[@started]
+      @started += 1
+      @boats_may_have_gone = false
+      if @started == @starts.size { @state = :running }
+    }
   }
 
+  if order != :postpone { @is_in_doubt = false }
   true
 }
 
@@ -172,6 +181,7 @@ fn expect_same_as_model(gaps: [Gap], events: [Event]) {
       :missed_signal => if model.to_come.first() is some(next) {
         model.now = next.time + 1
         model.boats_may_have_gone = next.is_start
+        model.is_in_doubt = next.is_start
         model.state = :halted
         model.to_come = []
       }
@@ -211,4 +221,11 @@ test "each of twelve fleets gets every signal, wherever the day is interrupted" 
   events.append([:pause(100), :order(:resume)])
   events.append(List.filled(4, Event.signals(12)))
   expect_same_as_model(gaps, events)
+}
+
+test "any four orders after a start in doubt give the signals that the model does" {
+  var events: List<Event> = [:signals(each(3, 6)), :missed_signal, :pause(each(118, 119))]
+  for _ in 0..4 { events.push(:order(each(Order.all))) }
+  events.push(:signals(12))
+  expect_same_as_model([:rolling], events)
 }

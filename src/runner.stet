@@ -26,10 +26,18 @@ type Runner {
 }
   claim @stop_reason is not some(:finished)
   claim every method { is_faithful(old @race, @race) }
-  // A stopped countdown stays stopped until a `resume` is accepted.
+  // A stopped countdown stays stopped until a `resume` is accepted, or `started` leaves no fleet to
+  // count down for. Only `resume` sets it going.
   claim every method {
     if old @race.countdown.is_stopped() {
-      @race.countdown.is_stopped() or Race.obey(order: :resume) returned _
+      @race.countdown.is_stopped()
+        or Race.obey(order: :resume) returned _
+        or (@race.countdown.phase is :all_started and Race.obey(order: :started) returned _)
+    }
+  }
+  claim every method {
+    if @race.countdown.phase is :counting(_) {
+      old @race.countdown.phase is :counting(_) or Race.obey(order: :resume) returned _
     }
   }
   // A request to stop is never forgotten.
@@ -205,7 +213,7 @@ fn Runner.obey(edit self, order: Order) {
   }
 
   @tell("accepted: {order.name}")
-  if order is :resume { @tell_status() }
+  if order is :resume | :started { @tell_status() }
 }
 
 pub spec fn was_refused(id: Id) -> Bool {

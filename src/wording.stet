@@ -38,7 +38,7 @@ pub fn jump_alert(jump: Duration, has_halted: Bool) -> Text {
   if has_halted { "{alert} {after_halt}" } else { alert }
 }
 
-pub const list_of_orders = "the orders are postpone, recall, resume, status and quit"
+pub const list_of_orders = "the orders are postpone, recall, resume, started, status and quit"
 
 pub const stopped_early = "stopped: no more signals will be sent, and the flags stay as they are"
 
@@ -49,6 +49,7 @@ pub table reason(refusal: Refusal) -> Str {
   :still_announcing => "the controllers haven't confirmed the last signal yet"
   :not_announced    => "postpone or recall first, so that the sailors know"
   :nobody_to_recall => "no fleet has just started"
+  :not_in_doubt     => "no start is in doubt"
 }
 
 pub fn status(plan: Countdown, local: zone.Zone, now: Moment) -> Text {
@@ -57,6 +58,8 @@ pub fn status(plan: Countdown, local: zone.Zone, now: Moment) -> Text {
     :announcing(stop, _) => "signaling the {stop.name}"
     :holding(_, _) => "waiting for resume, with {plan.schedule.fleets[plan.started].name} next"
     :halted => "halted, with {plan.schedule.fleets[plan.started].name} next"
+    :all_started if plan.end() is some(end) and now >= end =>
+      "all fleets have started, and the time for a recall is over"
     :all_started => "all fleets have started, and the last can still be recalled"
   }
 }
