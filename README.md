@@ -48,6 +48,11 @@ A start is in doubt if its countdown ran to the time of the start, and was then 
 
 The program ends 2 minutes after the last start, or at once if `started` comes later than that. It exits with 0 then or when it's asked to stop, with 1 if its input or output fails, and with 2 if it can't start. It saves nothing, so before you run it again, take the fleets that have started out of the schedule.
 
+## Warnings
+- **An abandoned signal can still sound late.** The program sends none after a postponement or recall, but a stalled controller or a slow network may be holding one that was sent before.
+- **A new run forgets a postponement,** and follows the schedule as it's written.
+- **Two copies both sound the horn,** so run only one at a time.
+
 ## Controllers
 Each message is one UDP datagram, with an id, a command and a newline. An id is `RUN.SIGNAL.ATTEMPT`, where RUN is random for each run of the program and differs between the two controllers, and the two numbers count up.
 
@@ -59,9 +64,10 @@ Each message is one UDP datagram, with an id, a command and a newline. An id is 
 
 A controller answers the sender with `ID done` as soon as it acts, or `ID busy` if it hasn't and won't. Until it's done, the program tries again every 250 ms. A silent horn may have sounded, so it only gets `check`. It's told to `sound` again only after `busy`.
 
-A network can repeat and reorder datagrams, which the program can't prevent. So a controller has to:
+A network can repeat and reorder datagrams, and a controller can stall, which the program can't prevent. So a controller has to:
 - answer an id that it has seen as it did before, without acting again
 - ignore a message whose SIGNAL is lower than one that it has seen in that RUN
+- not act on a message that has waited there for over a second, counting its time in the socket's buffer
 
 Messages aren't authenticated, so keep the controllers on a private network.
 
