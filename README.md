@@ -85,11 +85,13 @@ These hold for any orders, answers and times.
 
 **The rules,** for each event (src/race.stet and the modules that it uses):
 - Every message belongs to the countdown's current signal, and is released no earlier than its time and before its deadline. Between those times, neither controller's first message is held back.
-- A running or halted countdown can always be postponed. From a postponement, a recall or a halt until `resume`, the only flags asked for are AP and the First Substitute, and the only sound is two blasts. Nothing but `resume` sets a stopped countdown going, and it starts from the top. It delays the starts no more than that takes, to the next whole second.
+- A running or halted countdown can always be postponed. From a postponement, a recall or a halt until `resume`, the only flags asked for are AP and the First Substitute, and the only sound is two blasts. Nothing but `resume` sets a stopped countdown going, and it starts from the top.
+- After `resume`, the flag is due down at least 10 seconds after the postponement or recall was confirmed, not counting any jump of the clock. The next start moves by the fewest whole seconds that allow this and its whole countdown.
 - A signal is made exactly when both controllers have confirmed it in time. A check at or after the deadline halts the countdown.
-- The countdown then moves on by one signal, so a fleet's signals come in the right order, at 5, 4, 1 and 0 minutes.
-- Fleets start in order and none is skipped. Those still to start keep their scheduled gaps, and none is early.
-- A recall brings back the last fleet whose start was confirmed, for 2 minutes and no longer, even if the clock is set back. No postponement, resumption or halt cuts that short, and the day isn't over before then.
+- The countdown then moves on by one signal, so a fleet's signals come in the right order, at 5, 4, 1 and 0 minutes. Each is due at least 10 seconds after the signal before it.
+- A fleet counts as started only when both controllers confirm its start, or `started` is accepted while it's in doubt. That order counts just that fleet, sends nothing, and leaves any later fleet halted or postponed.
+- Fleets start in order, none is skipped and none is early. Those still to start keep a scheduled gap of 15 minutes or less exactly, and at least 15 minutes of a longer one. `resume` brings none forward, and moves no later start further than those gaps require.
+- A recall brings back the last fleet that counts as started, for 2 minutes from its start time and no longer, even if the clock is set back. No postponement, resumption or halt cuts that short, and the day isn't over before then.
 
 **Where the proofs stop.**
 - "On time" is by the clock as it was last read. A machine that stalls between that reading and the write still sends the datagram, and the network can delay one.
@@ -97,7 +99,7 @@ These hold for any orders, answers and times.
 - They don't say that the loop ever wakes, or that a request to stop ever ends it.
 
 ## What's only tested
-- Which flags and sound each countdown signal has, when retries are made, and the recall of a fleet whose start wasn't confirmed.
+- Which flags and sound each countdown signal has, when retries are made, and the recall of a fleet whose start is in doubt.
 - Reading the command line, the schedule, orders and answers, writing messages, counting time from the two clocks, and measuring a jump.
 - That each address is used for its own controller, and that the two get different ids.
 - All that the officer is told, including the alert after a halt.
@@ -105,4 +107,4 @@ These hold for any orders, answers and times.
 
 src/race.tests compares generated days of any number of fleets with a plain model. src/main.tests plays the officer, the clock and the controllers on a simulated machine, with generated days, network faults, and input and output that stall or fail. test/live.py uses real sockets and signals, test/streams.py a frozen terminal and broken pipes, and slow/whole_start.py times a whole countdown.
 
-At run time, the program checks that the clock's date is between 1970 and 9999, and panics if it isn't.
+At run time, the program checks that the clock's date, and the end of the 10 seconds that `resume` waits for, are between 1970 and 9999, and panics if they aren't.

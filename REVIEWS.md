@@ -10,7 +10,7 @@ Both are fixed.
 2. **`quit` didn't end the program while the terminal was frozen.** Press Ctrl-S, and type `quit`. It should end within seconds (rule 7 in NOTES.md). It was still running 20 seconds later, when I killed it.
 
 ### For the owner to decide
-I tried each of these. The spec doesn't settle them, so they're as they were built.
+I tried each of these. The spec doesn't settle them, so I left them as they were built. The owner has since answered them all, and README.md and NOTES.md give today's rules.
 
 - **A stalled horn controller sounds late, even after a postponement.** One that froze for 3 seconds then gave the abandoned warning's blast, followed at once by the postponement's two. A slow network would do the same. To prevent it, each message would need an expiry time, and the controllers a shared clock.
 - **One lost `sound` datagram halts the countdown,** since a silent horn is only asked what it did. A horn that came back 1 second into a postponement was never told to sound. Repeating the same id would mend that, but only the controller's memory would then prevent a second blast.
