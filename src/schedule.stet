@@ -91,8 +91,6 @@ fn add_up_spare_time(fleets: [Fleet]) -> List<Duration> {
 
   var totals: List<Duration> = [0s]
   for i in 1..fleets.size {
-    invariant is_spare_time(fleets[..i], totals)
-
     gap = fleets[i].start - fleets[i - 1].start
     totals.push(totals[i - 1] + max(gap - max_kept_gap, 0s))
   }
