@@ -5,11 +5,11 @@ Times the flag and horn signals for a series of sailing race starts, and resched
     stet build
     tmp/main SCHEDULE --flags HOST:PORT --horn HOST:PORT
 
-The schedule has a line for each fleet, in order. Starts are exactly 5 minutes apart, or at least 5 minutes 10 seconds, so that a start and the next warning can't sound like a recall. A time is local and today, or else is written in full.
+The schedule has a line for each fleet, in order. Starts are exactly 5 minutes apart, or at least 5 minutes 10 seconds, so that a start and the next warning can't sound like a recall. A time is local and today, or else is written in full. A line may end with the fleet's preparatory flag, which is `P`, `I`, `Z`, `U` or `black`, in any case. The default is P.
 
     # One word for the fleet, and then its start.
     Laser 11:00
-    Finn  11:05
+    Finn  11:05 U
     Star  2027-06-12T11:20:00+02:00
 
 Each fleet gets the usual countdown. If two starts are exactly 5 minutes apart, one signal is both the first fleet's start and the second's warning.
@@ -17,8 +17,8 @@ Each fleet gets the usual countdown. If two starts are exactly 5 minutes apart, 
 | Minutes to the start | Flags | Horn |
 |-|-|-|
 | 5 | class flag up | one |
-| 4 | P up | one |
-| 1 | P down | long |
+| 4 | preparatory flag up | one |
+| 1 | preparatory flag down | long |
 | 0 | class flag down | one |
 
 ## Trying it
@@ -58,7 +58,7 @@ Each message is one UDP datagram, with an id, a command and a newline. An id is 
 
 | To | Example | Meaning |
 |-|-|-|
-| flags | `5f3a09c0.2.1 show class=Laser P` | Fly exactly these flags, which may be none. The others are `AP` and `first-substitute`. |
+| flags | `5f3a09c0.2.1 show class=Laser P` | Fly exactly these flags, which may be none. The others are `I`, `Z`, `U`, `black`, `AP` and `first-substitute`. |
 | horn | `5f3a09c1.2.1 sound one` | Sound `one`, `long` or `two`. |
 | horn | `5f3a09c1.2.1 check` | Repeat your answer to this id. If you have none, say nothing. |
 

@@ -97,7 +97,7 @@ fn encode(run: Str, message: Message) -> Text {
 fn flag_word(flag: Flag) -> Text {
   match flag {
     :class(fleet) => "class={fleet}"
-    :p => "P"
+    :preparatory(chosen) => chosen.word
     :ap => "AP"
     :first_substitute => "first-substitute"
   }

@@ -10,12 +10,12 @@ fn wire_text(action: Action) -> Text {
 }
 
 test wire_text {
-  :show([])                  => "ab.7.2 show\n"
-  :show([:class("P"), :p])   => "ab.7.2 show class=P P\n"
-  :show([:ap])               => "ab.7.2 show AP\n"
-  :show([:first_substitute]) => "ab.7.2 show first-substitute\n"
-  :sound(:long)              => "ab.7.2 sound long\n"
-  :check                     => "ab.7.2 check\n"
+  :show([])                              => "ab.7.2 show\n"
+  :show([:class("P"), :preparatory(:p)]) => "ab.7.2 show class=P P\n"
+  :show([:ap])                           => "ab.7.2 show AP\n"
+  :show([:first_substitute])             => "ab.7.2 show first-substitute\n"
+  :sound(:long)                          => "ab.7.2 sound long\n"
+  :check                                 => "ab.7.2 check\n"
 }
 
 test "an answer repeats the id, with or without a line ending" {

@@ -125,7 +125,8 @@ pub fn Countdown.signal(self) -> Signal? {
     match signal.meaning {
       :resumption => time_left == 6m
       :warning(named) => named == fleet and time_left == 5m
-      :preparatory(named) => named == fleet and time_left == 4m
+      :preparatory(named, flag) =>
+        named == fleet and time_left == 4m and flag == @schedule.fleets[@started].flag
       :one_minute(named) => named == fleet and time_left == 1m
       :start(named) => named == fleet and time_left == 0s
       :rolling_start(named, warned) => named == fleet
@@ -158,7 +159,7 @@ fn Countdown.meaning(self, step: Step) -> Meaning {
   match step {
     :resumption => :resumption
     :warning => :warning(fleet)
-    :preparatory => :preparatory(fleet)
+    :preparatory => :preparatory(fleet, @schedule.fleets[@started].flag)
     :one_minute => :one_minute(fleet)
     :start if @is_rolling() => :rolling_start(fleet, @schedule.fleets[@started + 1].name)
     :start => :start(fleet)
@@ -177,8 +178,9 @@ pub spec fn follows(made: Signal, next: Signal) -> Bool {
   gap = next.due - made.due
   match made.meaning {
     :resumption => next.meaning is :warning(_) and gap == 1m
-    :warning(fleet) | :rolling_start(_, fleet) => next.meaning == :preparatory(fleet) and gap == 1m
-    :preparatory(fleet) => next.meaning == :one_minute(fleet) and gap == 3m
+    :warning(fleet) | :rolling_start(_, fleet) =>
+      next.meaning is :preparatory(named, _) and named == fleet and gap == 1m
+    :preparatory(fleet, _) => next.meaning == :one_minute(fleet) and gap == 3m
     :one_minute(fleet) => (next.meaning is :start(starting) | :rolling_start(starting, _)
         and starting == fleet)
       and gap == 1m

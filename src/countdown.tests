@@ -35,14 +35,14 @@ test "each fleet gets signals at 5, 4, 1 and 0 minutes, and a rolling start shar
   var countdown = after_signals(0)
   expect countdown.play() == """
     10:55:00 [class("Laser")] one
-    10:56:00 [class("Laser"), p] one
+    10:56:00 [class("Laser"), preparatory(p)] one
     10:59:00 [class("Laser")] long
     11:00:00 [class("Finn")] one
-    11:01:00 [class("Finn"), p] one
+    11:01:00 [class("Finn"), preparatory(p)] one
     11:04:00 [class("Finn")] long
     11:05:00 [] one
     11:15:00 [class("Star")] one
-    11:16:00 [class("Star"), p] one
+    11:16:00 [class("Star"), preparatory(p)] one
     11:19:00 [class("Star")] long
     11:20:00 [] one
     """

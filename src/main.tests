@@ -102,6 +102,22 @@ test "two fleets start on time, and then the program ends" {
   })
 }
 
+test "a fleet's preparatory flag is listed with its start, and flies in place of P" {
+  (typed, word) = each(("i", "I"), ("Z", "Z"), ("u", "U"), ("BLACK", "black"))
+  with_timer_for("Laser 09:06 p\nFinn 09:11 {typed}", timer => {
+    wait_until("09:11:01")
+    expect timer.stdout().starts_with("09:00:00 starts: Laser 09:06:00, Finn 09:11:00 {word}\n")
+    expect done_by(:flags).ends_with("""
+      09:02:00 show class=Laser P
+      09:05:00 show class=Laser
+      09:06:00 show class=Finn
+      09:07:00 show class=Finn {word}
+      09:10:00 show class=Finn
+      09:11:00 show
+      """)
+  })
+}
+
 test "a horn whose answer is slow or lost sounds once, and the countdown goes on" {
   with_timer(timer => {
     Boat.set(:horn, each(Behavior.slow(900ms), :mute, :busy))
@@ -750,6 +766,34 @@ test "a schedule whose signals would run together is refused" {
     expect run_command("starts {addresses}") == CommandResult {
       exit_code: 2,
       stderr: "rolling-start: line {line} of the schedule: a start has to be {rule}\n",
+    }
+  })
+}
+
+test "a schedule with preparatory flags is refused for the right reason" {
+  flags = "a preparatory flag is P, I, Z, U or black"
+  (text, line, message) = each(
+    ("Laser 10:06 Q\n", 1, flags),
+    (
+      "Laser 10:06 u\nFinn 10:11 BLACK\nStar 10:16 I\nOpti 10:21 z\nMoth 10:26 P\nCadet 10:31 X\n",
+      6,
+      flags,
+    ),
+    (
+      "Laser 10:06 U\nILCA 7 10:11\n",
+      2,
+      "expected a fleet's name in one word and its start, as in: Laser 11:00",
+    ),
+    (
+      "Laser 10:06 U\nFinn 10:11:05 black\n",
+      2,
+      "a start has to be exactly 5 minutes after the one above it, or at least 5 minutes 10 seconds",
+    ),
+  )
+  with_schedule(text, () => {
+    expect run_command("starts {addresses}") == CommandResult {
+      exit_code: 2,
+      stderr: "rolling-start: line {line} of the schedule: {message}\n",
     }
   })
 }

@@ -77,7 +77,7 @@ fn Model.plan(edit self) {
       @to_come.push(Planned { time: start - 300, flags: [flag] })
     }
 
-    @to_come.push(Planned { time: start - 240, flags: [flag, :p] })
+    @to_come.push(Planned { time: start - 240, flags: [flag, :preparatory(:p)] })
     @to_come.push(Planned { time: start - 60, flags: [flag], sound: :long })
     @to_come.push(Planned { time: start, flags: [], is_start: true })
   }

@@ -1,8 +1,8 @@
 // The officer's schedule: which fleets start, and when. A file has a line for each fleet, such as
-// `Laser 11:00`.
+// `Laser 11:00`, which may end with its preparatory flag.
 import time
 import zone
-import ./signals { min_pause }
+import ./signals { Preparatory, min_pause }
 
 // A countdown runs this long, from the warning signal to the start. Only one runs at a time, so
 // this is also the smallest gap between two starts.
@@ -18,7 +18,7 @@ const max_name_bytes = 100
 // enough from there that sums are exact.
 pub type Time = Moment where 0 <= it.micros() < 253_402_300_800_000_000
 
-pub data Fleet { name: Text, start: Time }
+pub data Fleet { name: Text, start: Time, flag: Preparatory = :p }
 
 pub type Schedule {
   pub readonly fleets: List<Fleet>,
@@ -51,6 +51,7 @@ pub table Problem | message: LogLine {
   bad_line        | "expected a fleet's name in one word and its start, as in: Laser 11:00"
   bad_name        | "a fleet's name has at most 100 bytes, and no control characters"
   bad_time        | "expected a time such as 11:00, 11:00:30 or 2027-03-01T11:00:00+01:00"
+  bad_flag        | "a preparatory flag is P, I, Z, U or black"
   unclear_time    | "the clocks change at that time, so give it in full, with its offset"
   repeated_fleet  | "that fleet already has a start"
   too_soon        | "a start has to be at least 5 minutes after the one above it"
@@ -107,13 +108,31 @@ fn gap_problem(gap: Duration) -> Problem? {
 }
 
 fn parse_fleet(line: Str, local: zone.Zone, now: Moment) -> Fleet {
-  [name, start_text] = line.words().list() else fail Problem.bad_line
+  words = line.words().list()
+  [name, start_text, ..] = words else fail Problem.bad_line
+  flag = parse_flag(words[2..]) else {
+    // If the second word isn't a time, it's more likely part of the name.
+    _ = parse_start(start_text, local, now) catch _ { fail Problem.bad_line }
+    fail Problem.bad_flag
+  }
+
   if name.size > max_name_bytes or name.char_list().any(c => c.is_unsafe_to_print()) {
     fail Problem.bad_name
   }
 
-  start = Time.of(parse_moment(start_text, local, now)) else fail Problem.bad_time
-  Fleet { name, start }
+  Fleet { name, start: parse_start(start_text, local, now), flag }
+}
+
+fn parse_flag(words: [Str]) -> Preparatory? {
+  match words {
+    [] => :p
+    [word] => Preparatory.parse(word)
+    else => none
+  }
+}
+
+fn parse_start(text: Str, local: zone.Zone, now: Moment) -> Time {
+  Time.of(parse_moment(text, local, now)) else fail Problem.bad_time
 }
 
 fn parse_moment(text: Str, local: zone.Zone, now: Moment) -> Moment {

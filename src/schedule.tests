@@ -11,6 +11,11 @@ test "a schedule may have comments, blank lines and each form of time" {
   ]
 }
 
+test "a line may end with a preparatory flag, in any case" {
+  text = "A 11:00\nB 11:05 p\nC 11:10 I\nD 11:15\tz \nE 11:20 U\nF 2027-03-01T11:25:00Z BlacK"
+  expect schedule_of(text).fleets.map(fleet => fleet.flag) == [:p, :p, :i, :z, :u, :black]
+}
+
 test "a time of day is local, and on the local date" {
   local = zone.parse_posix(oslo) else panic("the zone is valid")
   expect parse("Laser 11:00", local, at("23:30:00")).fleets[0].start == at("10:00:00") + 24h
@@ -39,6 +44,13 @@ test mistake_in {
   "Laser 24:00"                => "1 bad_time"
   "Laser 1969-12-31T23:59:59Z" => "1 bad_time"
   "Laser 9999-12-31T23:59:59Z" => "none"
+  "Laser 11:00 Q"              => "1 bad_flag"
+  "Laser 11:00 U Z"            => "1 bad_flag"
+  "Laser 11:00 # first"        => "1 bad_flag"
+  "Laser Radial 11:00 U"       => "1 bad_line"
+  "Laser 24:00 Q"              => "1 bad_line"
+  "Laser 24:00 U"              => "1 bad_time"
+  "La\u{1b}ser 11:00 U"        => "1 bad_name"
   ""                           => "1 no_fleets"
   "# Monday\n"                 => "2 no_fleets"
 }

@@ -5,10 +5,21 @@
 // doesn't wait for it.
 pub const min_pause = 10s
 
+// The flag of a preparatory signal, which says what happens to a boat that starts early.
+pub table Preparatory | word: Str {
+  p                   | "P"
+  i                   | "I"
+  z                   | "Z"
+  u                   | "U"
+  black               | "black"
+}
+
+pub fn Preparatory.parse(word: Str) -> Preparatory? { Preparatory.from_name(word.lower_ascii()) }
+
 // What a signal tells the sailors. Each Text is a fleet's name.
 pub type Meaning =
   | warning(Text)
-  | preparatory(Text)
+  | preparatory(Text, Preparatory)
   | one_minute(Text)
   | start(Text)
   | rolling_start(starting: Text, warned: Text)  // One fleet's start is the next one's warning.
@@ -18,14 +29,14 @@ pub type Meaning =
 
 pub data Signal { meaning: Meaning, due: Moment }
 
-pub type Flag = class(Text) | p | ap | first_substitute
+pub type Flag = class(Text) | preparatory(Preparatory) | ap | first_substitute
 pub type Sound = one | long | two
 
 // All the flags that fly once this signal has been made.
 pub fn Signal.flags(self) -> List<Flag> {
   match @meaning {
     :warning(fleet) | :one_minute(fleet) | :rolling_start(_, fleet) => [:class(fleet)]
-    :preparatory(fleet) => [:class(fleet), :p]
+    :preparatory(fleet, flag) => [:class(fleet), :preparatory(flag)]
     :start(_) | :resumption => []
     :postponement => [:ap]
     :recall(_) => [:first_substitute]
@@ -34,7 +45,7 @@ pub fn Signal.flags(self) -> List<Flag> {
 
 pub fn Signal.sound(self) -> Sound {
   match @meaning {
-    :warning(_) | :preparatory(_) | :start(_) | :rolling_start(_, _) | :resumption => :one
+    :warning(_) | :preparatory(_, _) | :start(_) | :rolling_start(_, _) | :resumption => :one
     :one_minute(_) => :long
     :postponement | :recall(_) => :two
   }

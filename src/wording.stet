@@ -7,7 +7,7 @@ import ./signals { Meaning }
 pub fn signal_name(meaning: Meaning) -> Text {
   match meaning {
     :warning(fleet) => "warning for {fleet}"
-    :preparatory(fleet) => "preparatory for {fleet}"
+    :preparatory(fleet, _) => "preparatory for {fleet}"
     :one_minute(fleet) => "one minute for {fleet}"
     :start(fleet) => "start for {fleet}"
     :rolling_start(starting, warned) => "start for {starting}, warning for {warned}"
@@ -71,7 +71,9 @@ fn starts(plan: Countdown, local: zone.Zone, now: Moment) -> Text {
     start = plan.start_time(position)
     is_today = local.to_local(start).date == local.to_local(now).date
     shown = local.format(if is_today { "%T" } else { "%F %T" }, start)
-    entries.push("{plan.schedule.fleets[position].name} {shown}")
+    flag = plan.schedule.fleets[position].flag
+    suffix: Text = if flag == :p { "" } else { " {flag.word}" }
+    entries.push("{plan.schedule.fleets[position].name} {shown}{suffix}")
   }
 
   "starts: " + entries.join(", ")
