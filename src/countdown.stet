@@ -1,7 +1,7 @@
 // Decides which signal comes next, and when. It knows nothing of controllers or retries, and moves
 // on only when it's told that a signal has been made.
 import ./schedule { Schedule, Time, countdown_length }
-import ./signals { Meaning, Signal, min_pause }
+import ./signals { Meaning, Preparatory, Signal, min_pause }
 
 pub table Step | before_start: Duration {
   resumption   | countdown_length + 1m
@@ -44,9 +44,12 @@ pub type Refusal =
   | not_announced
   | nobody_to_recall
   | not_in_doubt
+  | too_late_for_flag
 
 pub type Countdown {
   pub readonly schedule: Schedule,
+  // Each fleet's preparatory flag, which is the schedule's unless the officer has changed it.
+  pub readonly flags: List<Preparatory>,
   pub readonly phase: Phase = :counting(:warning),
   // How many fleets have started, which is also the position of the next one.
   pub readonly started: Size = 0,
@@ -55,6 +58,7 @@ pub type Countdown {
   pub readonly delay: Duration = 0s,
   recallable: Recallable = :nobody,
 }
+  claim @flags.size == @schedule.fleets.size
   claim @started <= @schedule.fleets.size
   claim 0s <= @delay <= max_delay
   claim (@phase is :all_started) == (@started == @schedule.fleets.size)
@@ -69,7 +73,9 @@ pub type Countdown {
     until <= @schedule.delayed_start(@started, @delay) + 2m
   }
 
-pub fn Countdown.new(take starts: Schedule) -> Countdown { Countdown { schedule: starts } }
+pub fn Countdown.new(take starts: Schedule) -> Countdown {
+  Countdown { flags: starts.fleets.map(fleet => fleet.flag), schedule: starts }
+}
 
 // When the fleet at this position is to start, if it hasn't yet.
 pub fn Countdown.start_time(self, position: Size) -> Moment {
@@ -125,8 +131,7 @@ pub fn Countdown.signal(self) -> Signal? {
     match signal.meaning {
       :resumption => time_left == 6m
       :warning(named) => named == fleet and time_left == 5m
-      :preparatory(named, flag) =>
-        named == fleet and time_left == 4m and flag == @schedule.fleets[@started].flag
+      :preparatory(named, flag) => named == fleet and time_left == 4m and flag == @flags[@started]
       :one_minute(named) => named == fleet and time_left == 1m
       :start(named) => named == fleet and time_left == 0s
       :rolling_start(named, warned) => named == fleet
@@ -159,7 +164,7 @@ fn Countdown.meaning(self, step: Step) -> Meaning {
   match step {
     :resumption => :resumption
     :warning => :warning(fleet)
-    :preparatory => :preparatory(fleet, @schedule.fleets[@started].flag)
+    :preparatory => :preparatory(fleet, @flags[@started])
     :one_minute => :one_minute(fleet)
     :start if @is_rolling() => :rolling_start(fleet, @schedule.fleets[@started + 1].name)
     :start => :start(fleet)
@@ -280,6 +285,22 @@ pub fn Countdown.count_as_started(edit self) {
   @recallable = :last_started(until)
   @started += 1
   if @started == @schedule.fleets.size { @phase = :all_started }
+}
+
+// Changes the next fleet's preparatory flag.
+pub fn Countdown.choose_flag(edit self, flag: Preparatory, now: Time) {
+  claim if fails { self == old self }
+
+  is_too_late = match @phase {
+    :all_started => fail Refusal.all_started
+    :counting(:resumption | :warning | :preparatory) =>
+      now >= @start_time(@started) - Step.preparatory.before_start
+    :counting(:one_minute | :start) => true
+    :announcing(_, _) | :holding(_, _) | :halted => @recallable is :in_doubt(_)
+  }
+
+  if is_too_late { fail Refusal.too_late_for_flag }
+  @flags[@started] = flag
 }
 
 // Corrects the times that run from an earlier signal, when the clock has jumped by this much.

@@ -46,6 +46,7 @@ pub fn Delivery.new(number: Size, take signal: Signal) -> Delivery {
 }
 
 pub fn Delivery.is_confirmed(self) -> Bool { @flags.is_done and @horn.is_done }
+pub fn Delivery.has_begun(self) -> Bool { @flags.attempts > 0 or @horn.attempts > 0 }
 pub fn Delivery.is_late(self, now: Moment) -> Bool { now >= @signal.deadline() }
 
 // Whether either controller has yet to be sent its first message.

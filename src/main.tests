@@ -267,7 +267,7 @@ test "orders that make no sense are refused, and the countdown goes on" {
     expect timer.stdout().ends_with("""
       09:00:00 refused: no fleet has just started
       09:00:00 refused: the countdown isn't stopped
-      09:00:00 refused: the orders are postpone, recall, resume, started, status and quit
+      09:00:00 refused: the orders are postpone, recall, resume, started, prep, status and quit
       09:00:00 starts: Laser 09:05:10, Finn 09:10:10
       09:00:10 signal: warning for Laser
 
@@ -423,6 +423,55 @@ test "a clock that's set back while a start is in doubt adds no time for a recal
     timer.type_text("started\n")
     expect timer.wait_for_exit(117s) is none
     expect timer.wait_for_exit(2s) == 0
+  })
+}
+
+test "`prep` changes the next fleet's flag until its preparatory time, and sends nothing" {
+  with_timer_for("Laser 09:06 Z\nFinn 09:11", timer => {
+    expect order_at(timer, "09:00:30", "prep\nprep X\nPREP p") == """
+      09:00:30 refused: a preparatory flag is P, I, Z, U or black
+      09:00:30 refused: a preparatory flag is P, I, Z, U or black
+      09:00:30 accepted: prep
+      09:00:30 starts: Laser 09:06:00, Finn 09:11:00
+      """
+    expect Boat.received().is_empty()
+    expect order_at(timer, "09:01:59.800", "prep i").ends_with("Laser 09:06:00 I, Finn 09:11:00")
+    expect order_at(timer, "09:02:01", "prep u") == "09:02:01 refused: too late to change the flag"
+    expect done_by(:flags) == "09:01:00 show class=Laser\n09:02:00 show class=Laser I"
+    expect order_at(timer, "09:11:01", "prep u\nprep") == """
+      09:11:01 refused: all fleets have started
+      09:11:01 refused: a preparatory flag is P, I, Z, U or black
+      """
+  })
+}
+
+test "each fleet keeps the flag that was chosen for it, through a recall and a postponement" {
+  with_timer_for("Laser 09:06\nFinn 09:11", timer => {
+    _ = order_at(timer, "09:06:10", "prep z\nrecall\nprep u")
+    _ = order_at(timer, "09:06:59.500", "resume")
+    _ = order_at(timer, "09:10:00", "postpone")
+    expect last_line(order_at(timer, "09:10:59.500", "resume"))
+      == "09:10:59 starts: Laser 09:17:00 U, Finn 09:22:00 Z"
+  })
+}
+
+test "`prep` leaves a signal that's under way alone" {
+  with_timer(timer => {
+    Boat.set(:horn, :slow(600ms))
+    _ = order_at(timer, "09:00:10.100", "prep u")
+    _ = order_at(timer, "09:00:20", "postpone")
+    _ = order_at(timer, "09:00:20.200", "prep z")
+    wait(1s)
+    expect done_by(:horn) == "09:00:10 sound one\n09:00:20 sound two"
+    expect timer.stdout().count("accepted: prep") == 2 and timer.stdout().count(" signal: ") == 2
+  })
+}
+
+test "the flag can't be changed while a start is in doubt, but can after a recall" {
+  with_start_in_doubt("Finn 10:11", timer => {
+    if each(true, false) { _ = order_at(timer, "10:06:03", "postpone") }
+    expect order_at(timer, "10:06:05", "prep u") == "10:06:05 refused: too late to change the flag"
+    expect order_at(timer, "10:06:06", "recall\nprep u").contains("accepted: prep")
   })
 }
 
@@ -1001,8 +1050,8 @@ fn expect_each_id_means_one_thing() {
 }
 
 fn expect_alert_if_halted(timer: HostProcess) {
-  // A halt outlasts refusals, and `started` with the status that follows it.
-  no_news = [" refused: ", " accepted: started", " halted, with "]
+  // A halt outlasts refusals, and `started` or `prep` with the status that follows it.
+  no_news = [" refused: ", " accepted: started", " accepted: prep", " halted, with "]
   display = timer.stdout()
   news = display.lines().last_where(line => not no_news.any(words => line.contains(words))) else ""
   timer.type_text("status\n")
@@ -1021,6 +1070,14 @@ fn was_counted(timer: HostProcess, status: Str) -> Bool {
   false
 }
 
+// The last fleet's preparatory flag, as the officer was last told it.
+fn last_listed_flag(timer: HostProcess) -> Text {
+  display = timer.stdout()
+  list = display.lines().last_where(line => line.contains(" starts: ")) else panic("it's listed")
+  word = list.words().last() else panic("the line isn't empty")
+  if word.contains(":") { "P" } else { word }
+}
+
 fn expect_day_to_finish(happenings: [Happening]) {
   with_timer(timer => {
     wait_until("09:00:09.900")
@@ -1029,7 +1086,8 @@ fn expect_day_to_finish(happenings: [Happening]) {
       match happening {
         :minutes(count) => wait(count * 1m)
         :instant(length) => wait(Int(length) * 4ms)
-        :order(order) => timer.type_text("{order.name}\n")
+        :order(:prep(flag)) => timer.type_text("prep {flag.word}\n")
+        :order(order) => timer.type_text("{wording.order_name(order)}\n")
         :trouble(controller, trouble) => Boat.set(controller, trouble.behavior)
       }
     }
@@ -1059,8 +1117,9 @@ fn expect_day_to_finish(happenings: [Happening]) {
     countdown = requests.last_items(4)
     expect countdown.map(message => (countdown[3].at - message.at + 500ms).seconds())
       == [300, 240, 60, 0]
+    flag = last_listed_flag(timer)
     expect countdown.map(message => message.words)
-      == ["show class=Finn", "show class=Finn P", "show class=Finn", "show"]
+      == ["show class=Finn", "show class=Finn {flag}", "show class=Finn", "show"]
     expect timer.stdout().count("signal: start for Laser") >= 1
       or was_counted(timer, "with Finn next")
   })

@@ -1,11 +1,12 @@
 // Reads what the officer types, an order on each line.
 import streams
 import ./race { Order }
+import ./signals { Preparatory }
 
 // A longer line can't be an order, so it isn't kept.
 const max_line_bytes = 1024
 
-pub type Request = order(Order) | status | quit | unknown
+pub type Request = order(Order) | status | quit | unknown_flag | unknown
 
 pub type Reader { lines: streams.LineReader }
 
@@ -21,16 +22,21 @@ pub fn Reader.add(edit self, take bytes: List<u8>) -> List<Request> {
     }
 
     if not has_line { return requests }
-    word = @lines.line().utf8_lossy().trim().lower_ascii()
-    if not word.is_empty() { requests.push(parse(word)) }
+    line = @lines.line().utf8_lossy().trim().lower_ascii()
+    if not line.is_empty() { requests.push(parse(line)) }
   }
 }
 
-fn parse(word: Str) -> Request {
-  if Order.from_name(word) is some(order) { return :order(order) }
-  match word {
-    "status" => :status
-    "quit" => :quit
+fn parse(line: Str) -> Request {
+  match line.words().list() {
+    ["postpone"] => :order(:postpone)
+    ["recall"] => :order(:recall)
+    ["resume"] => :order(:resume)
+    ["started"] => :order(:started)
+    ["prep", word] if Preparatory.parse(word) is some(flag) => :order(:prep(flag))
+    ["prep", ..] => :unknown_flag
+    ["status"] => :status
+    ["quit"] => :quit
     else => :unknown
   }
 }

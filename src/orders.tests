@@ -11,6 +11,15 @@ test "a line that only resembles an order isn't obeyed, and doesn't hide the nex
   expect reader.add(concat([line, "\nresume\n"])) == [:unknown, :order(:resume)]
 }
 
+test parse {
+  "prep black" => :order(:prep(:black))
+  "prep \t u"  => :order(:prep(:u))
+  "prep"       => :unknown_flag
+  "prep x"     => :unknown_flag
+  "prep u now" => :unknown_flag
+  "prepu"      => :unknown
+}
+
 test "no order is lost, however the input is cut up" (picks: List<u8>, piece_size: u8) {
   words = ["postpone", "recall", "resume", "status", "quit"]
   requests: List<Request> = [:order(:postpone), :order(:recall), :order(:resume), :status, :quit]

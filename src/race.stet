@@ -1,11 +1,11 @@
 // All of the program's state: the countdown, and the delivery of its current signal. Every event
 // comes here with its time, and nothing here uses a port.
-import ./countdown { Countdown, follows, moves_no_more_than_needed }
+import ./countdown { Countdown, Refusal, follows, moves_no_more_than_needed }
 import ./delivery { Answer, Delivery, Id, Message, carries, is_on_time }
 import ./schedule { Schedule, Time }
-import ./signals { Signal }
+import ./signals { Preparatory, Signal }
 
-pub type Order = postpone | recall | resume | started
+pub type Order = postpone | recall | resume | started | prep(Preparatory)
 
 // A signal that was given up, and which controllers had confirmed it.
 pub data Missed { signal: Signal, was_sent: Bool, has_flags: Bool, has_horn: Bool }
@@ -239,14 +239,17 @@ pub fn Race.obey(edit self, order: Order, now: Time) {
   claim if order != :recall { keeps_recall(old @countdown, @countdown, now) }
   claim if order != :started { adds_no_recall_time(old @countdown, @countdown) }
 
-  // The officer's word counts only for a start in doubt. Any order but `postpone` ends the doubt.
+  // The officer's word counts only for a start in doubt. `recall` and `resume` end the doubt.
   claim if order == :started {
     succeeds == old (@countdown.doubt() is not none and @countdown.signal() is none)
   }
 
   claim if succeeds {
-    @countdown.doubt()
-      == if order == :postpone { doubt_after_stop(old @countdown, now) } else { none }
+    @countdown.doubt() == match order {
+      :postpone => doubt_after_stop(old @countdown, now)
+      :recall | :resume | :started => none
+      :prep(_) => old @countdown.doubt()
+    }
   }
 
   // It counts that one fleet, sends nothing, and leaves any other fleet halted or postponed.
@@ -258,11 +261,13 @@ pub fn Race.obey(edit self, order: Order, now: Time) {
   }
 
   // The new number means that no message or answer from before the order belongs to what follows.
-  claim if succeeds { @last_number > old @last_number }
-  claim if succeeds and order != :started { @countdown.is_stopped() == (order != :resume) }
+  claim if succeeds and order is not :prep(_) { @last_number > old @last_number }
+  claim if succeeds and order is :postpone | :recall | :resume {
+    @countdown.is_stopped() == (order != :resume)
+  }
 
   // No other order skips a fleet or a signal, and none brings a start forward.
-  claim if succeeds and order != :started {
+  claim if succeeds and order is :postpone | :recall | :resume {
     started = old @countdown.started
     @countdown.signal() is some(next) and match order {
       :postpone =>
@@ -271,7 +276,7 @@ pub fn Race.obey(edit self, order: Order, now: Time) {
         and next.due == now
         and started - 1 <= @countdown.started <= started
       :resume => next.meaning == :resumption and next.due >= now and @countdown.started == started
-      :started => false
+      :started | :prep(_) => false
     }
   }
 
@@ -284,10 +289,22 @@ pub fn Race.obey(edit self, order: Order, now: Time) {
     :recall => @countdown.recall(now)
     :resume => @countdown.resume(now)
     :started => @countdown.count_as_started()
+    :prep(flag) => {
+      if @signal_under_way()?.meaning is some(:preparatory(_, _)) { fail Refusal.too_late_for_flag }
+      @countdown.choose_flag(flag, now)
+
+      // To deliver that signal afresh would sound the horn again.
+      if @signal_under_way() is not none { return }
+    }
   }
 
   @last_number += 1
   @delivery = delivery_for(@countdown, @last_number)
+}
+
+// The signal that has been sent to a controller, and isn't yet confirmed or given up.
+fn Race.signal_under_way(self) -> Signal? {
+  if @delivery is some(current) and current.has_begun() { current.signal } else { none }
 }
 
 // Halts the countdown if its signal can no longer be confirmed in time.

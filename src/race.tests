@@ -1,6 +1,6 @@
 import ./delivery { Action, Controller, Id }
 import ./helpers { at, schedule_of }
-import ./signals { Flag, Sound }
+import ./signals { Flag, Preparatory, Sound }
 
 fn two_fleets() -> Race { Race.new(schedule_of("Laser 11:00\nFinn 11:05")) }
 
@@ -39,6 +39,14 @@ test "a refused order leaves the signal that's under way alone" {
   expect race.messages(now).is_empty() and race.wake_time() == now + 250ms
 }
 
+test "`prep` is too late from the preparatory time, though that signal hasn't been sent" {
+  var race = two_fleets()
+  race.expect_signal([:class("Laser")], :one, at("10:55:00"))
+  race.obey(:prep(:z), at("10:55:59.999"))
+  expect race.obey(:prep(:u), at("10:56:00")) fails :too_late_for_flag
+  race.expect_signal([:class("Laser"), :preparatory(:z)], :one, at("10:56:00"))
+}
+
 test "a signal that one controller never confirms halts the countdown" {
   var race = two_fleets()
   sent = race.messages(at("10:55:00"))
@@ -55,6 +63,7 @@ test "a signal that one controller never confirms halts the countdown" {
 data Model {
   gaps: List<Gap>,
   starts: List<Int>,
+  chosen: Map<Int, Preparatory> = Map(),
   started: Int = 0,
   to_come: List<Planned> = [],
   state: ModelState = :running,
@@ -77,7 +86,8 @@ fn Model.plan(edit self) {
       @to_come.push(Planned { time: start - 300, flags: [flag] })
     }
 
-    @to_come.push(Planned { time: start - 240, flags: [flag, :preparatory(:p)] })
+    preparatory = Flag.preparatory(@chosen.get(i) else :p)
+    @to_come.push(Planned { time: start - 240, flags: [flag, preparatory] })
     @to_come.push(Planned { time: start - 60, flags: [flag], sound: :long })
     @to_come.push(Planned { time: start, flags: [], is_start: true })
   }
@@ -129,6 +139,15 @@ fn Model.obey(edit self, order: Order) -> Bool {
       @started += 1
       @boats_may_have_gone = false
       if @started == @starts.size { @state = :running }
+    }
+    :prep(flag) => {
+      if @started == @starts.size or @is_in_doubt { return false }
+      time = @starts[@started] - 240
+      if @state is :running and @now >= time { return false }
+      @chosen[@started] = flag
+      for edit planned in @to_come {
+        if planned.time == time { planned.flags[1] = :preparatory(flag) }
+      }
     }
   }
 
@@ -225,7 +244,10 @@ test "each of twelve fleets gets every signal, wherever the day is interrupted" 
 
 test "any four orders after a start in doubt give the signals that the model does" {
   var events: List<Event> = [:signals(each(3, 6)), :missed_signal, :pause(each(118, 119))]
-  for _ in 0..4 { events.push(:order(each(Order.all))) }
+  for _ in 0..4 {
+    events.push(:order(each(Order.postpone, :recall, :resume, :started, :prep(:u))))
+  }
+
   events.push(:signals(12))
   expect_same_as_model([:rolling], events)
 }

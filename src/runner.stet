@@ -8,7 +8,7 @@ import ./delivery { Answer, Id }
 import ./display { Display }
 import ./orders
 import ./race { Order, Race }
-import ./schedule { Schedule, Time }
+import ./schedule { Problem, Schedule, Time }
 import ./timekeeper { Timekeeper }
 import ./wording
 
@@ -199,6 +199,7 @@ fn Runner.handle(edit self, request: orders.Request) {
     :order(order) => @obey(order)
     :status => @tell_status()
     :quit => @stop(:asked_to_stop)
+    :unknown_flag => @tell("refused: {Problem.bad_flag.message}")
     :unknown => @tell("refused: {wording.list_of_orders}")
   }
 }
@@ -212,8 +213,8 @@ fn Runner.obey(edit self, order: Order) {
     return
   }
 
-  @tell("accepted: {order.name}")
-  if order is :resume | :started { @tell_status() }
+  @tell("accepted: {wording.order_name(order)}")
+  if order is :resume | :started | :prep(_) { @tell_status() }
 }
 
 pub spec fn was_refused(id: Id) -> Bool {

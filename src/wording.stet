@@ -1,7 +1,7 @@
 // The words in which the officer is told what's happening.
 import zone
 import ./countdown { Countdown, Refusal }
-import ./race { Missed }
+import ./race { Missed, Order }
 import ./signals { Meaning }
 
 pub fn signal_name(meaning: Meaning) -> Text {
@@ -38,18 +38,27 @@ pub fn jump_alert(jump: Duration, has_halted: Bool) -> Text {
   if has_halted { "{alert} {after_halt}" } else { alert }
 }
 
-pub const list_of_orders = "the orders are postpone, recall, resume, started, status and quit"
+pub const list_of_orders = "the orders are postpone, recall, resume, started, prep, status and quit"
+
+pub table order_name(order: Order) -> Str {
+  :postpone => "postpone"
+  :recall   => "recall"
+  :resume   => "resume"
+  :started  => "started"
+  :prep(_)  => "prep"
+}
 
 pub const stopped_early = "stopped: no more signals will be sent, and the flags stay as they are"
 
 pub table reason(refusal: Refusal) -> Str {
-  :already_stopped  => "the countdown is already stopped"
-  :all_started      => "all fleets have started"
-  :not_stopped      => "the countdown isn't stopped"
-  :still_announcing => "the controllers haven't confirmed the last signal yet"
-  :not_announced    => "postpone or recall first, so that the sailors know"
-  :nobody_to_recall => "no fleet has just started"
-  :not_in_doubt     => "no start is in doubt"
+  :already_stopped   => "the countdown is already stopped"
+  :all_started       => "all fleets have started"
+  :not_stopped       => "the countdown isn't stopped"
+  :still_announcing  => "the controllers haven't confirmed the last signal yet"
+  :not_announced     => "postpone or recall first, so that the sailors know"
+  :nobody_to_recall  => "no fleet has just started"
+  :not_in_doubt      => "no start is in doubt"
+  :too_late_for_flag => "too late to change the flag"
 }
 
 pub fn status(plan: Countdown, local: zone.Zone, now: Moment) -> Text {
@@ -71,7 +80,7 @@ fn starts(plan: Countdown, local: zone.Zone, now: Moment) -> Text {
     start = plan.start_time(position)
     is_today = local.to_local(start).date == local.to_local(now).date
     shown = local.format(if is_today { "%T" } else { "%F %T" }, start)
-    flag = plan.schedule.fleets[position].flag
+    flag = plan.flags[position]
     suffix: Text = if flag == :p { "" } else { " {flag.word}" }
     entries.push("{plan.schedule.fleets[position].name} {shown}{suffix}")
   }
