@@ -40,6 +40,7 @@ The officer types these on standard input. Each answer, signal and alert is a li
 | `resume` | Lowers that flag with one blast, a minute before a new warning, and no sooner than 10 seconds after the postponement or recall was confirmed. Later starts keep a scheduled gap of 15 minutes or less. A longer gap shrinks, down to 15 minutes, before the start after it moves. No start comes forward, so if there's time to spare, the flag stays up until then. |
 | `started` | Says that a start in doubt was good. The fleet counts as started at its start time, and can be recalled until 2 minutes after that. It sends nothing, and the countdown stays halted or postponed. |
 | `prep FLAG` | Changes the next fleet's preparatory flag, for any restart too, and sends nothing. It's too late once a running countdown has reached that fleet's preparatory time, or while its start is in doubt. |
+| `x` | Within 10 seconds of a confirmed start, raises flag X with one blast, for boats that started early. The countdown goes on. The signal is due no sooner than 3 seconds after the start. It's refused if the countdown has stopped since, under U or black, a second time for one start, or if the next signal would be due under 10 seconds after it. |
 | `status` | Lists the coming starts, or says why the countdown is stopped. |
 | `quit` | Stops, and leaves the flags as they are. So do Ctrl-C, SIGTERM, SIGHUP and the end of input. A postponement or recall that was already accepted is signaled first. |
 
@@ -59,7 +60,7 @@ Each message is one UDP datagram, with an id, a command and a newline. An id is 
 
 | To | Example | Meaning |
 |-|-|-|
-| flags | `5f3a09c0.2.1 show class=Laser P` | Fly exactly these flags, which may be none. The others are `I`, `Z`, `U`, `black`, `AP` and `first-substitute`. |
+| flags | `5f3a09c0.2.1 show class=Laser P` | Fly exactly these flags, which may be none. The others are `I`, `Z`, `U`, `black`, `AP`, `first-substitute` and `X`, which comes last. |
 | horn | `5f3a09c1.2.1 sound one` | Sound `one`, `long` or `two`. |
 | horn | `5f3a09c1.2.1 check` | Repeat your answer to this id. If you have none, say nothing. |
 

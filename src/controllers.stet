@@ -100,6 +100,7 @@ fn flag_word(flag: Flag) -> Text {
     :preparatory(chosen) => chosen.word
     :ap => "AP"
     :first_substitute => "first-substitute"
+    :x => "X"
   }
 }
 

@@ -45,6 +45,9 @@ pub type Refusal =
   | nobody_to_recall
   | not_in_doubt
   | too_late_for_flag
+  | no_x_under_flag
+  | x_already_signaled
+  | next_too_close
 
 pub type Countdown {
   pub readonly schedule: Schedule,
@@ -140,6 +143,7 @@ pub fn Countdown.signal(self) -> Signal? {
         and @start_time(@started + 1) - signal.due == 5m
       :postponement => @is_stopped()
       :recall(named) => named == fleet and @is_stopped()
+      :individual_recall(_, _) => false
     }
   }
 
@@ -190,6 +194,7 @@ pub spec fn follows(made: Signal, next: Signal) -> Bool {
         and starting == fleet)
       and gap == 1m
     :start(_) => next.meaning is :warning(_) and gap >= 10s
+    :individual_recall(_, _) => gap >= 10s
     :postponement | :recall(_) => false
   }
 }

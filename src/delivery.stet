@@ -68,7 +68,7 @@ pub spec fn carries(message: Message, number: Int, signal: Signal) -> Bool {
 // Whether the sailors would see or hear nothing from this message but a postponement or a recall.
 pub spec fn Message.announces_stop(self) -> Bool {
   match @action {
-    :show(flags) => flags == [:ap] or flags == [:first_substitute]
+    :show(flags) => flags == [:ap] or flags == [:ap, :x] or flags == [:first_substitute]
     :sound(sound) => sound == :two
     :check => true
   }

@@ -267,7 +267,7 @@ test "orders that make no sense are refused, and the countdown goes on" {
     expect timer.stdout().ends_with("""
       09:00:00 refused: no fleet has just started
       09:00:00 refused: the countdown isn't stopped
-      09:00:00 refused: the orders are postpone, recall, resume, started, prep, status and quit
+      09:00:00 refused: the orders are postpone, recall, resume, started, prep, x, status and quit
       09:00:00 starts: Laser 09:05:10, Finn 09:10:10
       09:00:10 signal: warning for Laser
 
@@ -472,6 +472,190 @@ test "the flag can't be changed while a start is in doubt, but can after a recal
     if each(true, false) { _ = order_at(timer, "10:06:03", "postpone") }
     expect order_at(timer, "10:06:05", "prep u") == "10:06:05 refused: too late to change the flag"
     expect order_at(timer, "10:06:06", "recall\nprep u").contains("accepted: prep")
+  })
+}
+
+const laser_and_finn = "Laser 10:06\nFinn 10:11 i"
+
+test "X goes up 3 seconds after the start, and flies through the next countdown for 4 minutes" {
+  with_timer_for(laser_and_finn, timer => {
+    expect order_at(timer, "10:05:59", "x") == "10:05:59 refused: no fleet has just started"
+    expect order_at(timer, "10:06:01", "x") == "10:06:01 accepted: x"
+    expect order_at(timer, "10:06:05", "X") == "10:06:05 refused: X was already signaled"
+    wait_until("10:11:01")
+    expect done_by(:flags).ends_with("""
+      10:06:00 show class=Finn
+      10:06:03 show class=Finn X
+      10:07:00 show class=Finn I X
+      10:10:00 show class=Finn
+      10:11:00 show
+      """)
+    expect done_by(:horn).ends_with("""
+      10:06:00 sound one
+      10:06:03 sound one
+      10:07:00 sound one
+      10:10:00 sound long
+      10:11:00 sound one
+      """)
+    expect timer.stdout().starts_with("09:00:00 starts: Laser 10:06:00, Finn 10:11:00 I\n")
+    expect timer.stdout().ends_with("""
+      10:06:03 signal: individual recall for Laser
+      10:06:05 refused: X was already signaled
+      10:07:00 signal: preparatory for Finn
+      10:10:00 signal: one minute for Finn
+      10:11:00 signal: start for Finn
+
+      """)
+  })
+}
+
+test "a general recall lowers X, and the restart can have a stricter flag" {
+  with_timer_for(laser_and_finn, timer => {
+    _ = order_at(timer, "10:06:04", "x")
+    _ = order_at(timer, "10:06:30", "recall")
+    expect last_line(done_by(:horn)) == "10:06:30 sound two"
+    _ = order_at(timer, "10:06:40", "prep BLACK")
+    expect last_line(order_at(timer, "10:06:59.500", "resume"))
+      == "10:06:59 starts: Laser 10:13:00 black, Finn 10:18:00 I"
+    expect order_at(timer, "10:09:01", "prep p") == "10:09:01 refused: too late to change the flag"
+    expect last_line(order_at(timer, "10:13:02", "prep u")) == "10:13:02 starts: Finn 10:18:00 U"
+    expect order_at(timer, "10:13:04", "x")
+      == "10:13:04 refused: no individual recall under U or black"
+    expect done_by(:flags).ends_with("""
+      10:06:04 show class=Finn X
+      10:06:30 show first-substitute
+      10:07:00 show
+      10:08:00 show class=Laser
+      10:09:00 show class=Laser black
+      10:12:00 show class=Laser
+      10:13:00 show class=Finn
+      """)
+  })
+}
+
+test "`x` needs a start that was confirmed under 10 seconds ago, with no stop since" {
+  (earlier, time) = each(
+    ("status", "10:06:10"),
+    ("status", "10:06:11"),
+    ("postpone", "10:06:05"),
+    ("postpone", "10:06:02"),
+  )
+  with_timer_for(if earlier == "status" { "Laser 10:06 Z" } else { laser_and_finn }, timer => {
+    _ = order_at(timer, "10:06:01", earlier)
+    expect last_line(order_at(timer, time, "resume\nx"))
+      == "{time} refused: no fleet has just started"
+  })
+}
+
+test "a start that counts only by `started` gets no X" {
+  with_start_in_doubt(each("", "Finn 10:11"), timer => {
+    expect last_line(order_at(timer, "10:06:05", "started\nx"))
+      == "10:06:05 refused: no fleet has just started"
+  })
+}
+
+test "X has to be 10 seconds before the next signal" {
+  with_timer_for("Laser 10:06\nFinn 10:11:15", timer => {
+    if each(true, false) {
+      expect order_at(timer, "10:06:06", "x") == "10:06:06 refused: the next signal is too close"
+    } else {
+      expect order_at(timer, "10:06:04", "x").starts_with("10:06:04 accepted: x")
+      wait_until("10:06:16")
+      expect done_by(:flags).ends_with("10:06:04 show X\n10:06:15 show class=Finn X")
+    }
+  })
+}
+
+test "an X that isn't confirmed halts the countdown, and stays up until the next signal" {
+  with_timer_for("Laser 10:06\nFinn 10:11:15", timer => {
+    wait_until("10:06:03")
+    Boat.set(:horn, :mute)
+    _ = order_at(timer, "10:06:04", "x")
+    wait_until("10:06:09.100")
+    expect last_line(timer.stdout())
+      == "10:06:09 ALERT: individual recall for Laser: the horn didn't confirm it in time. {halted}"
+    expect order_at(timer, "10:06:09.500", "x") == "10:06:09 refused: no fleet has just started"
+    Boat.set(:horn, :prompt)
+    _ = order_at(timer, "10:11:00", "postpone")
+    expect Boat.received()
+        .filter(message => message.at >= at("10:06:09.100"))
+        .map(message => message.words)
+        .sorted()
+      == ["show AP", "sound two"]
+    expect done_by(:flags).ends_with("10:06:04 show X\n10:11:00 show AP")
+    expect done_by(:horn).ends_with("10:06:04 sound one\n10:11:00 sound two")
+    expect_no_signal_sounded_twice()
+  })
+}
+
+test "an X that fails after the last start halts nothing, and can't be signaled again" {
+  with_timer_for("Laser 10:06", timer => {
+    wait_until("10:06:00.500")
+    Boat.set(:horn, :deaf)
+    _ = order_at(timer, "10:06:01", "x")
+    wait_until("10:06:08.500")
+    expect last_line(timer.stdout())
+      == "10:06:08 ALERT: individual recall for Laser: the horn didn't confirm it in time. Check the flags."
+    expect order_at(timer, "10:06:09", "x\nstatus") == """
+      10:06:09 refused: X was already signaled
+      10:06:09 all fleets have started, and the last can still be recalled
+      """
+  })
+}
+
+test "a postponement, a recall or a stop drops an X signal that's waiting" {
+  (order, shown) = each(
+    ("postpone", "10:06:02 show AP X"),
+    ("recall", "10:06:02 show first-substitute"),
+    ("quit", "10:06:00 show class=Finn"),
+  )
+  with_timer_for(laser_and_finn, timer => {
+    _ = order_at(timer, "10:06:01", "x")
+    _ = order_at(timer, "10:06:02", order)
+    expect (timer.exit_code() == 0) == (order == "quit")
+    wait(20s)
+    expect last_line(done_by(:flags)) == shown and done_by(:horn).count("sound one") == 3
+  })
+}
+
+test "a jump of the clock drops an X signal that's waiting, and the alert says so" {
+  (fleets, advice) = each(("Laser 10:06", ""), (laser_and_finn, " {halted}"))
+  with_timer_for(fleets, timer => {
+    _ = order_at(timer, "10:06:01", "x")
+    move_clock(2s)
+    wait(20s)
+    expect last_line(timer.stdout())
+      .ends_with("forward by 2.0 s. The individual recall was given up.{advice}")
+    expect last_line(done_by(:horn)) == "10:06:00 sound one"
+  })
+}
+
+test "a jump forward uses up the 10 seconds for `x`, and a jump back adds nothing" {
+  (jump, pause, answer) = each(
+    (-1h, 8s, "accepted: x"),
+    (-1h, 9s, "refused: no fleet has just started"),
+    (5s, 3s, "accepted: x"),
+    (5s, 4s, "refused: no fleet has just started"),
+  )
+  with_timer_for("Laser 10:06", timer => {
+    wait_until("10:06:01.500")
+    move_clock(jump)
+    wait(pause)
+    timer.type_text("x\n")
+    wait(100ms)
+    expect timer.stdout().contains(answer)
+  })
+}
+
+test "a jump of the clock neither shortens nor stretches the 3 seconds before X" {
+  with_timer_for("Laser 10:06", timer => {
+    wait_until("10:06:01")
+    move_clock(each(5s, -1h))
+    timer.type_text("x\n")
+    wait(1900ms)
+    expect last_line(done_by(:flags)) == "10:06:00 show"
+    wait(200ms)
+    expect last_line(done_by(:flags)).ends_with("show X")
   })
 }
 
@@ -1011,7 +1195,15 @@ fn first_requests() -> List<Received> {
   Boat.received().filter(message => message.by == :flags and message.id.ends_with(".1"))
 }
 
-fn is_stop_flag(message: Received) -> Bool { message.words is "show AP" | "show first-substitute" }
+fn is_stop_flag(message: Received) -> Bool {
+  message.words is "show AP" | "show AP X" | "show first-substitute"
+}
+
+// The first signal after a start to show X is X's own, unless a postponement overtook it.
+fn raises_x(requests: [Received], message: Received) -> Bool {
+  before = requests.last_where(other => signal_number(other) < signal_number(message))
+  message.words.ends_with(" X") and not (before?.words else "").ends_with(" X")
+}
 
 fn expect_no_stale_message() {
   requests = first_requests()
@@ -1019,7 +1211,7 @@ fn expect_no_stale_message() {
     // It belongs to the latest signal to have begun, and that one's time isn't up.
     own = requests.first_where(first => signal_number(first) == signal_number(message))
       else panic("every signal has flags")
-    expect message.at - own.at < if is_stop_flag(own) { 5s } else { 1s }
+    expect message.at - own.at < if is_stop_flag(own) or raises_x(requests, own) { 5s } else { 1s }
     expect requests.all(
       other => signal_number(other) <= signal_number(own) or other.at >= message.at
     )
@@ -1028,7 +1220,7 @@ fn expect_no_stale_message() {
   // Only lowering it, or another stop, may follow the flag of a postponement or a recall.
   for i in 1..requests.size {
     if is_stop_flag(requests[i - 1]) {
-      expect is_stop_flag(requests[i]) or requests[i].words == "show"
+      expect is_stop_flag(requests[i]) or requests[i].words is "show" | "show X"
     }
   }
 }
@@ -1036,7 +1228,8 @@ fn expect_no_stale_message() {
 fn expect_signals_apart() {
   requests = first_requests()
   for i in 1..requests.size {
-    expect is_stop_flag(requests[i]) or requests[i].at - requests[i - 1].at >= 10s
+    pause = if raises_x(requests, requests[i]) { 3s } else { 10s }
+    expect is_stop_flag(requests[i]) or requests[i].at - requests[i - 1].at >= pause
   }
 }
 

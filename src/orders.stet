@@ -31,6 +31,7 @@ fn parse(line: Str) -> Request {
   match line.words().list() {
     ["postpone"] => :order(:postpone)
     ["recall"] => :order(:recall)
+    ["x"] => :order(:x)
     ["resume"] => :order(:resume)
     ["started"] => :order(:started)
     ["prep", word] if Preparatory.parse(word) is some(flag) => :order(:prep(flag))

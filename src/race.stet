@@ -1,26 +1,27 @@
-// All of the program's state: the countdown, and the delivery of its current signal. Every event
-// comes here with its time, and nothing here uses a port.
+// All of the program's state: the countdown, flag X, and the delivery of the current signal. Every
+// event comes here with its time, and nothing here uses a port.
 import ./countdown { Countdown, Refusal, follows, moves_no_more_than_needed }
 import ./delivery { Answer, Delivery, Id, Message, carries, is_on_time }
+import ./flag_x { FlagX }
 import ./schedule { Schedule, Time }
 import ./signals { Preparatory, Signal }
 
-pub type Order = postpone | recall | resume | started | prep(Preparatory)
+pub type Order = postpone | recall | resume | started | prep(Preparatory) | x
 
 // A signal that was given up, and which controllers had confirmed it.
 pub data Missed { signal: Signal, was_sent: Bool, has_flags: Bool, has_horn: Bool }
 
 pub type Race {
   pub readonly countdown: Countdown,
+  pub readonly x: FlagX = FlagX {},
   // This is the only source of messages, so replacing it also drops any retry that was waiting.
   pub readonly delivery: Delivery?,
   pub readonly last_number: Size,
 }
   claim match @delivery {
-    some(current) => @countdown.signal() == current.signal
-      and current.number == @last_number
-      and not current.is_confirmed()
-    none => @countdown.signal() is none
+    some(current) =>
+      @signal() == current.signal and current.number == @last_number and not current.is_confirmed()
+    none => @signal() is none
   }
   claim every method { @countdown.schedule == old @countdown.schedule }
   // Only a confirmation or an order moves the countdown. Anything else can at most halt it.
@@ -58,6 +59,9 @@ pub type Race {
   }
   // Only a start gives any more time for a recall.
   claim every method except [hear, obey] { adds_no_recall_time(old @countdown, @countdown) }
+
+// The only signal that may be made next, if there's one.
+pub spec fn Race.signal(self) -> Signal? { @x.next_signal(@countdown.signal()) }
 
 // Whether this id has been used for a sound, or else belongs to a signal that's over.
 pub spec fn Race.has_used(self, id: Id) -> Bool {
@@ -112,22 +116,20 @@ pub fn Race.new(take starts: Schedule) -> Race {
   claim result.delivery is some(first) and first.flags.attempts == 0 and first.horn.attempts == 0
 
   plan = Countdown.new(starts)
-  Race { delivery: delivery_for(plan, 1), countdown: plan, last_number: 1 }
+  Race { delivery: delivery_for(plan, FlagX {}, 1), countdown: plan, last_number: 1 }
 }
 
-fn delivery_for(plan: Countdown, number: Size) -> Delivery? {
-  Delivery.new(number, try plan.signal())
+fn delivery_for(plan: Countdown, x: FlagX, number: Size) -> Delivery? {
+  Delivery.new(number, try x.next_signal(plan.signal()))
 }
 
 // Returns a message that has to be sent right now, if there's one, and counts it as sent.
 pub fn Race.next_message(edit self, now: Time) -> Message? {
   claim @countdown == old @countdown and @last_number == old @last_number
 
-  // Only the countdown's current signal is ever sent, and only on time.
+  // Only the current signal is ever sent, and only on time.
   claim if result is some(message) {
-    @countdown.signal() is some(signal)
-      and carries(message, @last_number, signal)
-      and is_on_time(signal, now)
+    @signal() is some(signal) and carries(message, @last_number, signal) and is_on_time(signal, now)
   }
 
   // From its time until its deadline, a signal isn't held back from either controller.
@@ -161,9 +163,7 @@ pub fn Race.hear(edit self, answer: Answer, now: Time) -> Signal? {
 
   // The countdown moves on only when its signal is confirmed in time.
   claim if result is some(signal) {
-    old @countdown.signal() == signal
-      and now < signal.deadline()
-      and @last_number > old @last_number
+    old @signal() == signal and now < signal.deadline() and @last_number > old @last_number
   } else {
     @countdown == old @countdown and @last_number == old @last_number
   }
@@ -221,9 +221,10 @@ pub fn Race.hear(edit self, answer: Answer, now: Time) -> Signal? {
   current.hear(answer, now)
   if not current.is_confirmed() { return none }
   made = current.signal
-  @countdown.advance(now)
+  if made.meaning is not :individual_recall(_, _) { @countdown.advance(now) }
+  @x.advance(made)
   @last_number += 1
-  @delivery = delivery_for(@countdown, @last_number)
+  @delivery = delivery_for(@countdown, @x, @last_number)
   made
 }
 
@@ -248,7 +249,7 @@ pub fn Race.obey(edit self, order: Order, now: Time) {
     @countdown.doubt() == match order {
       :postpone => doubt_after_stop(old @countdown, now)
       :recall | :resume | :started => none
-      :prep(_) => old @countdown.doubt()
+      :prep(_) | :x => old @countdown.doubt()
     }
   }
 
@@ -276,7 +277,7 @@ pub fn Race.obey(edit self, order: Order, now: Time) {
         and next.due == now
         and started - 1 <= @countdown.started <= started
       :resume => next.meaning == :resumption and next.due >= now and @countdown.started == started
-      :started | :prep(_) => false
+      :started | :prep(_) | :x => false
     }
   }
 
@@ -285,8 +286,15 @@ pub fn Race.obey(edit self, order: Order, now: Time) {
   claim if order == :resume and succeeds { moves_no_more_than_needed(old @countdown, @countdown) }
 
   match order {
-    :postpone => @countdown.postpone(now)
-    :recall => @countdown.recall(now)
+    :postpone => {
+      @countdown.postpone(now)
+      @x.interrupt()
+    }
+    :recall => {
+      @countdown.recall(now)
+      @x.cancel()
+    }
+    :x => @x.raise(@countdown.signal(), now)
     :resume => @countdown.resume(now)
     :started => @countdown.count_as_started()
     :prep(flag) => {
@@ -299,7 +307,7 @@ pub fn Race.obey(edit self, order: Order, now: Time) {
   }
 
   @last_number += 1
-  @delivery = delivery_for(@countdown, @last_number)
+  @delivery = delivery_for(@countdown, @x, @last_number)
 }
 
 // The signal that has been sent to a controller, and isn't yet confirmed or given up.
@@ -307,11 +315,11 @@ fn Race.signal_under_way(self) -> Signal? {
   if @delivery is some(current) and current.has_begun() { current.signal } else { none }
 }
 
-// Halts the countdown if its signal can no longer be confirmed in time.
+// Gives up a signal that can no longer be confirmed in time, and halts the countdown if a fleet is
+// left.
 pub fn Race.halt_if_late(edit self, now: Time) -> Missed? {
-  claim (result is not none)
-    == (old @countdown.signal() is some(signal) and now >= signal.deadline())
-  claim if result is none { self == old self } else { @countdown.phase is :halted }
+  claim (result is not none) == (old @signal() is some(signal) and now >= signal.deadline())
+  claim if result is none { self == old self } else { @is_given_up(old @countdown) }
   claim keeps_recall(old @countdown, @countdown, now)
   claim if result is not none { @countdown.doubt() == doubt_after_stop(old @countdown, now) }
 
@@ -331,7 +339,7 @@ pub fn Race.halt_if_late(edit self, now: Time) -> Missed? {
 // The clock has jumped from the time `before`. Returns whether that halted the countdown.
 pub fn Race.follow_jump(edit self, before: Time, jump: Duration) -> Bool {
   claim result == (old @countdown.signal() is not none)
-  claim @countdown.signal() is none
+  claim @signal() is none
   claim if jump < 0s and @countdown.recall_deadline() is some(until) {
     old @countdown.recall_deadline() is some(earlier) and until == earlier + jump
   }
@@ -356,18 +364,35 @@ pub fn Race.follow_jump(edit self, before: Time, jump: Duration) -> Bool {
 
   has_halted = @halt(before)
   @countdown.follow_jump(jump)
+  @x.follow_jump(jump)
   has_halted
 }
 
-// Returns false, and does nothing, if no signal is waiting to be made.
+// Whether no signal is left, and the countdown has halted unless all fleets had started.
+spec fn Race.is_given_up(self, before: Countdown) -> Bool {
+  @signal() is none
+    and if before.phase is :all_started {
+      @countdown == before
+    } else {
+      @countdown.phase is :halted
+    }
+}
+
+// Gives up any signal that's waiting to be made. Returns whether that halted the countdown.
 fn Race.halt(edit self, now: Time) -> Bool {
-  claim result == (old @delivery is not none)
-  claim if result { @countdown.phase is :halted } else { self == old self }
+  claim result == (old @countdown.signal() is not none)
+  claim if old @delivery is none { self == old self } else { @is_given_up(old @countdown) }
   claim keeps_recall(old @countdown, @countdown, now)
 
   if @delivery is none { return false }
-  @countdown.halt(now)
   @delivery = none
+  if @countdown.signal() is none {
+    @x.end_signal()
+    return false
+  }
+
+  @countdown.halt(now)
+  @x.interrupt()
   true
 }
 

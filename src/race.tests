@@ -72,10 +72,20 @@ data Model {
   last_stop: Int = 0,
   boats_may_have_gone: Bool = false,
   is_in_doubt: Bool = false,
+  just_started: Int? = none,  // A start that hasn't had its X, with no stop since.
+  x_until: Int? = none,
+  flying: List<Flag> = [],
 }
 
 type ModelState = running | postponed | recalled | halted
-data Planned { time: Int, flags: List<Flag>, sound: Sound = :one, is_start: Bool = false }
+
+data Planned {
+  time: Int,
+  flags: List<Flag>,
+  sound: Sound = :one,
+  is_start: Bool = false,
+  is_x: Bool = false,
+}
 
 fn Model.plan(edit self) {
   for i in @started..@starts.size {
@@ -111,6 +121,7 @@ fn Model.obey(edit self, order: Order) -> Bool {
       }
 
       @last_start = none
+      @x_until = none
       @boats_may_have_gone = true
       @state = :recalled
       @last_stop = @now
@@ -140,6 +151,14 @@ fn Model.obey(edit self, order: Order) -> Bool {
       @boats_may_have_gone = false
       if @started == @starts.size { @state = :running }
     }
+    :x => {
+      start = @just_started else return false
+      if @now - start >= 10 or @chosen.get(@started - 1) is some(:u | :black) { return false }
+      time = max(@now, start + 3)
+      if @to_come.first() is some(next) and next.time - time < 10 { return false }
+      @to_come.insert(0, Planned { time, flags: @flying, is_x: true })
+      @x_until = start + 240
+    }
     :prep(flag) => {
       if @started == @starts.size or @is_in_doubt { return false }
       time = @starts[@started] - 240
@@ -152,7 +171,16 @@ fn Model.obey(edit self, order: Order) -> Bool {
   }
 
   if order != :postpone { @is_in_doubt = false }
+  if order is :postpone | :recall | :x { @just_started = none }
   true
+}
+
+// Makes a signal now, and returns all the flags that it shows.
+fn Model.show(edit self, flags: List<Flag>) -> List<Flag> {
+  @flying = flags
+  if @x_until is some(until) and @now < until { return flags + [:x] }
+  @x_until = none
+  flags
 }
 
 fn Model.time(self) -> Time { Time(at("11:00:00") + @now * 1s) }
@@ -191,17 +219,22 @@ fn expect_same_as_model(gaps: [Gap], events: [Event]) {
         next = model.to_come.remove(0)
         model.now = next.time
         expect race.messages(Time(model.time() - 1ms)).is_empty()
-        race.expect_signal(next.flags, next.sound, model.time())
+        race.expect_signal(model.show(next.flags), next.sound, model.time())
         if next.is_start {
           model.started += 1
           model.last_start = model.now
+          model.just_started = model.now
         }
       }
       :missed_signal => if model.to_come.first() is some(next) {
-        model.now = next.time + 1
+        model.now = next.time + if next.is_x { 5 } else { 1 }
         model.boats_may_have_gone = next.is_start
         model.is_in_doubt = next.is_start
-        model.state = :halted
+        if model.started < model.starts.size {
+          model.state = :halted
+          model.just_started = none
+        }
+
         model.to_come = []
       }
       // A pause ends before the next signal is due.
@@ -211,8 +244,10 @@ fn expect_same_as_model(gaps: [Gap], events: [Event]) {
       }
       :order(order) => if model.obey(order) {
         race.obey(order, model.time())
-        if order is :postpone { race.expect_signal([:ap], :two, model.time()) }
-        if order is :recall { race.expect_signal([:first_substitute], :two, model.time()) }
+        if order is :postpone { race.expect_signal(model.show([:ap]), :two, model.time()) }
+        if order is :recall {
+          race.expect_signal(model.show([:first_substitute]), :two, model.time())
+        }
       } else {
         expect race.obey(order, model.time()) fails _
       }
@@ -250,4 +285,35 @@ test "any four orders after a start in doubt give the signals that the model doe
 
   events.push(:signals(12))
   expect_same_as_model([:rolling], events)
+}
+
+const after_a_start: List<Event> = [
+  :order(:x),
+  :order(:postpone),
+  :order(:recall),
+  :order(:resume),
+  :order(:prep(:black)),
+  :signals(1),
+  :missed_signal,
+  :pause(5),
+  :pause(235),
+]
+
+test "any three events after `x` give the signals that the model does" {
+  var events: List<Event> = [:signals(4), :pause(each(0, 9)), :order(:x)]
+  for _ in 0..3 { events.push(each(after_a_start)) }
+  events.push(:signals(12))
+  gaps: List<Gap> = [each(Gap.rolling, :short)]
+  expect_same_as_model(gaps[..each(0, 1)], events)
+}
+
+test "`x` is refused, or is due, just when the model says" {
+  flag = each(Preparatory.all)
+  events: List<Event> = [
+    :order(:prep(flag)),
+    :signals(4),
+    :pause(each(0, 2, 3, 4, 9, 10)),
+    :order(:x),
+  ]
+  expect_same_as_model([each(Gap.all)], events + [:order(:x), :signals(12)])
 }

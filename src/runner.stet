@@ -101,7 +101,7 @@ fn Runner.tell_status(self) { @tell(wording.status(@race.countdown, @local, @clo
 fn Runner.checked_time(edit self) -> Time {
   claim Timekeeper.follow_jump.calls.size == 1 and Timekeeper.now returned result
   claim if Timekeeper.follow_jump returned some(_) {
-    @race.countdown.signal() is none
+    @race.signal() is none
   } else {
     @race == old @race
   }
@@ -111,7 +111,8 @@ fn Runner.checked_time(edit self) -> Time {
 
   before = @clock.now()
   jump = @clock.follow_jump() else return before
-  @tell(wording.jump_alert(jump, has_halted: @race.follow_jump(before, jump)))
+  was_raising_x = @race.x.position is :raising(_, _)
+  @tell(wording.jump_alert(jump, was_raising_x, has_halted: @race.follow_jump(before, jump)))
   @clock.now()
 }
 
@@ -129,7 +130,10 @@ fn Runner.send_what_is_due(edit self, links: Controllers) {
     invariant is_faithful(old @race, @race)
 
     now = @checked_time()  // A send can take time, so this is read again for each.
-    if @race.halt_if_late(now) is some(missed) { @tell(wording.missed_alert(missed)) }
+    if @race.halt_if_late(now) is some(missed) {
+      @tell(wording.missed_alert(missed, has_halted: @race.countdown.phase is :halted))
+    }
+
     message = @race.next_message(now) else return
     links.send(message, now)
   }

@@ -25,27 +25,37 @@ pub type Meaning =
   | rolling_start(starting: Text, warned: Text)  // One fleet's start is the next one's warning.
   | postponement
   | recall(Text)
+  | individual_recall(Text, beside: List<Flag>)  // X goes up, and these flags stay.
   | resumption  // The flag that stopped the countdown comes down, a minute before the warning.
 
-pub data Signal { meaning: Meaning, due: Moment }
+pub data Signal { meaning: Meaning, due: Moment, has_x: Bool = false }
 
-pub type Flag = class(Text) | preparatory(Preparatory) | ap | first_substitute
+pub type Flag = class(Text) | preparatory(Preparatory) | ap | first_substitute | x
 pub type Sound = one | long | two
 
 // All the flags that fly once this signal has been made.
 pub fn Signal.flags(self) -> List<Flag> {
+  var flags = @other_flags()
+  if @has_x { flags.push(:x) }
+  flags
+}
+
+// The same, apart from X.
+pub fn Signal.other_flags(self) -> List<Flag> {
   match @meaning {
     :warning(fleet) | :one_minute(fleet) | :rolling_start(_, fleet) => [:class(fleet)]
     :preparatory(fleet, flag) => [:class(fleet), :preparatory(flag)]
     :start(_) | :resumption => []
     :postponement => [:ap]
     :recall(_) => [:first_substitute]
+    :individual_recall(_, beside) => beside
   }
 }
 
 pub fn Signal.sound(self) -> Sound {
   match @meaning {
     :warning(_) | :preparatory(_, _) | :start(_) | :rolling_start(_, _) | :resumption => :one
+    :individual_recall(_, _) => :one
     :one_minute(_) => :long
     :postponement | :recall(_) => :two
   }
@@ -53,12 +63,12 @@ pub fn Signal.sound(self) -> Sound {
 
 // From this time on, the signal is too late to be trusted.
 pub fn Signal.deadline(self) -> Moment {
-  claim if @meaning is :postponement | :recall(_) {
+  claim if @meaning is :postponement | :recall(_) | :individual_recall(_, _) {
     result == @due + 5s
   } else {
     result == @due + 1s
   }
 
-  // Nobody sets a watch by these two, and the horn may first have to finish another blast.
-  @due + if @meaning is :postponement | :recall(_) { 5s } else { 1s }
+  // Nobody sets a watch by these three, and the horn may first have to finish another blast.
+  @due + if @meaning is :postponement | :recall(_) | :individual_recall(_, _) { 5s } else { 1s }
 }

@@ -13,14 +13,16 @@ pub fn signal_name(meaning: Meaning) -> Text {
     :rolling_start(starting, warned) => "start for {starting}, warning for {warned}"
     :postponement => "postponement"
     :recall(fleet) => "general recall for {fleet}"
+    :individual_recall(fleet, _) => "individual recall for {fleet}"
     :resumption => "flag down, one minute to the warning"
   }
 }
 
 const after_halt = "The countdown is halted. Check the flags, then postpone or recall."
 
-pub fn missed_alert(missed: Missed) -> Text {
-  "ALERT: {signal_name(missed.signal.meaning)}: {cause(missed)}. {after_halt}"
+pub fn missed_alert(missed: Missed, has_halted: Bool) -> Text {
+  advice = if has_halted { after_halt } else { "Check the flags." }
+  "ALERT: {signal_name(missed.signal.meaning)}: {cause(missed)}. {advice}"
 }
 
 table cause_by(was_sent: Bool, has_flags: Bool, has_horn: Bool) -> Str {
@@ -32,13 +34,15 @@ table cause_by(was_sent: Bool, has_flags: Bool, has_horn: Bool) -> Str {
 
 fn cause(missed: Missed) -> Str { cause_by(missed.was_sent, missed.has_flags, missed.has_horn) }
 
-pub fn jump_alert(jump: Duration, has_halted: Bool) -> Text {
+pub fn jump_alert(jump: Duration, was_raising_x: Bool, has_halted: Bool) -> Text {
   direction = if jump > 0s { "forward" } else { "back" }
-  alert = "ALERT: the clock jumped {direction} by {jump.abs().float_seconds().to_fixed(1)} s."
+  var alert = "ALERT: the clock jumped {direction} by {jump.abs().float_seconds().to_fixed(1)} s."
+  if was_raising_x { alert.add(" The individual recall was given up.") }
   if has_halted { "{alert} {after_halt}" } else { alert }
 }
 
-pub const list_of_orders = "the orders are postpone, recall, resume, started, prep, status and quit"
+pub const list_of_orders =
+  "the orders are postpone, recall, resume, started, prep, x, status and quit"
 
 pub table order_name(order: Order) -> Str {
   :postpone => "postpone"
@@ -46,19 +50,23 @@ pub table order_name(order: Order) -> Str {
   :resume   => "resume"
   :started  => "started"
   :prep(_)  => "prep"
+  :x        => "x"
 }
 
 pub const stopped_early = "stopped: no more signals will be sent, and the flags stay as they are"
 
 pub table reason(refusal: Refusal) -> Str {
-  :already_stopped   => "the countdown is already stopped"
-  :all_started       => "all fleets have started"
-  :not_stopped       => "the countdown isn't stopped"
-  :still_announcing  => "the controllers haven't confirmed the last signal yet"
-  :not_announced     => "postpone or recall first, so that the sailors know"
-  :nobody_to_recall  => "no fleet has just started"
-  :not_in_doubt      => "no start is in doubt"
-  :too_late_for_flag => "too late to change the flag"
+  :already_stopped    => "the countdown is already stopped"
+  :all_started        => "all fleets have started"
+  :not_stopped        => "the countdown isn't stopped"
+  :still_announcing   => "the controllers haven't confirmed the last signal yet"
+  :not_announced      => "postpone or recall first, so that the sailors know"
+  :nobody_to_recall   => "no fleet has just started"
+  :not_in_doubt       => "no start is in doubt"
+  :too_late_for_flag  => "too late to change the flag"
+  :no_x_under_flag    => "no individual recall under U or black"
+  :x_already_signaled => "X was already signaled"
+  :next_too_close     => "the next signal is too close"
 }
 
 pub fn status(plan: Countdown, local: zone.Zone, now: Moment) -> Text {
