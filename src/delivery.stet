@@ -6,6 +6,7 @@
 import ./signals { Flag, Signal, Sound }
 
 const retry_interval = 250ms
+const time_to_lower = 5s
 
 pub type Controller = flags | horn
 
@@ -101,8 +102,7 @@ pub fn Delivery.next_message(edit self, now: Moment) -> Message? {
 
   if @is_late(now) { return none }
   if @flags.is_due(now) {
-    @flags.next_send = now + retry_interval
-    @flags.attempts += 1
+    @flags.count_attempt(now)
     id = Id { signal: @number, attempt: @flags.attempts }
     return Message { to: :flags, id, action: :show(@signal.flags()), deadline: @signal.deadline() }
   }
@@ -120,6 +120,11 @@ pub fn Delivery.next_message(edit self, now: Moment) -> Message? {
 }
 
 fn Progress.is_due(self, now: Moment) -> Bool { not @is_done and now >= @next_send }
+
+fn Progress.count_attempt(edit self, now: Moment) {
+  @next_send = now + retry_interval
+  @attempts += 1
+}
 
 // Whether this answer is that controller's `done`, in time, to a message that it was really sent.
 pub spec fn Delivery.is_confirmed_by(
@@ -177,3 +182,30 @@ pub fn Delivery.wake_time(self) -> Moment {
   if not @horn.is_done { earliest = min(earliest, @horn.next_send) }
   earliest
 }
+
+// Gets the flag controller to lower X. That isn't a signal, so the horn has no part in it.
+pub type Lowering {
+  pub readonly number: Size,
+  pub readonly deadline: Moment,
+  pub readonly flags: Progress,
+}
+
+pub fn Lowering.new(number: Size, now: Moment) -> Lowering {
+  Lowering { number, deadline: now + time_to_lower, flags: Progress { next_send: now } }
+}
+
+// Returns a message that has to be sent right now, if there's one, and counts it as sent.
+pub fn Lowering.next_message(edit self, staying: [Flag], now: Moment) -> Message? {
+  if now >= @deadline or not @flags.is_due(now) { return none }
+  @flags.count_attempt(now)
+  id = Id { signal: @number, attempt: @flags.attempts }
+  Message { to: :flags, id, action: :show(staying), deadline: @deadline }
+}
+
+pub fn Lowering.hear(edit self, answer: Answer, now: Moment) {
+  if answer.from == :flags and answer.id.signal == @number and now < @deadline {
+    @flags.hear(answer)
+  }
+}
+
+pub fn Lowering.wake_time(self) -> Moment { min(@deadline, @flags.next_send) }

@@ -1,6 +1,7 @@
 // Flag X, which recalls the boats that started early: when it may go up, and when it comes down.
 // It flies beside the countdown's flags, and never changes the countdown's times.
 import ./countdown { Refusal }
+import ./delivery { Answer, Lowering, Message }
 import ./schedule { Time }
 import ./signals { Flag, Preparatory, Signal, min_pause }
 
@@ -20,8 +21,9 @@ pub data Start {
 
 pub type Position =
   | down
-  | raising(until: Moment, Signal)  // X's own signal is waiting, or under way.
-  | up(until: Moment)               // From that time, it's due to come down.
+  | raising(until: Moment, Signal)     // X's own signal is waiting, or under way.
+  | up(until: Moment)                  // From that time, it's due to come down.
+  | lowering(until: Moment, Lowering)  // The flags are being told, between two signals.
 
 pub data FlagX {
   position: Position = :down,
@@ -35,7 +37,7 @@ pub data FlagX {
 // The signal to make next, if the countdown's next is `planned`.
 pub fn FlagX.next_signal(self, take planned: Signal?) -> Signal? {
   match @position {
-    :down => planned
+    :down | :lowering(_, _) => planned
     :raising(_, own) => own
     :up(until) => {
       signal = try planned
@@ -61,7 +63,7 @@ pub fn FlagX.raise(edit self, planned: Signal?, now: Time) {
 
 // Moves on, because this signal has been made.
 pub fn FlagX.advance(edit self, made: Signal) {
-  if made.has_x { @end_signal() } else { @position = :down }
+  if made.has_x { @stop_sending() } else { @position = :down }
   @other_flags = made.other_flags()
   if made.meaning is :preparatory(_, flag) { @preparatory = flag }
   match made.meaning {
@@ -76,14 +78,14 @@ pub fn FlagX.advance(edit self, made: Signal) {
   }
 }
 
-// Sends no more of X's own signal. X counts as up, whether or not that was confirmed.
-pub fn FlagX.end_signal(edit self) {
-  if @position is :raising(until, _) { @position = :up(until) }
+// Sends no more of X's own signal, or of its lowering. Either way, X counts as up.
+pub fn FlagX.stop_sending(edit self) {
+  if @position is :raising(until, _) | :lowering(until, _) { @position = :up(until) }
 }
 
 // The countdown has been postponed or halted.
 pub fn FlagX.interrupt(edit self) {
-  @end_signal()
+  @stop_sending()
   @start = none
 }
 
@@ -93,10 +95,53 @@ pub fn FlagX.cancel(edit self) {
   @start = none
 }
 
+// Begins to lower X if its time has come, under this number. Returns whether it did.
+pub fn FlagX.begin_lowering(edit self, number: Size, now: Time) -> Bool {
+  :up(until) = @position else return false
+  if now < until { return false }
+  @position = :lowering(until, Lowering.new(number, now))
+  true
+}
+
+pub fn FlagX.next_message(edit self, now: Time) -> Message? {
+  if edit @position is :lowering(_, lowering) {
+    lowering.next_message(@other_flags, now)
+  } else {
+    none
+  }
+}
+
+// Returns whether this answer confirms that X is down.
+pub fn FlagX.hear(edit self, answer: Answer, now: Time) -> Bool {
+  if edit @position is :lowering(_, lowering) { lowering.hear(answer, now) }
+  is_confirmed = @position is :lowering(_, lowering) and lowering.flags.is_done
+  if is_confirmed { @position = :down }
+  is_confirmed
+}
+
+pub fn FlagX.is_lowering_late(self, now: Time) -> Bool {
+  @position is :lowering(_, lowering) and now >= lowering.deadline
+}
+
+// Gives up any lowering that has begun. No later signal shows X.
+pub fn FlagX.end_lowering(edit self) {
+  if @position is :lowering(_, _) { @position = :down }
+}
+
+// When there will next be something to do about lowering X.
+pub fn FlagX.wake_time(self) -> Moment? {
+  match @position {
+    :down | :raising(_, _) => none
+    :up(until) => until
+    :lowering(_, lowering) => lowering.wake_time()
+  }
+}
+
 // Corrects the times that run from the start, when the clock has jumped by this much.
 pub fn FlagX.follow_jump(edit self, jump: Duration) {
   // As with the time for a general recall, a jump forward uses time up, and a jump back adds none.
   back = min(jump, 0s)
+  @stop_sending()
   if @position is :up(until) { @position = :up(until + back) }
   if edit @start is some(start) {
     start.time += back

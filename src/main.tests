@@ -577,11 +577,7 @@ test "an X that isn't confirmed halts the countdown, and stays up until the next
     expect order_at(timer, "10:06:09.500", "x") == "10:06:09 refused: no fleet has just started"
     Boat.set(:horn, :prompt)
     _ = order_at(timer, "10:11:00", "postpone")
-    expect Boat.received()
-        .filter(message => message.at >= at("10:06:09.100"))
-        .map(message => message.words)
-        .sorted()
-      == ["show AP", "sound two"]
+    expect received_since("10:06:09.100").sorted() == ["show AP", "sound two"]
     expect done_by(:flags).ends_with("10:06:04 show X\n10:11:00 show AP")
     expect done_by(:horn).ends_with("10:06:04 sound one\n10:11:00 sound two")
     expect_no_signal_sounded_twice()
@@ -656,6 +652,131 @@ test "a jump of the clock neither shortens nor stretches the 3 seconds before X"
     expect last_line(done_by(:flags)) == "10:06:00 show"
     wait(200ms)
     expect last_line(done_by(:flags)).ends_with("show X")
+  })
+}
+
+// Laser starts at 10:06, and X goes up 4 seconds later.
+fn with_x_up(later_fleets: Str, scene: fn(HostProcess)) {
+  with_timer_for("Laser 10:06\n{later_fleets}", timer => {
+    expect order_at(timer, "10:06:04", "x").ends_with("signal: individual recall for Laser")
+    scene(timer)
+  })
+}
+
+// Every message since that time, whether or not a controller acted on it.
+fn received_since(time_of_day: Str) -> List<Text> {
+  Boat.received().filter(message => message.at >= at(time_of_day)).map(message => message.words)
+}
+
+test "X flies under AP, and comes down alone after 4 minutes" {
+  with_x_up("Finn 10:11 i", timer => {
+    _ = order_at(timer, "10:06:30", "postpone")
+    wait_until("10:12:00")
+    expect done_by(:flags).ends_with("10:06:30 show AP X\n10:10:00 show AP")
+    expect last_line(done_by(:horn)) == "10:06:30 sound two"
+    expect received_since("10:06:31") == ["show AP"]
+    expect last_line(timer.stdout()) == "10:10:00 X is down"
+  })
+}
+
+test "the day doesn't end until X is down" {
+  with_timer_for("Laser 10:06 Z", timer => {
+    _ = order_at(timer, "10:06:09", "x")
+    expect timer.wait_for_exit(4m) == 0
+    expect done_by(:flags).ends_with("10:06:09 show X\n10:10:00 show")
+    expect last_line(done_by(:horn)) == "10:06:09 sound one"
+      and received_since("10:06:10") == ["show"]
+    expect timer.stdout().ends_with("10:10:00 X is down\n10:10:00 all fleets have started\n")
+  })
+}
+
+test "a lowering that isn't confirmed is retried for 5 seconds, and halts nothing" {
+  with_x_up(each("", "Finn 10:20"), timer => {
+    Boat.set(:flags, each(Behavior.deaf, :busy))
+    wait_until("10:10:06")
+    expect received_since("10:10:00") == List.filled(20, Text("show"))
+    expect timer.stdout().contains("10:10:05 {wording.lowering_alert}\n")
+    Boat.set(:flags, :prompt)
+    expect timer.wait_for_exit(13m) == 0
+    expect timer.stdout().count("ALERT") == 1 and done_by(:flags).count(" X") == 1
+  })
+}
+
+test "a signal that falls due before the lowering is confirmed takes over, on time" {
+  // Finn's warning is at 10:10:02.
+  with_x_up("Finn 10:15:02", timer => {
+    Boat.set(:flags, each(Behavior.deaf, :slow(2100ms)))
+    wait_until("10:10:01.900")
+    Boat.set(:flags, :prompt)
+    wait_until("10:10:20")
+    expect received_since("10:10:02").sorted() == ["show class=Finn", "sound one"]
+    expect timer.stdout().ends_with("recall for Laser\n10:10:02 signal: warning for Finn\n")
+    expect_numbers_count_up()
+  })
+}
+
+test "so does a postponement, but `resume` leaves the lowering its 5 seconds" {
+  with_x_up("Finn 10:20", timer => {
+    is_resumed = each(true, false)
+    if is_resumed { _ = order_at(timer, "10:07:00", "postpone") }
+    Boat.set(:flags, :deaf)
+    wait_until("10:10:02.100")
+    if not is_resumed { Boat.set(:flags, :prompt) }
+    _ = order_at(timer, "10:10:02.100", if is_resumed { "resume" } else { "postpone" })
+    wait_until("10:10:20")
+    expect received_since("10:10:02.100").all(words => words is "show AP" | "sound two")
+    expect last_line(timer.stdout())
+      == if is_resumed {
+        "10:10:05 {wording.lowering_alert}"
+      } else {
+        "10:10:02 waiting for resume, with Finn next"
+      }
+  })
+}
+
+test "lowering X waits for a signal that's under way, whose retries still show it" {
+  with_x_up("Finn 10:20", timer => {
+    Boat.set(:flags, :deaf)
+    _ = order_at(timer, "10:09:59", "postpone")
+    wait_until("10:10:01.100")
+    Boat.set(:flags, :prompt)
+    wait_until("10:10:20")
+    expect done_by(:flags).ends_with("10:10:01 show AP X\n10:10:01 show AP")
+    expect last_line(timer.stdout()) == "10:10:01 X is down"
+  })
+}
+
+test "a jump forward uses up X's 4 minutes, and a jump back adds nothing" {
+  (jump, left) = each((-1h, 3m), (1m, 2m), (1h, 1s))
+  with_x_up("", timer => {
+    wait_until("10:07:00")
+    move_clock(jump)
+    if left > 1s { expect timer.wait_for_exit(left - 100ms) is none }
+    expect timer.wait_for_exit(1100ms) == 0
+    expect last_line(done_by(:flags)).ends_with(" show") and timer.stdout().contains("X is down")
+  })
+}
+
+test "a jump of the clock during the lowering ends it only if the countdown halts" {
+  later_fleets = each("", "Finn 10:20")
+  with_x_up(later_fleets, timer => {
+    Boat.set(:flags, :deaf)
+    wait_until("10:10:01.100")
+    move_clock(each(1m, -1m))
+    Boat.set(:flags, :prompt)
+    wait(2s)
+    expect last_line(done_by(:flags)).ends_with(" show") == later_fleets.is_empty()
+    expect timer.stdout().count("ALERT") == 1
+  })
+}
+
+test "asked to stop, it leaves X up" {
+  with_x_up("", timer => {
+    Boat.set(:flags, :deaf)
+    wait_until(each("10:09:00.100", "10:10:01.100"))
+    sent = Boat.received().size
+    ask_to_stop(timer, each(StopRequest.all))
+    expect timer.wait_for_exit(100ms) == 0 and Boat.received().size == sent
   })
 }
 
@@ -1089,6 +1210,9 @@ fn signal_number(message: Received) -> Int {
 }
 
 fn sent_messages() -> List<Text> { Udp.write.calls.map(call => call.args.bytes.utf8_lossy()) }
+
+// A controller ignores a message whose number is lower than one that it has seen.
+fn expect_numbers_count_up() { expect Boat.received().map(signal_number).is_sorted() }
 
 fn expect_no_signal_sounded_twice() {
   sounded = Boat.received().filter(message => message.by == :horn and message.was_done)

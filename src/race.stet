@@ -14,7 +14,8 @@ pub data Missed { signal: Signal, was_sent: Bool, has_flags: Bool, has_horn: Boo
 pub type Race {
   pub readonly countdown: Countdown,
   pub readonly x: FlagX = FlagX {},
-  // This is the only source of messages, so replacing it also drops any retry that was waiting.
+  // This is the only source of a signal's messages, so replacing it also drops any retry that was
+  // waiting.
   pub readonly delivery: Delivery?,
   pub readonly last_number: Size,
 }
@@ -153,7 +154,45 @@ pub fn Race.next_message(edit self, now: Time) -> Message? {
   // Once it's stopped, the sailors see and hear nothing that belongs to a countdown.
   claim if @countdown.is_stopped() and result is some(message) { message.announces_stop() }
 
+  if @is_between_signals(now) { return @x.next_message(now) }
   if edit @delivery is some(current) { current.next_message(now) } else { none }
+}
+
+// Whether nothing keeps X from being lowered, until the next signal falls due.
+fn Race.is_quiet(self) -> Bool {
+  @countdown.phase is :counting(_) | :holding(_, _) | :all_started and @signal_under_way() is none
+}
+
+fn Race.is_between_signals(self, now: Time) -> Bool {
+  @is_quiet() and not (@delivery is some(next) and now >= next.signal.due)
+}
+
+// Begins to lower X if that's due, or leaves it to a signal that has fallen due. Returns true if
+// the flags didn't confirm it in time.
+pub fn Race.tend_x(edit self, now: Time) -> Bool {
+  if not @is_between_signals(now) {
+    @x.end_lowering()
+    return false
+  }
+
+  if @x.is_lowering_late(now) {
+    @x.end_lowering()
+    return true
+  }
+
+  // A controller ignores a number that's lower than one that it has seen, so the signal that's
+  // waiting needs a new one.
+  if @x.begin_lowering(@last_number + 1, now) {
+    @last_number += 2
+    @delivery = delivery_for(@countdown, @x, @last_number)
+  }
+
+  false
+}
+
+// Returns whether this answer confirms that X is down.
+pub fn Race.hear_of_x(edit self, answer: Answer, now: Time) -> Bool {
+  @is_between_signals(now) and @x.hear(answer, now)
 }
 
 // Returns the signal that this answer completes, if any.
@@ -387,7 +426,7 @@ fn Race.halt(edit self, now: Time) -> Bool {
   if @delivery is none { return false }
   @delivery = none
   if @countdown.signal() is none {
-    @x.end_signal()
+    @x.stop_sending()
     return false
   }
 
@@ -404,15 +443,18 @@ pub fn Race.wake_time(self) -> Moment? {
       and wake <= if current.is_unsent() { current.signal.due } else { current.signal.deadline() }
   }
 
-  if @delivery is some(current) { current.wake_time() } else { @countdown.end() }
+  for_x = if @is_quiet() { @x.wake_time() } else { none }
+  current = @delivery else return for_x else @countdown.end()
+  if for_x is some(time) { min(time, current.wake_time()) } else { current.wake_time() }
 }
 
 pub fn Race.is_over(self, now: Time) -> Bool {
-  // It's never over while a fleet has yet to start, or can be recalled.
+  // It's never over while a fleet has yet to start or can be recalled, or while X is up.
   claim result
     == (@countdown.started == @countdown.schedule.fleets.size
       and @countdown.recall_deadline() is some(until)
-      and now >= until)
+      and now >= until
+      and @x.position is :down)
 
-  @countdown.end() is some(end) and now >= end
+  @countdown.end() is some(end) and now >= end and @x.position is :down
 }

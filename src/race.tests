@@ -5,6 +5,7 @@ import ./signals { Flag, Preparatory, Sound }
 fn two_fleets() -> Race { Race.new(schedule_of("Laser 11:00\nFinn 11:05")) }
 
 fn Race.messages(edit self, now: Time) -> List<Message> {
+  expect not @tend_x(now)
   var messages = List<Message>()
   while @next_message(now) is some(message) { messages.push(message) }
   messages
@@ -183,6 +184,13 @@ fn Model.show(edit self, flags: List<Flag>) -> List<Flag> {
   flags
 }
 
+fn Model.is_over(self) -> Bool {
+  @started == @starts.size
+    and @x_until is none
+    and @last_start is some(start)
+    and @now >= start + 120
+}
+
 fn Model.time(self) -> Time { Time(at("11:00:00") + @now * 1s) }
 
 type Event = signals(SignalCount) | missed_signal | pause(u8) | order(Order)
@@ -203,6 +211,23 @@ fn Race.expect_signal(edit self, flags: List<Flag>, sound: Sound, now: Time) {
   for message in sent { _ = @hear(done(message), now) }
 }
 
+// If X comes down by itself before this time, expects just that message, and confirms it.
+fn Race.expect_lowering_before(edit self, edit model: Model, limit: Int) {
+  until = model.x_until else return
+  time = max(until, model.now)
+  if time >= limit or model.state is :halted or model.to_come.any(next => next.is_x) { return }
+  if model.now < until {
+    expect @messages(Time(at("11:00:00") + until * 1s - 1ms)).is_empty()
+  }
+
+  model.now = time
+  model.x_until = none
+  expect @wake_time() is some(wake) and wake <= model.time() and not @is_over(model.time())
+  sent = @messages(model.time())
+  expect sent.map(message => message.action) == [:show(model.flying)]
+  expect @hear_of_x(done(sent[0]), model.time())
+}
+
 // The day has one more fleet than it has gaps.
 fn expect_same_as_model(gaps: [Gap], events: [Event]) {
   var model = Model { gaps, starts: [0] }, text = "F0 11:00"
@@ -216,6 +241,7 @@ fn expect_same_as_model(gaps: [Gap], events: [Event]) {
   for event in events {
     match event {
       :signals(count) => for _ in 0..min(count, model.to_come.size) {
+        race.expect_lowering_before(edit model, model.to_come[0].time)
         next = model.to_come.remove(0)
         model.now = next.time
         expect race.messages(Time(model.time() - 1ms)).is_empty()
@@ -226,7 +252,9 @@ fn expect_same_as_model(gaps: [Gap], events: [Event]) {
           model.just_started = model.now
         }
       }
-      :missed_signal => if model.to_come.first() is some(next) {
+      :missed_signal => if not model.to_come.is_empty() {
+        next = model.to_come.remove(0)
+        if not next.is_x { race.expect_lowering_before(edit model, next.time) }
         model.now = next.time + if next.is_x { 5 } else { 1 }
         model.boats_may_have_gone = next.is_start
         model.is_in_doubt = next.is_start
@@ -240,7 +268,9 @@ fn expect_same_as_model(gaps: [Gap], events: [Event]) {
       // A pause ends before the next signal is due.
       :pause(seconds) => {
         limit = if model.to_come.first() is some(next) { next.time - 1 } else { Int.max_value() }
-        model.now = max(model.now, min(model.now + Int(seconds), limit))
+        end = max(model.now, min(model.now + Int(seconds), limit))
+        race.expect_lowering_before(edit model, end)
+        model.now = end
       }
       :order(order) => if model.obey(order) {
         race.obey(order, model.time())
@@ -258,6 +288,7 @@ fn expect_same_as_model(gaps: [Gap], events: [Event]) {
     expect race.delivery?.signal.due
       == model.to_come.first().map(next => at("11:00:00") + next.time * 1s)
     expect race.countdown.started == model.started
+    expect race.is_over(model.time()) == model.is_over()
   }
 }
 

@@ -134,6 +134,7 @@ fn Runner.send_what_is_due(edit self, links: Controllers) {
       @tell(wording.missed_alert(missed, has_halted: @race.countdown.phase is :halted))
     }
 
+    if @race.tend_x(now) { @tell(wording.lowering_alert) }
     message = @race.next_message(now) else return
     links.send(message, now)
   }
@@ -189,6 +190,7 @@ fn Runner.hear(edit self, answer: Answer) {
   claim never uses tasks except [Display]
 
   now = @checked_time()
+  if @race.hear_of_x(answer, now) { @tell("X is down") }
   made = @race.hear(answer, now) else return
   @tell("signal: {wording.signal_name(made.meaning)}")
   if @race.countdown.phase is :holding(_, _) { @tell_status() }

@@ -34,6 +34,9 @@ table cause_by(was_sent: Bool, has_flags: Bool, has_horn: Bool) -> Str {
 
 fn cause(missed: Missed) -> Str { cause_by(missed.was_sent, missed.has_flags, missed.has_horn) }
 
+pub const lowering_alert =
+  "ALERT: lowering X: the flags didn't confirm it in time. Check the flags."
+
 pub fn jump_alert(jump: Duration, was_raising_x: Bool, has_halted: Bool) -> Text {
   direction = if jump > 0s { "forward" } else { "back" }
   var alert = "ALERT: the clock jumped {direction} by {jump.abs().float_seconds().to_fixed(1)} s."
