@@ -41,12 +41,13 @@ The officer types these on standard input. Each answer, signal and alert is a li
 | `started` | Says that a start in doubt was good. The fleet counts as started at its start time, and can be recalled until 2 minutes after that. It sends nothing, and the countdown stays halted or postponed. |
 | `prep FLAG` | Changes the next fleet's preparatory flag, for any restart too, and sends nothing. It's too late once a running countdown has reached that fleet's preparatory time, or while its start is in doubt. |
 | `x` | Within 10 seconds of a confirmed start, raises flag X with one blast, for boats that started early. The countdown goes on. The signal is due no sooner than 3 seconds after the start. It's refused if the countdown has stopped since, under U or black, a second time for one start, or if the next signal would be due under 10 seconds after it. |
+| `clear` | Lowers X before its 4 minutes are up. |
 | `status` | Lists the coming starts, or says why the countdown is stopped. |
 | `quit` | Stops, and leaves the flags as they are. So do Ctrl-C, SIGTERM, SIGHUP and the end of input. A postponement or general recall that was already accepted is signaled first, but an unfinished X signal is dropped. |
 
 If both controllers haven't confirmed a signal within 1 second of its time (5 for a postponement or either kind of recall), or the clock jumps, the program prints an `ALERT`, and the countdown halts if a fleet is left. To go on, `postpone` or `recall`, and then `resume`.
 
-X flies beside the other flags, AP too, until 4 minutes after the start or a general recall. It comes down without a sound, and the program prints `X is down`. If the flags don't confirm that within 5 seconds, there's an `ALERT`, but nothing halts. Lowering X waits for its own signal, or any that's under way, and delays none: a signal that falls due first lowers X instead. While the countdown is halted, X stays up until the next signal.
+X flies beside the other flags, AP too, until 4 minutes after the start, `clear` or a general recall. It comes down without a sound, and the program prints `X is down`. If the flags don't confirm that within 5 seconds, there's an `ALERT`, but nothing halts. Lowering X waits for its own signal, or any that's under way, and delays none: a signal that falls due first lowers X instead. While the countdown is halted, X stays up until the next signal.
 
 A start is in doubt if its countdown ran to the time of the start, and was then halted or postponed with that signal unconfirmed. Say `started` before you `resume`, or that fleet gets another countdown. `recall` ends the doubt too. The next fleet gets its whole countdown, even if the doubtful signal was also its warning.
 

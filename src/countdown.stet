@@ -48,6 +48,7 @@ pub type Refusal =
   | no_x_under_flag
   | x_already_signaled
   | next_too_close
+  | x_not_up
 
 pub type Countdown {
   pub readonly schedule: Schedule,

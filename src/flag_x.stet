@@ -61,6 +61,18 @@ pub fn FlagX.raise(edit self, planned: Signal?, now: Time) {
   @start = Start { ..start, was_signaled: true }
 }
 
+// Brings the time for lowering X forward to `soonest`. It's refused once X is on its way down,
+// which it never is during a halt.
+pub fn FlagX.clear(edit self, soonest: Moment, is_halted: Bool) {
+  claim if fails { self == old self }
+
+  @position = match @position {
+    :raising(until, own) if soonest < until => :raising(soonest, own)
+    :up(until) if soonest < until or is_halted => :up(min(until, soonest))
+    :raising(_, _) | :up(_) | :lowering(_, _) | :down => fail Refusal.x_not_up
+  }
+}
+
 // Moves on, because this signal has been made.
 pub fn FlagX.advance(edit self, made: Signal) {
   if made.has_x { @stop_sending() } else { @position = :down }

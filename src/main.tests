@@ -267,7 +267,7 @@ test "orders that make no sense are refused, and the countdown goes on" {
     expect timer.stdout().ends_with("""
       09:00:00 refused: no fleet has just started
       09:00:00 refused: the countdown isn't stopped
-      09:00:00 refused: the orders are postpone, recall, resume, started, prep, x, status and quit
+      09:00:00 refused: the orders are postpone, recall, resume, started, prep, x, clear, status and quit
       09:00:00 starts: Laser 09:05:10, Finn 09:10:10
       09:00:10 signal: warning for Laser
 
@@ -767,6 +767,58 @@ test "a jump of the clock during the lowering ends it only if the countdown halt
     wait(2s)
     expect last_line(done_by(:flags)).ends_with(" show") == later_fleets.is_empty()
     expect timer.stdout().count("ALERT") == 1
+  })
+}
+
+test "`clear` lowers X alone, and only once" {
+  with_timer_for(laser_and_finn, timer => {
+    expect order_at(timer, "10:06:00.500", "clear") == "10:06:00 refused: X isn't up"
+    _ = order_at(timer, "10:06:01", "x")
+    expect order_at(timer, "10:07:30", "clear\nclear") == """
+      10:07:30 accepted: clear
+      10:07:30 refused: X isn't up
+      10:07:30 X is down
+      """
+    expect order_at(timer, "10:07:31", "clear") == "10:07:31 refused: X isn't up"
+    expect received_since("10:07:01") == ["show class=Finn I"]
+    wait_until("10:10:01")
+    expect last_line(timer.stdout()) == "10:10:00 signal: one minute for Finn"
+    expect_numbers_count_up()
+  })
+}
+
+test "after `clear`, the day ends 2 minutes after the last start" {
+  with_timer_for("Laser 10:06 Z", timer => {
+    _ = order_at(timer, "10:06:09", "x")
+    _ = order_at(timer, "10:07:00", "clear")
+    expect timer.wait_for_exit(1m) == 0
+    expect timer.stdout().ends_with("10:07:00 X is down\n10:08:00 all fleets have started\n")
+  })
+}
+
+test "`clear` waits for X's own signal, even one that fails after the last start" {
+  with_timer_for("Laser 10:06", timer => {
+    wait_until("10:06:00.500")
+    (horn, lowered) = each((Behavior.slow(1500ms), "10:06:04"), (:mute, "10:06:08"))
+    Boat.set(:horn, horn)
+    _ = order_at(timer, "10:06:01", "x")
+    expect order_at(timer, each("10:06:02", "10:06:03.500"), "clear").ends_with("accepted: clear")
+    wait_until("10:06:20")
+    expect done_by(:flags).ends_with("10:06:00 show\n10:06:03 show X\n{lowered} show")
+    expect done_by(:horn).ends_with("10:06:00 sound one\n10:06:03 sound one")
+    expect last_line(timer.stdout()) == "{lowered} X is down"
+  })
+}
+
+test "during a halt, `clear` sends nothing, and the next signal lowers X" {
+  with_x_up("Finn 10:11", timer => {
+    Boat.set(:horn, :mute)
+    expect order_at(timer, "10:07:10", "clear\nclear").count("accepted: clear") == 2
+    Boat.set(:horn, :prompt)
+    _ = order_at(timer, "10:07:20", "postpone")
+    expect received_since("10:07:01.100").sorted() == ["show AP", "sound two"]
+    expect not timer.stdout().contains("X is down")
+    expect order_at(timer, "10:07:21", "clear") == "10:07:21 refused: X isn't up"
   })
 }
 

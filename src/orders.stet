@@ -31,11 +31,12 @@ fn parse(line: Str) -> Request {
   match line.words().list() {
     ["postpone"] => :order(:postpone)
     ["recall"] => :order(:recall)
-    ["x"] => :order(:x)
     ["resume"] => :order(:resume)
     ["started"] => :order(:started)
     ["prep", word] if Preparatory.parse(word) is some(flag) => :order(:prep(flag))
     ["prep", ..] => :unknown_flag
+    ["x"] => :order(:x)
+    ["clear"] => :order(:clear)
     ["status"] => :status
     ["quit"] => :quit
     else => :unknown

@@ -6,7 +6,7 @@ import ./flag_x { FlagX }
 import ./schedule { Schedule, Time }
 import ./signals { Preparatory, Signal }
 
-pub type Order = postpone | recall | resume | started | prep(Preparatory) | x
+pub type Order = postpone | recall | resume | started | prep(Preparatory) | x | clear
 
 // A signal that was given up, and which controllers had confirmed it.
 pub data Missed { signal: Signal, was_sent: Bool, has_flags: Bool, has_horn: Bool }
@@ -288,7 +288,7 @@ pub fn Race.obey(edit self, order: Order, now: Time) {
     @countdown.doubt() == match order {
       :postpone => doubt_after_stop(old @countdown, now)
       :recall | :resume | :started => none
-      :prep(_) | :x => old @countdown.doubt()
+      :prep(_) | :x | :clear => old @countdown.doubt()
     }
   }
 
@@ -301,7 +301,7 @@ pub fn Race.obey(edit self, order: Order, now: Time) {
   }
 
   // The new number means that no message or answer from before the order belongs to what follows.
-  claim if succeeds and order is not :prep(_) { @last_number > old @last_number }
+  claim if succeeds and order is not :prep(_) | :clear { @last_number > old @last_number }
   claim if succeeds and order is :postpone | :recall | :resume {
     @countdown.is_stopped() == (order != :resume)
   }
@@ -316,7 +316,7 @@ pub fn Race.obey(edit self, order: Order, now: Time) {
         and next.due == now
         and started - 1 <= @countdown.started <= started
       :resume => next.meaning == :resumption and next.due >= now and @countdown.started == started
-      :started | :prep(_) | :x => false
+      :started | :prep(_) | :x | :clear => false
     }
   }
 
@@ -333,17 +333,22 @@ pub fn Race.obey(edit self, order: Order, now: Time) {
       @countdown.recall(now)
       @x.cancel()
     }
-    :x => @x.raise(@countdown.signal(), now)
     :resume => @countdown.resume(now)
     :started => @countdown.count_as_started()
     :prep(flag) => {
       if @signal_under_way()?.meaning is some(:preparatory(_, _)) { fail Refusal.too_late_for_flag }
       @countdown.choose_flag(flag, now)
-
-      // To deliver that signal afresh would sound the horn again.
-      if @signal_under_way() is not none { return }
+    }
+    :x => @x.raise(@countdown.signal(), now)
+    :clear => {
+      // A signal that's under way keeps its flags, even if it was due at this very moment.
+      soonest = if @signal_under_way() is some(signal) { max(now, signal.due + 1us) } else { now }
+      @x.clear(soonest, is_halted: @countdown.phase is :halted)
     }
   }
+
+  // These two abandon nothing, and to deliver a signal afresh would sound the horn again.
+  if order is :prep(_) | :clear and @signal_under_way() is not none { return }
 
   @last_number += 1
   @delivery = delivery_for(@countdown, @x, @last_number)

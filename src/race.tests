@@ -48,6 +48,29 @@ test "`prep` is too late from the preparatory time, though that signal hasn't be
   race.expect_signal([:class("Laser"), :preparatory(:z)], :one, at("10:56:00"))
 }
 
+test "`clear` at the moment of a signal leaves X to it, unless that has already been sent" {
+  var race = two_fleets()
+  for time in ["10:55:00", "10:56:00", "10:59:00", "11:00:00", "11:00:03"] {
+    if time == "11:00:03" { race.obey(:x, at(time)) }
+    for message in race.messages(at(time)) { _ = race.hear(done(message), at(time)) }
+  }
+
+  now = at("11:01:00")
+  staying: List<Flag> = [:class("Finn"), :preparatory(:p)]
+  if each(true, false) {
+    race.obey(:clear, now)
+    race.expect_signal(staying, :one, now)
+    expect race.messages(at("11:01:01")).is_empty()
+  } else {
+    _ = race.messages(now)
+    race.obey(:clear, now)
+    retries = race.messages(at("11:01:00.250"))
+    expect retries.map(message => message.action) == [:show(staying + [:x]), :check]
+    for message in retries { _ = race.hear(done(message), at("11:01:00.300")) }
+    expect race.messages(at("11:01:00.300")).map(message => message.action) == [:show(staying)]
+  }
+}
+
 test "a signal that one controller never confirms halts the countdown" {
   var race = two_fleets()
   sent = race.messages(at("10:55:00"))
@@ -160,6 +183,11 @@ fn Model.obey(edit self, order: Order) -> Bool {
       @to_come.insert(0, Planned { time, flags: @flying, is_x: true })
       @x_until = start + 240
     }
+    :clear => {
+      until = @x_until else return false
+      if @now >= until and @state is not :halted { return false }
+      @x_until = @now
+    }
     :prep(flag) => {
       if @started == @starts.size or @is_in_doubt { return false }
       time = @starts[@started] - 240
@@ -177,9 +205,9 @@ fn Model.obey(edit self, order: Order) -> Bool {
 }
 
 // Makes a signal now, and returns all the flags that it shows.
-fn Model.show(edit self, flags: List<Flag>) -> List<Flag> {
+fn Model.show(edit self, flags: List<Flag>, is_x: Bool = false) -> List<Flag> {
   @flying = flags
-  if @x_until is some(until) and @now < until { return flags + [:x] }
+  if is_x or (@x_until is some(until) and @now < until) { return flags + [:x] }
   @x_until = none
   flags
 }
@@ -245,7 +273,7 @@ fn expect_same_as_model(gaps: [Gap], events: [Event]) {
         next = model.to_come.remove(0)
         model.now = next.time
         expect race.messages(Time(model.time() - 1ms)).is_empty()
-        race.expect_signal(model.show(next.flags), next.sound, model.time())
+        race.expect_signal(model.show(next.flags, next.is_x), next.sound, model.time())
         if next.is_start {
           model.started += 1
           model.last_start = model.now
@@ -320,6 +348,7 @@ test "any four orders after a start in doubt give the signals that the model doe
 
 const after_a_start: List<Event> = [
   :order(:x),
+  :order(:clear),
   :order(:postpone),
   :order(:recall),
   :order(:resume),

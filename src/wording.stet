@@ -45,7 +45,7 @@ pub fn jump_alert(jump: Duration, was_raising_x: Bool, has_halted: Bool) -> Text
 }
 
 pub const list_of_orders =
-  "the orders are postpone, recall, resume, started, prep, x, status and quit"
+  "the orders are postpone, recall, resume, started, prep, x, clear, status and quit"
 
 pub table order_name(order: Order) -> Str {
   :postpone => "postpone"
@@ -54,6 +54,7 @@ pub table order_name(order: Order) -> Str {
   :started  => "started"
   :prep(_)  => "prep"
   :x        => "x"
+  :clear    => "clear"
 }
 
 pub const stopped_early = "stopped: no more signals will be sent, and the flags stay as they are"
@@ -70,6 +71,7 @@ pub table reason(refusal: Refusal) -> Str {
   :no_x_under_flag    => "no individual recall under U or black"
   :x_already_signaled => "X was already signaled"
   :next_too_close     => "the next signal is too close"
+  :x_not_up           => "X isn't up"
 }
 
 pub fn status(plan: Countdown, local: zone.Zone, now: Moment) -> Text {
