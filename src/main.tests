@@ -10,6 +10,7 @@ import ./delivery { Controller }
 import ./fake_controllers { Behavior, Boat, Equipment, Received, addresses, done_by }
 import ./helpers { at }
 import ./race { Order }
+import ./signals { Preparatory }
 import ./wording
 
 with scenarios, Boat = Equipment {}
@@ -1366,9 +1367,20 @@ table Trouble | behavior: Behavior {
   deaf        | :deaf
 }
 
-// What the flags were asked to show, with one message for each signal.
-fn first_requests() -> List<Received> {
+// What the flags were asked to show, with one message for each signal, and for each lowering of X.
+fn first_shows() -> List<Received> {
   Boat.received().filter(message => message.by == :flags and message.id.ends_with(".1"))
+}
+
+// The numbers that the horn was sent anything under, which are the signals'.
+fn horn_numbers() -> Set<Int> {
+  Set.of(Boat.received().filter(message => message.by == :horn).map(signal_number))
+}
+
+// The same as `first_shows`, for just the signals.
+fn first_requests() -> List<Received> {
+  numbers = horn_numbers()
+  first_shows().filter(message => numbers.has(signal_number(message)))
 }
 
 fn is_stop_flag(message: Received) -> Bool {
@@ -1382,15 +1394,14 @@ fn raises_x(requests: [Received], message: Received) -> Bool {
 }
 
 fn expect_no_stale_message() {
-  requests = first_requests()
+  (shows, requests, numbers) = (first_shows(), first_requests(), horn_numbers())
   for message in Boat.received() {
-    // It belongs to the latest signal to have begun, and that one's time isn't up.
-    own = requests.first_where(first => signal_number(first) == signal_number(message))
+    // It belongs to the latest signal or lowering to have begun, and that one's time isn't up.
+    own = shows.first_where(first => signal_number(first) == signal_number(message))
       else panic("every signal has flags")
-    expect message.at - own.at < if is_stop_flag(own) or raises_x(requests, own) { 5s } else { 1s }
-    expect requests.all(
-      other => signal_number(other) <= signal_number(own) or other.at >= message.at
-    )
+    has_5s = is_stop_flag(own) or raises_x(shows, own) or not numbers.has(signal_number(own))
+    expect message.at - own.at < if has_5s { 5s } else { 1s }
+    expect shows.all(other => signal_number(other) <= signal_number(own) or other.at >= message.at)
   }
 
   // Only lowering it, or another stop, may follow the flag of a postponement or a recall.
@@ -1409,6 +1420,29 @@ fn expect_signals_apart() {
   }
 }
 
+fn expect_x_to_keep_its_rules() {
+  (shows, numbers) = (first_shows(), horn_numbers())
+  for i in 1..shows.size {
+    // Only lowering X is silent, and that leaves the other flags as they were.
+    if not numbers.has(signal_number(shows[i])) {
+      expect shows[i - 1].words == "{shows[i].words} X"
+    }
+
+    // X goes up only straight after a start, and not one whose preparatory flag was U or black.
+    if raises_x(shows, shows[i]) {
+      start = shows[i - 1]
+      preparatory = shows[..i].last_where(
+        show => numbers.has(signal_number(show)) and start.at - show.at > 61s
+      ) else panic("a start has a countdown")
+      expect (start.at - preparatory.at + 500ms).seconds() == 240
+      expect [" P", " I", " Z", " P X", " I X", " Z X"].any(end => preparatory.words.ends_with(end))
+      expect shows[i].at - start.at < 10s
+    }
+  }
+
+  expect not (shows.last()?.words else "").ends_with(" X")
+}
+
 // A controller answers by the id alone, so its answer is only true if no id has two meanings.
 fn expect_each_id_means_one_thing() {
   var meanings = Map<Text, (Controller, Text)>()
@@ -1419,8 +1453,17 @@ fn expect_each_id_means_one_thing() {
 }
 
 fn expect_alert_if_halted(timer: HostProcess) {
-  // A halt outlasts refusals, and `started` or `prep` with the status that follows it.
-  no_news = [" refused: ", " accepted: started", " accepted: prep", " halted, with "]
+  // A halt outlasts refusals, `clear`, and `started` or `prep` with the status that follows it. Two
+  // alerts halt nothing.
+  no_news = [
+    " refused: ",
+    " accepted: clear",
+    " accepted: started",
+    " accepted: prep",
+    " halted, with ",
+    " ALERT: lowering X",
+    " ALERT: individual recall for Finn",
+  ]
   display = timer.stdout()
   news = display.lines().last_where(line => not no_news.any(words => line.contains(words))) else ""
   timer.type_text("status\n")
@@ -1474,11 +1517,13 @@ fn expect_day_to_finish(happenings: [Happening]) {
     expect_no_stale_message()
     expect_signals_apart()
     expect_each_id_means_one_thing()
+    expect_x_to_keep_its_rules()
     expect timer.stdout().count(" signal: ") <= done_by(:horn).lines().size
 
     // The last fleet had its whole countdown, to the second. AP may follow a start that was in
-    // doubt.
-    var requests = first_requests()
+    // doubt. X may have flown until the one-minute signal, and gone up after either start.
+    shows = first_shows()
+    var requests = first_requests().filter(show => is_stop_flag(show) or not raises_x(shows, show))
     if was_counted(timer, "all fleets have started") {
       while requests.last()?.words == "show AP" { _ = requests.pop() }
     }
@@ -1487,8 +1532,9 @@ fn expect_day_to_finish(happenings: [Happening]) {
     expect countdown.map(message => (countdown[3].at - message.at + 500ms).seconds())
       == [300, 240, 60, 0]
     flag = last_listed_flag(timer)
-    expect countdown.map(message => message.words)
-      == ["show class=Finn", "show class=Finn {flag}", "show class=Finn", "show"]
+    expect countdown[..2].map(message => message.words.trim_suffix(" X"))
+      == ["show class=Finn", "show class=Finn {flag}"]
+    expect countdown[2..].map(message => message.words) == ["show class=Finn", "show"]
     expect timer.stdout().count("signal: start for Laser") >= 1
       or was_counted(timer, "with Finn next")
   })
@@ -1509,4 +1555,40 @@ test "the same goes for a day that has come to a start in doubt" (
   var opening = List.filled(if is_last { 10 } else { 5 }, Happening.minutes(1))
   opening.append([:trouble(:horn, :mute), :instant(250), :instant(50), :trouble(:horn, :over)])
   expect_day_to_finish(opening + happenings)
+}
+
+test "the same goes for a day that has come to an individual recall" (
+  is_last: Bool,
+  flag: Preparatory,
+  is_up: Bool,
+  happenings: Happenings,
+) {
+  set_time_limit(120s)
+  var opening: List<Happening> = [:order(:prep(flag))]
+  opening.append(List.filled(if is_last { 10 } else { 5 }, Happening.minutes(1)))
+  opening.append([:instant(250), :order(:x)])
+  opening.append(List.filled(if is_up { 3 } else { 1 }, Happening.instant(250)))
+  expect_day_to_finish(opening + happenings)
+}
+
+test "whatever fails while X goes up and down, it sounds once, and the next signal is on time" {
+  with_timer(timer => {
+    wait_until("09:05:12")
+    simulate(() => {
+      timer.type_text("x\nprep z\n")
+      wait(1s)
+      timer.type_text("clear\nx\n")
+      wait(12s)
+    })
+
+    wait(70s)
+    expect_no_signal_sounded_twice()
+    expect sent_messages().count(text => text.ends_with(".1 show class=Finn X\n")) <= 1
+
+    // The time is the program's, since a fault may nudge the wall clock that the controllers read.
+    if last_line(timer.stdout()).ends_with("signal: preparatory for Finn") {
+      expect last_line(timer.stdout()).starts_with("09:06:10 ")
+      expect last_line(done_by(:flags)).ends_with(" show class=Finn Z")
+    }
+  })
 }

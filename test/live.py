@@ -34,6 +34,15 @@ with regatta(first_start=304) as (timer, flags, horn):
     order(timer, "quit")
     assert timer.wait() == 0
 
+# `prep` changes the flag that's listed, and sends nothing.
+with regatta(first_start=600) as (timer, flags, horn):
+    timer.stdout.readline()
+    order(timer, "prep Black\nx\nquit")
+    for line in ["accepted: prep", " black", "refused: no fleet has just started"]:
+        expect_line(timer, line)
+    assert timer.wait() == 0
+    expect_nothing_more(flags)
+
 # The list of this many starts fills the pipe, which nobody reads. Signals and orders still work.
 with regatta(first_start=308, fleets=100_000) as (timer, flags, horn):
     expect_line(flags, "show class=F0")
