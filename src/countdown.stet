@@ -296,6 +296,7 @@ pub fn Countdown.count_as_started(edit self) {
 // Changes the next fleet's preparatory flag.
 pub fn Countdown.choose_flag(edit self, flag: Preparatory, now: Time) {
   claim if fails { self == old self }
+  claim if old @phase is not :counting(:preparatory) { @signal() == old @signal() }
 
   is_too_late = match @phase {
     :all_started => fail Refusal.all_started

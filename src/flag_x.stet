@@ -25,14 +25,23 @@ pub type Position =
   | up(until: Moment)                  // From that time, it's due to come down.
   | lowering(until: Moment, Lowering)  // The flags are being told, between two signals.
 
-pub data FlagX {
-  position: Position = :down,
+pub type FlagX {
+  pub readonly position: Position = :down,
   // This is none once there has been another countdown signal, or the countdown has stopped.
-  start: Start? = none,
+  pub readonly start: Start? = none,
   // What the signals so far have shown: the flags that fly now, and the latest preparatory flag.
-  other_flags: List<Flag> = [],
-  preparatory: Preparatory = :p,
+  pub readonly other_flags: List<Flag> = [],
+  pub readonly preparatory: Preparatory = :p,
 }
+  claim if @position is :raising(_, own) {
+    @start is some(start)
+      and start.was_signaled
+      and start.flag is :p | :i | :z
+      and own.meaning == :individual_recall(start.fleet, @other_flags)
+      and own.has_x
+  }
+
+pub fn FlagX.new() -> FlagX { FlagX {} }
 
 // The signal to make next, if the countdown's next is `planned`.
 pub fn FlagX.next_signal(self, take planned: Signal?) -> Signal? {
@@ -107,12 +116,13 @@ pub fn FlagX.cancel(edit self) {
   @start = none
 }
 
-// Begins to lower X if its time has come, under this number. Returns whether it did.
-pub fn FlagX.begin_lowering(edit self, number: Size, now: Time) -> Bool {
-  :up(until) = @position else return false
-  if now < until { return false }
+pub fn FlagX.is_due_down(self, now: Time) -> Bool { @position is :up(until) and now >= until }
+
+pub fn FlagX.begin_lowering(edit self, number: Size, now: Time) {
+  require @is_due_down(now)
+
+  :up(until) = @position else never
   @position = :lowering(until, Lowering.new(number, now))
-  true
 }
 
 pub fn FlagX.next_message(edit self, now: Time) -> Message? {

@@ -26,12 +26,15 @@ claim before Controllers.send(_, _, _) {
   after Controllers.send returned _ { Race.next_message called }
     and after Race.obey returned _ { Race.next_message called }
     and after Race.hear returned _ { Race.next_message called }
+    and after Race.hear_of_x returned _ { Race.next_message called }
+    and after Race.tend_x returned _ { Race.next_message called }
     and after Race.halt returned _ { Race.next_message called }
 }
 
-// Once an order is accepted, no message of an earlier signal is ever sent.
+// Once an order is accepted, no message of an earlier signal is ever sent. A lowering of X that had
+// begun may go on, but not after a postponement or a recall.
 claim before Controllers.send(_, message, _) {
-  every Race.obey(race, _, _) returned _ { message.id.signal >= race.last_number }
+  every Race.obey(race, _, _) returned _ { message.id.signal >= race.oldest_number() }
 }
 
 // Only the officer gives orders, and nothing is added to what's typed.
@@ -57,10 +60,16 @@ claim before Controllers.send(_, message, _) {
 // No answer is made up, or put down to the other controller.
 claim before Race.hear(_, answer, _) { Controllers.receive(_, answer.from) returned some(answer) }
 
+claim before Race.hear_of_x(_, answer, _) {
+  Controllers.receive(_, answer.from) returned some(answer)
+}
+
 // Nothing is sent, confirmed or obeyed without a check for a jump of the clock since the last wait.
 claim before Race.next_message(_, now) { is_checked(now) }
 claim before Race.halt_if_late(_, now) { is_checked(now) }
 claim before Race.hear(_, _, now) { is_checked(now) }
+claim before Race.tend_x(_, now) { is_checked(now) }
+claim before Race.hear_of_x(_, _, now) { is_checked(now) }
 claim before Race.obey(_, _, now) { is_checked(now) }
 
 // The loop waits while it sends, and for its next event, which includes reading the input.

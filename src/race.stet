@@ -13,7 +13,7 @@ pub data Missed { signal: Signal, was_sent: Bool, has_flags: Bool, has_horn: Boo
 
 pub type Race {
   pub readonly countdown: Countdown,
-  pub readonly x: FlagX = FlagX {},
+  pub readonly x: FlagX,
   // This is the only source of a signal's messages, so replacing it also drops any retry that was
   // waiting.
   pub readonly delivery: Delivery?,
@@ -24,12 +24,29 @@ pub type Race {
       @signal() == current.signal and current.number == @last_number and not current.is_confirmed()
     none => @signal() is none
   }
+  // A start can have an X only until the countdown stops or makes its next signal.
+  claim if @x.start is not none {
+    @countdown.phase is :counting(:warning | :preparatory) | :all_started
+  }
+  claim if @x.position is :raising(_, own) and @countdown.signal() is some(next) {
+    next.due >= own.due + 10s
+  }
+  // X is lowered under a number of its own, and not while the flags are in doubt.
+  claim if @x.position is :lowering(_, lowering) {
+    @countdown.phase is not :announcing(_, _) | :halted and lowering.number < @last_number
+  }
+  claim if @countdown.phase is :holding(:postponement, _) { @x.other_flags == [:ap] }
+  claim if @countdown.phase is :announcing(:recall, _) | :holding(:recall, _) {
+    @x.position is :down
+  }
   claim every method { @countdown.schedule == old @countdown.schedule }
   // Only a confirmation or an order moves the countdown. Anything else can at most halt it.
   claim every method except [hear, obey] {
-    @last_number == old @last_number
-      and @countdown.started == old @countdown.started
-      and @countdown.delay == old @countdown.delay
+    @countdown.started == old @countdown.started and @countdown.delay == old @countdown.delay
+  }
+  claim every method except [hear, obey, tend_x] { @last_number == old @last_number }
+  claim every method {
+    @last_number >= old @last_number and @oldest_number() >= old @oldest_number()
   }
   claim every method except [hear, obey, follow_jump] {
     @countdown.phase == old @countdown.phase or @countdown.phase is :halted
@@ -63,6 +80,21 @@ pub type Race {
 
 // The only signal that may be made next, if there's one.
 pub spec fn Race.signal(self) -> Signal? { @x.next_signal(@countdown.signal()) }
+
+// No message with a lower number is sent any more.
+pub spec fn Race.oldest_number(self) -> Int {
+  if @x.position is :lowering(_, lowering) { lowering.number } else { @last_number }
+}
+
+// Whether this message only lowers X, and leaves the other flags as the last signal had them.
+spec fn Race.lowers_x(self, message: Message, now: Moment) -> Bool {
+  @x.position is :lowering(_, lowering)
+    and message.to == :flags
+    and message.action == :show(@x.other_flags)
+    and message.id.signal == lowering.number
+    and now < message.deadline
+    and message.deadline == lowering.deadline
+}
 
 // Whether this id has been used for a sound, or else belongs to a signal that's over.
 pub spec fn Race.has_used(self, id: Id) -> Bool {
@@ -117,7 +149,8 @@ pub fn Race.new(take starts: Schedule) -> Race {
   claim result.delivery is some(first) and first.flags.attempts == 0 and first.horn.attempts == 0
 
   plan = Countdown.new(starts)
-  Race { delivery: delivery_for(plan, FlagX {}, 1), countdown: plan, last_number: 1 }
+  x = FlagX.new()
+  Race { delivery: delivery_for(plan, x, 1), countdown: plan, x, last_number: 1 }
 }
 
 fn delivery_for(plan: Countdown, x: FlagX, number: Size) -> Delivery? {
@@ -128,9 +161,13 @@ fn delivery_for(plan: Countdown, x: FlagX, number: Size) -> Delivery? {
 pub fn Race.next_message(edit self, now: Time) -> Message? {
   claim @countdown == old @countdown and @last_number == old @last_number
 
-  // Only the current signal is ever sent, and only on time.
+  // Only the current signal is ever sent, and only on time. Before then, X may be lowered.
   claim if result is some(message) {
-    @signal() is some(signal) and carries(message, @last_number, signal) and is_on_time(signal, now)
+    if @signal() is some(signal) and now >= signal.due {
+      carries(message, @last_number, signal) and is_on_time(signal, now)
+    } else {
+      @lowers_x(message, now) and @countdown.phase is not :halted | :announcing(_, _)
+    }
   }
 
   // From its time until its deadline, a signal isn't held back from either controller.
@@ -170,6 +207,9 @@ fn Race.is_between_signals(self, now: Time) -> Bool {
 // Begins to lower X if that's due, or leaves it to a signal that has fallen due. Returns true if
 // the flags didn't confirm it in time.
 pub fn Race.tend_x(edit self, now: Time) -> Bool {
+  claim @countdown == old @countdown and @signal() == old @signal()
+  claim if old @signal_under_way() is not none { @delivery == old @delivery }
+
   if not @is_between_signals(now) {
     @x.end_lowering()
     return false
@@ -182,8 +222,10 @@ pub fn Race.tend_x(edit self, now: Time) -> Bool {
 
   // A controller ignores a number that's lower than one that it has seen, so the signal that's
   // waiting needs a new one.
-  if @x.begin_lowering(@last_number + 1, now) {
-    @last_number += 2
+  if @x.is_due_down(now) {
+    @last_number += 1
+    @x.begin_lowering(@last_number, now)
+    @last_number += 1
     @delivery = delivery_for(@countdown, @x, @last_number)
   }
 
@@ -192,6 +234,8 @@ pub fn Race.tend_x(edit self, now: Time) -> Bool {
 
 // Returns whether this answer confirms that X is down.
 pub fn Race.hear_of_x(edit self, answer: Answer, now: Time) -> Bool {
+  claim @countdown == old @countdown and @delivery == old @delivery
+
   @is_between_signals(now) and @x.hear(answer, now)
 }
 
@@ -302,6 +346,7 @@ pub fn Race.obey(edit self, order: Order, now: Time) {
 
   // The new number means that no message or answer from before the order belongs to what follows.
   claim if succeeds and order is not :prep(_) | :clear { @last_number > old @last_number }
+  claim if succeeds and order is :postpone | :recall { @oldest_number() == @last_number }
   claim if succeeds and order is :postpone | :recall | :resume {
     @countdown.is_stopped() == (order != :resume)
   }
@@ -335,23 +380,43 @@ pub fn Race.obey(edit self, order: Order, now: Time) {
     }
     :resume => @countdown.resume(now)
     :started => @countdown.count_as_started()
-    :prep(flag) => {
-      if @signal_under_way()?.meaning is some(:preparatory(_, _)) { fail Refusal.too_late_for_flag }
-      @countdown.choose_flag(flag, now)
-    }
     :x => @x.raise(@countdown.signal(), now)
+    // These two abandon nothing, and to deliver a signal afresh would sound the horn again.
+    :prep(flag) => {
+      @choose_flag(flag, now)
+      return
+    }
     :clear => {
-      // A signal that's under way keeps its flags, even if it was due at this very moment.
-      soonest = if @signal_under_way() is some(signal) { max(now, signal.due + 1us) } else { now }
-      @x.clear(soonest, is_halted: @countdown.phase is :halted)
+      @clear_x(now)
+      return
     }
   }
 
-  // These two abandon nothing, and to deliver a signal afresh would sound the horn again.
-  if order is :prep(_) | :clear and @signal_under_way() is not none { return }
-
   @last_number += 1
   @delivery = delivery_for(@countdown, @x, @last_number)
+}
+
+fn Race.choose_flag(edit self, flag: Preparatory, now: Time) {
+  claim if fails { self == old self }
+  claim @x == old @x
+  claim if old @signal_under_way() is not none { @delivery == old @delivery }
+
+  under_way = @signal_under_way()
+  if under_way?.meaning is some(:preparatory(_, _)) { fail Refusal.too_late_for_flag }
+  @countdown.choose_flag(flag, now)
+  if under_way is none { @delivery = delivery_for(@countdown, @x, @last_number) }
+}
+
+fn Race.clear_x(edit self, now: Time) {
+  claim if fails { self == old self }
+  claim @countdown == old @countdown
+  claim if old @signal_under_way() is not none { @delivery == old @delivery }
+
+  // A signal that's under way keeps its flags, even if it was due at this very moment.
+  under_way = @signal_under_way()
+  soonest = if under_way is some(signal) { max(now, signal.due + 1us) } else { now }
+  @x.clear(soonest, is_halted: @countdown.phase is :halted)
+  if under_way is none { @delivery = delivery_for(@countdown, @x, @last_number) }
 }
 
 // The signal that has been sent to a controller, and isn't yet confirmed or given up.

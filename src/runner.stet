@@ -118,7 +118,11 @@ fn Runner.checked_time(edit self) -> Time {
 
 fn Runner.send_what_is_due(edit self, links: Controllers) {
   // After a request to stop, only a postponement or a recall is still signaled.
-  proved require @stop_reason is none or @race.countdown.is_stopped()
+  proved require @stop_reason is none or @race.countdown.phase is :announcing(_, _)
+  claim before Race.next_message(race, _) {
+    old @stop_reason is none or race.countdown.phase is :announcing(_, _) | :halted
+  }
+
   claim before Controllers.send(_, message, _) {
     old @stop_reason is none or message.announces_stop()
   }
@@ -128,6 +132,7 @@ fn Runner.send_what_is_due(edit self, links: Controllers) {
 
   loop {
     invariant is_faithful(old @race, @race)
+    invariant old @stop_reason is none or @race.countdown.phase is :announcing(_, _) | :halted
 
     now = @checked_time()  // A send can take time, so this is read again for each.
     if @race.halt_if_late(now) is some(missed) {
@@ -232,7 +237,10 @@ pub spec fn was_refused(id: Id) -> Bool {
 // Whether the Race agrees with what has been sent and heard since it was `earlier`.
 spec fn is_faithful(earlier: Race, race: Race) -> Bool {
   race.last_number >= earlier.last_number
-    and (every Race.obey(ordered, _, _) returned _ { race.last_number >= ordered.last_number })
+    and race.oldest_number() >= earlier.oldest_number()
+    and (every Race.obey(ordered, _, _) returned _ {
+      race.last_number >= ordered.last_number and race.oldest_number() >= ordered.oldest_number()
+    })
     and (every id: Id {
       if earlier.has_used(id) { race.has_used(id) }
     })
