@@ -1,6 +1,6 @@
 # rolling-start
 
-Times the flag and horn signals for a series of sailing race starts, and reschedules them after a postponement or a general recall.
+Times the flag and horn signals for a series of sailing race starts, and reschedules them after a postponement or a general recall. It also signals an individual recall.
 
     stet build
     tmp/main SCHEDULE --flags HOST:PORT --horn HOST:PORT
@@ -81,22 +81,26 @@ These hold for any orders, answers and times.
 
 **What's sent,** over a whole run (src/main.stet, src/runner.stet and src/controllers.stet):
 - Each datagram is a message that the rules have just released, written once, to its own controller's socket. No order, answer or halt comes in between, and the program sends nothing else over the network.
-- Once an order is accepted, no message of an earlier signal is sent.
+- Once any order but `prep` or `clear` is accepted, no message of an earlier signal is sent. A postponement or a general recall ends a lowering of X too.
 - The horn is told to sound again for a signal only if it has answered `busy` to every earlier attempt.
 - Every order that's obeyed was read from the officer's input, and every answer that counts came from that controller's socket.
-- Nothing is sent, confirmed or obeyed without a check for a jump of the clock since the loop last waited. A jump halts any signal that's waiting or under way.
+- Nothing is sent, confirmed or obeyed without a check for a jump of the clock since the loop last waited. A jump ends any signal that's waiting or under way.
 - Each write is given a time limit of at most 100 ms, and no more than its message had left. That it keeps to the limit is only tested.
-- Once the loop has read `quit`, the end of input or a signal such as Ctrl-C, it obeys no order, and sends only a postponement or a recall.
+- Once the loop has read `quit`, the end of input or a signal such as Ctrl-C, it obeys no order, and sends only a postponement or a general recall.
 
 **The rules,** for each event (src/race.stet and the modules that it uses):
-- Every message belongs to the countdown's current signal, and is released no earlier than its time and before its deadline. Between those times, neither controller's first message is held back.
-- A running or halted countdown can always be postponed. From a postponement, a recall or a halt until `resume`, the only flags asked for are AP and the First Substitute, and the only sound is two blasts. Nothing but `resume` sets a stopped countdown going, and it starts from the top.
+- Every message of a signal belongs to the current one, and is released no earlier than its time and before its deadline. Between those times, neither controller's first message is held back.
+- The only other message is the one that lowers X. It goes to the flags alone, and never during a halt or once a signal is due.
+- A running or halted countdown can always be postponed. From a postponement, a general recall or a halt until `resume`, the only flags asked for are AP, which may have X beside it, and the First Substitute, and the only sound is two blasts. Nothing but `resume` sets a stopped countdown going, and it starts from the top.
 - After `resume`, the flag is due down at least 10 seconds after the postponement or recall was confirmed, not counting any jump of the clock. The next start moves by the fewest whole seconds that allow this and its whole countdown.
-- A signal is made exactly when both controllers have confirmed it in time. A check at or after the deadline halts the countdown.
-- The countdown then moves on by one signal, so a fleet's signals come in the right order, at 5, 4, 1 and 0 minutes. Each is due at least 10 seconds after the signal before it.
+- A signal is made exactly when both controllers have confirmed it in time. A check at or after the deadline gives it up, and halts the countdown if a fleet is left.
+- The countdown then moves on by one signal, so a fleet's signals come in the right order, at 5, 4, 1 and 0 minutes. Each is due at least 10 seconds after the signal before it, even if that was X's.
 - A fleet counts as started only when both controllers confirm its start, or `started` is accepted while it's in doubt. That order counts just that fleet, sends nothing, and leaves any later fleet halted or postponed.
 - Fleets start in order, none is skipped and none is early. Those still to start keep a scheduled gap of 15 minutes or less exactly, and at least 15 minutes of a longer one. `resume` brings none forward, and moves no later start further than those gaps require.
-- A recall brings back the last fleet that counts as started, for 2 minutes from its start time and no longer, even if the clock is set back. No postponement, resumption or halt cuts that short, and the day isn't over before then.
+- A general recall brings back the last fleet that counts as started, for 2 minutes from its start time and no longer, even if the clock is set back. No postponement, resumption or halt cuts that short, and the day isn't over before then, or before X is down or given up.
+- X goes up only when `x` is accepted. That happens at most once for a confirmed start, within 10 seconds of its time, and never under U or black. Its signal is due no sooner than 3 seconds after the start, not counting any jump of the clock. No start's signal shows X.
+- `x`, `clear`, `prep` and lowering X move no start, and don't begin a signal again once it's under way.
+- A fleet starts under the flag of the last preparatory signal, even if its start is in doubt. Only `prep` changes a fleet's flag, and just the next fleet's.
 
 **Where the proofs stop.**
 - "On time" is by the clock as it was last read. A machine that stalls between that reading and the write still sends the datagram, and the network can delay one.
@@ -105,11 +109,12 @@ These hold for any orders, answers and times.
 
 ## What's only tested
 - Which flags and sound each countdown signal has, when retries are made, and the recall of a fleet whose start is in doubt.
+- Which signals show X, when it comes down, the other flags that stay then, and what confirms that. When `prep` and `clear` are accepted.
 - Reading the command line, the schedule, orders and answers, writing messages, counting time from the two clocks, and measuring a jump.
 - That each address is used for its own controller, and that the two get different ids.
 - All that the officer is told, including the alert after a halt.
 - The event loop: that it wakes on time, checks the deadline, passes on every order and answer, and shuts down within seconds, even if its output has stalled.
 
-src/race.tests compares generated days of any number of fleets with a plain model. src/main.tests plays the officer, the clock and the controllers on a simulated machine, with generated days, network faults, and input and output that stall or fail. test/live.py uses real sockets and signals, test/streams.py a frozen terminal and broken pipes, and slow/whole_start.py times a whole countdown.
+src/race.tests compares generated days of any number of fleets with a plain model. src/main.tests plays the officer, the clock and the controllers on a simulated machine, with generated days, network faults, and input and output that stall or fail. test/live.py uses real sockets and signals, test/streams.py a frozen terminal and broken pipes, and slow/whole_start.py times a whole countdown and an individual recall.
 
 At run time, the program checks that the clock's date, and the end of the 10 seconds that `resume` waits for, are between 1970 and 9999, and panics if they aren't.

@@ -39,6 +39,25 @@ pub type Race {
   claim if @countdown.phase is :announcing(:recall, _) | :holding(:recall, _) {
     @x.position is :down
   }
+  // X's time is up before the next fleet's one-minute signal.
+  claim if @x.position is :raising(until, _) | :up(until) | :lowering(until, _) {
+    @countdown.started > 0 and until <= latest_start(@countdown) + 4m
+  }
+  claim if @x.start is some(start) {
+    @countdown.started > 0 and start.time <= latest_start(@countdown)
+  }
+  // From its preparatory signal to its start, even one in doubt, a fleet has the flag that was
+  // shown.
+  claim if @countdown.phase is :counting(:one_minute | :start) or @countdown.doubt() is not none {
+    @countdown.flags[@countdown.started] == @x.preparatory
+  }
+  claim every method except [hear] {
+    @x.preparatory == old @x.preparatory and @x.other_flags == old @x.other_flags
+  }
+  claim every method except [obey, choose_flag] { @countdown.flags == old @countdown.flags }
+  // Only an order raises X, and only a confirmed start gives another chance to.
+  claim every method except [obey] { raises_no_x(old @x, @x) }
+  claim every method except [hear] { adds_no_chance(old @x, @x) }
   claim every method { @countdown.schedule == old @countdown.schedule }
   // Only a confirmation or an order moves the countdown. Anything else can at most halt it.
   claim every method except [hear, obey] {
@@ -129,6 +148,27 @@ spec fn adds_no_recall_time(before: Countdown, after: Countdown) -> Bool {
   }
 }
 
+// The last fleet to start did so no later than this.
+spec fn latest_start(plan: Countdown) -> Moment {
+  plan.schedule.delayed_start(plan.started - 1, plan.delay)
+}
+
+spec fn raises_no_x(before: FlagX, after: FlagX) -> Bool {
+  (before.position is not :down or after.position is :down)
+    and (after.position is not :raising(_, _) or before.position is :raising(_, _))
+}
+
+spec fn adds_no_chance(before: FlagX, after: FlagX) -> Bool {
+  if after.start is some(start) {
+    before.start is some(earlier)
+      and start.flag == earlier.flag
+      and start.time <= earlier.time
+      and (start.was_signaled or not earlier.was_signaled)
+  } else {
+    true
+  }
+}
+
 // A halt or a postponement puts a start in doubt if that signal was due, and not yet confirmed.
 spec fn doubt_after_stop(before: Countdown, now: Moment) -> Moment? {
   if before.signal() is some(signal)
@@ -145,6 +185,7 @@ pub fn Race.new(take starts: Schedule) -> Race {
   claim result.countdown.schedule == starts
   claim result.countdown.started == 0 and result.countdown.delay == 0s
   claim result.countdown.doubt() is none
+  claim result.x.position is :down and result.x.start is none
   claim result.countdown.signal() is some(first) and first.meaning is :warning(_)
   claim result.delivery is some(first) and first.flags.attempts == 0 and first.horn.attempts == 0
 
@@ -269,6 +310,28 @@ pub fn Race.hear(edit self, answer: Answer, now: Time) -> Signal? {
     @countdown.recall_deadline() == old @countdown.recall_deadline()
   }
 
+  // A start is made without X, under the flag of the last preparatory signal. It alone can have an
+  // X.
+  claim @x.preparatory
+    == if result is some(made) and made.meaning is :preparatory(_, flag) {
+      flag
+    } else {
+      old @x.preparatory
+    }
+
+  claim if result is some(made) and made.meaning is :start(_) | :rolling_start(_, _) {
+    not made.has_x
+      and @x.position is :down
+      and @x.start is some(start)
+      and start.flag == old @x.preparatory
+      and start.flag == @countdown.flags[old @countdown.started]
+      and start.time == made.due
+      and start.earliest_x == made.due + 3s
+      and not start.was_signaled
+  } else {
+    adds_no_chance(old @x, @x)
+  }
+
   // The pause after a postponement or a recall runs from its confirmation.
   claim if result is some(made) and made.meaning is :postponement | :recall(_) {
     @countdown.phase is :holding(_, confirmed) and confirmed == now
@@ -369,6 +432,47 @@ pub fn Race.obey(edit self, order: Order, now: Time) {
   claim if order != :resume { @countdown.delay == old @countdown.delay }
   claim if order == :resume and succeeds { moves_no_more_than_needed(old @countdown, @countdown) }
 
+  // X can be raised once for a start, within 10 seconds, and never under U or black.
+  claim if order == :x {
+    succeeds
+      == (old @x.start is some(start)
+        and now < start.time + 10s
+        and start.flag is not :u | :black
+        and not start.was_signaled
+        and not (old @countdown.signal() is some(next)
+          and next.due < max(now, start.earliest_x) + 10s))
+  }
+
+  claim if succeeds and order == :x {
+    @x.start is some(start)
+      and start.was_signaled
+      and @signal() is some(own)
+      and own.meaning is :individual_recall(_, _)
+      and own.due == max(now, start.earliest_x)
+  } else {
+    raises_no_x(old @x, @x)
+  }
+
+  // Only `prep` changes a flag, and just the next fleet's.
+  claim if succeeds and order is :prep(flag) {
+    every i, chosen in @countdown.flags {
+      chosen == if i == @countdown.started { flag } else { (old @countdown.flags)[i] }
+    }
+  } else {
+    @countdown.flags == old @countdown.flags
+  }
+
+  // None of these moves the countdown, or begins a signal again once its time has come.
+  claim if order is :prep(_) | :x | :clear {
+    @countdown.phase == old @countdown.phase and @countdown.started == old @countdown.started
+  }
+
+  claim if order is :prep(_) | :x | :clear
+      and old @signal_under_way() is some(signal)
+      and now >= signal.due {
+    @delivery == old @delivery
+  }
+
   match order {
     :postpone => {
       @countdown.postpone(now)
@@ -462,6 +566,11 @@ pub fn Race.follow_jump(edit self, before: Time, jump: Duration) -> Bool {
   claim match doubt_after_stop(old @countdown, before) {
     some(until) => @countdown.doubt() == until + min(jump, 0s)
     none => @countdown.doubt() is none
+  }
+
+  // The 3 seconds before X are really counted.
+  claim if @x.start is some(start) {
+    old @x.start is some(earlier) and start.earliest_x == earlier.earliest_x + jump
   }
 
   // It can at most halt the countdown, and neither shortens nor stretches the pause after a stop.
