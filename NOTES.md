@@ -1,8 +1,10 @@
 # Notes
 
 ## Open questions
-- **Should `clear` try again after X's lowering was given up?** We say no: X then counts as down, so `clear` is refused. If it's really still up, the next signal lowers it, or else the officer has to.
-- **Does a jump forward of the clock count toward the 3 seconds before X?** We say no, as for the 10 seconds before AP comes down, since the two blasts could then sound like a general recall.
+- **Should `resume` accept a time that leaves too little for the countdown?** The ticket lists no refusal for it, but the start can't be at that time and keep rules 6 and 9. We refuse a time that's under 6 minutes away, or under 6 minutes 10 seconds after the postponement or recall was confirmed.
+- **Should it accept a time before the fleet's scheduled start?** We refuse it, since rule 5 says never early.
+- **Should it accept a time that's closer to the last fleet's start than the usual gap?** We refuse it, by rule 5. If Finn (10:11) really started at 13:35, Star (11:00) can't start before 13:50.
+- **If I choose a fleet's time and then recall the fleet before it, should `resume` alone keep that time?** We say yes, since it takes nothing back. A gap of 15 minutes or less is kept exactly, so with Finn (10:11) moved to 13:30, the recalled Laser (10:06) waits until 13:25, unless I give it a time. Before a longer gap, the recalled fleet restarts as soon as it can.
 
 ## Rules that must always hold
 1. Once my postponement or general recall is accepted, nothing from the abandoned countdown is sent, not even a retry.
@@ -17,6 +19,8 @@
 10. X is raised at most once for a start, and never for one made under U or black.
 11. Raising or lowering X, or choosing a flag, never moves a start, and never makes the horn sound twice for a signal.
 12. A fleet starts under the preparatory flag that its last countdown showed.
+13. When `resume` with a time is accepted, the next fleet's start is due at exactly that time.
+14. A refused `resume` changes nothing and sends nothing.
 
 ## Other rules
 - If the first warning is over a second past when the program starts, it halts at once. It never joins a countdown halfway.
@@ -26,9 +30,10 @@
 - `postpone` is refused during a postponement or a recall, and `recall` during a recall. If that signal failed, the order can be given again, and sounds the horn again.
 - A postponement drops an X signal that's waiting or under way, as it does any other, but X goes up with AP. A jump of the clock drops it too, even after the last start, and the alert says so.
 - A start that counts only by `started` can't have an individual recall.
-- `clear` is refused once X is on its way down, so a second one is too. While the countdown is halted, X stays up, and `clear` is accepted.
-- A resumption moves the next start by the fewest whole seconds that it can. A delay is never taken back, even if a wrong clock caused it.
-- The clock has jumped when it's over half a second from the time that has really been counted, as after a laptop sleeps. That halts the countdown even before the first warning. A jump forward uses up the time for a recall, and a jump back adds nothing to it, even for a start that's in doubt at the time. The same goes for the 10 seconds for `x`, and X's 4 minutes. No jump counts toward the 10 seconds before AP or the First Substitute comes down.
+- `clear` is refused once X is on its way down, so a second one is too. Once its lowering is given up, X counts as down. While the countdown is halted, X stays up, and `clear` is accepted.
+- `resume` alone moves the next start by the fewest whole seconds that it can. Only `resume` with a time takes a delay back, even one that a wrong clock caused.
+- A time of day after `resume` is on the date when it's typed, so one after the coming midnight has to be written in full. Its gap from the last start is measured from what the clock said then, even if it has jumped since.
+- The clock has jumped when it's over half a second from the time that has really been counted, as after a laptop sleeps. That halts the countdown even before the first warning. A jump forward uses up the time for a recall, and a jump back adds nothing to it, even for a start that's in doubt at the time. The same goes for the 10 seconds for `x`, and X's 4 minutes. No jump counts toward the 10 seconds before AP or the First Substitute comes down, or the 3 seconds before X.
 - If the clock jumps while X is being lowered, and that halts nothing, the 5 seconds of retries begin again.
 - A fleet appears once in a schedule. Its name has at most 100 bytes, so that it fits in a datagram. A time of day that a change of the clocks skips or repeats is refused.
 - A schedule line that ends with a preparatory flag has the same mistakes as it would without it. Anything else after a good time, even a second flag, gets the message about flags.
