@@ -14,6 +14,9 @@ pub table Step | before_start: Duration {
 // How long after its start a fleet can be recalled.
 const recall_window = 2m
 
+// A delay keeps this much of the gap between two starts. Any more is spare time, which absorbs it.
+const max_kept_gap = 15m
+
 // No two Times are this far apart. It's here so that proofs know that no sum is clamped.
 const max_delay = 24h * 366 * 8100
 
@@ -57,45 +60,49 @@ pub type Countdown {
   pub readonly phase: Phase = :counting(:warning),
   // How many fleets have started, which is also the position of the next one.
   pub readonly started: Size = 0,
-  // How far the day is behind the schedule, as a delay of its first start. A fleet that's still to
-  // start is late by as much of this as the spare time before it doesn't absorb.
-  pub readonly delay: Duration = 0s,
+  // When each fleet started, or is to start.
+  pub readonly start_times: List<Moment>,
   recallable: Recallable = :nobody,
 }
   claim @flags.size == @schedule.fleets.size
   claim @started <= @schedule.fleets.size
-  claim 0s <= @delay <= max_delay
+  claim is_spaced(@schedule, @start_times, @started)
   claim (@phase is :all_started) == (@started == @schedule.fleets.size)
   claim if @recallable is :last_started(until) {
-    @started > 0 and until <= @schedule.delayed_start(@started - 1, @delay) + 2m
+    @started > 0 and until <= @start_times[@started - 1] + 2m
   }
   claim if @phase is :announcing(:recall, _) | :holding(:recall, _) { @recallable is :recalled }
   claim if @recallable is :in_doubt(_) | :recalled {
     @phase is :announcing(_, _) | :holding(_, _) | :halted
   }
-  claim if @recallable is :in_doubt(until) {
-    until <= @schedule.delayed_start(@started, @delay) + 2m
-  }
+  claim if @recallable is :in_doubt(until) { until <= @start_times[@started] + 2m }
 
 pub fn Countdown.new(take starts: Schedule) -> Countdown {
-  Countdown { flags: starts.fleets.map(fleet => fleet.flag), schedule: starts }
+  Countdown {
+    flags: starts.fleets.map(fleet => fleet.flag),
+    start_times: starts.fleets.map(fleet => fleet.start),
+    schedule: starts,
+  }
 }
 
-// When the fleet at this position is to start, if it hasn't yet.
+// Whether no start is early, and each keeps its scheduled gap, or 15 minutes of a longer one. From
+// the fleet at `next` on, a gap of 15 minutes or less is kept exactly.
+spec fn is_spaced(plan: Schedule, times: [Moment], next: Int) -> Bool {
+  times.size == plan.fleets.size
+    and (every i in 0..times.size { 0s <= times[i] - plan.fleets[i].start <= max_delay })
+    and every i in 1..times.size {
+      scheduled = plan.fleets[i].start - plan.fleets[i - 1].start
+      gap = times[i] - times[i - 1]
+      gap >= min(scheduled, 15m) and (i <= next or scheduled > 15m or gap == scheduled)
+    }
+}
+
+// When the fleet at this position started, or is to start.
 pub fn Countdown.start_time(self, position: Size) -> Moment {
   require position < @schedule.fleets.size
-
-  // No start is early, and none is late until there has been a delay.
   claim result >= @schedule.fleets[position].start
-  claim if @delay == 0s { result == @schedule.fleets[position].start }
 
-  // A gap of 15 minutes or less is kept exactly. A longer one can only shrink, and no further.
-  claim if position > 0 {
-    scheduled = @scheduled_gap(position)
-    min(scheduled, 15m) <= result - @schedule.delayed_start(position - 1, @delay) <= scheduled
-  }
-
-  @schedule.delayed_start(position, @delay)
+  @start_times[position]
 }
 
 spec fn Countdown.scheduled_gap(self, position: Int) -> Duration {
@@ -110,6 +117,17 @@ pub spec fn moves_no_more_than_needed(before: Countdown, after: Countdown) -> Bo
       after.start_time(i)
         == max(before.start_time(i), after.start_time(i - 1) + min(after.scheduled_gap(i), 15m))
     }
+}
+
+// Whether no start has moved, but for a recalled fleet's that has a short gap to keep.
+pub spec fn moves_only_recalled_fleet(before: Countdown, after: Countdown) -> Bool {
+  every i, time in after.start_times {
+    time == before.start_times[i]
+      or (after.started <= i < before.started
+        and i + 1 < after.start_times.size
+        and after.scheduled_gap(i + 1) <= 15m
+        and time > before.start_times[i])
+  }
 }
 
 pub spec fn Countdown.is_stopped(self) -> Bool {
@@ -203,7 +221,7 @@ pub spec fn follows(made: Signal, next: Signal) -> Bool {
 // Moves on, because the current signal has been made.
 pub fn Countdown.advance(edit self, now: Time) {
   require @signal() is not none
-  claim @schedule == old @schedule and @delay == old @delay
+  claim @schedule == old @schedule and @start_times == old @start_times
   claim @is_stopped() == old @is_stopped()
   claim @started == old @started + if old @phase is :counting(:start) { 1 } else { 0 }
   claim if old @signal() is some(made) and @signal() is some(next) { follows(made, next) }
@@ -233,7 +251,7 @@ fn Countdown.is_starting(self, now: Time) -> Bool {
 pub fn Countdown.halt(edit self, now: Time) {
   require @signal() is not none
   claim @phase is :halted
-  claim @schedule == old @schedule and @delay == old @delay and @started == old @started
+  claim @schedule == old @schedule and @start_times == old @start_times and @started == old @started
 
   if @is_starting(now) {
     @recallable = :in_doubt(@start_time(@started) + recall_window)
@@ -245,7 +263,7 @@ pub fn Countdown.halt(edit self, now: Time) {
 pub fn Countdown.postpone(edit self, now: Time) {
   claim succeeds == (old @phase is :counting(_) | :halted)
   claim if succeeds { @phase == :announcing(:postponement, now) } else { self == old self }
-  claim @schedule == old @schedule and @delay == old @delay and @started == old @started
+  claim @schedule == old @schedule and @start_times == old @start_times and @started == old @started
 
   match @phase {
     :counting(_) | :halted => {}
@@ -263,13 +281,19 @@ pub fn Countdown.postpone(edit self, now: Time) {
 // Makes the fleet that just started the next one again.
 pub fn Countdown.recall(edit self, now: Time) {
   claim if succeeds { @phase == :announcing(:recall, now) } else { self == old self }
-  claim @schedule == old @schedule and @delay == old @delay
+  claim @schedule == old @schedule and moves_only_recalled_fleet(old self, self)
   claim old @started - 1 <= @started <= old @started
 
   if @phase is :announcing(:recall, _) | :holding(:recall, _) { fail Refusal.already_stopped }
   @started = @fleet_to_recall(now) else fail Refusal.nobody_to_recall
   @recallable = :recalled  // If the recall's own signal fails, the officer can order it again.
   @phase = :announcing(:recall, now)
+
+  // The fleet behind it may have been delayed since it started, and a short gap is kept exactly.
+  behind = @started + 1
+  if behind < @schedule.fleets.size and @schedule.gap_before(behind) <= max_kept_gap {
+    @start_times[@started] = @start_times[behind] - @schedule.gap_before(behind)
+  }
 }
 
 fn Countdown.fleet_to_recall(self, now: Time) -> Size? {
@@ -284,7 +308,7 @@ fn Countdown.fleet_to_recall(self, now: Time) -> Size? {
 // Takes the officer's word that the start in doubt was good.
 pub fn Countdown.count_as_started(edit self) {
   claim if fails { self == old self } else { @started == old @started + 1 and @signal() is none }
-  claim @schedule == old @schedule and @delay == old @delay
+  claim @schedule == old @schedule and @start_times == old @start_times
 
   :in_doubt(until) = @recallable else fail Refusal.not_in_doubt
   if @phase is :announcing(_, _) { fail Refusal.still_announcing }
@@ -332,7 +356,7 @@ pub fn Countdown.end(self) -> Moment? {
 pub fn Countdown.resume(edit self, now: Time) {
   claim succeeds == (old @phase is :holding(_, _))
   claim if fails { self == old self }
-  claim @schedule == old @schedule and @delay >= old @delay and @started == old @started
+  claim @schedule == old @schedule and @started == old @started
 
   // The countdown begins from the top, not in the past, and 10 seconds or more after the last
   // signal. It adds no more delay than that takes, to the next whole second.
@@ -341,7 +365,7 @@ pub fn Countdown.resume(edit self, now: Time) {
     @signal() is some(first)
       and first.meaning == :resumption
       and first.due >= soonest
-      and (@delay == old @delay or first.due < soonest + 1s)
+      and (@start_time(@started) == old @start_time(@started) or first.due < soonest + 1s)
   }
 
   claim if succeeds {
@@ -362,12 +386,22 @@ pub fn Countdown.resume(edit self, now: Time) {
     Time.of(max(now, confirmed + min_pause)) else panic("the clock's date is between 1970 and 9999")
   planned = @start_time(@started)
   shift = (earliest_signal + Step.resumption.before_start - planned).round_up(1s)
-
-  // Spare time before the next fleet is already past, so it can't absorb any of the shift.
-  if shift > 0s {
-    @delay = max(@delay, @schedule.spare_before[@started]) + shift
-  }
-
+  move_starts(@schedule, edit @start_times, @started, planned + max(shift, 0s))
   if @recallable is :in_doubt(_) | :recalled { @recallable = :nobody }
   @phase = :counting(:resumption)
+}
+
+// Gives the fleet at `next` this start, and delays each later one as far as its gap requires.
+fn move_starts(plan: Schedule, edit times: List<Moment>, next: Size, start: Moment) {
+  require next < times.size and times.size == plan.fleets.size
+
+  times[next] = start
+  for i in next + 1..times.size { times[i] = max(times[i], times[i - 1] + least_gap(plan, i)) }
+}
+
+// The fleet at this position starts at least this long after the one before it.
+fn least_gap(plan: Schedule, position: Size) -> Duration {
+  require 0 < position < plan.fleets.size
+
+  min(plan.gap_before(position), max_kept_gap)
 }

@@ -1,6 +1,8 @@
 // All of the program's state: the countdown, flag X, and the delivery of the current signal. Every
 // event comes here with its time, and nothing here uses a port.
-import ./countdown { Countdown, Refusal, follows, moves_no_more_than_needed }
+import ./countdown {
+  Countdown, Refusal, follows, moves_no_more_than_needed, moves_only_recalled_fleet,
+}
 import ./delivery { Answer, Delivery, Id, Message, carries, is_on_time }
 import ./flag_x { FlagX }
 import ./schedule { Schedule, Time }
@@ -61,7 +63,8 @@ pub type Race {
   claim every method { @countdown.schedule == old @countdown.schedule }
   // Only a confirmation or an order moves the countdown. Anything else can at most halt it.
   claim every method except [hear, obey] {
-    @countdown.started == old @countdown.started and @countdown.delay == old @countdown.delay
+    @countdown.started == old @countdown.started
+      and @countdown.start_times == old @countdown.start_times
   }
   claim every method except [hear, obey, tend_x] { @last_number == old @last_number }
   claim every method {
@@ -148,10 +151,8 @@ spec fn adds_no_recall_time(before: Countdown, after: Countdown) -> Bool {
   }
 }
 
-// The last fleet to start did so no later than this.
-spec fn latest_start(plan: Countdown) -> Moment {
-  plan.schedule.delayed_start(plan.started - 1, plan.delay)
-}
+// When the last fleet to start did so.
+spec fn latest_start(plan: Countdown) -> Moment { plan.start_times[plan.started - 1] }
 
 spec fn raises_no_x(before: FlagX, after: FlagX) -> Bool {
   (before.position is not :down or after.position is :down)
@@ -183,7 +184,8 @@ spec fn doubt_after_stop(before: Countdown, now: Moment) -> Moment? {
 pub fn Race.new(take starts: Schedule) -> Race {
   // The day begins with the first fleet's warning, as scheduled.
   claim result.countdown.schedule == starts
-  claim result.countdown.started == 0 and result.countdown.delay == 0s
+  claim result.countdown.started == 0
+  claim every i, fleet in starts.fleets { result.countdown.start_times[i] == fleet.start }
   claim result.countdown.doubt() is none
   claim result.x.position is :down and result.x.start is none
   claim result.countdown.signal() is some(first) and first.meaning is :warning(_)
@@ -294,7 +296,7 @@ pub fn Race.hear(edit self, answer: Answer, now: Time) -> Signal? {
 
   // It then moves on by just one signal, and only a start counts a fleet as started.
   claim if result is some(made) and @countdown.signal() is some(next) { follows(made, next) }
-  claim @countdown.delay == old @countdown.delay
+  claim @countdown.start_times == old @countdown.start_times
   claim @countdown.started
     == old @countdown.started
       + if result is some(made) and made.meaning is :start(_) | :rolling_start(_, _) {
@@ -428,8 +430,8 @@ pub fn Race.obey(edit self, order: Order, now: Time) {
     }
   }
 
-  claim @countdown.delay >= old @countdown.delay
-  claim if order != :resume { @countdown.delay == old @countdown.delay }
+  claim if order is not :resume | :recall { @countdown.start_times == old @countdown.start_times }
+  claim if order == :recall { moves_only_recalled_fleet(old @countdown, @countdown) }
   claim if order == :resume and succeeds { moves_no_more_than_needed(old @countdown, @countdown) }
 
   // X can be raised once for a start, within 10 seconds, and never under U or black.

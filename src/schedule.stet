@@ -8,9 +8,6 @@ import ./signals { Preparatory, min_pause }
 // this is also the smallest gap between two starts.
 pub const countdown_length = 5m
 
-// A delay keeps this much of the gap between two starts. Any more is spare time, which absorbs it.
-const max_kept_gap = 15m
-
 // A fleet's name is sent to the flag controller, and the message has to fit in one datagram.
 const max_name_bytes = 100
 
@@ -20,31 +17,18 @@ pub type Time = Moment where 0 <= it.micros() < 253_402_300_800_000_000
 
 pub data Fleet { name: Text, start: Time, flag: Preparatory = :p }
 
-pub type Schedule {
-  pub readonly fleets: List<Fleet>,
-  // For each fleet, all the spare time between the first start and its own.
-  pub readonly spare_before: List<Duration>,
-}
+pub type Schedule { pub readonly fleets: List<Fleet> }
   claim @fleets.size > 0
   claim every i in 1..@fleets.size {
     gap = @fleets[i].start - @fleets[i - 1].start
     gap == 5m or gap >= 5m + 10s
   }
-  claim is_spare_time(@fleets, @spare_before)
 
-spec fn is_spare_time(fleets: [Fleet], totals: [Duration]) -> Bool {
-  totals.size == fleets.size and every i in 0..fleets.size {
-    0s <= totals[i] <= fleets[i].start - fleets[0].start
-      and (i == 0
-        or totals[i] == totals[i - 1] + max(fleets[i].start - fleets[i - 1].start - 15m, 0s))
-  }
-}
+// How long after the start before it the fleet at this position is scheduled.
+pub fn Schedule.gap_before(self, position: Size) -> Duration {
+  require 0 < position < @fleets.size
 
-// When the fleet at this position starts, if the first start of the day has this delay.
-pub fn Schedule.delayed_start(self, position: Size, delay: Duration) -> Moment {
-  require position < @fleets.size
-
-  @fleets[position].start + max(delay - @spare_before[position], 0s)
+  @fleets[position].start - @fleets[position - 1].start
 }
 
 pub table Problem | message: LogLine {
@@ -82,21 +66,7 @@ pub fn parse(text: Str, local: zone.Zone, now: Moment) -> Schedule {
     fail Invalid { line_number: lines.size + 1, problem: :no_fleets }
   }
 
-  Schedule { spare_before: add_up_spare_time(fleets), fleets }
-}
-
-fn add_up_spare_time(fleets: [Fleet]) -> List<Duration> {
-  proved require fleets.size > 0
-  proved require every i in 1..fleets.size { fleets[i].start >= fleets[i - 1].start }
-  claim is_spare_time(fleets, result)
-
-  var totals: List<Duration> = [0s]
-  for i in 1..fleets.size {
-    gap = fleets[i].start - fleets[i - 1].start
-    totals.push(totals[i - 1] + max(gap - max_kept_gap, 0s))
-  }
-
-  totals
+  Schedule { fleets }
 }
 
 // A fleet's warning has to be the start before it, or else be heard as a separate signal.
