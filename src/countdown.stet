@@ -45,6 +45,10 @@ pub type Refusal =
   | not_stopped
   | still_announcing
   | not_announced
+  | time_has_passed
+  | before_schedule
+  | too_close_to_last_start
+  | no_time_for_countdown
   | nobody_to_recall
   | not_in_doubt
   | too_late_for_flag
@@ -374,6 +378,30 @@ pub fn Countdown.resume(edit self, now: Time) {
 
   claim if succeeds { moves_no_more_than_needed(old self, self) }
 
+  soonest = @soonest_start(now)
+  planned = @start_time(@started)
+  @restart(planned + max((soonest - planned).round_up(1s), 0s), keeps_delays: true)
+}
+
+// Begins the next fleet's countdown again, for the start that the officer chose. That takes back
+// any delay of the later fleets that their gaps no longer require.
+pub fn Countdown.resume_at(edit self, start: Time, now: Time) {
+  claim if fails { self == old self }
+
+  soonest = @soonest_start(now)
+  if start <= now { fail Refusal.time_has_passed }
+  if start < @schedule.fleets[@started].start { fail Refusal.before_schedule }
+  if @started > 0 and start < @start_time(@started - 1) + least_gap(@schedule, @started) {
+    fail Refusal.too_close_to_last_start
+  }
+
+  if start < soonest { fail Refusal.no_time_for_countdown }
+  @restart(start, keeps_delays: false)
+}
+
+// The earliest start that leaves room for the pause and a whole countdown. Fails with a Refusal if
+// the countdown can't be resumed.
+fn Countdown.soonest_start(self, now: Time) -> Moment {
   confirmed = match @phase {
     :holding(_, time) => time
     :announcing(_, _) => fail Refusal.still_announcing
@@ -384,19 +412,33 @@ pub fn Countdown.resume(edit self, now: Time) {
 
   earliest_signal =
     Time.of(max(now, confirmed + min_pause)) else panic("the clock's date is between 1970 and 9999")
-  planned = @start_time(@started)
-  shift = (earliest_signal + Step.resumption.before_start - planned).round_up(1s)
-  move_starts(@schedule, edit @start_times, @started, planned + max(shift, 0s))
+  earliest_signal + Step.resumption.before_start
+}
+
+fn Countdown.restart(edit self, start: Moment, keeps_delays: Bool) {
+  require @phase is :holding(_, _)
+
+  move_starts(@schedule, edit @start_times, @started, start, keeps_delays)
   if @recallable is :in_doubt(_) | :recalled { @recallable = :nobody }
   @phase = :counting(:resumption)
 }
 
-// Gives the fleet at `next` this start, and delays each later one as far as its gap requires.
-fn move_starts(plan: Schedule, edit times: List<Moment>, next: Size, start: Moment) {
+// Gives the fleet at `next` this start, and delays each later one as far as its gap requires, from
+// its present time if `keeps_delays`, or else from its scheduled time.
+fn move_starts(
+  plan: Schedule,
+  edit times: List<Moment>,
+  next: Size,
+  start: Moment,
+  keeps_delays: Bool,
+) {
   require next < times.size and times.size == plan.fleets.size
 
   times[next] = start
-  for i in next + 1..times.size { times[i] = max(times[i], times[i - 1] + least_gap(plan, i)) }
+  for i in next + 1..times.size {
+    earliest: Moment = if keeps_delays { times[i] } else { plan.fleets[i].start }
+    times[i] = max(earliest, times[i - 1] + least_gap(plan, i))
+  }
 }
 
 // The fleet at this position starts at least this long after the one before it.

@@ -269,3 +269,83 @@ test "a doubt outlasts a postponement whose signal fails, but not such a recall"
   recalled.halt(at("11:00:07"))
   expect recalled.count_as_started() fails :not_in_doubt
 }
+
+// Postpones, and has that confirmed at once.
+fn Countdown.hold(edit self, time_of_day: Str) {
+  @postpone(at(time_of_day))
+  @make_signal()
+}
+
+// AP was confirmed at 10:58.
+fn answer_to_time(now: Str, start: Str) -> Text {
+  var countdown = after_signals(2)
+  countdown.hold("10:58:00")
+  before = copy countdown
+  countdown.resume_at(at(start), at(now)) catch refusal {
+    expect countdown == before
+    return refusal.name
+  }
+
+  countdown.starts()
+}
+
+test answer_to_time {
+  "10:59:00", "10:58:59"        => "time_has_passed"
+  "10:59:00", "10:59:00"        => "time_has_passed"
+  "10:59:00", "10:59:00.000001" => "before_schedule"
+  "10:59:00", "11:04:59.999999" => "no_time_for_countdown"
+  "10:59:00", "11:05:00"        => "11:05:00 11:10:00 11:25:00"
+  "10:58:01", "11:04:09.999999" => "no_time_for_countdown"
+  "10:58:01", "11:04:10"        => "11:04:10 11:09:10 11:24:10"
+}
+
+test "a chosen time can take back the whole delay, but no more" {
+  var countdown = after_signals(0)
+  countdown.hold("10:00:00")
+  countdown.resume_at(at("13:30:00.250"), at("10:01:00"))
+  expect countdown.signal() == Signal { meaning: :resumption, due: at("13:24:00.250") }
+  countdown.hold("10:02:00")
+  expect countdown.resume_at(at("10:59:59.999999"), at("10:03:00")) fails :before_schedule
+  countdown.resume_at(at("11:00:00"), at("10:03:00"))
+  expect countdown.starts() == "11:00:00 11:05:00 11:20:00"
+}
+
+test "a chosen time keeps its gap from when the last fleet really started, even after a recall" {
+  (scheduled, earliest) = each(("11:12", at("13:12:00")), ("12:00", at("13:15:00")))
+  var countdown = Countdown.new(schedule_of("Laser 11:00\nFinn {scheduled}"))
+  countdown.hold("10:00:00")
+  countdown.resume_at(at("13:00:00"), at("10:01:00"))
+  for _ in 0..5 { countdown.make_signal() }
+  countdown.hold("13:01:00")
+  countdown.resume_at(at("15:00:00"), at("13:02:00"))
+  if each(true, false) {
+    countdown.hold("13:03:00")
+  } else {
+    // Finn starts, and is recalled once the clock has been set back.
+    _ = countdown.play()
+    countdown.follow_jump(-117m)
+    countdown.recall(at("13:03:00"))
+    countdown.make_signal()
+  }
+
+  expect countdown.resume_at(Time(earliest - 1us), at("13:04:00")) fails :too_close_to_last_start
+  expect countdown.resume_at(earliest, at("13:04:00")) succeeds
+}
+
+// Laser starts at 11:00, and is recalled after Finn has been moved to 13:30.
+fn starts_after_late_recall(scheduled: Str) -> Text {
+  var countdown = Countdown.new(schedule_of("Laser 11:00\nFinn {scheduled}"))
+  for _ in 0..4 { countdown.make_signal() }
+  countdown.hold("11:00:10")
+  countdown.resume_at(at("13:30:00"), at("11:00:30"))
+  countdown.recall(at("11:01:00"))
+  countdown.make_signal()
+  countdown.resume(at("11:02:00"))
+  countdown.starts()
+}
+
+test starts_after_late_recall {
+  "11:05"    => "13:25:00 13:30:00"
+  "11:15"    => "13:15:00 13:30:00"
+  "11:15:01" => "11:08:00 13:30:00"
+}

@@ -8,7 +8,15 @@ import ./flag_x { FlagX }
 import ./schedule { Schedule, Time }
 import ./signals { Preparatory, Signal }
 
-pub type Order = postpone | recall | resume | started | prep(Preparatory) | x | clear
+pub type Order =
+  | postpone
+  | recall
+  | resume
+  | resume_at(Time)
+  | started
+  | prep(Preparatory)
+  | x
+  | clear
 
 // A signal that was given up, and which controllers had confirmed it.
 pub data Missed { signal: Signal, was_sent: Bool, has_flags: Bool, has_horn: Bool }
@@ -396,7 +404,7 @@ pub fn Race.obey(edit self, order: Order, now: Time) {
   claim if succeeds {
     @countdown.doubt() == match order {
       :postpone => doubt_after_stop(old @countdown, now)
-      :recall | :resume | :started => none
+      :recall | :resume | :resume_at(_) | :started => none
       :prep(_) | :x | :clear => old @countdown.doubt()
     }
   }
@@ -412,12 +420,12 @@ pub fn Race.obey(edit self, order: Order, now: Time) {
   // The new number means that no message or answer from before the order belongs to what follows.
   claim if succeeds and order is not :prep(_) | :clear { @last_number > old @last_number }
   claim if succeeds and order is :postpone | :recall { @oldest_number() == @last_number }
-  claim if succeeds and order is :postpone | :recall | :resume {
-    @countdown.is_stopped() == (order != :resume)
+  claim if succeeds and order is :postpone | :recall | :resume | :resume_at(_) {
+    @countdown.is_stopped() == (order is :postpone | :recall)
   }
 
-  // No other order skips a fleet or a signal, and none brings a start forward.
-  claim if succeeds and order is :postpone | :recall | :resume {
+  // No other order skips a fleet or a signal.
+  claim if succeeds and order is :postpone | :recall | :resume | :resume_at(_) {
     started = old @countdown.started
     @countdown.signal() is some(next) and match order {
       :postpone =>
@@ -425,12 +433,17 @@ pub fn Race.obey(edit self, order: Order, now: Time) {
       :recall => next.meaning is :recall(_)
         and next.due == now
         and started - 1 <= @countdown.started <= started
-      :resume => next.meaning == :resumption and next.due >= now and @countdown.started == started
+      :resume | :resume_at(_) =>
+        next.meaning == :resumption and next.due >= now and @countdown.started == started
       :started | :prep(_) | :x | :clear => false
     }
   }
 
-  claim if order is not :resume | :recall { @countdown.start_times == old @countdown.start_times }
+  // Only `resume` with a time can bring a start forward.
+  claim if order is not :resume | :resume_at(_) | :recall {
+    @countdown.start_times == old @countdown.start_times
+  }
+
   claim if order == :recall { moves_only_recalled_fleet(old @countdown, @countdown) }
   claim if order == :resume and succeeds { moves_no_more_than_needed(old @countdown, @countdown) }
 
@@ -485,6 +498,7 @@ pub fn Race.obey(edit self, order: Order, now: Time) {
       @x.cancel()
     }
     :resume => @countdown.resume(now)
+    :resume_at(start) => @countdown.resume_at(start, now)
     :started => @countdown.count_as_started()
     :x => @x.raise(@countdown.signal(), now)
     // These two abandon nothing, and to deliver a signal afresh would sound the horn again.

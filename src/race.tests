@@ -86,6 +86,7 @@ test "a signal that one controller never confirms halts the countdown" {
 // signals that are still to come, which it writes out afresh at each resumption.
 data Model {
   gaps: List<Gap>,
+  scheduled: List<Int>,
   starts: List<Int>,
   chosen: Map<Int, Preparatory> = Map(),
   started: Int = 0,
@@ -127,6 +128,13 @@ fn Model.plan(edit self) {
   }
 }
 
+fn Model.restart(edit self) {
+  @state = :running
+  @boats_may_have_gone = false
+  @to_come = [Planned { time: @starts[@started] - 360, flags: [] }]
+  @plan()
+}
+
 // Returns whether the order is accepted.
 fn Model.obey(edit self, order: Order) -> Bool {
   is_stopped = @state is :postponed | :recalled
@@ -154,6 +162,12 @@ fn Model.obey(edit self, order: Order) -> Bool {
     :resume => {
       if not is_stopped { return false }
       @starts[@started] = max(@starts[@started], max(@now, @last_stop + 10) + 360)
+
+      // A recalled fleet keeps a short gap to the one behind it, which doesn't come forward.
+      if @gaps.get(@started) is some(gap) and gap.seconds <= 900 {
+        @starts[@started] = max(@starts[@started], @starts[@started + 1] - gap.seconds)
+      }
+
       for i in @started + 1..@starts.size {
         gap = @gaps[i - 1].seconds
         @starts[i] = if gap <= 900 {
@@ -163,10 +177,22 @@ fn Model.obey(edit self, order: Order) -> Bool {
         }
       }
 
-      @state = :running
-      @boats_may_have_gone = false
-      @to_come = [Planned { time: @starts[@started] - 360, flags: [] }]
-      @plan()
+      @restart()
+    }
+    :resume_at(time) => {
+      start = (time - at("11:00:00")).seconds()
+      if not is_stopped or start < @scheduled[@started] { return false }
+      if start - 360 < @now or start - 360 < @last_stop + 10 { return false }
+      if @started > 0 and start - @starts[@started - 1] < min(@gaps[@started - 1].seconds, 900) {
+        return false
+      }
+
+      @starts[@started] = start
+      for i in @started + 1..@starts.size {
+        @starts[i] = max(@scheduled[i], @starts[i - 1] + min(@gaps[i - 1].seconds, 900))
+      }
+
+      @restart()
     }
     :started => {
       if not @is_in_doubt { return false }
@@ -258,12 +284,13 @@ fn Race.expect_lowering_before(edit self, edit model: Model, limit: Int) {
 
 // The day has one more fleet than it has gaps.
 fn expect_same_as_model(gaps: [Gap], events: [Event]) {
-  var model = Model { gaps, starts: [0] }, text = "F0 11:00"
+  var model = Model { gaps, scheduled: [], starts: [0] }, text = "F0 11:00"
   for i, gap in gaps {
     model.starts.push(model.starts[i] + gap.seconds)
     text.add("\nF{i + 1} {at("11:00:00") + model.starts[i + 1] * 1s}")
   }
 
+  model.scheduled = model.starts
   var race = Race.new(schedule_of(text))
   model.plan()
   for event in events {
@@ -320,11 +347,17 @@ fn expect_same_as_model(gaps: [Gap], events: [Event]) {
   }
 }
 
+// Turns a generated time into one of the model's whole seconds, from 10:50 to 11:50.
+fn within_the_day(event: Event) -> Event {
+  :order(:resume_at(time)) = event else return event
+  :order(:resume_at(Time(at("10:50:00") + time.micros() % 3600 * 1s)))
+}
+
 test "any day's events give the signals that a plain model does" (
   gaps: List<Gap>,
   events: List<Event>,
 ) {
-  expect_same_as_model(gaps, events)
+  expect_same_as_model(gaps, events.map(within_the_day))
 }
 
 test "each of twelve fleets gets every signal, wherever the day is interrupted" {
@@ -376,4 +409,13 @@ test "`x` is refused, or is due, just when the model says" {
     :order(:x),
   ]
   expect_same_as_model([each(Gap.all)], events + [:order(:x), :signals(12)])
+}
+
+test "two chosen times, around any interruption, give the signals that the model does" {
+  var events: List<Event> = [:order(:postpone), :order(:resume_at(at("11:30:00")))]
+  events.append([:signals(each(1, 4, 5, 9)), each(Event.pause(5), :missed_signal)])
+  events.push(:order(each(Order.postpone, :recall)))
+  events.push(:order(:resume_at(at(each("11:00:00", "11:37:00", "11:45:00", "14:00:00")))))
+  events.append([:order(each(Order.postpone, :recall)), :order(:resume), :signals(12)])
+  expect_same_as_model([each(Gap.rolling, :short, :long), :long], events)
 }

@@ -48,30 +48,35 @@ pub const list_of_orders =
   "the orders are postpone, recall, resume, started, prep, x, clear, status and quit"
 
 pub table order_name(order: Order) -> Str {
-  :postpone => "postpone"
-  :recall   => "recall"
-  :resume   => "resume"
-  :started  => "started"
-  :prep(_)  => "prep"
-  :x        => "x"
-  :clear    => "clear"
+  :postpone     => "postpone"
+  :recall       => "recall"
+  :resume       => "resume"
+  :resume_at(_) => "resume"
+  :started      => "started"
+  :prep(_)      => "prep"
+  :x            => "x"
+  :clear        => "clear"
 }
 
 pub const stopped_early = "stopped: no more signals will be sent, and the flags stay as they are"
 
 pub table reason(refusal: Refusal) -> Str {
-  :already_stopped    => "the countdown is already stopped"
-  :all_started        => "all fleets have started"
-  :not_stopped        => "the countdown isn't stopped"
-  :still_announcing   => "the controllers haven't confirmed the last signal yet"
-  :not_announced      => "postpone or recall first, so that the sailors know"
-  :nobody_to_recall   => "no fleet has just started"
-  :not_in_doubt       => "no start is in doubt"
-  :too_late_for_flag  => "too late to change the flag"
-  :no_x_under_flag    => "no individual recall under U or black"
-  :x_already_signaled => "X was already signaled"
-  :next_too_close     => "the next signal is too close"
-  :x_not_up           => "X isn't up"
+  :already_stopped         => "the countdown is already stopped"
+  :all_started             => "all fleets have started"
+  :not_stopped             => "the countdown isn't stopped"
+  :still_announcing        => "the controllers haven't confirmed the last signal yet"
+  :not_announced           => "postpone or recall first, so that the sailors know"
+  :time_has_passed         => "that time has passed"
+  :before_schedule         => "that time is before the fleet's scheduled start"
+  :too_close_to_last_start => "that time is too close to the last start"
+  :no_time_for_countdown   => "that time is too soon for a whole countdown"
+  :nobody_to_recall        => "no fleet has just started"
+  :not_in_doubt            => "no start is in doubt"
+  :too_late_for_flag       => "too late to change the flag"
+  :no_x_under_flag         => "no individual recall under U or black"
+  :x_already_signaled      => "X was already signaled"
+  :next_too_close          => "the next signal is too close"
+  :x_not_up                => "X isn't up"
 }
 
 pub fn status(plan: Countdown, local: zone.Zone, now: Moment) -> Text {
