@@ -38,6 +38,7 @@ The officer types these on standard input. Each answer, signal and alert is a li
 | `postpone` | Abandons the countdown, and shows AP with two blasts. |
 | `recall` | Within 2 minutes of a start, makes that fleet the next one again. It abandons any countdown, and shows the First Substitute with two blasts. |
 | `resume` | Lowers that flag with one blast, a minute before a new warning, and no sooner than 10 seconds after the postponement or recall was confirmed. Later starts keep a scheduled gap of 15 minutes or less. A longer gap shrinks, down to 15 minutes, before the start after it moves. No start comes forward, so if there's time to spare, the flag stays up until then. |
+| `resume TIME` | The same, but the next fleet starts at exactly that time, which is written as in the schedule: `resume 10:30` lowers the flag at 10:24. Each later start is at its scheduled time, or as much later as those gaps require. So to take back a delay, `postpone` again and resume with an earlier time. It's refused if the time has passed, is before the fleet's scheduled start, is closer to the last fleet's start than their gap allows, or leaves no room for those 10 seconds and the 6 minutes that follow. |
 | `started` | Says that a start in doubt was good. The fleet counts as started at its start time, and can be recalled until 2 minutes after that. It sends nothing, and the countdown stays halted or postponed. |
 | `prep FLAG` | Changes the next fleet's preparatory flag, for any restart too, and sends nothing. It's too late once a running countdown has reached that fleet's preparatory time, or while its start is in doubt. |
 | `x` | Within 10 seconds of a confirmed start, raises flag X with one blast, for boats that started early. The countdown goes on. The signal is due no sooner than 3 seconds after the start. It's refused if the countdown has stopped since, under U or black, a second time for one start, or if the next signal would be due under 10 seconds after it. |

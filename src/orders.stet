@@ -6,7 +6,14 @@ import ./signals { Preparatory }
 // A longer line can't be an order, so it isn't kept.
 const max_line_bytes = 1024
 
-pub type Request = order(Order) | status | quit | unknown_flag | unknown
+pub type Request =
+  | order(Order)
+  | resume_at(Text)  // The word after `resume`. Which time it is depends on the date and the zone.
+  | status
+  | quit
+  | not_one_time
+  | unknown_flag
+  | unknown
 
 pub type Reader { lines: streams.LineReader }
 
@@ -32,6 +39,8 @@ fn parse(line: Str) -> Request {
     ["postpone"] => :order(:postpone)
     ["recall"] => :order(:recall)
     ["resume"] => :order(:resume)
+    ["resume", word] => :resume_at(word)
+    ["resume", ..] => :not_one_time
     ["started"] => :order(:started)
     ["prep", word] if Preparatory.parse(word) is some(flag) => :order(:prep(flag))
     ["prep", ..] => :unknown_flag

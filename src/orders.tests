@@ -12,12 +12,16 @@ test "a line that only resembles an order isn't obeyed, and doesn't hide the nex
 }
 
 test parse {
-  "prep black" => :order(:prep(:black))
-  "prep \t u"  => :order(:prep(:u))
-  "prep"       => :unknown_flag
-  "prep x"     => :unknown_flag
-  "prep u now" => :unknown_flag
-  "prepu"      => :unknown
+  "prep black"      => :order(:prep(:black))
+  "prep \t u"       => :order(:prep(:u))
+  "prep"            => :unknown_flag
+  "prep x"          => :unknown_flag
+  "prep u now"      => :unknown_flag
+  "prepu"           => :unknown
+  "resume"          => :order(:resume)
+  "resume \t 10:30" => :resume_at("10:30")
+  "resume 10:30 u"  => :not_one_time
+  "resume10:30"     => :unknown
 }
 
 test "no order is lost, however the input is cut up" (picks: List<u8>, piece_size: u8) {

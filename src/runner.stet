@@ -31,13 +31,13 @@ type Runner {
   claim every method {
     if old @race.countdown.is_stopped() {
       @race.countdown.is_stopped()
-        or Race.obey(order: :resume) returned _
+        or was_resumed()
         or (@race.countdown.phase is :all_started and Race.obey(order: :started) returned _)
     }
   }
   claim every method {
     if @race.countdown.phase is :counting(_) {
-      old @race.countdown.phase is :counting(_) or Race.obey(order: :resume) returned _
+      old @race.countdown.phase is :counting(_) or was_resumed()
     }
   }
   // A request to stop is never forgotten.
@@ -208,11 +208,26 @@ fn Runner.handle(edit self, request: orders.Request) {
   if @stop_reason is not none { return }
   match request {
     :order(order) => @obey(order)
+    :resume_at(text) => @resume_at(text)
     :status => @tell_status()
     :quit => @stop(:asked_to_stop)
+    :not_one_time => @tell("refused: {Problem.bad_time.message}")
     :unknown_flag => @tell("refused: {Problem.bad_flag.message}")
     :unknown => @tell("refused: {wording.list_of_orders}")
   }
+}
+
+fn Runner.resume_at(edit self, text: Str) {
+  proved require @stop_reason is none
+
+  // A jump of the clock may have changed the date.
+  now = @checked_time()
+  start = schedule.parse_start(text, @local, now) catch problem {
+    @tell("refused: {problem.message}")
+    return
+  }
+
+  @obey(:resume_at(start))
 }
 
 fn Runner.obey(edit self, order: Order) {
@@ -225,7 +240,11 @@ fn Runner.obey(edit self, order: Order) {
   }
 
   @tell("accepted: {wording.order_name(order)}")
-  if order is :resume | :started | :prep(_) { @tell_status() }
+  if order is :resume | :resume_at(_) | :started | :prep(_) { @tell_status() }
+}
+
+spec fn was_resumed() -> Bool {
+  any Race.obey(_, order, _) returned _ { order is :resume | :resume_at(_) }
 }
 
 pub spec fn was_refused(id: Id) -> Bool {

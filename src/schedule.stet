@@ -101,7 +101,8 @@ fn parse_flag(words: [Str]) -> Preparatory? {
   }
 }
 
-fn parse_start(text: Str, local: zone.Zone, now: Moment) -> Time {
+// Reads one word as a time, or fails with a Problem.
+pub fn parse_start(text: Str, local: zone.Zone, now: Moment) -> Time {
   Time.of(parse_moment(text, local, now)) else fail Problem.bad_time
 }
 
