@@ -1505,9 +1505,16 @@ test "a day of eight fleets has every signal, though the sixth is recalled" {
 }
 
 // Whole minutes keep a generated day close to the times at which signals are under way.
-type Happening = minutes(Minutes) | instant(u8) | order(Order) | trouble(Controller, Trouble)
+type Happening =
+  | minutes(Minutes)
+  | instant(u8)
+  | order(Order)
+  | resume_in(Lead)
+  | trouble(Controller, Trouble)
+
 type Happenings = List<Happening> where it.size <= 24
 type Minutes = Int where 1 <= it <= 4
+type Lead = Int where 355 <= it <= 375  // Seconds, around the least that `resume` accepts.
 
 table Trouble | behavior: Behavior {
   over        | :prompt
@@ -1650,6 +1657,8 @@ fn expect_day_to_finish(happenings: [Happening]) {
         :minutes(count) => wait(count * 1m)
         :instant(length) => wait(Int(length) * 4ms)
         :order(:prep(flag)) => timer.type_text("prep {flag.word}\n")
+        :order(:resume_at(start)) => timer.type_text("resume {start}\n")
+        :resume_in(seconds) => timer.type_text("resume {Clock.now() + seconds * 1s}\n")
         :order(order) => timer.type_text("{wording.order_name(order)}\n")
         :trouble(controller, trouble) => Boat.set(controller, trouble.behavior)
       }
@@ -1658,7 +1667,11 @@ fn expect_day_to_finish(happenings: [Happening]) {
     for controller in Controller.all { Boat.set(controller, :prompt) }
     wait(6s)
     if timer.exit_code() is none { expect_alert_if_halted(timer) }
-    for order in ["postpone", "resume"] {
+
+    // A generated time may be centuries away, and only another time takes that back.
+    is_far_off = happenings.any(happening => happening is :order(:resume_at(_)))
+    resumption: Text = if is_far_off { "resume {Clock.now() + 7m}" } else { "resume" }
+    for order in ["postpone", resumption] {
       if timer.exit_code() is none { timer.type_text("{order}\n") }
       wait(1s)
     }
@@ -1719,6 +1732,15 @@ test "the same goes for a day that has come to an individual recall" (
   opening.append(List.filled(if is_last { 10 } else { 5 }, Happening.minutes(1)))
   opening.append([:instant(250), :order(:x)])
   opening.append(List.filled(if is_up { 3 } else { 1 }, Happening.instant(250)))
+  expect_day_to_finish(opening + happenings)
+}
+
+test "the same goes for a day that has been resumed with a time" (
+  lead: Lead,
+  happenings: Happenings,
+) {
+  set_time_limit(120s)
+  opening: List<Happening> = [:order(:postpone), :minutes(1), :resume_in(lead)]
   expect_day_to_finish(opening + happenings)
 }
 

@@ -1,5 +1,6 @@
 #!/usr/bin/env python3
 """Tests the built program with real sockets, pipes, signals and time."""
+import datetime
 import signal
 
 from rig import expect_line, expect_nothing_more, order, regatta, time_limit
@@ -42,6 +43,20 @@ with regatta(first_start=600) as (timer, flags, horn):
         expect_line(timer, line)
     assert timer.wait() == 0
     expect_nothing_more(flags)
+
+# `resume` with a time, and then with an earlier one.
+with regatta(first_start=600) as (timer, flags, horn):
+    timer.stdout.readline()
+    for days in [3, 2]:
+        start = (datetime.datetime.now() + datetime.timedelta(days=days)).astimezone()
+        order(timer, "postpone")
+        for line in ["accepted: postpone", "signal: postponement", "with F0 next"]:
+            expect_line(timer, line)
+        order(timer, f"resume {start.isoformat()}")
+        expect_line(timer, "accepted: resume")
+        expect_line(timer, f"starts: F0 {start:%F %T}")
+    order(timer, "quit")
+    assert timer.wait() == 0
 
 # The list of this many starts fills the pipe, which nobody reads. Signals and orders still work.
 with regatta(first_start=308, fleets=100_000) as (timer, flags, horn):
