@@ -84,7 +84,7 @@ These hold for any orders, answers and times.
 - Each datagram is a message that the rules have just released, written once, to its own controller's socket. No order, answer or halt comes in between, and the program sends nothing else over the network.
 - Once any order but `prep` or `clear` is accepted, no message of an earlier signal is sent. A postponement or a general recall ends a lowering of X too.
 - The horn is told to sound again for a signal only if it has answered `busy` to every earlier attempt.
-- Every order that's obeyed was read from the officer's input, and every answer that counts came from that controller's socket.
+- Every order that's obeyed was read from the officer's input, along with any time in it, and every answer that counts came from that controller's socket.
 - Nothing is sent, confirmed or obeyed without a check for a jump of the clock since the loop last waited. A jump ends any signal that's waiting or under way.
 - Each write is given a time limit of at most 100 ms, and no more than its message had left. That it keeps to the limit is only tested.
 - Once the loop has read `quit`, the end of input or a signal such as Ctrl-C, it obeys no order, and sends only a postponement or a general recall.
@@ -93,11 +93,13 @@ These hold for any orders, answers and times.
 - Every message of a signal belongs to the current one, and is released no earlier than its time and before its deadline. Between those times, neither controller's first message is held back.
 - The only other message is the one that lowers X. It goes to the flags alone, and never during a halt or once a signal is due.
 - A running or halted countdown can always be postponed. From a postponement, a general recall or a halt until `resume`, the only flags asked for are AP, which may have X beside it, and the First Substitute, and the only sound is two blasts. Nothing but `resume` sets a stopped countdown going, and it starts from the top.
-- After `resume`, the flag is due down at least 10 seconds after the postponement or recall was confirmed, not counting any jump of the clock. The next start moves by the fewest whole seconds that allow this and its whole countdown.
+- After `resume`, the flag is due down at least 10 seconds after the postponement or recall was confirmed, not counting any jump of the clock. With no time given, the next start moves by the fewest whole seconds that allow this and its whole countdown.
+- A time is accepted exactly when `resume` alone would be, and the time allows that pause and the whole countdown, isn't before the fleet's scheduled start, and follows the last start by at least their scheduled gap or 15 minutes, whichever is less. The next start is then due at exactly that time, and each later one at its scheduled time, or as much later as its gap requires.
+- A refused order changes nothing, so it leaves nothing new to send.
 - A signal is made exactly when both controllers have confirmed it in time. A check at or after the deadline gives it up, and halts the countdown if a fleet is left.
 - The countdown then moves on by one signal, so a fleet's signals come in the right order, at 5, 4, 1 and 0 minutes. Each is due at least 10 seconds after the signal before it, even if that was X's.
 - A fleet counts as started only when both controllers confirm its start, or `started` is accepted while it's in doubt. That order counts just that fleet, sends nothing, and leaves any later fleet halted or postponed.
-- Fleets start in order, none is skipped and none is early. Those still to start keep a scheduled gap of 15 minutes or less exactly, and at least 15 minutes of a longer one. `resume` brings none forward, and moves no later start further than those gaps require.
+- Fleets start in order, none is skipped and none is early. Those still to start keep a scheduled gap of 15 minutes or less exactly, and at least 15 minutes of a longer one. `resume` alone brings none forward, and moves no later start further than those gaps require. Apart from `resume`, only a general recall moves a start: the recalled fleet's, to keep a gap of 15 minutes or less to the fleet behind it.
 - A general recall brings back the last fleet that counts as started, for 2 minutes from its start time and no longer, even if the clock is set back. No postponement, resumption or halt cuts that short, and the day isn't over before then, or before X is down or given up.
 - X goes up only when `x` is accepted. That happens at most once for a confirmed start, within 10 seconds of its time, and never under U or black. Its signal is due no sooner than 3 seconds after the start, not counting any jump of the clock. No start's signal shows X.
 - `x`, `clear`, `prep` and lowering X move no start, and don't begin a signal again once it's under way.
@@ -111,9 +113,9 @@ These hold for any orders, answers and times.
 ## What's only tested
 - Which flags and sound each countdown signal has, when retries are made, and the recall of a fleet whose start is in doubt.
 - Which signals show X, when it comes down, the other flags that stay then, and what confirms that. When `prep` and `clear` are accepted.
-- Reading the command line, the schedule, orders and answers, writing messages, counting time from the two clocks, and measuring a jump.
+- Reading the command line, the schedule, orders, times and answers, writing messages, counting time from the two clocks, and measuring a jump.
 - That each address is used for its own controller, and that the two get different ids.
-- All that the officer is told, including the alert after a halt.
+- All that the officer is told, including the alert after a halt, and which reason a refusal gives.
 - The event loop: that it wakes on time, checks the deadline, passes on every order and answer, and shuts down within seconds, even if its output has stalled.
 
 src/race.tests compares generated days of any number of fleets with a plain model. src/main.tests plays the officer, the clock and the controllers on a simulated machine, with generated days, network faults, and input and output that stall or fail. test/live.py uses real sockets and signals, test/streams.py a frozen terminal and broken pipes, and slow/whole_start.py times a whole countdown and an individual recall.

@@ -123,6 +123,28 @@ pub spec fn moves_no_more_than_needed(before: Countdown, after: Countdown) -> Bo
     }
 }
 
+// Whether the officer may resume for this start: it isn't early, it keeps its gap from the last
+// one, and there's time for the pause and the whole countdown.
+pub spec fn Countdown.can_start_at(self, start: Moment, now: Moment) -> Bool {
+  @phase is :holding(_, since)
+    and start >= @schedule.fleets[@started].start
+    and (@started == 0 or start - @start_times[@started - 1] >= min(@scheduled_gap(@started), 15m))
+    and start - 6m >= max(now, since + 10s)
+}
+
+// Whether the next fleet has exactly this start, and each later one is as scheduled, or as much
+// later as its gap requires.
+pub spec fn Countdown.is_planned_from(self, start: Moment) -> Bool {
+  @start_times[@started] == start and every i in @started + 1..@start_times.size {
+    @start_times[i]
+      == max(@start_times[i - 1] + min(@scheduled_gap(i), 15m), @schedule.fleets[i].start)
+  }
+}
+
+pub spec fn keeps_past_starts(before: Countdown, after: Countdown) -> Bool {
+  every i in 0..after.started { after.start_times[i] == before.start_times[i] }
+}
+
 // Whether no start has moved, but for a recalled fleet's that has a short gap to keep.
 pub spec fn moves_only_recalled_fleet(before: Countdown, after: Countdown) -> Bool {
   every i, time in after.start_times {
@@ -360,7 +382,9 @@ pub fn Countdown.end(self) -> Moment? {
 pub fn Countdown.resume(edit self, now: Time) {
   claim succeeds == (old @phase is :holding(_, _))
   claim if fails { self == old self }
-  claim @schedule == old @schedule and @started == old @started
+  claim @schedule == old @schedule
+    and @started == old @started
+    and keeps_past_starts(old self, self)
 
   // The countdown begins from the top, not in the past, and 10 seconds or more after the last
   // signal. It adds no more delay than that takes, to the next whole second.
@@ -386,7 +410,12 @@ pub fn Countdown.resume(edit self, now: Time) {
 // Begins the next fleet's countdown again, for the start that the officer chose. That takes back
 // any delay of the later fleets that their gaps no longer require.
 pub fn Countdown.resume_at(edit self, start: Time, now: Time) {
-  claim if fails { self == old self }
+  claim succeeds == (old self).can_start_at(start, now)
+  claim if fails { self == old self } else { @is_planned_from(start) }
+  claim if succeeds { @phase == :counting(:resumption) }
+  claim @schedule == old @schedule
+    and @started == old @started
+    and keeps_past_starts(old self, self)
 
   soonest = @soonest_start(now)
   if start <= now { fail Refusal.time_has_passed }
@@ -416,11 +445,25 @@ fn Countdown.soonest_start(self, now: Time) -> Moment {
 }
 
 fn Countdown.restart(edit self, start: Moment, keeps_delays: Bool) {
-  require @phase is :holding(_, _)
+  proved require can_move(@schedule, @start_times, @started, start, keeps_delays)
 
   move_starts(@schedule, edit @start_times, @started, start, keeps_delays)
   if @recallable is :in_doubt(_) | :recalled { @recallable = :nobody }
   @phase = :counting(:resumption)
+}
+
+// Whether the starts can stay spaced when the fleet at `next` is given this one.
+spec fn can_move(
+  plan: Schedule,
+  times: [Moment],
+  next: Size,
+  start: Moment,
+  keeps_delays: Bool,
+) -> Bool {
+  next < times.size
+    and 0s <= start - plan.fleets[next].start <= max_delay
+    and (next == 0 or start - times[next - 1] >= least_gap(plan, next))
+    and (start >= times[next] or not keeps_delays)
 }
 
 // Gives the fleet at `next` this start, and delays each later one as far as its gap requires, from
@@ -432,7 +475,15 @@ fn move_starts(
   start: Moment,
   keeps_delays: Bool,
 ) {
-  require next < times.size and times.size == plan.fleets.size
+  proved require is_spaced(plan, times, next) and can_move(plan, times, next, start, keeps_delays)
+  claim is_spaced(plan, times, next) and times[next] == start
+  claim every i in 0..next { times[i] == (old times)[i] }
+  claim every i in next + 1..times.size {
+    times[i] == max(
+      times[i - 1] + least_gap(plan, i),
+      if keeps_delays { (old times)[i] } else { plan.fleets[i].start },
+    )
+  }
 
   times[next] = start
   for i in next + 1..times.size {

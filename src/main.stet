@@ -40,11 +40,10 @@ claim before Controllers.send(_, message, _) {
 // Only the officer gives orders, and nothing is added to what's typed.
 claim before Race.obey(_, order, _) inside runner.Runner.handle_next_events {
   (any orders.Reader.add returned requests { requests.has(:order(order)) })
-    or (last schedule.parse_start returned start and order == :resume_at(start))
-}
-
-claim before schedule.parse_start(text, _, _) inside runner.Runner.handle_next_events {
-  any orders.Reader.add returned requests { requests.has(:resume_at(text)) }
+    or any schedule.parse_start(text, _, _) returned start {
+      order == :resume_at(start)
+        and any orders.Reader.add returned requests { requests.has(:resume_at(text)) }
+    }
 }
 
 claim before orders.Reader.add(_, bytes) inside runner.Runner.handle_next_events {

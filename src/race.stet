@@ -1,7 +1,8 @@
 // All of the program's state: the countdown, flag X, and the delivery of the current signal. Every
 // event comes here with its time, and nothing here uses a port.
 import ./countdown {
-  Countdown, Refusal, follows, moves_no_more_than_needed, moves_only_recalled_fleet,
+  Countdown, Refusal, follows, keeps_past_starts, moves_no_more_than_needed,
+  moves_only_recalled_fleet,
 }
 import ./delivery { Answer, Delivery, Id, Message, carries, is_on_time }
 import ./flag_x { FlagX }
@@ -446,6 +447,13 @@ pub fn Race.obey(edit self, order: Order, now: Time) {
 
   claim if order == :recall { moves_only_recalled_fleet(old @countdown, @countdown) }
   claim if order == :resume and succeeds { moves_no_more_than_needed(old @countdown, @countdown) }
+  claim keeps_past_starts(old @countdown, @countdown)
+
+  // A chosen start is kept exactly, or else refused.
+  claim if order is :resume_at(start) {
+    succeeds == (old @countdown).can_start_at(start, now)
+      and (fails or @countdown.is_planned_from(start))
+  }
 
   // X can be raised once for a start, within 10 seconds, and never under U or black.
   claim if order == :x {
