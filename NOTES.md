@@ -33,6 +33,7 @@
 - `clear` is refused once X is on its way down, so a second one is too. Once its lowering is given up, X counts as down. While the countdown is halted, X stays up, and `clear` is accepted.
 - `resume` alone moves the next start by the fewest whole seconds that it can. Only `resume` with a time takes a delay back, even one that a wrong clock caused.
 - A time of day after `resume` is on the date when it's typed, so one after the coming midnight has to be written in full. Its gap from the last start is measured from what the clock said then, even if it has jumped since.
+- A start that a chosen time pushes past the year 9999 is listed as that year's last second.
 - The clock has jumped when it's over half a second from the time that has really been counted, as after a laptop sleeps. That halts the countdown even before the first warning. A jump forward uses up the time for a recall, and a jump back adds nothing to it, even for a start that's in doubt at the time. The same goes for the 10 seconds for `x`, and X's 4 minutes. No jump counts toward the 10 seconds before AP or the First Substitute comes down, or the 3 seconds before X.
 - If the clock jumps while X is being lowered, and that halts nothing, the 5 seconds of retries begin again.
 - A fleet appears once in a schedule. Its name has at most 100 bytes, so that it fits in a datagram. A time of day that a change of the clocks skips or repeats is refused.
