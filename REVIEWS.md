@@ -1,5 +1,33 @@
 # Reviews
 
+## 2027-01-07: review after `resume` with a time
+I read the spec, the ticket, the code and the claims. I ran the built program through a real countdown with a chosen time, X and a recall, and tried 30 ways to write a time, six `TZ` settings, odd schedules, 100,000 fleets, floods of input, its output piped into itself, and freezing it across a signal. In 16 simulated days I mixed chosen times with recalls, starts in doubt, X, failing controllers and jumps of the clock. I found one small bug, and none in `resume`.
+
+### Bug
+1. **A missed signal gets no alert if an order is waiting when a frozen program wakes.** Schedule Laser for 10:06 and Finn for 10:11. Freeze the program at 10:05:59 with SIGSTOP, type `postpone` at 10:06:02, and send SIGCONT at 10:06:03.
+   - **Right:** the start's deadline passed before the order was typed, so there should be an `ALERT`, by rule 3 in NOTES.md. With nothing typed, there is: `ALERT: start for Laser, warning for Finn: too late to send`.
+   - **Seen:** only `accepted: postpone`, `signal: postponement` and `waiting for resume, with Laser next`. The officer never learns that the start wasn't sent, or that it's in doubt. `recall` hides it too. If the freeze begins at 10:06:00.3, after a horn has sounded without answering, `postpone` and `quit` each hide that alert. Nothing wrong is sent.
+
+### For the owner to decide
+I saw each of these, and README.md or NOTES.md allows them all. The times are for `Laser 10:06`, `Finn 10:11 I` and `Star 11:00`.
+
+- **A recalled fleet can wait for hours.** After Laser's start, `postpone`, `resume 13:30`, `recall` and `resume` give Laser 13:25. This is the last open question in NOTES.md.
+- **A time for a recalled fleet drops the one announced for the next.** After Laser's start, `postpone`, `resume 10:30`, `recall` and `resume 10:15` bring Finn forward from 10:30 to 10:20. Only the list of starts shows it.
+- **A start made under a fast clock holds up the rest.** Laser started at 11:06:13 by a clock that was an hour fast. With the clock set right, `resume 10:20` was too close to the last start, and `resume` gave Finn 11:11:13. The way out is a new run.
+- **Nothing says that a start is in doubt.** The alert advises `postpone` or `recall`, and `status` says only `with Laser next`. An officer who then types `resume 10:20`, meaning Finn, restarts Laser, and `started` is refused from then on.
+- **X can be left flying under AP.** If the flags miss the 5 seconds of its lowering, there's an alert, but `clear` then gets `X isn't up`, and `postpone` is refused. X was still up 30 minutes later.
+- **An X that was given up still goes up.** After `x` and a jump of the clock, the alert says `The individual recall was given up`, but the next `postpone` shows AP and X.
+- **Correcting a chosen time sounds two more blasts,** since it takes another `postpone`, though AP never came down.
+
+### Slips that the proofs permit
+Each of these passed `stet prove` in a copy, against what README.md called proved. None is in the program, and the tests catch the first four, which I tried one at a time.
+- The loop ignores a jump of the clock when no signal is waiting, so setting it back stretches the last fleet's time for a recall.
+- Every fleet begins with P, whatever the schedule says, so X is allowed under a scheduled U.
+- `Race.obey` gives `resume` alone a time that's an hour late.
+- Confirming X skips the next fleet's warning.
+- The start's signal shows X, or the preparatory signal always shows P.
+- The loop drops `quit`, takes orders that arrive together in reverse, or reads a chosen time as UTC.
+
 ## 2027-01-06: independent review
 I read the spec, the code and the claims, ran the generated tests for three minutes, and planted seven slips to see what the proofs permit. I ran the built program against controllers that were dead, restarted, stalled, flooding or sending junk, and with socket calls that fail. I also tried a frozen, closed and full display, long and unfinished orders, odd schedules and time zones, two copies at once, and a restart. Jumps of the clock were simulated.
 
