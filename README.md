@@ -78,45 +78,66 @@ A network can repeat and reorder datagrams, and a controller can stall, which th
 Messages aren't authenticated, so keep the controllers on a private network.
 
 ## What's proved
-These hold for any orders, answers and times.
+These hold for any orders, answers and times, within the limits under "Where the proofs stop".
 
 **What's sent,** over a whole run (src/main.stet, src/runner.stet and src/controllers.stet):
-- Each datagram is a message that the rules have just released, written once, to its own controller's socket. No order, answer or halt comes in between, and the program sends nothing else over the network.
-- Once any order but `prep` or `clear` is accepted, no message of an earlier signal is sent. A postponement or a general recall ends a lowering of X too.
+- The program sends only the messages that the rules below call for, each once and to its own controller. No order, answer or halt comes between choosing a message and sending it.
+- Once any order but `prep` or `clear` is accepted, no message of an earlier signal is sent. A postponement or a general recall also ends any retries at lowering X.
 - The horn is told to sound again for a signal only if it has answered `busy` to every earlier attempt.
-- Every order that's obeyed was read from the officer's input, along with any time in it, and every answer that counts came from that controller's socket.
-- Nothing is sent, confirmed or obeyed without a check for a jump of the clock since the loop last waited. A jump ends any signal that's waiting or under way.
-- Each write is given a time limit of at most 100 ms, and no more than its message had left. That it keeps to the limit is only tested.
-- Once the loop has read `quit`, the end of input or a signal such as Ctrl-C, it obeys no order, and sends only a postponement or a general recall.
+- Every order that's obeyed came from the officer's input, and every answer that counts came from that controller.
+- The program checks for a jump of the clock before it sends, confirms or obeys anything. A jump ends any signal that's waiting or under way.
+- Sending a message is given a time limit of at most 100 ms, which never runs past the message's deadline.
+- Once the program has taken in `quit`, the end of input or a request such as Ctrl-C, it obeys no order, and sends only a postponement or a general recall.
 
-**The rules,** for each event (src/race.stet and the modules that it uses):
-- Every message of a signal belongs to the current one, and is released no earlier than its time and before its deadline. Between those times, neither controller's first message is held back.
+**The rules,** for each order, answer or check of the time (src/race.stet and the modules that it uses):
+
+*Signals*
+- Only the current signal is sent, no earlier than its time and before its deadline. Its first message to each controller is never held back.
 - The only other message is the one that lowers X. It goes to the flags alone, and never during a halt or once a signal is due.
-- A running or halted countdown can always be postponed. From a postponement, a general recall or a halt until `resume`, the only flags asked for are AP, which may have X beside it, and the First Substitute, and the only sound is two blasts. Nothing but `resume` sets a stopped countdown going, and it starts from the top.
-- After `resume`, the flag is due down at least 10 seconds after the postponement or recall was confirmed, not counting any jump of the clock. With no time given, the next start moves by the fewest whole seconds that allow this and its whole countdown.
-- A time is accepted exactly when `resume` alone would be, and the time allows that pause and the whole countdown, isn't before the fleet's scheduled start, and follows the last start by at least their scheduled gap or 15 minutes, whichever is less. The next start is then due at exactly that time, and each later one at its scheduled time, or as much later as its gap requires.
+- A signal counts exactly when both controllers have confirmed it in time. One that's found to be past its deadline is given up, which halts the countdown if a fleet is left.
+- Each confirmed signal of a countdown leads to the next, at 5, 4, 1 and 0 minutes. Each is due at least 10 seconds after the signal before it, even if that was X's.
+
+*Stopping and resuming*
+- A running or halted countdown can always be postponed.
+- After a postponement, a general recall or a halt, the only flags asked for are AP, which may have X beside it, and the First Substitute. The only sound is two blasts. Nothing but `resume` sets the countdown going again, and it starts from the top.
+- After `resume`, the flag is due down at least 10 seconds after the postponement or recall was confirmed.
+- `resume` alone brings no start forward, and moves the later fleets no further than their gaps require.
+- `resume TIME` is accepted exactly when all of these hold:
+  - `resume` alone would be accepted
+  - the time leaves room for those 10 seconds and the 6 minutes that follow
+  - it isn't before the fleet's scheduled start
+  - it follows the last start by at least their scheduled gap or 15 minutes, whichever is less
+- The next start is then due at exactly that time, and each later one at its scheduled time, or as much later as its gap requires.
 - A refused order changes nothing, so it leaves nothing new to send.
-- A signal is made exactly when both controllers have confirmed it in time. A check at or after the deadline gives it up, and halts the countdown if a fleet is left.
-- The countdown then moves on by one signal, so a fleet's signals come in the right order, at 5, 4, 1 and 0 minutes. Each is due at least 10 seconds after the signal before it, even if that was X's.
+
+*Starts*
+- Fleets start in order, none is skipped and none is early. Those still to start keep a scheduled gap of 15 minutes or less exactly, and at least 15 minutes of a longer one.
 - A fleet counts as started only when both controllers confirm its start, or `started` is accepted while it's in doubt. That order counts just that fleet, sends nothing, and leaves any later fleet halted or postponed.
-- Fleets start in order, none is skipped and none is early. Those still to start keep a scheduled gap of 15 minutes or less exactly, and at least 15 minutes of a longer one. `resume` alone brings none forward, and moves no later start further than those gaps require. Apart from `resume`, only a general recall moves a start: the recalled fleet's, to keep a gap of 15 minutes or less to the fleet behind it.
-- A general recall brings back the last fleet that counts as started, for 2 minutes from its start time and no longer, even if the clock is set back. No postponement, resumption or halt cuts that short, and the day isn't over before then, or before X is down or given up.
-- X goes up only when `x` is accepted. That happens at most once for a confirmed start, within 10 seconds of its time, and never under U or black. Its signal is due no sooner than 3 seconds after the start, not counting any jump of the clock. No start's signal shows X.
+- A general recall brings back the last fleet that counts as started, for 2 minutes from its start time and no longer. No postponement, resumption or halt cuts that short. The day isn't over before then, or while X counts as up.
+- Apart from `resume`, only a general recall moves a start. It delays the recalled fleet, if that's needed to keep a gap of 15 minutes or less to the fleet behind it.
+
+*X and the preparatory flag*
+- An individual recall is signaled only when `x` is accepted. `x` is accepted at most once for a confirmed start, within 10 seconds of its time, and never under U or black.
+- Its signal is due no sooner than 3 seconds after the start, and X counts as down by the next start.
 - `x`, `clear`, `prep` and lowering X move no start, and don't begin a signal again once it's under way.
-- A fleet starts under the flag of the last preparatory signal, even if its start is in doubt. Only `prep` changes a fleet's flag, and just the next fleet's.
+- A fleet starts under the flag of the last preparatory signal, even if its start is in doubt. Once the program is running, only `prep` changes a fleet's flag, and just the next fleet's.
 
 **Where the proofs stop.**
-- "On time" is by the clock as it was last read. A machine that stalls between that reading and the write still sends the datagram, and the network can delay one.
-- They're about messages, and not their text, or what a controller does. One that breaks the protocol can sound twice.
-- They don't say that the loop ever wakes, or that a request to stop ever ends it.
+- **What sailors see and hear.** The proofs say which signal is sent and when. Except while the countdown is stopped, a signal's flags and sound are only tested, including X and the preparatory flag. A controller that breaks the protocol can sound twice.
+- **Jumps of the clock.** Once the rules are told of a jump, it doesn't count toward the 10 seconds before the flag comes down or the 3 before X, and a jump back adds no time for a recall. That they're told of every jump is only tested. The gap from a past start is by what the clock said then, so a jump can shorten or stretch it.
+- **Being on time.** That's by the clock as it was last read. A machine that stalls just after that reading still sends the message, and the network can delay one.
+- **Getting things done.** The proofs don't say that the program wakes when a signal is due, takes in every order, or ever ends.
 
 ## What's only tested
-- Which flags and sound each countdown signal has, when retries are made, and the recall of a fleet whose start is in doubt.
-- Which signals show X, when it comes down, the other flags that stay then, and what confirms that. When `prep` and `clear` are accepted.
-- Reading the command line, the schedule, orders, times and answers, writing messages, counting time from the two clocks, and measuring a jump.
+- Which flags and sound each signal has, and that each fleet begins with the schedule's preparatory flag.
+- That `resume` alone moves the next start by the fewest whole seconds. The calculation is proved, but not that it's given the right time.
+- That an individual recall skips no signal of the next countdown.
+- When retries are made, and the recall of a fleet whose start is in doubt.
+- When X comes down, the other flags that stay then, and what confirms that. When `prep` and `clear` are accepted.
+- Reading the command line, the schedule, orders and answers, including the date and zone of a time after `resume`. Writing messages, counting time from the two clocks, and measuring a jump.
 - That each address is used for its own controller, and that the two get different ids.
 - All that the officer is told, including the alert after a halt, and which reason a refusal gives.
-- The event loop: that it wakes on time, checks the deadline, passes on every order and answer, and shuts down within seconds, even if its output has stalled.
+- That the program wakes on time, checks each deadline, takes in every order and answer in turn, keeps to a send's time limit, and shuts down within seconds, even if its output has stalled.
 
 src/race.tests compares generated days of any number of fleets with a plain model. src/main.tests plays the officer, the clock and the controllers on a simulated machine, with generated days, network faults, and input and output that stall or fail. test/live.py uses real sockets and signals, test/streams.py a frozen terminal and broken pipes, and slow/whole_start.py times a whole countdown and an individual recall.
 
