@@ -1,5 +1,26 @@
 # Reviews
 
+## 2027-01-07: second review, of what the first left out
+I ran the built program under a shell's job control (Ctrl-Z, `bg`, `fg`, a closed terminal, repeated Ctrl-C, `| tee`), with closed streams, odd addresses, and schedules that came through links and pipes or were replaced in use. I tried 30 odd or cut-short schedules, 3,000 randomly damaged ones, and 3,000 orders typed a byte at a time during a flood of datagrams. Eleven real countdowns mixed X, `prep`, `started` and failed recalls with slow controllers and freezes. Sixteen simulated days moved the clock at awkward moments, and one crossed midnight. I found one small bug.
+
+### Bug
+1. **A start that the clock jumps over in its last second is in doubt.** Schedule Laser for 10:06 and Finn for 10:11. At 10:05:59.2, move the clock forward 10 minutes, and then type `started`. I ran the real `main` on the simulated machine of src/main.tests, with `move_clock`.
+   - **Right:** `refused: no start is in doubt`, since NOTES.md says that a start that the clock jumped over isn't. That's the answer if the jump comes at 10:05:58.5.
+   - **Seen:** `accepted: started` and `halted, with Finn next`, though no start was sent and Laser's class flag is still up. With Laser alone, `recall` is accepted at 10:16:04 and sounds two blasts, where the earlier jump gets `no fleet has just started`. Nothing goes wrong unless the officer types one of these.
+
+The first review's bug has another form. Freeze the program just after a start whose horn doesn't answer, type `started` 2 seconds after the start, and wake it. It says `refused: no start is in doubt`, and only then gives the alert. A second `started` is accepted.
+
+### For the owner to decide
+I saw each of these, and none breaks a written rule. The times are for `Laser 10:06`, `Finn 10:11 I` and `Star 11:00`.
+
+- **A recall can't be taken back, even if it reached nobody.** With both controllers deaf, `recall` at 10:06:20 fails, and the Lasers sail on. `started` is refused, and `postpone` and `resume` at 10:10 give Laser another start, with Finn behind it. The way out is a new run.
+- **A small correction of the clock halts an idle day, with just one alert.** A step of 0.6 seconds at 10:20 halted it, 35 minutes before Star's warning, and nothing more was said when that warning and start went by. Going on takes AP and two blasts.
+- **A fleet whose name begins with `#` is dropped as a comment.** `#1 22:00`, `#2 22:05` and `Finn 22:10` ran as Finn alone. Only the list of starts shows it.
+- **`prep black` just before `recall` goes to the wrong fleet.** After Laser's start it changes Finn's flag, and that stays through Laser's restart. While the countdown is stopped, the answer to `prep` and `status` shows no flags at all.
+- **A mistaken `x` can't be withdrawn.** `x` and `clear` 2 seconds after the start are both accepted, but a second later the horn sounds, and X goes up until that's confirmed.
+- **AP can't replace the First Substitute.** If the wind dies after a recall, `postpone` is refused. It's accepted after `resume`, but by then the flag may have come down with a blast.
+- **The day can end with a class flag flying.** If the last start was too late to send and the officer says `started`, the program ends with that flag up. README.md warns of this only for AP.
+
 ## 2027-01-07: review after `resume` with a time
 I read the spec, the ticket, the code and the claims. I ran the built program through a real countdown with a chosen time, X and a recall, and tried 30 ways to write a time, six `TZ` settings, odd schedules, 100,000 fleets, floods of input, its output piped into itself, and freezing it across a signal. In 16 simulated days I mixed chosen times with recalls, starts in doubt, X, failing controllers and jumps of the clock. I found one small bug, and none in `resume`.
 
