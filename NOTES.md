@@ -1,10 +1,7 @@
 # Notes
 
 ## Open questions
-- **Should `resume` accept a time that leaves too little for the countdown?** The ticket lists no refusal for it, but the start can't be at that time and keep rules 6 and 9. We refuse a time that's under 6 minutes away, or under 6 minutes 10 seconds after the postponement or recall was confirmed.
-- **Should it accept a time before the fleet's scheduled start?** We refuse it, since rule 5 says never early.
-- **Should it accept a time that's closer to the last fleet's start than the usual gap?** We refuse it, by rule 5. If Finn (10:11) really started at 13:35, Star (11:00) can't start before 13:50.
-- **If I choose a fleet's time and then recall the fleet before it, should `resume` alone keep that time?** We say yes, since it takes nothing back. A gap of 15 minutes or less is kept exactly, so with Finn (10:11) moved to 13:30, the recalled Laser (10:06) waits until 13:25, unless I give it a time. Before a longer gap, the recalled fleet restarts as soon as it can.
+None.
 
 ## Rules that must always hold
 1. Once my postponement or general recall is accepted, nothing from the abandoned countdown is sent, not even a retry.
@@ -32,6 +29,7 @@
 - A start that counts only by `started` can't have an individual recall.
 - `clear` is refused once X is on its way down, so a second one is too. Once its lowering is given up, X counts as down. While the countdown is halted, X stays up, and `clear` is accepted.
 - `resume` alone moves the next start by the fewest whole seconds that it can. Only `resume` with a time takes a delay back, even one that a wrong clock caused.
+- If I choose a fleet's time and then recall the fleet before it, `resume` alone keeps that time. A gap of 15 minutes or less is kept exactly, so with Finn (10:11) moved to 13:30, the recalled Laser (10:06) waits until 13:25, unless I give it a time. Before a longer gap, the recalled fleet restarts as soon as it can.
 - A time of day after `resume` is on the date when it's typed, so one after the coming midnight has to be written in full. Its gap from the last start is measured from what the clock said then, even if it has jumped since.
 - A start that a chosen time pushes past the year 9999 is listed as that year's last second.
 - The clock has jumped when it's over half a second from the time that has really been counted, as after a laptop sleeps. That halts the countdown even before the first warning. A jump forward uses up the time for a recall, and a jump back adds nothing to it, even for a start that's in doubt at the time. The same goes for the 10 seconds for `x`, and X's 4 minutes. No jump counts toward the 10 seconds before AP or the First Substitute comes down, or the 3 seconds before X.
