@@ -1078,6 +1078,71 @@ test "a machine that stalls past a signal's time doesn't send it late" {
   })
 }
 
+// Freezes the program for 4 seconds, and has the officer act a second before it wakes. Returns
+// what it then prints.
+fn told_on_waking(timer: HostProcess, frozen_at: Str, act: fn()) -> Text {
+  wait_until(frozen_at)
+  seen = timer.stdout().size
+  main_host().pause(4s)
+  wait(3s)
+  act()
+  wait(1100ms)
+  timer.stdout()[seen..].trim()
+}
+
+const missed_start = "ALERT: start for Laser, warning for Finn: too late to send. {halted}"
+
+test "an order that's waiting when a frozen program wakes is answered after the alert" {
+  (order, answers): (Str, List<Text>) = each(
+    (
+      "postpone",
+      ["accepted: postpone", "signal: postponement", "waiting for resume, with Laser next"],
+    ),
+    (
+      "recall",
+      [
+        "accepted: recall",
+        "signal: general recall for Laser",
+        "waiting for resume, with Laser next",
+      ],
+    ),
+    ("started", ["accepted: started", "halted, with Finn next"]),
+    ("status", ["halted, with Laser next"]),
+  )
+  with_timer_for(three_fleets, timer => {
+    expect told_on_waking(timer, "10:05:59", () => timer.type_text("{order}\n"))
+      == "10:06:03 {missed_start}" + answers.map(answer => "\n10:06:03 {answer}").join("")
+  })
+}
+
+test "`status` doesn't list the starts once a signal has been missed" {
+  with_timer_for(three_fleets, timer => {
+    expect told_on_waking(timer, "10:01:59", () => timer.type_text("status\n")) == """
+      10:02:03 ALERT: preparatory for Laser: too late to send. {halted}
+      10:02:03 halted, with Laser next
+      """
+  })
+}
+
+test "asked to stop while it's frozen, it gives the alert first, and sends nothing" {
+  with_timer_for(three_fleets, timer => {
+    expect told_on_waking(timer, "10:05:59", () => ask_to_stop(timer, each(StopRequest.all)))
+      == "10:06:03 {missed_start}\n10:06:03 {wording.stopped_early}"
+    expect timer.exit_code() == 0 and received_since("10:05:59").is_empty()
+  })
+}
+
+test "a lowering of X whose time ran out first gets its alert, though a signal has come due since" {
+  // Finn's warning is at 10:10:06.
+  with_x_up("Finn 10:15:06", timer => {
+    Boat.set(:flags, :deaf)
+    (frozen_at, woken_at) = each(("10:10:02.500", "10:10:06"), ("10:10:04.500", "10:10:08"))
+    told = told_on_waking(timer, frozen_at, () => timer.type_text("quit\n"))
+    expect told.starts_with("{woken_at} {wording.lowering_alert}\n")
+    expect told.contains("ALERT: warning for Finn: too late to send") == (woken_at == "10:10:08")
+  })
+}
+
 // The system's buffer is full, so a write waits for as long as it's allowed to.
 data FullBuffer {}
 
