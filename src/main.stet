@@ -84,6 +84,20 @@ spec fn is_checked(now: Moment) -> Bool {
     and after runner.Runner.read_input returned _ { runner.Runner.checked_time called }
 }
 
+// No order can sweep away a signal whose time has run out.
+claim before Race.obey(race, _, now) { not race.is_overdue(now) }
+
+// After its first line, the program says nothing, and so neither answers nor stops, while an alert
+// is owed.
+claim before runner.Runner.tell(speaker, _) {
+  not runner.Runner.tell called
+    or (last runner.Runner.checked_time returned now
+      and is_checked(now)
+      and speaker.owes_no_alert(now))
+}
+
+claim never uses Display.add except [runner.Runner.tell, runner.Runner.alert]
+
 // These two see to it that a request to stop is respected.
 claim never uses Controllers.send except [runner.Runner.send_what_is_due]
 claim never uses Race.obey except [runner.Runner.obey]

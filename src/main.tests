@@ -1143,6 +1143,79 @@ test "a lowering of X whose time ran out first gets its alert, though a signal h
   })
 }
 
+// Each of these is frozen at that time, and has that alert due within 5 seconds.
+table Mishap          | frozen_at: Str | alert: Str {
+  unsent_warning      | "10:00:59"     | "warning for Laser: too late"
+  unsent_start        | "10:05:59"     | "start for Laser: too late"
+  unanswered_start    | "10:06:00.300" | "start for Laser: the horn didn't"
+  unanswered_x        | "10:06:05"     | "individual recall for Laser: the horn didn't"
+  unanswered_ap       | "10:06:31"     | "postponement: the horn didn't"
+  unanswered_recall   | "10:06:31"     | "general recall for Laser: the horn didn't"
+  unanswered_lowering | "10:10:01"     | "lowering X: the flags didn't"
+  jump                | "10:03:00"     | "the clock jumped"
+}
+
+fn lead_up_to(timer: HostProcess, mishap: Mishap) {
+  (time, order, silent): (Str, Str, Controller) = match mishap {
+    :unsent_warning | :unsent_start | :jump => return
+    :unanswered_start => ("10:05:59", "", :horn)
+    :unanswered_x => ("10:06:04", "x", :horn)
+    :unanswered_ap => ("10:06:30", "postpone", :horn)
+    :unanswered_recall => ("10:06:30", "recall", :horn)
+    :unanswered_lowering => ("10:09:59", "", :flags)
+  }
+
+  if mishap is :unanswered_lowering { _ = order_at(timer, "10:06:04", "x") }
+  wait_until(time)
+  Boat.set(silent, :mute)
+  _ = order_at(timer, time, order)
+}
+
+type Act = order(Order) | status | nonsense | bad_flag | bad_time | two_times | stop(StopRequest)
+
+fn type_order(timer: HostProcess, order: Order) {
+  match order {
+    :prep(flag) => timer.type_text("prep {flag.word}\n")
+    :resume_at(start) => timer.type_text("resume {start}\n")
+    else => timer.type_text("{wording.order_name(order)}\n")
+  }
+}
+
+fn perform(timer: HostProcess, act: Act) {
+  match act {
+    :order(order) => type_order(timer, order)
+    :status => timer.type_text("status\n")
+    :nonsense => timer.type_text("ahoy\n")
+    :bad_flag => timer.type_text("prep q\n")
+    :bad_time => timer.type_text("resume soon\n")
+    :two_times => timer.type_text("resume 10:30 10:40\n")
+    :stop(request) => ask_to_stop(timer, request)
+  }
+}
+
+test "whatever came due in a freeze, and whatever the officer did, the alert comes first" (
+  mishap: Mishap,
+  act: Act,
+  acted_after: u8,
+) {
+  set_time_limit(120s)
+  with_timer_for("Laser 10:06\nFinn 10:20", timer => {
+    lead_up_to(timer, mishap)
+    wait_until(mishap.frozen_at)
+    seen = timer.stdout().size
+    main_host().pause(6s)
+    if mishap is :jump { move_clock(1m) }
+    pause = Int(acted_after) * 20ms
+    wait(pause)
+    perform(timer, act)
+    wait(6100ms - pause)
+    told = timer.stdout()[seen..]
+    lines = told.lines()
+    expect lines.size >= 2 and lines[0].contains(" ALERT: {mishap.alert}")
+    expect told.count("ALERT") == 1
+  })
+}
+
 // The system's buffer is full, so a write waits for as long as it's allowed to.
 data FullBuffer {}
 
@@ -1721,10 +1794,8 @@ fn expect_day_to_finish(happenings: [Happening]) {
       match happening {
         :minutes(count) => wait(count * 1m)
         :instant(length) => wait(Int(length) * 4ms)
-        :order(:prep(flag)) => timer.type_text("prep {flag.word}\n")
-        :order(:resume_at(start)) => timer.type_text("resume {start}\n")
         :resume_in(seconds) => timer.type_text("resume {Clock.now() + seconds * 1s}\n")
-        :order(order) => timer.type_text("{wording.order_name(order)}\n")
+        :order(order) => type_order(timer, order)
         :trouble(controller, trouble) => Boat.set(controller, trouble.behavior)
       }
     }

@@ -117,6 +117,15 @@ pub spec fn Race.oldest_number(self) -> Int {
   if @x.position is :lowering(_, lowering) { lowering.number } else { @last_number }
 }
 
+// Whether the time for a signal, or for lowering X, has run out, and it's yet to be given up. A
+// signal that falls due in time takes over from the lowering.
+pub spec fn Race.is_overdue(self, now: Moment) -> Bool {
+  (@signal() is some(signal) and now >= signal.deadline())
+    or (@x.position is :lowering(_, lowering)
+      and now >= lowering.deadline
+      and not (@signal() is some(next) and next.due <= lowering.deadline))
+}
+
 // Whether this message only lowers X, and leaves the other flags as the last signal had them.
 spec fn Race.lowers_x(self, message: Message, now: Moment) -> Bool {
   @x.position is :lowering(_, lowering)

@@ -93,7 +93,19 @@ fn Runner.ending(self) -> Ending? {
   if Display.is_lost() { :output_lost } else { @stop_reason }
 }
 
-fn Runner.tell(self, news: Str) { Display.add("{@local.format("%T", @clock.now())} {news}") }
+fn Runner.stamped(self, line: Str) -> Text { "{@local.format("%T", @clock.now())} {line}" }
+
+fn Runner.tell(self, news: Str) { Display.add(@stamped(news)) }
+
+fn Runner.alert(self, warning: Str) { Display.add(@stamped(warning)) }
+
+// Whether all that has run out of time is given up, and that and each jump have had their alert.
+pub spec fn Runner.owes_no_alert(self, now: Moment) -> Bool {
+  not @race.is_overdue(now)
+    and after Race.halt_if_late returned some(_) { Runner.alert called }
+    and after Race.tend_x returned true { Runner.alert called }
+    and after Race.follow_jump returned _ { Runner.alert called }
+}
 
 fn Runner.tell_status(self) { @tell(wording.status(@race.countdown, @local, @clock.now())) }
 
@@ -112,7 +124,7 @@ fn Runner.checked_time(edit self) -> Time {
   before = @clock.now()
   jump = @clock.follow_jump() else return before
   was_raising_x = @race.x.position is :raising(_, _)
-  @tell(wording.jump_alert(jump, was_raising_x, has_halted: @race.follow_jump(before, jump)))
+  @alert(wording.jump_alert(jump, was_raising_x, has_halted: @race.follow_jump(before, jump)))
   @clock.now()
 }
 
@@ -136,10 +148,10 @@ fn Runner.send_what_is_due(edit self, links: Controllers) {
 
     now = @checked_time()  // A send can take time, so this is read again for each.
     if @race.halt_if_late(now) is some(missed) {
-      @tell(wording.missed_alert(missed, has_halted: @race.countdown.phase is :halted))
+      @alert(wording.missed_alert(missed, has_halted: @race.countdown.phase is :halted))
     }
 
-    if @race.tend_x(now) { @tell(wording.lowering_alert) }
+    if @race.tend_x(now) { @alert(wording.lowering_alert) }
     message = @race.next_message(now) else return
     links.send(message, now)
   }
