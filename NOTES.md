@@ -6,7 +6,7 @@ None.
 ## Rules that must always hold
 1. Once my postponement or general recall is accepted, nothing from the abandoned countdown is sent, not even a retry.
 2. The horn never sounds twice for one signal.
-3. A signal goes out on time or not at all. If it isn't confirmed in time, I'm told, and the countdown halts if a fleet is left.
+3. A signal goes out on time or not at all. If its time runs out, I'm told before any order is answered and before the program stops, and the countdown halts if a fleet is left.
 4. A stopped countdown stays stopped until I resume it, or say that the last fleet has started.
 5. Fleets start in order, never early, and none is skipped. A scheduled gap of 15 minutes or less is kept exactly, and a longer one may shrink to 15 minutes. A delay moves no start further than these gaps require.
 6. Every fleet gets its whole countdown, from the warning signal on, however often it was interrupted.
@@ -34,6 +34,7 @@ None.
 - A start that a chosen time pushes past the year 9999 is listed as that year's last second.
 - The clock has jumped when it's over half a second from the time that has really been counted, as after a laptop sleeps. That halts the countdown even before the first warning. A jump forward uses up the time for a recall, and a jump back adds nothing to it, even for a start that's in doubt at the time. The same goes for the 10 seconds for `x`, and X's 4 minutes. No jump counts toward the 10 seconds before AP or the First Substitute comes down, or the 3 seconds before X.
 - If the clock jumps while X is being lowered, and that halts nothing, the 5 seconds of retries begin again.
+- If the clock jumps while the program is frozen, the alert for the jump is the only one, whatever ran out of time meanwhile.
 - A fleet appears once in a schedule. Its name has at most 100 bytes, so that it fits in a datagram. A time of day that a change of the clocks skips or repeats is refused.
 - A schedule line that ends with a preparatory flag has the same mistakes as it would without it. Anything else after a good time, even a second flag, gets the message about flags.
 - Orders may be in any case. An order needs its newline, so one that's unfinished at the end of input is dropped. Nothing typed after `quit` is obeyed.

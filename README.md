@@ -46,7 +46,7 @@ The officer types these on standard input. Each answer, signal and alert is a li
 | `status` | Lists the coming starts, or says why the countdown is stopped. |
 | `quit` | Stops, and leaves the flags as they are. So do Ctrl-C, SIGTERM, SIGHUP and the end of input. A postponement or general recall that was already accepted is signaled first, but an unfinished X signal is dropped. |
 
-If both controllers haven't confirmed a signal within 1 second of its time (5 for a postponement or either kind of recall), or the clock jumps, the program prints an `ALERT`, and the countdown halts if a fleet is left. To go on, `postpone` or `recall`, and then `resume`.
+If both controllers haven't confirmed a signal within 1 second of its time (5 for a postponement or either kind of recall), or the clock jumps, the program prints an `ALERT`, and the countdown halts if a fleet is left. To go on, `postpone` or `recall`, and then `resume`. An alert that's due comes before the answer to any order, even one that was typed earlier, and before the program stops.
 
 X flies beside the other flags, AP too, until 4 minutes after the start, `clear` or a general recall. It comes down without a sound, and the program prints `X is down`. If the flags don't confirm that within 5 seconds, there's an `ALERT`, but nothing halts. Lowering X waits for its own signal, or any that's under way, and delays none: a signal that falls due first lowers X instead. While the countdown is halted, X stays up until the next signal.
 
@@ -86,6 +86,7 @@ These hold for any orders, answers and times, within the limits under "Where the
 - The horn is told to sound again for a signal only if it has answered `busy` to every earlier attempt.
 - Every order that's obeyed came from the officer's input, and every answer that counts came from that controller.
 - The program checks for a jump of the clock before it sends, confirms or obeys anything. A jump ends any signal that's waiting or under way.
+- Before it answers an order or stops, it gives up any signal or lowering of X whose time has run out, and gives an alert. A jump of the clock gets one too.
 - Sending a message is given a time limit of at most 100 ms, which never runs past the message's deadline.
 - Once the program has taken in `quit`, the end of input or a request such as Ctrl-C, it obeys no order, and sends only a postponement or a general recall.
 
@@ -136,8 +137,8 @@ These hold for any orders, answers and times, within the limits under "Where the
 - When X comes down, the other flags that stay then, and what confirms that. When `prep` and `clear` are accepted.
 - Reading the command line, the schedule, orders and answers, including the date and zone of a time after `resume`. Writing messages, counting time from the two clocks, and measuring a jump.
 - That each address is used for its own controller, and that the two get different ids.
-- All that the officer is told, including the alert after a halt, and which reason a refusal gives.
-- That the program wakes on time, checks each deadline, takes in every order and answer in turn, keeps to a send's time limit, and shuts down within seconds, even if its output has stalled.
+- The words that the officer is told, including those of an alert, and which reason a refusal gives.
+- That the program wakes on time, takes in every order and answer in turn, keeps to a send's time limit, and shuts down within seconds, even if its output has stalled.
 
 src/race.tests compares generated days of any number of fleets with a plain model. src/main.tests plays the officer, the clock and the controllers on a simulated machine, with generated days, network faults, and input and output that stall or fail. test/live.py uses real sockets and signals, test/streams.py a frozen terminal and broken pipes, and slow/whole_start.py times a whole countdown and an individual recall.
 

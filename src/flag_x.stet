@@ -141,10 +141,6 @@ pub fn FlagX.hear(edit self, answer: Answer, now: Time) -> Bool {
   is_confirmed
 }
 
-pub fn FlagX.is_lowering_late(self, now: Time) -> Bool {
-  @position is :lowering(_, lowering) and now >= lowering.deadline
-}
-
 // Gives up any lowering that has begun. No later signal shows X.
 pub fn FlagX.end_lowering(edit self) {
   if @position is :lowering(_, _) { @position = :down }

@@ -28,6 +28,7 @@ claim before Controllers.send(_, _, _) {
     and after Race.hear returned _ { Race.next_message called }
     and after Race.hear_of_x returned _ { Race.next_message called }
     and after Race.tend_x returned _ { Race.next_message called }
+    and after Race.give_up_late_lowering returned _ { Race.next_message called }
     and after Race.halt returned _ { Race.next_message called }
 }
 
@@ -70,7 +71,6 @@ claim before Race.hear_of_x(_, answer, _) {
 
 // Nothing is sent, confirmed or obeyed without a check for a jump of the clock since the last wait.
 claim before Race.next_message(_, now) { is_checked(now) }
-claim before Race.halt_if_late(_, now) { is_checked(now) }
 claim before Race.hear(_, _, now) { is_checked(now) }
 claim before Race.tend_x(_, now) { is_checked(now) }
 claim before Race.hear_of_x(_, _, now) { is_checked(now) }
@@ -96,6 +96,9 @@ claim before runner.Runner.tell(speaker, _) {
       and speaker.owes_no_alert(now))
 }
 
+claim never uses Race.follow_jump except [runner.Runner.checked_time]
+claim never uses Race.halt_if_late except [runner.Runner.checked_time]
+claim never uses Race.give_up_late_lowering except [runner.Runner.checked_time]
 claim never uses Display.add except [runner.Runner.tell, runner.Runner.alert]
 
 // These two see to it that a request to stop is respected.

@@ -265,20 +265,14 @@ fn Race.is_between_signals(self, now: Time) -> Bool {
   @is_quiet() and not (@delivery is some(next) and now >= next.signal.due)
 }
 
-// Begins to lower X if that's due, or leaves it to a signal that has fallen due. Returns true if
-// the flags didn't confirm it in time.
-pub fn Race.tend_x(edit self, now: Time) -> Bool {
+// Begins to lower X if that's due, or leaves it to a signal that has fallen due.
+pub fn Race.tend_x(edit self, now: Time) {
   claim @countdown == old @countdown and @signal() == old @signal()
   claim if old @signal_under_way() is not none { @delivery == old @delivery }
 
   if not @is_between_signals(now) {
     @x.end_lowering()
-    return false
-  }
-
-  if @x.is_lowering_late(now) {
-    @x.end_lowering()
-    return true
+    return
   }
 
   // A controller ignores a number that's lower than one that it has seen, so the signal that's
@@ -289,13 +283,23 @@ pub fn Race.tend_x(edit self, now: Time) -> Bool {
     @last_number += 1
     @delivery = delivery_for(@countdown, @x, @last_number)
   }
+}
 
-  false
+// Gives up lowering X if its time ran out before the next signal fell due. Returns whether it did.
+pub fn Race.give_up_late_lowering(edit self, now: Time) -> Bool {
+  claim @countdown == old @countdown and @delivery == old @delivery
+
+  :lowering(_, lowering) = @x.position else return false
+  if now < lowering.deadline { return false }
+  if @delivery is some(next) and next.signal.due <= lowering.deadline { return false }
+  @x.end_lowering()
+  true
 }
 
 // Returns whether this answer confirms that X is down.
 pub fn Race.hear_of_x(edit self, answer: Answer, now: Time) -> Bool {
   claim @countdown == old @countdown and @delivery == old @delivery
+  claim if @is_overdue(now) { (old self).is_overdue(now) }
 
   @is_between_signals(now) and @x.hear(answer, now)
 }
@@ -304,6 +308,7 @@ pub fn Race.hear_of_x(edit self, answer: Answer, now: Time) -> Bool {
 pub fn Race.hear(edit self, answer: Answer, now: Time) -> Signal? {
   claim @countdown.is_stopped() == old @countdown.is_stopped()
   claim @countdown.doubt() == old @countdown.doubt()
+  claim if @is_overdue(now) { (old self).is_overdue(now) }
 
   // The countdown moves on only when its signal is confirmed in time.
   claim if result is some(signal) {
@@ -399,6 +404,7 @@ pub fn Race.obey(edit self, order: Order, now: Time) {
   claim if fails { self == old self }
   claim if order == :postpone and old @countdown.phase is :counting(_) | :halted { succeeds }
   claim if order == :resume { succeeds == (old @countdown.phase is :holding(_, _)) }
+  claim if @is_overdue(now) { (old self).is_overdue(now) }
 
   // A recall brings back the last fleet to start for as long as its time lasts, and no longer.
   claim (@countdown.started == old @countdown.started - 1)

@@ -5,7 +5,8 @@ import ./signals { Flag, Preparatory, Sound }
 fn two_fleets() -> Race { Race.new(schedule_of("Laser 11:00\nFinn 11:05")) }
 
 fn Race.messages(edit self, now: Time) -> List<Message> {
-  expect not @tend_x(now)
+  expect not @give_up_late_lowering(now)
+  @tend_x(now)
   var messages = List<Message>()
   while @next_message(now) is some(message) { messages.push(message) }
   messages

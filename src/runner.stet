@@ -64,6 +64,8 @@ pub fn run(
   loop {
     invariant is_faithful(first, runner.race)
 
+    _ = runner.checked_time()  // An alert that's due comes before the end.
+
     // Both halves of a round can end the run.
     if runner.ending() is none { runner.send_what_is_due(links) }
     if runner.ending() is some(ending) {
@@ -99,18 +101,37 @@ fn Runner.tell(self, news: Str) { Display.add(@stamped(news)) }
 
 fn Runner.alert(self, warning: Str) { Display.add(@stamped(warning)) }
 
-// Whether all that has run out of time is given up, and that and each jump have had their alert.
-pub spec fn Runner.owes_no_alert(self, now: Moment) -> Bool {
-  not @race.is_overdue(now)
-    and after Race.halt_if_late returned some(_) { Runner.alert called }
-    and after Race.tend_x returned true { Runner.alert called }
-    and after Race.follow_jump returned _ { Runner.alert called }
-}
+// Whether all that has run out of time has been given up. Only `checked_time` does that.
+pub spec fn Runner.owes_no_alert(self, now: Moment) -> Bool { not @race.is_overdue(now) }
 
 fn Runner.tell_status(self) { @tell(wording.status(@race.countdown, @local, @clock.now())) }
 
-// Returns the time, after halting the countdown if the clock has jumped.
+// Returns the time, after giving up what can no longer be done by then, with an alert for each.
 fn Runner.checked_time(edit self) -> Time {
+  claim Runner.follow_clock.calls.size == 1 and Runner.follow_clock returned result
+  claim before Race.halt_if_late(_, now) { Runner.follow_clock returned now }
+  claim before Race.give_up_late_lowering(_, now) { Runner.follow_clock returned now }
+  claim never uses tasks except [Display]
+  claim @owes_no_alert(result)
+
+  // Nothing is given up without an alert.
+  claim after Race.follow_jump returned _ { Runner.alert called }
+  claim after Race.halt_if_late returned some(_) { Runner.alert called }
+  claim after Race.give_up_late_lowering returned true {
+    Runner.alert(_, wording.lowering_alert) called
+  }
+
+  now = @follow_clock()
+  if @race.give_up_late_lowering(now) { @alert(wording.lowering_alert) }
+  if @race.halt_if_late(now) is some(missed) {
+    @alert(wording.missed_alert(missed, has_halted: @race.countdown.phase is :halted))
+  }
+
+  now
+}
+
+// Returns the time, after halting the countdown if the clock has jumped.
+fn Runner.follow_clock(edit self) -> Time {
   claim Timekeeper.follow_jump.calls.size == 1 and Timekeeper.now returned result
   claim if Timekeeper.follow_jump returned some(_) {
     @race.signal() is none
@@ -139,6 +160,10 @@ fn Runner.send_what_is_due(edit self, links: Controllers) {
     old @stop_reason is none or message.announces_stop()
   }
 
+  // It leaves no alert owed, by a time that was read after its last send.
+  claim last Runner.checked_time returned now and @owes_no_alert(now)
+  claim after Controllers.send returned _ { Runner.checked_time called }
+
   // No other wait can make a time stale, or keep the officer from being heard.
   claim never uses tasks except [Controllers.send, Display]
 
@@ -147,11 +172,7 @@ fn Runner.send_what_is_due(edit self, links: Controllers) {
     invariant old @stop_reason is none or @race.countdown.phase is :announcing(_, _) | :halted
 
     now = @checked_time()  // A send can take time, so this is read again for each.
-    if @race.halt_if_late(now) is some(missed) {
-      @alert(wording.missed_alert(missed, has_halted: @race.countdown.phase is :halted))
-    }
-
-    if @race.tend_x(now) { @alert(wording.lowering_alert) }
+    @race.tend_x(now)
     message = @race.next_message(now) else return
     links.send(message, now)
   }
@@ -218,9 +239,10 @@ fn Runner.handle(edit self, request: orders.Request) {
   claim if request == :quit { @stop_reason is not none }
 
   if @stop_reason is not none { return }
+  now = @checked_time()
   match request {
-    :order(order) => @obey(order)
-    :resume_at(text) => @resume_at(text)
+    :order(order) => @obey(order, now)
+    :resume_at(text) => @resume_at(text, now)
     :status => @tell_status()
     :quit => @stop(:asked_to_stop)
     :not_one_time => @tell("refused: {Problem.bad_time.message}")
@@ -229,23 +251,20 @@ fn Runner.handle(edit self, request: orders.Request) {
   }
 }
 
-fn Runner.resume_at(edit self, text: Str) {
+fn Runner.resume_at(edit self, text: Str, now: Time) {
   proved require @stop_reason is none
 
-  // A jump of the clock may have changed the date.
-  now = @checked_time()
   start = schedule.parse_start(text, @local, now) catch problem {
     @tell("refused: {problem.message}")
     return
   }
 
-  @obey(:resume_at(start))
+  @obey(:resume_at(start), now)
 }
 
-fn Runner.obey(edit self, order: Order) {
+fn Runner.obey(edit self, order: Order, now: Time) {
   proved require @stop_reason is none
 
-  now = @checked_time()
   @race.obey(order, now) catch refusal {
     @tell("refused: {wording.reason(refusal)}")
     return
