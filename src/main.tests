@@ -16,6 +16,7 @@ import ./wording
 with scenarios, Boat = Equipment {}
 
 const halted = "The countdown is halted. Check the flags, then postpone or recall."
+const laser_in_doubt = "Laser's start is in doubt: type started if it was good."
 
 fn with_schedule(text: Str, scene: fn()) {
   scenarios.run(
@@ -351,6 +352,40 @@ fn with_laser_counted(scene: fn(HostProcess)) {
     wait_until("10:06:09")
     expect Boat.received().size == sent
     scene(timer)
+  })
+}
+
+test "the alert and the status say that a start is in doubt, until `started` or `recall`" {
+  with_start_in_doubt("Finn 10:11 I\nStar 11:00", timer => {
+    expect last_line(timer.stdout()).ends_with("confirm it in time. {halted} {laser_in_doubt}")
+    expect order_at(timer, "10:06:05", "status")
+      == "10:06:05 halted, with Laser next and its start in doubt"
+    if each(true, false) {
+      expect last_line(order_at(timer, "10:06:10", "postpone"))
+        == "10:06:10 waiting for resume, with Laser next and its start in doubt"
+      expect order_at(timer, "10:06:20", "started")
+        == "10:06:20 accepted: started\n10:06:20 waiting for resume, with Finn next"
+    } else {
+      expect order_at(timer, "10:06:10", "recall").ends_with("""
+        10:06:10 signal: general recall for Laser
+        10:06:10 waiting for resume, with Laser next
+        """)
+    }
+  })
+}
+
+test "each later alert says so too, even one that halts nothing" {
+  with_start_in_doubt("Finn 10:11", timer => {
+    Boat.set(:flags, :deaf)
+    _ = order_at(timer, "10:06:10", "postpone")
+    wait_until("10:06:15.500")
+    move_clock(1m)
+    wait(1s)
+    expect timer.stdout().ends_with("""
+      10:06:15 ALERT: postponement: the flags didn't confirm it in time. {halted} {laser_in_doubt}
+      10:07:16 ALERT: the clock jumped forward by 60.0 s. {laser_in_doubt}
+
+      """)
   })
 }
 
@@ -1090,13 +1125,18 @@ fn told_on_waking(timer: HostProcess, frozen_at: Str, act: fn()) -> Text {
   timer.stdout()[seen..].trim()
 }
 
-const missed_start = "ALERT: start for Laser, warning for Finn: too late to send. {halted}"
+const missed_start =
+  "ALERT: start for Laser, warning for Finn: too late to send. {halted} {laser_in_doubt}"
 
 test "an order that's waiting when a frozen program wakes is answered after the alert" {
   (order, answers): (Str, List<Text>) = each(
     (
       "postpone",
-      ["accepted: postpone", "signal: postponement", "waiting for resume, with Laser next"],
+      [
+        "accepted: postpone",
+        "signal: postponement",
+        "waiting for resume, with Laser next and its start in doubt",
+      ],
     ),
     (
       "recall",
@@ -1107,7 +1147,7 @@ test "an order that's waiting when a frozen program wakes is answered after the 
       ],
     ),
     ("started", ["accepted: started", "halted, with Finn next"]),
-    ("status", ["halted, with Laser next"]),
+    ("status", ["halted, with Laser next and its start in doubt"]),
   )
   with_timer_for(three_fleets, timer => {
     expect told_on_waking(timer, "10:05:59", () => timer.type_text("{order}\n"))
