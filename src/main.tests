@@ -1826,20 +1826,23 @@ fn last_listed_flag(timer: HostProcess) -> Text {
   if word.contains(":") { "P" } else { word }
 }
 
+fn play(timer: HostProcess, happenings: [Happening]) {
+  for happening in happenings {
+    if timer.exit_code() is not none { break }
+    match happening {
+      :minutes(count) => wait(count * 1m)
+      :instant(length) => wait(Int(length) * 4ms)
+      :resume_in(seconds) => timer.type_text("resume {Clock.now() + seconds * 1s}\n")
+      :order(order) => type_order(timer, order)
+      :trouble(controller, trouble) => Boat.set(controller, trouble.behavior)
+    }
+  }
+}
+
 fn expect_day_to_finish(happenings: [Happening]) {
   with_timer(timer => {
     wait_until("09:00:09.900")
-    for happening in happenings {
-      if timer.exit_code() is not none { break }
-      match happening {
-        :minutes(count) => wait(count * 1m)
-        :instant(length) => wait(Int(length) * 4ms)
-        :resume_in(seconds) => timer.type_text("resume {Clock.now() + seconds * 1s}\n")
-        :order(order) => type_order(timer, order)
-        :trouble(controller, trouble) => Boat.set(controller, trouble.behavior)
-      }
-    }
-
+    play(timer, happenings)
     for controller in Controller.all { Boat.set(controller, :prompt) }
     wait(6s)
     if timer.exit_code() is none { expect_alert_if_halted(timer) }
@@ -1918,6 +1921,48 @@ test "the same goes for a day that has been resumed with a time" (
   set_time_limit(120s)
   opening: List<Happening> = [:order(:postpone), :minutes(1), :resume_in(lead)]
   expect_day_to_finish(opening + happenings)
+}
+
+test "the last alert and the status tell of a doubt exactly when `started` would be accepted" (
+  is_last: Bool,
+  trouble: Trouble,
+  has_start_come: Bool,
+  happenings: Happenings,
+  ends_with_jump: Bool,
+) {
+  set_time_limit(120s)
+  with_timer(timer => {
+    wait_until(if is_last { "09:10:09" } else { "09:05:09" })
+    Boat.set(:horn, trouble.behavior)
+    if has_start_come { wait(1100ms) }
+    play(timer, happenings)
+    if ends_with_jump { move_clock(-1m) }
+    wait(6s)
+    if timer.exit_code() is not none { return }
+    seen = timer.stdout().lines().size
+    timer.type_text("status\nstarted\n")
+    wait(1ms)
+
+    // An alert or a signal may come just before the two answers.
+    display = timer.stdout()
+    lines = display.lines()
+    last = lines.find_last_where(
+      line => line.ends_with(": started") or line.ends_with("no start is in doubt")
+    ) else panic("`started` is answered")
+    expect last > seen
+    (status, is_in_doubt) = (lines[last - 1], lines[last].ends_with(" accepted: started"))
+    expect status.ends_with(" next and its start in doubt") == is_in_doubt
+
+    // Only an order can have begun or ended a doubt since the last alert.
+    news =
+      lines[..last].last_where(line => line.contains(" ALERT: ") or line.contains(" accepted: "))
+    if news is some(alert) and alert.contains(" ALERT: ") {
+      fleet = if status.contains(" with Finn ") { "Finn" } else { "Laser" }
+      expect alert.ends_with(". {fleet}'s start is in doubt: type started if it was good.")
+        == is_in_doubt
+      expect alert.contains("doubt") == is_in_doubt
+    }
+  })
 }
 
 test "whatever fails while X goes up and down, it sounds once, and the next signal is on time" {

@@ -80,6 +80,11 @@ pub table reason(refusal: Refusal) -> Str {
 }
 
 pub fn status(plan: Countdown, local: zone.Zone, now: Moment) -> Text {
+  // A countdown that's halted or waiting says whether a start is in doubt.
+  claim if plan.phase is :holding(_, _) | :halted {
+    result.ends_with(" and its start in doubt") == (plan.doubt() is not none)
+  }
+
   match plan.phase {
     :counting(_) => starts(plan, local, now)
     :announcing(stop, _) => "signaling the {stop.name}"
