@@ -18,6 +18,7 @@ None.
 12. A fleet starts under the preparatory flag that its last countdown showed.
 13. When `resume` with a time is accepted, the next fleet's start is due at exactly that time.
 14. A refused `resume` changes nothing and sends nothing.
+15. I'm told that a start is in doubt only when it is, and `status` always says so while the countdown is halted or waiting.
 
 ## Other rules
 - If the first warning is over a second past when the program starts, it halts at once. It never joins a countdown halfway.

@@ -170,6 +170,9 @@ pub spec fn Countdown.doubt(self) -> Moment? {
   if @recallable is :in_doubt(until) { until } else { none }
 }
 
+// Whether the next fleet may have started already.
+pub fn Countdown.is_in_doubt(self) -> Bool { @recallable is :in_doubt(_) }
+
 // The only signal that may be made next, if there's one.
 pub fn Countdown.signal(self) -> Signal? {
   // Each signal is for the next fleet, and tells it how long it really has until its start.

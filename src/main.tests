@@ -228,7 +228,8 @@ test "an order drops the retries that were waiting" {
     wait_until("09:05:10.400")
     expect Boat.received().count(message => not message.was_done) == 4
 
-    (order, flag) = each(("postpone", "AP"), ("recall", "first-substitute"))
+    (order, flag, doubt) =
+      each(("postpone", "AP", " and its start in doubt"), ("recall", "first-substitute", ""))
     earlier = Boat.received().size
     Boat.set(:flags, :prompt)
     Boat.set(:horn, :prompt)
@@ -236,7 +237,7 @@ test "an order drops the retries that were waiting" {
     wait_until("09:11:00")
     expect Boat.received()[earlier..].map(message => message.words).sorted()
       == ["show {flag}", "sound two"]
-    expect last_line(timer.stdout()) == "09:05:10 waiting for resume, with Laser next"
+    expect last_line(timer.stdout()) == "09:05:10 waiting for resume, with Laser next{doubt}"
   })
 }
 

@@ -99,7 +99,9 @@ fn Runner.stamped(self, line: Str) -> Text { "{@local.format("%T", @clock.now())
 
 fn Runner.tell(self, news: Str) { Display.add(@stamped(news)) }
 
-fn Runner.alert(self, warning: Str) { Display.add(@stamped(warning)) }
+fn Runner.alert(self, warning: Str) {
+  Display.add(@stamped(wording.full_alert(warning, @race.countdown)))
+}
 
 // Whether all that has run out of time has been given up. Only `checked_time` does that.
 pub spec fn Runner.owes_no_alert(self, now: Moment) -> Bool { not @race.is_overdue(now) }

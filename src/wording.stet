@@ -44,6 +44,19 @@ pub fn jump_alert(jump: Duration, was_raising_x: Bool, has_halted: Bool) -> Text
   if has_halted { "{alert} {after_halt}" } else { alert }
 }
 
+// Any alert, as it's printed.
+pub fn full_alert(alert: Str, plan: Countdown) -> Text {
+  claim if plan.doubt() is none {
+    result == alert
+  } else {
+    result.ends_with("'s start is in doubt: type started if it was good.")
+  }
+
+  if not plan.is_in_doubt() { return alert }
+  fleet = plan.schedule.fleets[plan.started].name
+  "{alert} {fleet}'s start is in doubt: type started if it was good."
+}
+
 pub const list_of_orders =
   "the orders are postpone, recall, resume, started, prep, x, clear, status and quit"
 
@@ -88,12 +101,19 @@ pub fn status(plan: Countdown, local: zone.Zone, now: Moment) -> Text {
   match plan.phase {
     :counting(_) => starts(plan, local, now)
     :announcing(stop, _) => "signaling the {stop.name}"
-    :holding(_, _) => "waiting for resume, with {plan.schedule.fleets[plan.started].name} next"
-    :halted => "halted, with {plan.schedule.fleets[plan.started].name} next"
+    :holding(_, _) => "waiting for resume, {who_is_next(plan)}"
+    :halted => "halted, {who_is_next(plan)}"
     :all_started if plan.end() is some(end) and now >= end =>
       "all fleets have started, and the time for a recall is over"
     :all_started => "all fleets have started, and the last can still be recalled"
   }
+}
+
+fn who_is_next(plan: Countdown) -> Text {
+  require plan.started < plan.schedule.fleets.size
+
+  fleet = plan.schedule.fleets[plan.started].name
+  if plan.is_in_doubt() { "with {fleet} next and its start in doubt" } else { "with {fleet} next" }
 }
 
 // Lists the starts that are still to come. One that isn't today has its date too.
