@@ -869,6 +869,97 @@ test "asked to stop, it leaves X up" {
   })
 }
 
+// The flags miss the lowering of X under AP, and work again from 10:10:06.
+fn with_x_stuck(scene: fn(HostProcess)) {
+  with_x_up("Finn 10:11 I\nStar 11:00", timer => {
+    _ = order_at(timer, "10:07:00", "postpone")
+    Boat.set(:flags, :deaf)
+    wait_until("10:10:06")
+    Boat.set(:flags, :prompt)
+    expect last_line(timer.stdout()) == "10:10:05 {wording.lowering_alert}"
+    scene(timer)
+  })
+}
+
+test "after the alert for lowering X, `clear` tries again, until the flags confirm it" {
+  with_x_stuck(timer => {
+    expect order_at(timer, "10:11:00", "clear") == "10:11:00 accepted: clear\n10:11:00 X is down"
+    expect order_at(timer, "10:12:00", "clear") == "10:12:00 refused: X isn't up"
+    expect received_since("10:10:05") == ["show AP"]
+    expect_numbers_count_up()
+  })
+}
+
+test "each `clear` then gets 5 seconds of tries, and the alert comes again" {
+  with_x_stuck(timer => {
+    Boat.set(:flags, :deaf)
+    _ = order_at(timer, "10:11:00", "clear")
+    wait_until("10:11:59")
+    expect received_since("10:10:05") == List.filled(20, Text("show AP"))
+    expect last_line(timer.stdout()) == "10:11:05 {wording.lowering_alert}"
+    for time in ["10:12:00", "10:12:02"] {
+      expect order_at(timer, time, "clear") == "{time} accepted: clear"
+    }
+
+    wait_until("10:13:00")
+    expect timer.stdout().ends_with("accepted: clear\n10:12:07 {wording.lowering_alert}\n")
+  })
+}
+
+test "the next signal lowers that X, and `clear` is accepted until it's sent" {
+  with_x_stuck(timer => {
+    if each(true, false) {
+      _ = order_at(timer, "10:10:30", "resume")
+      expect order_at(timer, "10:11:00", "clear") == "10:11:00 refused: X isn't up"
+      expect received_since("10:10:05").sorted() == ["show", "sound one"]
+    } else {
+      _ = order_at(timer, "10:10:30", "resume 10:30")
+      expect last_line(order_at(timer, "10:11:00", "clear")) == "10:11:00 X is down"
+      wait_until("10:24:01")
+      expect done_by(:flags).ends_with("10:11:00 show AP\n10:24:00 show")
+      expect done_by(:horn).ends_with("10:07:00 sound two\n10:24:00 sound one")
+      expect_numbers_count_up()
+    }
+  })
+}
+
+test "a signal that was too late to send leaves that X to `clear`, which a halt keeps silent" {
+  with_x_stuck(timer => {
+    _ = order_at(timer, "10:10:30", "resume 10:30")
+    expect last_line(told_on_waking(timer, "10:23:59", () => timer.type_text("clear\n")))
+      == "10:24:03 accepted: clear"
+    _ = order_at(timer, "10:25:00", "postpone")
+    expect order_at(timer, "10:25:01", "clear") == "10:25:01 refused: X isn't up"
+    expect received_since("10:10:05").sorted() == ["show AP", "sound two"]
+  })
+}
+
+test "a signal that's already due when `clear` is obeyed doesn't show that X again" {
+  with_x_stuck(timer => {
+    _ = order_at(timer, "10:10:30", "resume 10:30")
+    expect told_on_waking(timer, "10:23:56.500", () => timer.type_text("clear\n"))
+      == "10:24:00 accepted: clear\n10:24:00 signal: flag down, one minute to the warning"
+    expect received_since("10:10:05").sorted() == ["show", "sound one"]
+  })
+}
+
+test "the day's end waits for such a try, but not for an X that's left flying" {
+  with_x_up("", timer => {
+    Boat.set(:flags, :deaf)
+    _ = order_at(timer, "10:06:20", "clear")
+    is_retried = each(true, false)
+    if is_retried { _ = order_at(timer, "10:07:58", "clear") }
+    expect timer.wait_for_exit(2m) == 0
+    expect timer.stdout().ends_with(
+      if is_retried {
+        "10:08:03 {wording.lowering_alert}\n10:08:03 all fleets have started\n"
+      } else {
+        "10:06:25 {wording.lowering_alert}\n10:08:00 all fleets have started\n"
+      }
+    )
+  })
+}
+
 const three_fleets = "Laser 10:06\nFinn 10:11 I\nStar 11:00"
 const expected_a_time = "expected a time such as 11:00, 11:00:30 or 2027-03-01T11:00:00+01:00"
 
