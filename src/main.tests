@@ -1851,9 +1851,11 @@ fn expect_signals_apart() {
 fn expect_x_to_keep_its_rules() {
   (shows, numbers) = (first_shows(), horn_numbers())
   for i in 1..shows.size {
-    // Only lowering X is silent, and that leaves the other flags as they were.
+    // Only lowering X is silent, however often it's tried, and that leaves the other flags as the
+    // last signal had them.
     if not numbers.has(signal_number(shows[i])) {
-      expect shows[i - 1].words == "{shows[i].words} X"
+      signal = shows[..i].last_where(show => numbers.has(signal_number(show)))
+      expect signal?.words == "{shows[i].words} X"
     }
 
     // X goes up only straight after a start, and not one whose preparatory flag was U or black.
@@ -2004,6 +2006,56 @@ test "the same goes for a day that has come to an individual recall" (
   opening.append([:instant(250), :order(:x)])
   opening.append(List.filled(if is_up { 3 } else { 1 }, Happening.instant(250)))
   expect_day_to_finish(opening + happenings)
+}
+
+// X goes up after a start, and the flags miss the 5 seconds of its lowering.
+fn leaving_x_stuck(is_last: Bool, is_postponed: Bool) -> List<Happening> {
+  var opening = List.filled(if is_last { 10 } else { 5 }, Happening.minutes(1))
+  opening.append([:instant(250), :order(:x)])
+  opening.append(List.filled(3, Happening.instant(250)))
+  if is_postponed { opening.append([:order(:postpone), :instant(250)]) }
+  opening.append([:trouble(:flags, :deaf), :order(:clear)])
+  opening.append(List.filled(6, Happening.instant(250)))
+  opening
+}
+
+test "the same goes for a day on which X has failed to come down" (
+  is_last: Bool,
+  is_postponed: Bool,
+  flags: Trouble,
+  happenings: Happenings,
+) {
+  set_time_limit(120s)
+  opening = leaving_x_stuck(is_last, is_postponed) + [:trouble(:flags, flags), :order(:clear)]
+  expect_day_to_finish(opening + happenings)
+}
+
+test "whatever has happened, the officer can lower an X that's really flying" (
+  is_last: Bool,
+  is_postponed: Bool,
+  steps: u8,
+  happenings: Happenings,
+) {
+  set_time_limit(120s)
+  with_timer(timer => {
+    wait_until("09:00:09.900")
+    opening = leaving_x_stuck(is_last, is_postponed)
+    play(timer, opening[..opening.size - Int(steps) % 12])
+    play(timer, happenings)
+    for controller in Controller.all { Boat.set(controller, :prompt) }
+    wait(6s)
+    if timer.exit_code() is not none or not done_by(:flags).ends_with(" X") { return }
+
+    // During a halt, it takes the next signal too.
+    timer.type_text("clear\nstatus\n")
+    wait(1ms)
+    if timer.stdout().lines().last_items(2).any(line => line.contains(" halted, with ")) {
+      timer.type_text("postpone\n")
+    }
+
+    wait(2s)
+    expect not done_by(:flags).ends_with(" X")
+  })
 }
 
 test "the same goes for a day that has been resumed with a time" (

@@ -100,6 +100,7 @@ data Model {
   is_in_doubt: Bool = false,
   just_started: Int? = none,  // A start that hasn't had its X, with no stop since.
   x_until: Int? = none,
+  is_x_stuck: Bool = false,  // Lowering it has failed, and no signal has been sent since.
   flying: List<Flag> = [],
 }
 
@@ -211,8 +212,11 @@ fn Model.obey(edit self, order: Order) -> Bool {
       @x_until = start + 240
     }
     :clear => {
-      until = @x_until else return false
-      if @now >= until and @state is not :halted { return false }
+      if not @is_x_stuck {
+        until = @x_until else return false
+        if @now >= until and @state is not :halted { return false }
+      }
+
       @x_until = @now
     }
     :prep(flag) => {
@@ -234,6 +238,7 @@ fn Model.obey(edit self, order: Order) -> Bool {
 // Makes a signal now, and returns all the flags that it shows.
 fn Model.show(edit self, flags: List<Flag>, is_x: Bool = false) -> List<Flag> {
   @flying = flags
+  @is_x_stuck = false
   if is_x or (@x_until is some(until) and @now < until) { return flags + [:x] }
   @x_until = none
   flags
@@ -248,7 +253,7 @@ fn Model.is_over(self) -> Bool {
 
 fn Model.time(self) -> Time { Time(at("11:00:00") + @now * 1s) }
 
-type Event = signals(SignalCount) | missed_signal | pause(u8) | order(Order)
+type Event = signals(SignalCount) | missed_signal | missed_lowering | pause(u8) | order(Order)
 type SignalCount = Int where 1 <= it <= 12
 
 table Gap | seconds: Int {
@@ -266,8 +271,9 @@ fn Race.expect_signal(edit self, flags: List<Flag>, sound: Sound, now: Time) {
   for message in sent { _ = @hear(done(message), now) }
 }
 
-// If X comes down by itself before this time, expects just that message, and confirms it.
-fn Race.expect_lowering_before(edit self, edit model: Model, limit: Int) {
+// If X comes down by itself before this time, expects just that message, and confirms it or
+// lets its 5 seconds run out.
+fn Race.expect_lowering_before(edit self, edit model: Model, limit: Int, is_missed: Bool = false) {
   until = model.x_until else return
   time = max(until, model.now)
   if time >= limit or model.state is :halted or model.to_come.any(next => next.is_x) { return }
@@ -280,7 +286,13 @@ fn Race.expect_lowering_before(edit self, edit model: Model, limit: Int) {
   expect @wake_time() is some(wake) and wake <= model.time() and not @is_over(model.time())
   sent = @messages(model.time())
   expect sent.map(message => message.action) == [:show(model.flying)]
-  expect @hear_of_x(done(sent[0]), model.time())
+  model.is_x_stuck = is_missed
+  if is_missed {
+    model.now += 5
+    expect @give_up_late_lowering(model.time())
+  } else {
+    expect @hear_of_x(done(sent[0]), model.time())
+  }
 }
 
 // The day has one more fleet than it has gaps.
@@ -320,6 +332,10 @@ fn expect_same_as_model(gaps: [Gap], events: [Event]) {
         }
 
         model.to_come = []
+      }
+      :missed_lowering => {
+        limit = if model.to_come.first() is some(next) { next.time - 5 } else { Int.max_value() }
+        race.expect_lowering_before(edit model, limit, is_missed: true)
       }
       // A pause ends before the next signal is due.
       :pause(seconds) => {
@@ -398,6 +414,16 @@ test "any three events after `x` give the signals that the model does" {
   for _ in 0..3 { events.push(each(after_a_start)) }
   events.push(:signals(12))
   gaps: List<Gap> = [each(Gap.rolling, :short)]
+  expect_same_as_model(gaps[..each(0, 1)], events)
+}
+
+test "any three events after X has failed to come down give the signals that the model does" {
+  var events: List<Event> = [:signals(4), :order(:x), :signals(1)]
+  if each(true, false) { events.push(:order(:postpone)) }
+  events.append([:order(:clear), :missed_lowering])
+  for _ in 0..3 { events.push(each(after_a_start + [:missed_lowering])) }
+  events.append([:order(:clear), :signals(12)])
+  gaps: List<Gap> = [:rolling]
   expect_same_as_model(gaps[..each(0, 1)], events)
 }
 
