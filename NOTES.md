@@ -1,7 +1,7 @@
 # Notes
 
 ## Open questions
-None.
+- **After the alert for lowering X, should a second `clear` be accepted while the first is still being tried?** The ticket accepts `clear` until the flags confirm, but also asks for the usual rules, which refuse a second one. We accept it, since `X isn't up` could be untrue, and the 5 seconds begin again.
 
 ## Rules that must always hold
 1. Once my postponement or general recall is accepted, nothing from the abandoned countdown is sent, not even a retry.
@@ -19,6 +19,7 @@ None.
 13. When `resume` with a time is accepted, the next fleet's start is due at exactly that time.
 14. A refused `resume` changes nothing and sends nothing.
 15. I'm told that a start is in doubt only when it is, and `status` always says so while the countdown is halted or waiting.
+16. Trying again to lower X never raises it, sounds the horn or moves a start.
 
 ## Other rules
 - If the first warning is over a second past when the program starts, it halts at once. It never joins a countdown halfway.
@@ -28,7 +29,7 @@ None.
 - `postpone` is refused during a postponement or a recall, and `recall` during a recall. If that signal failed, the order can be given again, and sounds the horn again.
 - A postponement drops an X signal that's waiting or under way, as it does any other, but X goes up with AP. A jump of the clock drops it too, even after the last start, and the alert says so.
 - A start that counts only by `started` can't have an individual recall.
-- `clear` is refused once X is on its way down, so a second one is too. Once its lowering is given up, X counts as down. While the countdown is halted, X stays up, and `clear` is accepted.
+- `clear` is refused once X is on its way down, so a second one is too. That doesn't apply once a lowering has been given up. An answer that comes after its 5 seconds confirms nothing. While the countdown is halted, X stays up, and `clear` is accepted.
 - `resume` alone moves the next start by the fewest whole seconds that it can. Only `resume` with a time takes a delay back, even one that a wrong clock caused.
 - If I choose a fleet's time and then recall the fleet before it, `resume` alone keeps that time. A gap of 15 minutes or less is kept exactly, so with Finn (10:11) moved to 13:30, the recalled Laser (10:06) waits until 13:25, unless I give it a time. Before a longer gap, the recalled fleet restarts as soon as it can.
 - A time of day after `resume` is on the date when it's typed, so one after the coming midnight has to be written in full. Its gap from the last start is measured from what the clock said then, even if it has jumped since.

@@ -42,17 +42,17 @@ The officer types these on standard input. Each answer, signal and alert is a li
 | `started` | Says that a start in doubt was good. The fleet counts as started at its start time, and can be recalled until 2 minutes after that. It sends nothing, and the countdown stays halted or postponed. |
 | `prep FLAG` | Changes the next fleet's preparatory flag, for any restart too, and sends nothing. It's too late once a running countdown has reached that fleet's preparatory time, or while its start is in doubt. |
 | `x` | Within 10 seconds of a confirmed start, raises flag X with one blast, for boats that started early. The countdown goes on. The signal is due no sooner than 3 seconds after the start. It's refused if the countdown has stopped since, under U or black, a second time for one start, or if the next signal would be due under 10 seconds after it. |
-| `clear` | Lowers X before its 4 minutes are up. |
+| `clear` | Lowers X before its 4 minutes are up, or tries again after an alert that it didn't come down. |
 | `status` | Lists the coming starts, or says why the countdown is stopped. |
 | `quit` | Stops, and leaves the flags as they are. So do Ctrl-C, SIGTERM, SIGHUP and the end of input. A postponement or general recall that was already accepted is signaled first, but an unfinished X signal is dropped. |
 
 If both controllers haven't confirmed a signal within 1 second of its time (5 for a postponement or either kind of recall), or the clock jumps, the program prints an `ALERT`, and the countdown halts if a fleet is left. To go on, `postpone` or `recall`, and then `resume`. An alert that's due comes before the answer to any order, even one that was typed earlier, and before the program stops.
 
-X flies beside the other flags, AP too, until 4 minutes after the start, `clear` or a general recall. It comes down without a sound, and the program prints `X is down`. If the flags don't confirm that within 5 seconds, there's an `ALERT`, but nothing halts. Lowering X waits for its own signal, or any that's under way, and delays none: a signal that falls due first lowers X instead. While the countdown is halted, X stays up until the next signal.
+X flies beside the other flags, AP too, until 4 minutes after the start, `clear` or a general recall. It comes down without a sound, and the program prints `X is down`. If the flags don't confirm that within 5 seconds, there's an `ALERT`, but nothing halts. No signal shows that X again, and nothing more is tried until you type `clear`, which is accepted until the flags confirm that X is down or another signal is sent. Lowering X waits for its own signal, or any that's under way, and delays none: a signal that falls due first lowers X instead. While the countdown is halted, X stays up until the next signal.
 
 A start is in doubt if its countdown ran to the time of the start, and was then halted or postponed with that signal unconfirmed. Every alert then ends with `Laser's start is in doubt: type started if it was good.`, and a status that's `halted` or `waiting for resume` ends with `and its start in doubt`. Say `started` before you `resume`, or that fleet gets another countdown. `recall` ends the doubt too. The next fleet gets its whole countdown, even if the doubtful signal was also its warning.
 
-The program ends 2 minutes after the last start, or at once if `started` comes later than that, but not before X's lowering is confirmed or given up. If the last fleet is postponed and then `started`, AP stays up. It exits with 0 then or when it's asked to stop, with 1 if its input or output fails, and with 2 if it can't start. It saves nothing, so before you run it again, take the fleets that have started out of the schedule.
+The program ends 2 minutes after the last start, or at once if `started` comes later than that, but not before X's lowering, or a new try that you asked for, is confirmed or given up. If the last fleet is postponed and then `started`, AP stays up. It exits with 0 then or when it's asked to stop, with 1 if its input or output fails, and with 2 if it can't start. It saves nothing, so before you run it again, take the fleets that have started out of the schedule.
 
 ## Warnings
 - **An abandoned signal can still sound late.** The program sends none after a postponement or recall, but a stalled controller or a slow network may be holding one that was sent before.
@@ -122,6 +122,7 @@ These hold for any orders, answers and times, within the limits under "Where the
 - An individual recall is signaled only when `x` is accepted. `x` is accepted at most once for a confirmed start, within 10 seconds of its time, and never under U or black.
 - Its signal is due no sooner than 3 seconds after the start, and X counts as down by the next start.
 - `x`, `clear`, `prep` and lowering X move no start, and don't begin a signal again once it's under way.
+- Once a lowering of X is given up, `clear` is accepted until the flags confirm a new try or a signal is sent. Only `clear` begins such a try, and no signal asks for that X again.
 - A fleet starts under the flag of the last preparatory signal, even if its start is in doubt. Once the program is running, only `prep` changes a fleet's flag, and just the next fleet's.
 
 **Where the proofs stop.**
@@ -135,7 +136,7 @@ These hold for any orders, answers and times, within the limits under "Where the
 - That `resume` alone moves the next start by the fewest whole seconds. The calculation is proved, but not that it's given the right time.
 - That an individual recall skips no signal of the next countdown.
 - When retries are made, and the recall of a fleet whose start is in doubt.
-- When X comes down, the other flags that stay then, and what confirms that. When `prep` and `clear` are accepted.
+- When X comes down, the other flags that stay then, and what confirms that. When `prep` is accepted, and `clear` at other times.
 - Reading the command line, the schedule, orders and answers, including the date and zone of a time after `resume`. Writing messages, counting time from the two clocks, and measuring a jump.
 - That each address is used for its own controller, and that the two get different ids.
 - The words that the officer is told, including those of an alert, and which reason a refusal gives.

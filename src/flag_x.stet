@@ -27,6 +27,9 @@ pub type Position =
 
 pub type FlagX {
   pub readonly position: Position = :down,
+  // A lowering was given up, and nothing has lowered X since, so it may still be flying. No signal
+  // shows it. It counts as down, except from a `clear` until that try ends.
+  pub readonly is_stuck: Bool = false,
   // This is none once there has been another countdown signal, or the countdown has stopped.
   pub readonly start: Start? = none,
   // What the signals so far have shown: the flags that fly now, and the latest preparatory flag.
@@ -48,6 +51,7 @@ pub fn FlagX.next_signal(self, take planned: Signal?) -> Signal? {
   match @position {
     :down | :lowering(_, _) => planned
     :raising(_, own) => own
+    :up(_) if @is_stuck => planned
     :up(until) => {
       signal = try planned
       Signal { ..signal, has_x: signal.due < until }
@@ -71,11 +75,12 @@ pub fn FlagX.raise(edit self, planned: Signal?, now: Time) {
 }
 
 // Brings the time for lowering X forward to `soonest`. It's refused once X is on its way down,
-// which it never is during a halt.
+// which it never is during a halt. An X that's stuck can always be tried afresh.
 pub fn FlagX.clear(edit self, soonest: Moment, is_halted: Bool) {
   claim if fails { self == old self }
 
   @position = match @position {
+    _ if @is_stuck => :up(soonest)
     :raising(until, own) if soonest < until => :raising(soonest, own)
     :up(until) if soonest < until or is_halted => :up(min(until, soonest))
     :raising(_, _) | :up(_) | :lowering(_, _) | :down => fail Refusal.x_not_up
@@ -116,6 +121,16 @@ pub fn FlagX.cancel(edit self) {
   @start = none
 }
 
+// A signal has been sent, which lowers an X that was stuck or on its way down.
+pub fn FlagX.leave_to_signal(edit self) {
+  if @is_stuck or @position is :lowering(_, _) { @count_as_down() }
+}
+
+fn FlagX.count_as_down(edit self) {
+  @position = :down
+  @is_stuck = false
+}
+
 pub fn FlagX.is_due_down(self, now: Time) -> Bool { @position is :up(until) and now >= until }
 
 pub fn FlagX.begin_lowering(edit self, number: Size, now: Time) {
@@ -137,13 +152,16 @@ pub fn FlagX.next_message(edit self, now: Time) -> Message? {
 pub fn FlagX.hear(edit self, answer: Answer, now: Time) -> Bool {
   if edit @position is :lowering(_, lowering) { lowering.hear(answer, now) }
   is_confirmed = @position is :lowering(_, lowering) and lowering.flags.is_done
-  if is_confirmed { @position = :down }
+  if is_confirmed { @count_as_down() }
   is_confirmed
 }
 
-// Gives up any lowering that has begun. No later signal shows X.
-pub fn FlagX.end_lowering(edit self) {
-  if @position is :lowering(_, _) { @position = :down }
+// The flags didn't confirm the lowering in time.
+pub fn FlagX.give_up_lowering(edit self) {
+  require @position is :lowering(_, _)
+
+  @position = :down
+  @is_stuck = true
 }
 
 // When there will next be something to do about lowering X.

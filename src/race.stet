@@ -44,16 +44,28 @@ pub type Race {
   }
   // X is lowered under a number of its own, and not while the flags are in doubt.
   claim if @x.position is :lowering(_, lowering) {
-    @countdown.phase is not :announcing(_, _) | :halted and lowering.number < @last_number
+    @countdown.phase is not :announcing(_, _) | :halted
+      and @signal_under_way() is none
+      and lowering.number < @last_number
   }
   claim if @countdown.phase is :holding(:postponement, _) { @x.other_flags == [:ap] }
-  claim if @countdown.phase is :announcing(:recall, _) | :holding(:recall, _) {
-    @x.position is :down
+  claim if @countdown.phase is :announcing(:recall, _) { @x.position is :down or @x.is_stuck }
+  claim if @countdown.phase is :holding(:recall, _) { @x.position is :down and not @x.is_stuck }
+  // No signal shows an X that's stuck, and none has been sent since its lowering was given up.
+  claim if @x.is_stuck {
+    @x.position is not :raising(_, _)
+      and @signal() == @countdown.signal()
+      and not (@signal() is some(next) and next.has_x)
+      and @signal_under_way() is none
+  }
+  claim if (@x.position is not :down or @x.is_stuck) and @x.start is some(start) {
+    start.was_signaled
   }
   // X's time is up before the next fleet's one-minute signal.
-  claim if @x.position is :raising(until, _) | :up(until) | :lowering(until, _) {
-    @countdown.started > 0 and until <= latest_start(@countdown) + 4m
-  }
+  claim if @x.position is :raising(until, _) | :up(until) | :lowering(until, _)
+      and not @x.is_stuck {
+        @countdown.started > 0 and until <= latest_start(@countdown) + 4m
+      }
   claim if @x.start is some(start) {
     @countdown.started > 0 and start.time <= latest_start(@countdown)
   }
@@ -66,8 +78,16 @@ pub type Race {
     @x.preparatory == old @x.preparatory and @x.other_flags == old @x.other_flags
   }
   claim every method except [obey, choose_flag] { @countdown.flags == old @countdown.flags }
-  // Only an order raises X, and only a confirmed start gives another chance to.
-  claim every method except [obey] { raises_no_x(old @x, @x) }
+  // Only an order raises X or tries again to lower it, and only a confirmed start gives another
+  // chance to raise it.
+  claim every method except [obey, clear_x] { raises_no_x(old @x, @x) }
+  // X stays stuck until the flags confirm that it's down, or a signal is sent.
+  claim every method except [hear_of_x, next_message] {
+    if old @x.is_stuck { @x.is_stuck }
+  }
+  claim every method {
+    if old @x.is_stuck { @x.is_stuck or @x.position is :down }
+  }
   claim every method except [hear] { adds_no_chance(old @x, @x) }
   claim every method { @countdown.schedule == old @countdown.schedule }
   // Only a confirmation or an order moves the countdown. Anything else can at most halt it.
@@ -231,6 +251,9 @@ pub fn Race.next_message(edit self, now: Time) -> Message? {
     }
   }
 
+  // Only a signal's message takes over from an X that's stuck.
+  claim if old @x.is_stuck { @x.is_stuck == (@signal_under_way() is none) }
+
   // From its time until its deadline, a signal isn't held back from either controller.
   claim if old @delivery is some(before) and is_on_time(before.signal, now) and before.is_unsent() {
     result is not none
@@ -253,7 +276,10 @@ pub fn Race.next_message(edit self, now: Time) -> Message? {
   claim if @countdown.is_stopped() and result is some(message) { message.announces_stop() }
 
   if @is_between_signals(now) { return @x.next_message(now) }
-  if edit @delivery is some(current) { current.next_message(now) } else { none }
+  edit current = @delivery else return none
+  message = try current.next_message(now)
+  @x.leave_to_signal()
+  message
 }
 
 // Whether nothing keeps X from being lowered, until the next signal falls due.
@@ -265,15 +291,12 @@ fn Race.is_between_signals(self, now: Time) -> Bool {
   @is_quiet() and not (@delivery is some(next) and now >= next.signal.due)
 }
 
-// Begins to lower X if that's due, or leaves it to a signal that has fallen due.
+// Begins to lower X if that's due, and no signal is.
 pub fn Race.tend_x(edit self, now: Time) {
   claim @countdown == old @countdown and @signal() == old @signal()
   claim if old @signal_under_way() is not none { @delivery == old @delivery }
 
-  if not @is_between_signals(now) {
-    @x.end_lowering()
-    return
-  }
+  if not @is_between_signals(now) { return }
 
   // A controller ignores a number that's lower than one that it has seen, so the signal that's
   // waiting needs a new one.
@@ -288,11 +311,12 @@ pub fn Race.tend_x(edit self, now: Time) {
 // Gives up lowering X if its time ran out before the next signal fell due. Returns whether it did.
 pub fn Race.give_up_late_lowering(edit self, now: Time) -> Bool {
   claim @countdown == old @countdown and @delivery == old @delivery
+  claim if result { @x.is_stuck and @x.position is :down } else { self == old self }
 
   :lowering(_, lowering) = @x.position else return false
   if now < lowering.deadline { return false }
   if @delivery is some(next) and next.signal.due <= lowering.deadline { return false }
-  @x.end_lowering()
+  @x.give_up_lowering()
   true
 }
 
@@ -300,6 +324,7 @@ pub fn Race.give_up_late_lowering(edit self, now: Time) -> Bool {
 pub fn Race.hear_of_x(edit self, answer: Answer, now: Time) -> Bool {
   claim @countdown == old @countdown and @delivery == old @delivery
   claim if @is_overdue(now) { (old self).is_overdue(now) }
+  claim @x.is_stuck == (old @x.is_stuck and not result)
 
   @is_between_signals(now) and @x.hear(answer, now)
 }
@@ -487,6 +512,8 @@ pub fn Race.obey(edit self, order: Order, now: Time) {
       and @signal() is some(own)
       and own.meaning is :individual_recall(_, _)
       and own.due == max(now, start.earliest_x)
+  } else if order == :clear and old @x.is_stuck {
+    succeeds and @x.is_due_down(now) and @signal() == old @signal()
   } else {
     raises_no_x(old @x, @x)
   }
@@ -554,6 +581,7 @@ fn Race.clear_x(edit self, now: Time) {
   claim if fails { self == old self }
   claim @countdown == old @countdown
   claim if old @signal_under_way() is not none { @delivery == old @delivery }
+  claim if old @x.is_stuck { succeeds and @x.is_due_down(now) } else { raises_no_x(old @x, @x) }
 
   // A signal that's under way keeps its flags, even if it was due at this very moment.
   under_way = @signal_under_way()
