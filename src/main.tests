@@ -1136,6 +1136,37 @@ test "a fleet can't be recalled from a start that the clock jumped over" {
   })
 }
 
+test "nor is a start in doubt if the jump came in its last second" {
+  with_timer_for(three_fleets, timer => {
+    wait_until("10:05:59.200")
+    move_clock(10m)
+    wait(3s)
+    timer.type_text("status\nstarted\nrecall\n")
+    wait(100ms)
+    expect timer.stdout().ends_with("""
+      10:16:00 ALERT: the clock jumped forward by 600.0 s. {halted}
+      10:16:02 halted, with Laser next
+      10:16:02 refused: no start is in doubt
+      10:16:02 refused: no fleet has just started
+
+      """)
+  })
+}
+
+test "a start that was sent before the jump is in doubt" {
+  with_timer_for(three_fleets, timer => {
+    wait_until("10:05:59")
+    Boat.set(:horn, :mute)
+    wait_until("10:06:00.300")
+    move_clock(10m)
+    wait(3s)
+    expect last_line(timer.stdout()).ends_with("forward by 600.0 s. {halted} {laser_in_doubt}")
+    timer.type_text("started\n")
+    wait(100ms)
+    expect timer.stdout().ends_with("accepted: started\n10:16:03 halted, with Finn next\n")
+  })
+}
+
 test "an answer that's the first event after a jump of the clock confirms nothing" {
   with_timer(timer => {
     Boat.set(:horn, :slow(200ms))
