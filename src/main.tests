@@ -1167,6 +1167,31 @@ test "a start that was sent before the jump is in doubt" {
   })
 }
 
+test "after any jump near a start, it's in doubt exactly if a controller was sent it" (
+  when: u8,
+  size: u16,
+  is_back: Bool,
+  is_frozen: Bool,
+) {
+  set_time_limit(120s)
+  with_timer(timer => {
+    wait_until("09:05:07.500")
+    Boat.set(:horn, :mute)
+    earlier = Boat.received().size
+    if is_frozen { main_host().pause(6s) }
+    wait(Int(when) * 20ms)
+    jump = 600ms + Int(size) * 100ms
+    move_clock(if is_back { -jump } else { jump })
+    wait(7s)
+    order = each("started", "recall")
+    was_sent = Boat.received().size > earlier
+    timer.type_text("{order}\n")
+    wait(100ms)
+    expect timer.stdout().contains("accepted: {order}") == was_sent
+    expect timer.stdout().contains(laser_in_doubt) == was_sent
+  })
+}
+
 test "an answer that's the first event after a jump of the clock confirms nothing" {
   with_timer(timer => {
     Boat.set(:horn, :slow(200ms))

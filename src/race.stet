@@ -219,6 +219,14 @@ spec fn doubt_after_stop(before: Countdown, now: Moment) -> Moment? {
   }
 }
 
+spec fn doubt_after_jump(before: Race, now: Moment) -> Moment? {
+  if before.delivery is some(current) and current.flags.attempts + current.horn.attempts > 0 {
+    doubt_after_stop(before.countdown, now)
+  } else {
+    before.countdown.doubt()
+  }
+}
+
 pub fn Race.new(take starts: Schedule) -> Race {
   // The day begins with the first fleet's warning, as scheduled.
   claim result.countdown.schedule == starts
@@ -629,8 +637,8 @@ pub fn Race.follow_jump(edit self, before: Time, jump: Duration) -> Bool {
     @countdown.recall_deadline() == until + min(jump, 0s)
   }
 
-  // So does one whose start is in doubt.
-  claim match doubt_after_stop(old @countdown, before) {
+  // So does one whose start is in doubt. The jump puts no start in doubt that hadn't been sent.
+  claim match doubt_after_jump(old self, before) {
     some(until) => @countdown.doubt() == until + min(jump, 0s)
     none => @countdown.doubt() is none
   }
