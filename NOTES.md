@@ -24,7 +24,7 @@
 ## Other rules
 - If the first warning is over a second past when the program starts, it halts at once. It never joins a countdown halfway.
 - While a start is in doubt, its fleet stays next, and can be recalled however long that lasts. The doubt outlasts a postponement, even one whose signal fails.
-- A start whose signal was too late to send is in doubt too. One that the clock jumped over isn't, since its countdown halted first.
+- A start whose signal was too late to send is in doubt too. A jump of the clock, either way and of any size, puts a start in doubt only if its signal had been sent, and a doubt from before the jump stays.
 - A halt sends nothing by itself. `resume` is refused until a postponement or recall has been confirmed, because lowering a class flag with one blast would look like a start.
 - `postpone` is refused during a postponement or a recall, and `recall` during a recall. If that signal failed, the order can be given again, and sounds the horn again.
 - A postponement drops an X signal that's waiting or under way, as it does any other, but X goes up with AP. A jump of the clock drops it too, even after the last start, and the alert says so.
@@ -36,7 +36,7 @@
 - A start that a chosen time pushes past the year 9999 is listed as that year's last second.
 - The clock has jumped when it's over half a second from the time that has really been counted, as after a laptop sleeps. That halts the countdown even before the first warning. A jump forward uses up the time for a recall, and a jump back adds nothing to it, even for a start that's in doubt at the time. The same goes for the 10 seconds for `x`, and X's 4 minutes. No jump counts toward the 10 seconds before AP or the First Substitute comes down, or the 3 seconds before X.
 - If the clock jumps while X is being lowered, and that halts nothing, the 5 seconds of retries begin again.
-- If the clock jumps while the program is frozen, the alert for the jump is the only one, whatever ran out of time meanwhile.
+- If the clock jumps while the program is frozen, the alert for the jump is the only one, whatever ran out of time meanwhile. A start that wasn't sent is then not in doubt, since the jump may have come first.
 - A fleet appears once in a schedule. Its name has at most 100 bytes, so that it fits in a datagram. A time of day that a change of the clocks skips or repeats is refused.
 - A schedule line that ends with a preparatory flag has the same mistakes as it would without it. Anything else after a good time, even a second flag, gets the message about flags.
 - Orders may be in any case. An order needs its newline, so one that's unfinished at the end of input is dropped. Nothing typed after `quit` is obeyed.

@@ -50,7 +50,7 @@ If both controllers haven't confirmed a signal within 1 second of its time (5 fo
 
 X flies beside the other flags, AP too, until 4 minutes after the start, `clear` or a general recall. It comes down without a sound, and the program prints `X is down`. If the flags don't confirm that within 5 seconds, there's an `ALERT`, but nothing halts. No signal shows that X again, and nothing more is tried until you type `clear`, which is accepted until the flags confirm that X is down or another signal is sent. Lowering X waits for its own signal, or any that's under way, and delays none: a signal that falls due first lowers X instead. While the countdown is halted, X stays up until the next signal.
 
-A start is in doubt if its countdown ran to the time of the start, and was then halted or postponed with that signal unconfirmed. Every alert then ends with `Laser's start is in doubt: type started if it was good.`, and a status that's `halted` or `waiting for resume` ends with `and its start in doubt`. Say `started` before you `resume`, or that fleet gets another countdown. `recall` ends the doubt too. The next fleet gets its whole countdown, even if the doubtful signal was also its warning.
+A start is in doubt if its countdown ran to the time of the start, and was then halted or postponed with that signal unconfirmed. If a jump of the clock halted it, that signal also has to have been sent. Every alert then ends with `Laser's start is in doubt: type started if it was good.`, and a status that's `halted` or `waiting for resume` ends with `and its start in doubt`. Say `started` before you `resume`, or that fleet gets another countdown. `recall` ends the doubt too. The next fleet gets its whole countdown, even if the doubtful signal was also its warning.
 
 The program ends 2 minutes after the last start, or at once if `started` comes later than that, but not before X's lowering, or a new try that you asked for, is confirmed or given up. If the last fleet is postponed and then `started`, AP stays up. It exits with 0 then or when it's asked to stop, with 1 if its input or output fails, and with 2 if it can't start. It saves nothing, so before you run it again, take the fleets that have started out of the schedule.
 
@@ -114,6 +114,7 @@ These hold for any orders, answers and times, within the limits under "Where the
 *Starts*
 - Fleets start in order, none is skipped and none is early. Those still to start keep a scheduled gap of 15 minutes or less exactly, and at least 15 minutes of a longer one.
 - A fleet counts as started only when both controllers confirm its start, or `started` is accepted while it's in doubt. That order counts just that fleet, sends nothing, and leaves any later fleet halted or postponed.
+- A jump of the clock puts a start in doubt only if its signal had been sent, and a doubt from before the jump stays.
 - While the countdown is halted or waiting, the status ends with `and its start in doubt` exactly when one is. The sentence about a doubt is added to an alert exactly then too. That it names the right fleet, and that these words are what's printed, is only tested.
 - A general recall brings back the last fleet that counts as started, for 2 minutes from its start time and no longer. No postponement, resumption or halt cuts that short. The day isn't over before then, or while X counts as up.
 - Apart from `resume`, only a general recall moves a start. It delays the recalled fleet, if that's needed to keep a gap of 15 minutes or less to the fleet behind it.

@@ -276,13 +276,14 @@ fn Countdown.is_starting(self, now: Time) -> Bool {
   @phase is :counting(:start) and now >= @start_time(@started)
 }
 
-// Gives up on the current signal.
-pub fn Countdown.halt(edit self, now: Time) {
+// Gives up on the current signal. If it's a start whose time has come, and `may_have_started`, that
+// start is in doubt.
+pub fn Countdown.halt(edit self, now: Time, may_have_started: Bool) {
   require @signal() is not none
   claim @phase is :halted
   claim @schedule == old @schedule and @start_times == old @start_times and @started == old @started
 
-  if @is_starting(now) {
+  if may_have_started and @is_starting(now) {
     @recallable = :in_doubt(@start_time(@started) + recall_window)
   }
 

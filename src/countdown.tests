@@ -92,7 +92,7 @@ test "a halted countdown can't resume until a postponement has been signaled" {
   var countdown = after_signals(1)
   now = at("10:57:00")
   expect countdown.resume(now) fails :not_stopped
-  countdown.halt(now)
+  countdown.halt(now, may_have_started: true)
   expect countdown.signal() is none
   expect countdown.resume(now) fails :not_announced
   countdown.postpone(now)
@@ -130,7 +130,7 @@ test "a second recall doesn't reach back to an earlier fleet" {
   countdown.recall(now)
   expect countdown.recall(now) fails :already_stopped
 
-  countdown.halt(now)
+  countdown.halt(now, may_have_started: true)
   countdown.recall(now)
   expect countdown.signal()?.meaning == :recall("Finn")
 
@@ -151,7 +151,7 @@ test "a start that wasn't confirmed doesn't count, and its fleet can be recalled
   var countdown = after_signals(6)
   now = at("11:05:00.500")
   match each("halt", "postpone", "nothing") {
-    "halt" => countdown.halt(now)
+    "halt" => countdown.halt(now, may_have_started: true)
     "postpone" => countdown.postpone(now)
     else => {}
   }
@@ -164,7 +164,12 @@ test "a start that wasn't confirmed doesn't count, and its fleet can be recalled
 test "a fleet whose last minute is interrupted can be recalled only if its start had come" {
   var countdown = after_signals(3)
   (now, has_come) = each((at("10:59:59.999"), false), (at("11:00:00"), true))
-  if each(true, false) { countdown.halt(now) } else { countdown.postpone(now) }
+  if each(true, false) {
+    countdown.halt(now, may_have_started: true)
+  } else {
+    countdown.postpone(now)
+  }
+
   if has_come {
     expect countdown.recall(at("11:00:30")) succeeds
   } else {
@@ -243,7 +248,7 @@ test "a start is in doubt only if its time had come when the countdown stopped" 
   var countdown = after_signals(signals)
   expect countdown.count_as_started() fails :not_in_doubt
   if each(true, false) {
-    countdown.halt(now)
+    countdown.halt(now, may_have_started: true)
   } else {
     countdown.postpone(now)
     countdown.make_signal()
@@ -260,13 +265,13 @@ test "a doubt outlasts a postponement whose signal fails, but not such a recall"
   var postponed = after_signals(3), recalled = after_signals(3)
   postponed.postpone(at("11:00:00"))
   expect postponed.count_as_started() fails :still_announcing
-  postponed.halt(at("11:00:05"))
+  postponed.halt(at("11:00:05"), may_have_started: true)
   expect postponed.count_as_started() succeeds
 
-  recalled.halt(at("11:00:01"))
+  recalled.halt(at("11:00:01"), may_have_started: true)
   recalled.recall(at("11:00:02"))
   expect recalled.count_as_started() fails :not_in_doubt
-  recalled.halt(at("11:00:07"))
+  recalled.halt(at("11:00:07"), may_have_started: true)
   expect recalled.count_as_started() fails :not_in_doubt
 }
 

@@ -620,7 +620,7 @@ pub fn Race.halt_if_late(edit self, now: Time) -> Missed? {
     has_horn: current.horn.is_done,
   }
 
-  _ = @halt(now)
+  _ = @halt(now, may_have_started: true)
   missed
 }
 
@@ -655,7 +655,8 @@ pub fn Race.follow_jump(edit self, before: Time, jump: Duration) -> Bool {
     :counting(_) | :announcing(_, _) | :halted => @countdown.phase is :halted
   }
 
-  has_halted = @halt(before)
+  // The jump may have come long before it was noticed, so the time can't tell whether a start did.
+  has_halted = @halt(before, may_have_started: @signal_under_way() is not none)
   @countdown.follow_jump(jump)
   @x.follow_jump(jump)
   has_halted
@@ -672,7 +673,7 @@ spec fn Race.is_given_up(self, before: Countdown) -> Bool {
 }
 
 // Gives up any signal that's waiting to be made. Returns whether that halted the countdown.
-fn Race.halt(edit self, now: Time) -> Bool {
+fn Race.halt(edit self, now: Time, may_have_started: Bool) -> Bool {
   claim result == (old @countdown.signal() is not none)
   claim if old @delivery is none { self == old self } else { @is_given_up(old @countdown) }
   claim keeps_recall(old @countdown, @countdown, now)
@@ -684,7 +685,7 @@ fn Race.halt(edit self, now: Time) -> Bool {
     return false
   }
 
-  @countdown.halt(now)
+  @countdown.halt(now, may_have_started)
   @x.interrupt()
   true
 }
