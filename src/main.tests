@@ -1682,6 +1682,30 @@ test "a schedule is refused if a start isn't a time" {
   })
 }
 
+test "a schedule is refused if a line could be a numbered fleet or a comment" {
+  numbered = "a fleet's name can't begin with #, and a comment needs a space after it"
+  (text, line, message) = each(
+    ("#1 10:06\n#2 10:11\nFinn 10:16\n", 1, numbered),
+    ("Laser 10:06\n  #420 10:11 U\n", 2, numbered),
+    ("# Sunday\n#7 2027-06-12T10:06:00Z\n", 2, numbered),
+    (
+      "#Laser 10:06\n#49er 10:11\n# 420 10:16\n# 10:21\n#1 is the outer course\n#2\n",
+      7,
+      "the schedule ends without naming a fleet",
+    ),
+    (
+      "Laser 10:06\nFinn 10:10\n#3 10:20\n",
+      2,
+      "a start has to be at least 5 minutes after the one above it",
+    ),
+  )
+  with_schedule(text, () => {
+    timer = start_command("starts {addresses}")
+    expect timer.wait_for_exit(1s) == 2 and timer.stdout().is_empty()
+    expect timer.stderr() == "rolling-start: line {line} of the schedule: {message}\n"
+  })
+}
+
 data NoRoute { to: net.Port }
 
 NoRoute is Udp {
