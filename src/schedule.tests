@@ -65,3 +65,40 @@ test "a name may have up to 100 bytes" {
   expect mistake_in("x".repeat(100) + " 11:00") == "none"
   expect mistake_in("x".repeat(101) + " 11:00") == "1 bad_name"
 }
+
+table Start  | word: Str                   | is_time: Bool {
+  minutes    | "11:00"                     | true
+  seconds    | "11:00:30"                  | true
+  in_full    | "2027-03-28T11:00:00+02:00" | true
+  skipped    | "02:30"                     | true
+  impossible | "24:00"                     | false
+  prose      | "is"                        | false
+  missing    | ""                          | false
+}
+
+table Piece | text: Str               | is_digits: Bool {
+  digit     | "1"                     | true
+  zero      | "0"                     | true
+  huge      | "123456789012345678901" | true
+  letters   | "er"                    | false
+  sign      | "+"                     | false
+  hash      | "#"                     | false
+}
+
+test "a line with # is refused if it reads as a numbered fleet, and is otherwise a comment" (
+  name: List<Piece>,
+  start: Start,
+  is_indented: Bool,
+  has_more: Bool,
+) {
+  // The clocks go forward at 02:00 on this day.
+  local = zone.parse_posix(oslo) else panic("the zone is valid")
+  now = time.parse("2027-03-28T00:00:00Z") else panic("it's valid")
+  line = (if is_indented { " \t#" } else { "#" }) + name.map(piece => piece.text).join("")
+  text = "Laser 10:00\n{line}\t{start.word}{if has_more { " U and more" } else { "" }}"
+  if not name.is_empty() and name.all(piece => piece.is_digits) and start.is_time {
+    expect parse(text, local, now) fails Invalid { line_number: 2, .. }
+  } else {
+    expect parse(text, local, now).fleets.map(fleet => fleet.name) == ["Laser"]
+  }
+}
