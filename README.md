@@ -12,6 +12,8 @@ The schedule has a line for each fleet, in order. Starts are exactly 5 minutes a
     Finn  11:05 U
     Star  2027-06-12T11:20:00+02:00
 
+A line that begins with `#` is a comment, so `#Laser 11:00` takes that fleet out, and a fleet's name can't begin with `#`. If `#` is followed by just digits and then a time, as in `#1 11:00`, the line could be either, and the program doesn't start. Write `1 11:00` for a fleet, or `# 1 11:00` for a comment.
+
 Each fleet gets the usual countdown. If two starts are exactly 5 minutes apart, one signal is both the first fleet's start and the second's warning.
 
 | Minutes to the start | Flags | Horn |

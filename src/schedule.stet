@@ -34,6 +34,7 @@ pub fn Schedule.gap_before(self, position: Size) -> Duration {
 pub table Problem | message: LogLine {
   bad_line        | "expected a fleet's name in one word and its start, as in: Laser 11:00"
   bad_name        | "a fleet's name has at most 100 bytes, and no control characters"
+  numbered_fleet  | "a fleet's name can't begin with #, and a comment needs a space after it"
   bad_time        | "expected a time such as 11:00, 11:00:30 or 2027-03-01T11:00:00+01:00"
   bad_flag        | "a preparatory flag is P, I, Z, U or black"
   unclear_time    | "the clocks change at that time, so give it in full, with its offset"
@@ -50,8 +51,12 @@ pub fn parse(text: Str, local: zone.Zone, now: Moment) -> Schedule {
   var fleets = List<Fleet>(), names = Set<Text>()
   lines = text.trim_prefix("\u{feff}").lines()
   for index, line in lines {
-    if line.is_blank() or line.trim().starts_with("#") { continue }
     line_number = index + 1
+    if is_numbered_fleet(line, local, now) {
+      fail Invalid { line_number, problem: :numbered_fleet }
+    }
+
+    if line.is_blank() or line.trim().starts_with("#") { continue }
     fleet = parse_fleet(line, local, now) catch problem { fail Invalid { line_number, problem } }
     if not names.add(fleet.name) { fail Invalid { line_number, problem: :repeated_fleet } }
     if fleets.last() is some(previous)
@@ -67,6 +72,15 @@ pub fn parse(text: Str, local: zone.Zone, now: Moment) -> Schedule {
   }
 
   Schedule { fleets }
+}
+
+// A line such as `#1 11:00` could be a fleet or a comment.
+fn is_numbered_fleet(line: Str, local: zone.Zone, now: Moment) -> Bool {
+  [name, start_text, ..] = line.words().list() else return false
+  number = name.strip_prefix("#") else return false
+  if number.is_empty() or not number.bytes.all(byte => byte.is_digit()) { return false }
+  _ = parse_start(start_text, local, now) catch problem { return problem == :unclear_time }
+  true
 }
 
 // A fleet's warning has to be the start before it, or else be heard as a separate signal.

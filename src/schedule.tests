@@ -97,7 +97,7 @@ test "a line with # is refused if it reads as a numbered fleet, and is otherwise
   line = (if is_indented { " \t#" } else { "#" }) + name.map(piece => piece.text).join("")
   text = "Laser 10:00\n{line}\t{start.word}{if has_more { " U and more" } else { "" }}"
   if not name.is_empty() and name.all(piece => piece.is_digits) and start.is_time {
-    expect parse(text, local, now) fails Invalid { line_number: 2, .. }
+    expect parse(text, local, now) fails Invalid { line_number: 2, problem: :numbered_fleet }
   } else {
     expect parse(text, local, now).fleets.map(fleet => fleet.name) == ["Laser"]
   }
