@@ -29,7 +29,8 @@
 - `postpone` is refused during a postponement or a recall, and `recall` during a recall. If that signal failed, the order can be given again, and sounds the horn again.
 - A postponement drops an X signal that's waiting or under way, as it does any other, but X goes up with AP. A jump of the clock drops it too, even after the last start, and the alert says so.
 - A start that counts only by `started` can't have an individual recall.
-- `clear` is refused once X is on its way down, so a second one is too. That doesn't apply once a lowering has been given up. An answer that comes after its 5 seconds confirms nothing. While the countdown is halted, X stays up, and `clear` is accepted.
+- `clear` is refused once X is on its way down, so a second one is too. While the countdown is halted, X stays up, and `clear` is accepted.
+- After the alert for lowering X, each `clear` begins 5 seconds of tries, even while an earlier one's are going on. An answer that comes after its own 5 seconds confirms nothing.
 - `resume` alone moves the next start by the fewest whole seconds that it can. Only `resume` with a time takes a delay back, even one that a wrong clock caused.
 - If I choose a fleet's time and then recall the fleet before it, `resume` alone keeps that time. A gap of 15 minutes or less is kept exactly, so with Finn (10:11) moved to 13:30, the recalled Laser (10:06) waits until 13:25, unless I give it a time. Before a longer gap, the recalled fleet restarts as soon as it can.
 - A time of day after `resume` is on the date when it's typed, so one after the coming midnight has to be written in full. Its gap from the last start is measured from what the clock said then, even if it has jumped since.

@@ -88,7 +88,7 @@ These hold for any orders, answers and times, within the limits under "Where the
 - The horn is told to sound again for a signal only if it has answered `busy` to every earlier attempt.
 - Every order that's obeyed came from the officer's input, and every answer that counts came from that controller.
 - The program checks for a jump of the clock before it sends, confirms or obeys anything. A jump ends any signal that's waiting or under way.
-- Before it answers an order or stops, it gives up any signal or lowering of X whose time has run out, and gives an alert. A jump of the clock gets one too.
+- Before it answers an order or says that it's ending, it gives up any signal or lowering of X whose time has run out, and gives an alert. A jump of the clock gets one too.
 - Sending a message is given a time limit of at most 100 ms, which never runs past the message's deadline.
 - Once the program has taken in `quit`, the end of input or a request such as Ctrl-C, it obeys no order, and sends only a postponement or a general recall.
 
@@ -142,9 +142,9 @@ These hold for any orders, answers and times, within the limits under "Where the
 - When X comes down, the other flags that stay then, and what confirms that. When `prep` is accepted, and `clear` at other times.
 - Reading the command line, the schedule, orders and answers, including the date and zone of a time after `resume`. Writing messages, counting time from the two clocks, and measuring a jump.
 - That each address is used for its own controller, and that the two get different ids.
-- The words that the officer is told, including those of an alert, and which reason a refusal gives.
+- That answers and alerts reach the display, their words apart from those about a doubt, and which reason a refusal gives.
 - That the program wakes on time, takes in every order and answer in turn, keeps to a send's time limit, and shuts down within seconds, even if its output has stalled.
 
-src/race.tests compares generated days of any number of fleets with a plain model. src/main.tests plays the officer, the clock and the controllers on a simulated machine, with generated days, network faults, and input and output that stall or fail. test/live.py uses real sockets and signals, test/streams.py a frozen terminal and broken pipes, and slow/whole_start.py times a whole countdown and an individual recall.
+src/race.tests compares generated days of any number of fleets with a plain model. src/main.tests plays the officer, the clock and the controllers on a simulated machine, with generated days, network faults, and input and output that stall or fail. test/live.py uses real sockets and signals, test/frozen.py a frozen program, test/streams.py a frozen terminal and broken pipes, and slow/whole_start.py times a whole countdown and an individual recall.
 
 At run time, the program checks that the clock's date, and the end of the 10 seconds that `resume` waits for, are between 1970 and 9999, and panics if they aren't.
