@@ -115,6 +115,9 @@ fn Runner.checked_time(edit self) -> Time {
   claim before Race.give_up_late_lowering(_, now) { Runner.follow_clock returned now }
   claim never uses tasks except [Display]
   claim @owes_no_alert(result)
+  claim if old @race.countdown.phase is :announcing(_, _) | :halted {
+    @race.countdown.phase is :announcing(_, _) | :halted
+  }
 
   // Nothing is given up without an alert.
   claim after Race.follow_jump returned _ { Runner.alert called }
