@@ -454,6 +454,18 @@ test "it ends at once if those 2 minutes have passed" {
   })
 }
 
+test "`started` after a last start that was never sent leaves the class flag up" {
+  with_timer_for("Laser 10:06", timer => {
+    wait_until("10:05:59")
+    main_host().pause(4s)
+    expect order_at(timer, "10:06:10", "started").starts_with("10:06:10 accepted: started")
+    expect timer.wait_for_exit(2m) == 0
+    expect last_line(timer.stdout()) == "10:08:00 all fleets have started"
+    expect received_since("10:05:01").is_empty()
+    expect last_line(done_by(:flags)) == "10:05:00 show class=Laser"
+  })
+}
+
 test "a clock that's set back while a start is in doubt adds no time for a recall" {
   with_start_in_doubt("", timer => {
     move_clock(-1h)
@@ -660,6 +672,24 @@ test "a jump of the clock drops an X signal that's waiting, and the alert says s
     expect last_line(timer.stdout())
       .ends_with("forward by 2.0 s. The individual recall was given up.{advice}")
     expect last_line(done_by(:horn)) == "10:06:00 sound one"
+  })
+}
+
+test "an X that a jump of the clock gave up goes up with AP, unless it's cleared first" {
+  is_cleared = each(false, true)
+  with_timer_for(three_fleets, timer => {
+    _ = order_at(timer, "10:06:01", "x")
+    wait_until("10:06:02")
+    move_clock(2s)
+    wait_until("10:06:09")
+    expect last_line(timer.stdout()).contains("The individual recall was given up.")
+    if is_cleared {
+      expect order_at(timer, "10:06:10", "clear") == "10:06:10 accepted: clear"
+    }
+
+    _ = order_at(timer, "10:06:12", "postpone")
+    shown: Text = if is_cleared { "show AP" } else { "show AP X" }
+    expect received_since("10:06:01").sorted() == [shown, "sound two"]
   })
 }
 
@@ -968,6 +998,23 @@ fn with_ap_up(scene: fn(HostProcess)) {
   with_timer_for(three_fleets, timer => {
     expect order_at(timer, "10:02:00", "postpone").ends_with("waiting for resume, with Laser next")
     scene(timer)
+  })
+}
+
+test "a general recall that reached nobody can't be taken back" {
+  with_timer_for(three_fleets, timer => {
+    wait_until("10:06:20")
+    for controller in Controller.all { Boat.set(controller, :deaf) }
+    expect order_at(timer, "10:06:20", "recall") == "10:06:20 accepted: recall"
+    wait_until("10:06:30")
+    for controller in Controller.all { Boat.set(controller, :prompt) }
+    expect last_line(timer.stdout())
+      == "10:06:25 ALERT: general recall for Laser: neither controller confirmed it in time. {halted}"
+    expect order_at(timer, "10:07:00", "started") == "10:07:00 refused: no start is in doubt"
+    expect last_line(order_at(timer, "10:09:00", "postpone"))
+      == "10:09:00 waiting for resume, with Laser next"
+    expect last_line(order_at(timer, "10:09:59.500", "resume"))
+      == "10:09:59 starts: Laser 10:16:00, Finn 10:21:00 I, Star 11:00:00"
   })
 }
 
@@ -1611,80 +1658,48 @@ test "a countdown that should already have begun isn't joined halfway" {
   })
 }
 
-test "a schedule that's missing or wrong is refused" {
-  with_schedule("Laser 09:06\nFinn 09:07", () => {
+test "a schedule that's missing is refused" {
+  with_schedule("Laser 09:06", () => {
     expect run_command("x {addresses}")
       == CommandResult { exit_code: 2, stderr: "rolling-start: \"x\": no such file or folder\n" }
-    expect run_command("starts {addresses}") == CommandResult {
-      exit_code: 2,
-      stderr: "rolling-start: line 2 of the schedule: "
-        + "a start has to be at least 5 minutes after the one above it\n",
-    }
   })
 }
 
-test "a schedule whose signals would run together is refused" {
-  exactly = "exactly 5 minutes after the one above it, or at least 5 minutes 10 seconds"
-  (text, line, rule) = each(
-    ("Laser 10:06\nFinn 10:11:01\n", 2, exactly),
-    ("Laser 10:06\nFinn 10:11\nStar 10:16:10\nOpti 10:21:19\n", 4, exactly),
-    ("Laser 2027-06-12T10:06:00Z\nFinn 2027-06-12T12:11:00.2+02:00\n", 2, exactly),
-    ("Laser 10:06\nFinn 10:10:59\n", 2, "at least 5 minutes after the one above it"),
-  )
-  with_schedule(text, () => {
-    expect run_command("starts {addresses}") == CommandResult {
-      exit_code: 2,
-      stderr: "rolling-start: line {line} of the schedule: a start has to be {rule}\n",
-    }
-  })
-}
+const bad_line = "expected a fleet's name in one word and its start, as in: Laser 11:00"
+const bad_name = "a fleet's name has at most 100 bytes, and no control characters"
+const bad_flag = "a preparatory flag is P, I, Z, U or black"
+const numbered = "a fleet's name can't begin with #, and a comment needs a space after it"
+const too_soon = "a start has to be at least 5 minutes after the one above it"
 
-test "a schedule with preparatory flags is refused for the right reason" {
-  flags = "a preparatory flag is P, I, Z, U or black"
-  (text, line, message) = each(
-    ("Laser 10:06 Q\n", 1, flags),
+const nearly_rolling =
+  "a start has to be exactly 5 minutes after the one above it, or at least 5 minutes 10 seconds"
+
+test "a schedule with a mistake is refused, with the line and the reason" {
+  longest_name = "é".repeat(50)
+  (text, line, reason): (Text, Int, Str) = each(
+    ("Laser 09:06\nFinn 09:07", 2, too_soon),
+    ("Laser 10:06\nFinn 10:10:59\n", 2, too_soon),
+    ("Laser 10:06\nFinn 10:10\n#3 10:20\n", 2, too_soon),
+    ("Laser 10:06\nFinn 10:11:01\n", 2, nearly_rolling),
+    ("Laser 10:06\nFinn 10:11\nStar 10:16:10\nOpti 10:21:19\n", 4, nearly_rolling),
+    ("Laser 2027-06-12T10:06:00Z\nFinn 2027-06-12T12:11:00.2+02:00\n", 2, nearly_rolling),
+    ("Laser 10:06 U\nFinn 10:11:05 black\n", 2, nearly_rolling),
+    ("Laser 10:06 Q\n", 1, bad_flag),
+    ("Laser 10:06 # the inner course\n", 1, bad_flag),
     (
       "Laser 10:06 u\nFinn 10:11 BLACK\nStar 10:16 I\nOpti 10:21 z\nMoth 10:26 P\nCadet 10:31 X\n",
       6,
-      flags,
+      bad_flag,
     ),
-    (
-      "Laser 10:06 U\nILCA 7 10:11\n",
-      2,
-      "expected a fleet's name in one word and its start, as in: Laser 11:00",
-    ),
-    (
-      "Laser 10:06 U\nFinn 10:11:05 black\n",
-      2,
-      "a start has to be exactly 5 minutes after the one above it, or at least 5 minutes 10 seconds",
-    ),
-  )
-  with_schedule(text, () => {
-    expect run_command("starts {addresses}") == CommandResult {
-      exit_code: 2,
-      stderr: "rolling-start: line {line} of the schedule: {message}\n",
-    }
-  })
-}
-
-test "a schedule is refused if a start isn't a time" {
-  (text, line) = each(
-    ("Laser 24:00\n", 1),
-    ("Laser 10:06\nFinn 1030\n", 2),
-    ("Laser 2027-06-12T10:30:00\n", 1),
-    ("Laser 10:30\nFinn 10:50:30 I\nStar 11:10:61\n", 3),
-  )
-  with_schedule(text, () => {
-    expect run_command("starts {addresses}") == CommandResult {
-      exit_code: 2,
-      stderr: "rolling-start: line {line} of the schedule: {expected_a_time}\n",
-    }
-  })
-}
-
-test "a schedule is refused if a line could be a numbered fleet or a comment" {
-  numbered = "a fleet's name can't begin with #, and a comment needs a space after it"
-  (text, line, message) = each(
+    ("Laser 10:06 U\nILCA 7 10:11\n", 2, bad_line),
+    ("\u{feff}# Sunday\r\n\r\nLaser 10:06 U\r\nFinn\r\n", 4, bad_line),
+    ("{longest_name} 10:06\n{longest_name}x 10:11\n", 2, bad_name),
+    ("Laser 10:06\nFi\u{7}nn 10:11 U\n", 2, bad_name),
+    ("Laser 10:06\nFinn 10:11 I\nLaser 11:00\n", 3, "that fleet already has a start"),
+    ("Laser 24:00\n", 1, expected_a_time),
+    ("Laser 10:06\nFinn 1030\n", 2, expected_a_time),
+    ("Laser 2027-06-12T10:30:00\n", 1, expected_a_time),
+    ("Laser 10:30\nFinn 10:50:30 I\nStar 11:10:61\n", 3, expected_a_time),
     ("#1 10:06\n#2 10:11\nFinn 10:16\n", 1, numbered),
     ("Laser 10:06\n  #420 10:11 U\n", 2, numbered),
     ("# Sunday\n#7 2027-06-12T10:06:00Z\n", 2, numbered),
@@ -1693,16 +1708,12 @@ test "a schedule is refused if a line could be a numbered fleet or a comment" {
       7,
       "the schedule ends without naming a fleet",
     ),
-    (
-      "Laser 10:06\nFinn 10:10\n#3 10:20\n",
-      2,
-      "a start has to be at least 5 minutes after the one above it",
-    ),
   )
   with_schedule(text, () => {
-    timer = start_command("starts {addresses}")
-    expect timer.wait_for_exit(1s) == 2 and timer.stdout().is_empty()
-    expect timer.stderr() == "rolling-start: line {line} of the schedule: {message}\n"
+    expect run_command("starts {addresses}") == CommandResult {
+      exit_code: 2,
+      stderr: "rolling-start: line {line} of the schedule: {reason}\n",
+    }
   })
 }
 
