@@ -18,35 +18,36 @@ with scenarios, Boat = Equipment {}
 const halted = "The countdown is halted. Check the flags, then postpone or recall."
 const laser_in_doubt = "Laser's start is in doubt: type started if it was good."
 
-fn with_schedule(text: Str, scene: fn()) {
+// Laser's warning is at 09:00:10, and its start is Finn's warning.
+const early_fleets = "Laser 09:05:10\nFinn 09:10:10"
+
+// Sets up the machine, with the schedule in the file `starts`. The scene starts the program itself,
+// and any wait may take a few milliseconds extra. Most tests want `with_timer`.
+fn with_machine(
+  schedule_text: Str,
+  time_zone: Str = "UTC",
+  program: concurrent fn() -> u8 = main,
+  scene: fn(),
+) {
   scenarios.run(
-    main,
+    program,
     autostart: false,
-    settings: ["TZ=UTC"],
-    files: [("starts", text)],
+    settings: ["TZ={time_zone}"],
+    files: [("starts", schedule_text)],
     beside: fake_controllers.serve,
     scene,
   )
 }
 
-// Laser's warning is at 09:00:10, and its start is Finn's warning.
-fn with_program(program: concurrent fn() -> u8, scene: fn(HostProcess)) {
+// Starts the program on such a machine, and makes every wait exact.
+fn with_timer(
+  schedule_text: Str = early_fleets,
+  time_zone: Str = "UTC",
+  program: concurrent fn() -> u8 = main,
+  scene: fn(HostProcess),
+) {
   sim.set_max_delay(0ms)
-  scenarios.run(
-    program,
-    autostart: false,
-    settings: ["TZ=UTC"],
-    files: [("starts", "Laser 09:05:10\nFinn 09:10:10")],
-    beside: fake_controllers.serve,
-    () => scene(start_command("starts {addresses}")),
-  )
-}
-
-fn with_timer(scene: fn(HostProcess)) { with_program(main, scene) }
-
-fn with_timer_for(text: Str, scene: fn(HostProcess)) {
-  sim.set_max_delay(0ms)
-  with_schedule(text, () => scene(start_command("starts {addresses}")))
+  with_machine(schedule_text, time_zone, program, () => scene(start_command("starts {addresses}")))
 }
 
 fn wait_until(time_of_day: Str) {
@@ -106,7 +107,7 @@ test "two fleets start on time, and then the program ends" {
 
 test "a fleet's preparatory flag is listed with its start, and flies in place of P" {
   (typed, word) = each(("i", "I"), ("Z", "Z"), ("u", "U"), ("BLACK", "black"))
-  with_timer_for("Laser 09:06 p\nFinn 09:11 {typed}", timer => {
+  with_timer("Laser 09:06 p\nFinn 09:11 {typed}", timer => {
     wait_until("09:11:01")
     expect timer.stdout().starts_with("09:00:00 starts: Laser 09:06:00, Finn 09:11:00 {word}\n")
     expect done_by(:flags).ends_with("""
@@ -183,7 +184,7 @@ test "a postponement stops the countdown, and resuming shifts both starts" {
 }
 
 test "a prompt resume is accepted, but the flag stays up for 10 seconds" {
-  with_timer_for("Laser 10:06", timer => {
+  with_timer("Laser 10:06", timer => {
     wait_until("10:02:29")
     Boat.set(:horn, :slow(600ms))
     _ = order_at(timer, "10:02:30", "postpone")
@@ -210,7 +211,7 @@ test "a jump of the clock neither shortens nor stretches those 10 seconds" {
 }
 
 test "spare time absorbs one delay after another" {
-  with_timer_for("Laser 10:06\nFinn 10:11\nStar 10:31\nOpti 14:00", timer => {
+  with_timer("Laser 10:06\nFinn 10:11\nStar 10:31\nOpti 14:00", timer => {
     _ = order_at(timer, "10:01:30", "postpone")
     expect last_line(order_at(timer, "10:01:59.500", "resume"))
       == "10:01:59 starts: Laser 10:08:00, Finn 10:13:00, Star 10:31:00, Opti 14:00:00"
@@ -331,7 +332,7 @@ test "after a halt, the officer postpones and then resumes" {
 
 // Laser starts at 10:06, but the horn's answers are lost, so the countdown halts at 10:06:01.
 fn with_start_in_doubt(later_fleets: Str, scene: fn(HostProcess)) {
-  with_timer_for("Laser 10:06\n{later_fleets}", timer => {
+  with_timer("Laser 10:06\n{later_fleets}", timer => {
     expect order_at(timer, "10:05:30", "started") == "10:05:30 refused: no start is in doubt"
     Boat.set(:horn, :mute)
     wait_until("10:06:02")
@@ -455,7 +456,7 @@ test "it ends at once if those 2 minutes have passed" {
 }
 
 test "`started` after a last start that was never sent leaves the class flag up" {
-  with_timer_for("Laser 10:06", timer => {
+  with_timer("Laser 10:06", timer => {
     wait_until("10:05:59")
     main_host().pause(4s)
     expect order_at(timer, "10:06:10", "started").starts_with("10:06:10 accepted: started")
@@ -476,7 +477,7 @@ test "a clock that's set back while a start is in doubt adds no time for a recal
 }
 
 test "`prep` changes the next fleet's flag until its preparatory time, and sends nothing" {
-  with_timer_for("Laser 09:06 Z\nFinn 09:11", timer => {
+  with_timer("Laser 09:06 Z\nFinn 09:11", timer => {
     expect order_at(timer, "09:00:30", "prep\nprep X\nPREP p") == """
       09:00:30 refused: a preparatory flag is P, I, Z, U or black
       09:00:30 refused: a preparatory flag is P, I, Z, U or black
@@ -495,7 +496,7 @@ test "`prep` changes the next fleet's flag until its preparatory time, and sends
 }
 
 test "each fleet keeps the flag that was chosen for it, through a recall and a postponement" {
-  with_timer_for("Laser 09:06\nFinn 09:11", timer => {
+  with_timer("Laser 09:06\nFinn 09:11", timer => {
     _ = order_at(timer, "09:06:10", "prep z\nrecall\nprep u")
     _ = order_at(timer, "09:06:59.500", "resume")
     _ = order_at(timer, "09:10:00", "postpone")
@@ -527,7 +528,7 @@ test "the flag can't be changed while a start is in doubt, but can after a recal
 const laser_and_finn = "Laser 10:06\nFinn 10:11 i"
 
 test "X goes up 3 seconds after the start, and flies through the next countdown for 4 minutes" {
-  with_timer_for(laser_and_finn, timer => {
+  with_timer(laser_and_finn, timer => {
     expect order_at(timer, "10:05:59", "x") == "10:05:59 refused: no fleet has just started"
     expect order_at(timer, "10:06:01", "x") == "10:06:01 accepted: x"
     expect order_at(timer, "10:06:05", "X") == "10:06:05 refused: X was already signaled"
@@ -559,7 +560,7 @@ test "X goes up 3 seconds after the start, and flies through the next countdown 
 }
 
 test "a general recall lowers X, and the restart can have a stricter flag" {
-  with_timer_for(laser_and_finn, timer => {
+  with_timer(laser_and_finn, timer => {
     _ = order_at(timer, "10:06:04", "x")
     _ = order_at(timer, "10:06:30", "recall")
     expect last_line(done_by(:horn)) == "10:06:30 sound two"
@@ -589,7 +590,7 @@ test "`x` needs a start that was confirmed under 10 seconds ago, with no stop si
     ("postpone", "10:06:05"),
     ("postpone", "10:06:02"),
   )
-  with_timer_for(if earlier == "status" { "Laser 10:06 Z" } else { laser_and_finn }, timer => {
+  with_timer(if earlier == "status" { "Laser 10:06 Z" } else { laser_and_finn }, timer => {
     _ = order_at(timer, "10:06:01", earlier)
     expect last_line(order_at(timer, time, "resume\nx"))
       == "{time} refused: no fleet has just started"
@@ -604,7 +605,7 @@ test "a start that counts only by `started` gets no X" {
 }
 
 test "X has to be 10 seconds before the next signal" {
-  with_timer_for("Laser 10:06\nFinn 10:11:15", timer => {
+  with_timer("Laser 10:06\nFinn 10:11:15", timer => {
     if each(true, false) {
       expect order_at(timer, "10:06:06", "x") == "10:06:06 refused: the next signal is too close"
     } else {
@@ -616,7 +617,7 @@ test "X has to be 10 seconds before the next signal" {
 }
 
 test "an X that isn't confirmed halts the countdown, and stays up until the next signal" {
-  with_timer_for("Laser 10:06\nFinn 10:11:15", timer => {
+  with_timer("Laser 10:06\nFinn 10:11:15", timer => {
     wait_until("10:06:03")
     Boat.set(:horn, :mute)
     _ = order_at(timer, "10:06:04", "x")
@@ -634,7 +635,7 @@ test "an X that isn't confirmed halts the countdown, and stays up until the next
 }
 
 test "an X that fails after the last start halts nothing, and can't be signaled again" {
-  with_timer_for("Laser 10:06", timer => {
+  with_timer("Laser 10:06", timer => {
     wait_until("10:06:00.500")
     Boat.set(:horn, :deaf)
     _ = order_at(timer, "10:06:01", "x")
@@ -654,7 +655,7 @@ test "a postponement, a recall or a stop drops an X signal that's waiting" {
     ("recall", "10:06:02 show first-substitute"),
     ("quit", "10:06:00 show class=Finn"),
   )
-  with_timer_for(laser_and_finn, timer => {
+  with_timer(laser_and_finn, timer => {
     _ = order_at(timer, "10:06:01", "x")
     _ = order_at(timer, "10:06:02", order)
     expect (timer.exit_code() == 0) == (order == "quit")
@@ -665,7 +666,7 @@ test "a postponement, a recall or a stop drops an X signal that's waiting" {
 
 test "a jump of the clock drops an X signal that's waiting, and the alert says so" {
   (fleets, advice) = each(("Laser 10:06", ""), (laser_and_finn, " {halted}"))
-  with_timer_for(fleets, timer => {
+  with_timer(fleets, timer => {
     _ = order_at(timer, "10:06:01", "x")
     move_clock(2s)
     wait(20s)
@@ -677,7 +678,7 @@ test "a jump of the clock drops an X signal that's waiting, and the alert says s
 
 test "an X that a jump of the clock gave up goes up with AP, unless it's cleared first" {
   is_cleared = each(false, true)
-  with_timer_for(three_fleets, timer => {
+  with_timer(three_fleets, timer => {
     _ = order_at(timer, "10:06:01", "x")
     wait_until("10:06:02")
     move_clock(2s)
@@ -700,7 +701,7 @@ test "a jump forward uses up the 10 seconds for `x`, and a jump back adds nothin
     (5s, 3s, "accepted: x"),
     (5s, 4s, "refused: no fleet has just started"),
   )
-  with_timer_for("Laser 10:06", timer => {
+  with_timer("Laser 10:06", timer => {
     wait_until("10:06:01.500")
     move_clock(jump)
     wait(pause)
@@ -711,7 +712,7 @@ test "a jump forward uses up the 10 seconds for `x`, and a jump back adds nothin
 }
 
 test "a jump of the clock neither shortens nor stretches the 3 seconds before X" {
-  with_timer_for("Laser 10:06", timer => {
+  with_timer("Laser 10:06", timer => {
     wait_until("10:06:01")
     move_clock(each(5s, -1h))
     timer.type_text("x\n")
@@ -724,7 +725,7 @@ test "a jump of the clock neither shortens nor stretches the 3 seconds before X"
 
 // Laser starts at 10:06, and X goes up 4 seconds later.
 fn with_x_up(later_fleets: Str, scene: fn(HostProcess)) {
-  with_timer_for("Laser 10:06\n{later_fleets}", timer => {
+  with_timer("Laser 10:06\n{later_fleets}", timer => {
     expect order_at(timer, "10:06:04", "x").ends_with("signal: individual recall for Laser")
     scene(timer)
   })
@@ -747,7 +748,7 @@ test "X flies under AP, and comes down alone after 4 minutes" {
 }
 
 test "the day doesn't end until X is down" {
-  with_timer_for("Laser 10:06 Z", timer => {
+  with_timer("Laser 10:06 Z", timer => {
     _ = order_at(timer, "10:06:09", "x")
     expect timer.wait_for_exit(4m) == 0
     expect done_by(:flags).ends_with("10:06:09 show X\n10:10:00 show")
@@ -838,7 +839,7 @@ test "a jump of the clock during the lowering ends it only if the countdown halt
 }
 
 test "`clear` lowers X alone, and only once" {
-  with_timer_for(laser_and_finn, timer => {
+  with_timer(laser_and_finn, timer => {
     expect order_at(timer, "10:06:00.500", "clear") == "10:06:00 refused: X isn't up"
     _ = order_at(timer, "10:06:01", "x")
     expect order_at(timer, "10:07:30", "clear\nclear") == """
@@ -855,7 +856,7 @@ test "`clear` lowers X alone, and only once" {
 }
 
 test "after `clear`, the day ends 2 minutes after the last start" {
-  with_timer_for("Laser 10:06 Z", timer => {
+  with_timer("Laser 10:06 Z", timer => {
     _ = order_at(timer, "10:06:09", "x")
     _ = order_at(timer, "10:07:00", "clear")
     expect timer.wait_for_exit(1m) == 0
@@ -864,7 +865,7 @@ test "after `clear`, the day ends 2 minutes after the last start" {
 }
 
 test "`clear` waits for X's own signal, even one that fails after the last start" {
-  with_timer_for("Laser 10:06", timer => {
+  with_timer("Laser 10:06", timer => {
     wait_until("10:06:00.500")
     (horn, lowered) = each((Behavior.slow(1500ms), "10:06:04"), (:mute, "10:06:08"))
     Boat.set(:horn, horn)
@@ -995,14 +996,14 @@ const expected_a_time = "expected a time such as 11:00, 11:00:30 or 2027-03-01T1
 
 // Laser's countdown is postponed at 10:02.
 fn with_ap_up(scene: fn(HostProcess)) {
-  with_timer_for(three_fleets, timer => {
+  with_timer(three_fleets, timer => {
     expect order_at(timer, "10:02:00", "postpone").ends_with("waiting for resume, with Laser next")
     scene(timer)
   })
 }
 
 test "a general recall that reached nobody can't be taken back" {
-  with_timer_for(three_fleets, timer => {
+  with_timer(three_fleets, timer => {
     wait_until("10:06:20")
     for controller in Controller.all { Boat.set(controller, :deaf) }
     expect order_at(timer, "10:06:20", "recall") == "10:06:20 accepted: recall"
@@ -1042,7 +1043,7 @@ test "a chosen time moves the later starts as far as their gaps require" {
 }
 
 test "a recalled fleet can be given a time, which may be written in full" {
-  with_timer_for(three_fleets, timer => {
+  with_timer(three_fleets, timer => {
     _ = order_at(timer, "10:06:20", "recall")
     expect last_line(order_at(timer, "10:07:00", "RESUME 2027-03-01T12:15:00+02:00"))
       == "10:07:00 starts: Laser 10:15:00, Finn 10:20:00 I, Star 11:00:00"
@@ -1074,7 +1075,7 @@ test "even the latest time that can be written can be taken back" {
 }
 
 test "a refused `resume` gives the first reason that applies, and changes and sends nothing" {
-  with_timer_for(three_fleets, timer => {
+  with_timer(three_fleets, timer => {
     expect order_at(timer, "10:01:30", "resume 10:30\nresume 09:30\nresume soon") == """
       10:01:30 refused: the countdown isn't stopped
       10:01:30 refused: the countdown isn't stopped
@@ -1122,25 +1123,16 @@ test "a chosen time of day is on the clock's new date, straight after a jump" {
 }
 
 test "a chosen time is local, and is refused if the clocks skip or repeat it" {
-  sim.set_max_delay(0ms)
-
   // Both zones are an hour ahead of UTC this morning. One skips the hour from 12:00, and the other
   // repeats it.
-  scenarios.run(
-    main,
-    autostart: false,
-    settings: [each("TZ=STD-1DST,J60/12,J300", "TZ=STD0DST,J10,J60/13")],
-    files: [("starts", "Laser 10:06")],
-    beside: fake_controllers.serve,
-    () => {
-      timer = start_command("starts {addresses}")
-      expect order_at(timer, "09:00:10", "resume 12:30")
-        == "10:00:10 refused: the clocks change at that time, so give it in full, with its offset"
-      _ = order_at(timer, "09:00:20", "postpone")
-      expect last_line(order_at(timer, "09:00:30", "resume 10:30"))
-        == "10:00:30 starts: Laser 10:30:00"
-    },
-  )
+  time_zone = each("STD-1DST,J60/12,J300", "STD0DST,J10,J60/13")
+  with_timer("Laser 10:06", time_zone, timer => {
+    expect order_at(timer, "09:00:10", "resume 12:30")
+      == "10:00:10 refused: the clocks change at that time, so give it in full, with its offset"
+    _ = order_at(timer, "09:00:20", "postpone")
+    expect last_line(order_at(timer, "09:00:30", "resume 10:30"))
+      == "10:00:30 starts: Laser 10:30:00"
+  })
 }
 
 test "a jump of the clock halts the countdown, and doesn't shorten or stretch it" {
@@ -1184,7 +1176,7 @@ test "a fleet can't be recalled from a start that the clock jumped over" {
 }
 
 test "nor is a start in doubt if the jump came in its last second" {
-  with_timer_for(three_fleets, timer => {
+  with_timer(three_fleets, timer => {
     wait_until("10:05:59.200")
     move_clock(10m)
     wait(3s)
@@ -1201,7 +1193,7 @@ test "nor is a start in doubt if the jump came in its last second" {
 }
 
 test "a start that was sent before the jump is in doubt" {
-  with_timer_for(three_fleets, timer => {
+  with_timer(three_fleets, timer => {
     wait_until("10:05:59")
     Boat.set(:horn, :mute)
     wait_until("10:06:00.300")
@@ -1265,9 +1257,7 @@ test "an order that's the first event after a jump of the clock is judged by the
 }
 
 test "a clock that's set back doesn't reopen the time for a recall" {
-  with_schedule("Laser 09:05:10\nFinn 10:00", () => {
-    sim.set_max_delay(0ms)
-    timer = start_command("starts {addresses}")
+  with_timer("Laser 09:05:10\nFinn 10:00", timer => {
     wait_until("09:35:00")
     expect last_line(timer.stdout()) == "09:05:10 signal: start for Laser"
     move_clock(-1h)
@@ -1344,14 +1334,14 @@ test "an order that's waiting when a frozen program wakes is answered after the 
     ("started", ["accepted: started", "halted, with Finn next"]),
     ("status", ["halted, with Laser next and its start in doubt"]),
   )
-  with_timer_for(three_fleets, timer => {
+  with_timer(three_fleets, timer => {
     expect told_on_waking(timer, "10:05:59", () => timer.type_text("{order}\n"))
       == "10:06:03 {missed_start}" + answers.map(answer => "\n10:06:03 {answer}").join("")
   })
 }
 
 test "`status` doesn't list the starts once a signal has been missed" {
-  with_timer_for(three_fleets, timer => {
+  with_timer(three_fleets, timer => {
     expect told_on_waking(timer, "10:01:59", () => timer.type_text("status\n")) == """
       10:02:03 ALERT: preparatory for Laser: too late to send. {halted}
       10:02:03 halted, with Laser next
@@ -1360,7 +1350,7 @@ test "`status` doesn't list the starts once a signal has been missed" {
 }
 
 test "asked to stop while it's frozen, it gives the alert first, and sends nothing" {
-  with_timer_for(three_fleets, timer => {
+  with_timer(three_fleets, timer => {
     expect told_on_waking(timer, "10:05:59", () => ask_to_stop(timer, each(StopRequest.all)))
       == "10:06:03 {missed_start}\n10:06:03 {wording.stopped_early}"
     expect timer.exit_code() == 0 and received_since("10:05:59").is_empty()
@@ -1434,7 +1424,7 @@ test "whatever came due in a freeze, and whatever the officer did, the alert com
   acted_after: u8,
 ) {
   set_time_limit(120s)
-  with_timer_for("Laser 10:06\nFinn 10:20", timer => {
+  with_timer("Laser 10:06\nFinn 10:20", timer => {
     lead_up_to(timer, mishap)
     wait_until(mishap.frozen_at)
     seen = timer.stdout().size
@@ -1469,7 +1459,7 @@ fn main_with_full_buffer() -> u8 {
 }
 
 test "writes that stall keep an order waiting for at most 200 ms" {
-  with_program(main_with_full_buffer, timer => {
+  with_timer(program: main_with_full_buffer, timer => {
     wait_until("09:00:10.001")
     wait(each(0..10) * 100ms)
     timer.type_text("postpone\n")
@@ -1479,7 +1469,7 @@ test "writes that stall keep an order waiting for at most 200 ms" {
 }
 
 test "writes that stall don't hold up the alert" {
-  with_program(main_with_full_buffer, timer => {
+  with_timer(program: main_with_full_buffer, timer => {
     wait_until("09:00:11.002")
     expect last_line(timer.stdout())
       == "09:00:11 ALERT: warning for Laser: neither controller confirmed it in time. {halted}"
@@ -1586,27 +1576,21 @@ fn main_with_display_delay(delay: Duration) -> u8 {
 }
 
 test "a stalled display holds up no signal or order, and a stop for only 2 seconds" {
-  with_program(
-    () => main_with_display_delay(forever),
-    timer => {
-      wait_until("09:00:20")
-      timer.type_text("postpone\nquit\n")
-      expect timer.wait_for_exit(2100ms) == 1
-      expect done_by(:horn) == "09:00:10 sound one\n09:00:20 sound two"
-    },
-  )
+  with_timer(program: () => main_with_display_delay(forever), timer => {
+    wait_until("09:00:20")
+    timer.type_text("postpone\nquit\n")
+    expect timer.wait_for_exit(2100ms) == 1
+    expect done_by(:horn) == "09:00:10 sound one\n09:00:20 sound two"
+  })
 }
 
 test "a slow display still gets the last lines" {
-  with_program(
-    () => main_with_display_delay(1500ms),
-    timer => {
-      wait_until("09:00:05")
-      timer.type_text("quit\n")
-      expect timer.wait_for_exit(2s) == 0
-      expect last_line(timer.stdout()) == "09:00:05 {wording.stopped_early}"
-    },
-  )
+  with_timer(program: () => main_with_display_delay(1500ms), timer => {
+    wait_until("09:00:05")
+    timer.type_text("quit\n")
+    expect timer.wait_for_exit(2s) == 0
+    expect last_line(timer.stdout()) == "09:00:05 {wording.stopped_early}"
+  })
 }
 
 // A terminal that has hung up.
@@ -1619,8 +1603,8 @@ BrokenInput is Stdin {
 }
 
 test "a countdown doesn't go on if orders can't be read" {
-  with_program(
-    () => {
+  with_timer(
+    program: () => {
       with Stdin = BrokenInput {} { main() }
     },
     timer => {
@@ -1631,7 +1615,7 @@ test "a countdown doesn't go on if orders can't be read" {
 }
 
 test "controllers that aren't there halt the countdown" {
-  with_schedule("Laser 09:05:10", () => {
+  with_machine("Laser 09:05:10", () => {
     timer = start_command("starts --flags 127.0.0.1:7008 --horn 127.0.0.1:7009")
     wait_until("09:00:12")
     expect timer.stdout().contains("ALERT: warning for Laser: neither controller confirmed it")
@@ -1639,7 +1623,7 @@ test "controllers that aren't there halt the countdown" {
 }
 
 test "one controller that's given for both addresses can't confirm the other's part" {
-  with_schedule("Laser 09:05:10", () => {
+  with_machine("Laser 09:05:10", () => {
     (port, missing) = each((7001, "horn"), (7002, "flags"))
     timer = start_command("starts --flags 127.0.0.1:{port} --horn 127.0.0.1:{port}")
     wait_until("09:00:12")
@@ -1649,7 +1633,7 @@ test "one controller that's given for both addresses can't confirm the other's p
 }
 
 test "a countdown that should already have begun isn't joined halfway" {
-  with_schedule("Laser 09:03\nFinn 2027-03-02T09:00:00Z", () => {
+  with_machine("Laser 09:03\nFinn 2027-03-02T09:00:00Z", () => {
     timer = start_command("starts {addresses}")
     wait_until("09:04:00")
     expect timer.stdout().contains("starts: Laser 09:03:00, Finn 2027-03-02 09:00:00\n")
@@ -1659,7 +1643,7 @@ test "a countdown that should already have begun isn't joined halfway" {
 }
 
 test "a schedule that's missing is refused" {
-  with_schedule("Laser 09:06", () => {
+  with_machine("Laser 09:06", () => {
     expect run_command("x {addresses}")
       == CommandResult { exit_code: 2, stderr: "rolling-start: \"x\": no such file or folder\n" }
   })
@@ -1709,7 +1693,7 @@ test "a schedule with a mistake is refused, with the line and the reason" {
       "the schedule ends without naming a fleet",
     ),
   )
-  with_schedule(text, () => {
+  with_machine(text, () => {
     expect run_command("starts {addresses}") == CommandResult {
       exit_code: 2,
       stderr: "rolling-start: line {line} of the schedule: {reason}\n",
@@ -1734,29 +1718,19 @@ fn main_without_route(to: net.Port) -> u8 {
 
 test "an address that can't be reached is refused" {
   (name, port) = each(("flags", net.Port(7001)), ("horn", net.Port(7002)))
-  with_program(
-    () => main_without_route(port),
-    timer => {
-      expect timer.wait_for_exit(1s) == 2
-      expect timer.stderr() == "rolling-start: can't reach the address given for --{name}\n"
-    },
-  )
+  with_timer(program: () => main_without_route(port), timer => {
+    expect timer.wait_for_exit(1s) == 2
+    expect timer.stderr() == "rolling-start: can't reach the address given for --{name}\n"
+  })
 }
 
 test "the schedule and the display are in local time" {
-  scenarios.run(
-    main,
-    autostart: false,
-    settings: ["TZ=CET-1"],
-    files: [("starts", "Laser 10:05:10")],
-    beside: fake_controllers.serve,
-    () => {
-      timer = start_command("starts {addresses}")
-      wait_until("09:00:11")
-      expect done_by(:horn) == "09:00:10 sound one"
-      expect last_line(timer.stdout()) == "10:00:10 signal: warning for Laser"
-    },
-  )
+  with_machine("Laser 10:05:10", time_zone: "CET-1", () => {
+    timer = start_command("starts {addresses}")
+    wait_until("09:00:11")
+    expect done_by(:horn) == "09:00:10 sound one"
+    expect last_line(timer.stdout()) == "10:00:10 signal: warning for Laser"
+  })
 }
 
 test "the horn doesn't take a new run's signal for a repeat of an earlier run's" {
@@ -1826,10 +1800,8 @@ test "whatever fails, no signal is sounded twice, and no countdown follows a pos
 }
 
 test "a day of eight fleets has every signal, though the sixth is recalled" {
-  sim.set_max_delay(0ms)
   lines = List.filled_by(8, i => "F{i} 09:{(5 + 5 * i).zero_pad(2)}:10")
-  with_schedule(lines.join("\n"), () => {
-    timer = start_command("starts {addresses}")
+  with_timer(lines.join("\n"), timer => {
     wait_until("09:30:20")
     timer.type_text("recall\n")
     wait_until("09:34:09.500")
