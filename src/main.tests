@@ -1396,31 +1396,11 @@ fn lead_up_to(timer: HostProcess, mishap: Mishap) {
   _ = order_at(timer, time, order)
 }
 
-type Act = order(Order) | status | nonsense | bad_flag | bad_time | two_times | stop(StopRequest)
-
-fn type_order(timer: HostProcess, order: Order) {
-  match order {
-    :prep(flag) => timer.type_text("prep {flag.word}\n")
-    :resume_at(start) => timer.type_text("resume {start}\n")
-    else => timer.type_text("{wording.order_name(order)}\n")
-  }
-}
-
-fn perform(timer: HostProcess, act: Act) {
-  match act {
-    :order(order) => type_order(timer, order)
-    :status => timer.type_text("status\n")
-    :nonsense => timer.type_text("ahoy\n")
-    :bad_flag => timer.type_text("prep q\n")
-    :bad_time => timer.type_text("resume soon\n")
-    :two_times => timer.type_text("resume 10:30 10:40\n")
-    :stop(request) => ask_to_stop(timer, request)
-  }
-}
+type ByOfficer = Happening where it is not :minutes(_) | :instant(_) | :trouble(_, _)
 
 test "whatever came due in a freeze, and whatever the officer did, the alert comes first" (
   mishap: Mishap,
-  act: Act,
+  act: ByOfficer,
   acted_after: u8,
 ) {
   set_time_limit(120s)
@@ -1837,17 +1817,27 @@ test "a day of eight fleets has every signal, though the sixth is recalled" {
   })
 }
 
-// Whole minutes keep a generated day close to the times at which signals are under way.
+// Anything that a generated test does as the officer, the clock or a controller. Whole minutes keep
+// a day close to the times at which signals are under way.
 type Happening =
   | minutes(Minutes)
   | instant(u8)
+  | trouble(Controller, Trouble)
   | order(Order)
   | resume_in(Lead)
-  | trouble(Controller, Trouble)
+  | status
+  | typo(Typo)
+  | stop(StopRequest)
 
-type Happenings = List<Happening> where it.size <= 24
 type Minutes = Int where 1 <= it <= 4
 type Lead = Int where 355 <= it <= 375  // Seconds, around the least that `resume` accepts.
+
+table Typo  | text: Str {
+  nonsense  | "ahoy"
+  bad_flag  | "prep q"
+  bad_time  | "resume soon"
+  two_times | "resume 10:30 10:40"
+}
 
 table Trouble | behavior: Behavior {
   over        | :prompt
@@ -1983,16 +1973,31 @@ fn last_listed_flag(timer: HostProcess) -> Text {
   if word.contains(":") { "P" } else { word }
 }
 
+fn perform(timer: HostProcess, happening: Happening) {
+  match happening {
+    :minutes(count) => wait(count * 1m)
+    :instant(length) => wait(Int(length) * 4ms)
+    :trouble(controller, trouble) => Boat.set(controller, trouble.behavior)
+    :order(:prep(flag)) => timer.type_text("prep {flag.word}\n")
+    :order(:resume_at(start)) => timer.type_text("resume {start}\n")
+    :order(order) => timer.type_text("{wording.order_name(order)}\n")
+    :resume_in(seconds) => timer.type_text("resume {Clock.now() + seconds * 1s}\n")
+    :status => timer.type_text("status\n")
+    :typo(typo) => timer.type_text("{typo.text}\n")
+    :stop(request) => ask_to_stop(timer, request)
+  }
+}
+
+// A day has to be finished, so it has no request to stop, and none of its steps is spent on a line
+// that changes nothing.
+type DayStep = Happening where it is not :status | :typo(_) | :stop(_)
+
+type Day = List<DayStep> where it.size <= 24
+
 fn play(timer: HostProcess, happenings: [Happening]) {
   for happening in happenings {
     if timer.exit_code() is not none { break }
-    match happening {
-      :minutes(count) => wait(count * 1m)
-      :instant(length) => wait(Int(length) * 4ms)
-      :resume_in(seconds) => timer.type_text("resume {Clock.now() + seconds * 1s}\n")
-      :order(order) => type_order(timer, order)
-      :trouble(controller, trouble) => Boat.set(controller, trouble.behavior)
-    }
+    perform(timer, happening)
   }
 }
 
@@ -2041,16 +2046,13 @@ fn expect_day_to_finish(happenings: [Happening]) {
 }
 
 test "whatever the officer and the controllers do, the rules hold and the day can be finished" (
-  happenings: Happenings,
+  happenings: Day,
 ) {
   set_time_limit(120s)
   expect_day_to_finish(happenings)
 }
 
-test "the same goes for a day that has come to a start in doubt" (
-  is_last: Bool,
-  happenings: Happenings,
-) {
+test "the same goes for a day that has come to a start in doubt" (is_last: Bool, happenings: Day) {
   set_time_limit(120s)
   var opening = List.filled(if is_last { 10 } else { 5 }, Happening.minutes(1))
   opening.append([:trouble(:horn, :mute), :instant(250), :instant(50), :trouble(:horn, :over)])
@@ -2061,7 +2063,7 @@ test "the same goes for a day that has come to an individual recall" (
   is_last: Bool,
   flag: Preparatory,
   is_up: Bool,
-  happenings: Happenings,
+  happenings: Day,
 ) {
   set_time_limit(120s)
   var opening: List<Happening> = [:order(:prep(flag))]
@@ -2086,7 +2088,7 @@ test "the same goes for a day on which X has failed to come down" (
   is_last: Bool,
   is_postponed: Bool,
   flags: Trouble,
-  happenings: Happenings,
+  happenings: Day,
 ) {
   set_time_limit(120s)
   opening = leaving_x_stuck(is_last, is_postponed) + [:trouble(:flags, flags), :order(:clear)]
@@ -2097,7 +2099,7 @@ test "whatever has happened, the officer can lower an X that's really flying" (
   is_last: Bool,
   is_postponed: Bool,
   steps: u8,
-  happenings: Happenings,
+  happenings: Day,
 ) {
   set_time_limit(120s)
   with_timer(timer => {
@@ -2121,10 +2123,7 @@ test "whatever has happened, the officer can lower an X that's really flying" (
   })
 }
 
-test "the same goes for a day that has been resumed with a time" (
-  lead: Lead,
-  happenings: Happenings,
-) {
+test "the same goes for a day that has been resumed with a time" (lead: Lead, happenings: Day) {
   set_time_limit(120s)
   opening: List<Happening> = [:order(:postpone), :minutes(1), :resume_in(lead)]
   expect_day_to_finish(opening + happenings)
@@ -2134,7 +2133,7 @@ test "the last alert and the status tell of a doubt exactly when `started` would
   is_last: Bool,
   trouble: Trouble,
   has_start_come: Bool,
-  happenings: Happenings,
+  happenings: Day,
   ends_with_jump: Bool,
 ) {
   set_time_limit(120s)
