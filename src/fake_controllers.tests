@@ -4,6 +4,7 @@ import net
 import tasks
 import zone
 import ./delivery { Controller }
+import ./helpers { at }
 
 pub const addresses = "--flags 127.0.0.1:7001 --horn 127.0.0.1:7002"
 
@@ -81,4 +82,28 @@ pub fn serve() {
 pub fn done_by(controller: Controller) -> Text {
   done = Boat.received().filter(message => message.by == controller and message.was_done)
   done.map(message => "{zone.format("%T", message.at)} {message.words}").join("\n")
+}
+
+// Every message since that time, whether or not a controller acted on it.
+pub fn received_since(time_of_day: Str) -> List<Text> {
+  Boat.received().filter(message => message.at >= at(time_of_day)).map(message => message.words)
+}
+
+// The number of the signal that a message belongs to.
+pub fn signal_number(message: Received) -> Int {
+  message.id.split('.').get(1)?.to_int() else panic("an id has three parts")
+}
+
+pub fn sent_messages() -> List<Text> { Udp.write.calls.map(call => call.args.bytes.utf8_lossy()) }
+
+// A controller ignores a message whose number is lower than one that it has seen.
+pub fn expect_numbers_count_up() { expect Boat.received().map(signal_number).is_sorted() }
+
+pub fn expect_no_signal_sounded_twice() {
+  sounded = Boat.received().filter(message => message.by == :horn and message.was_done)
+  expect Set.of(sounded.map(signal_number)).size == sounded.size
+
+  // The horn ignores a repeated id, but that mustn't be what saves the program.
+  commands = sent_messages().filter(text => text.contains(" sound "))
+  expect Set.of(commands).size == commands.size
 }

@@ -136,7 +136,7 @@ fn broke_down(reason: Str) -> u8 {
   1
 }
 
-fn main() -> u8 {
+pub fn main() -> u8 {
   options = cli.read<Options>("rolling-start") catch e { return cli.report(e) }
   local = zone.local(system.time_zone()) catch e { return cannot_start("{e}") }
   text = io.read_text(options.schedule.path()) catch e { return cannot_start("{e}") }

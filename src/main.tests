@@ -1,73 +1,27 @@
 // These tests run the real main on a simulated machine, and play the officer, the clock and the
 // controllers. The clock begins just after 09:00.
 import net
-import sim
 import tasks
 import server/scenarios {
   CommandResult, HostProcess, main_host, move_clock, run_command, start_command, wait,
 }
 import ./delivery { Controller }
-import ./fake_controllers { Behavior, Boat, Equipment, Received, addresses, done_by }
+import ./fake_controllers {
+  Behavior, Boat, Equipment, Received, addresses, done_by, expect_no_signal_sounded_twice,
+  expect_numbers_count_up, received_since, sent_messages, signal_number,
+}
 import ./helpers { at }
-import ./race { Order }
+import ./scenes/rig/happenings { Happening, Lead, Trouble, perform }
+import ./scenes/rig/machine { with_machine, with_timer }
+import ./scenes/rig/officer {
+  StopRequest, ask_to_stop, expected_a_time, halted, laser_in_doubt, last_line, order_at,
+  told_on_waking, wait_until,
+}
+import ./scenes/rig/situations { laser_and_finn, three_fleets, with_start_in_doubt, with_x_up }
 import ./signals { Preparatory }
 import ./wording
 
 with scenarios, Boat = Equipment {}
-
-const halted = "The countdown is halted. Check the flags, then postpone or recall."
-const laser_in_doubt = "Laser's start is in doubt: type started if it was good."
-
-// Laser's warning is at 09:00:10, and its start is Finn's warning.
-const early_fleets = "Laser 09:05:10\nFinn 09:10:10"
-
-// Sets up the machine, with the schedule in the file `starts`. The scene starts the program itself,
-// and any wait may take a few milliseconds extra. Most tests want `with_timer`.
-fn with_machine(
-  schedule_text: Str,
-  time_zone: Str = "UTC",
-  program: concurrent fn() -> u8 = main,
-  scene: fn(),
-) {
-  scenarios.run(
-    program,
-    autostart: false,
-    settings: ["TZ={time_zone}"],
-    files: [("starts", schedule_text)],
-    beside: fake_controllers.serve,
-    scene,
-  )
-}
-
-// Starts the program on such a machine, and makes every wait exact.
-fn with_timer(
-  schedule_text: Str = early_fleets,
-  time_zone: Str = "UTC",
-  program: concurrent fn() -> u8 = main,
-  scene: fn(HostProcess),
-) {
-  sim.set_max_delay(0ms)
-  with_machine(schedule_text, time_zone, program, () => scene(start_command("starts {addresses}")))
-}
-
-fn wait_until(time_of_day: Str) {
-  // A `wait` of over ten minutes moves in jumps, which would make the signals late.
-  while at(time_of_day) - Clock.now() > 5m { wait(5m) }
-
-  // It also drops fractions of a millisecond, which would end it just before that time.
-  wait((at(time_of_day) - Clock.now()).round_up(1ms))
-}
-
-fn last_line(text: Str) -> Text { text.lines().last() else "" }
-
-// Types an order at that time, and returns what the officer is told in the next 100 ms.
-fn order_at(timer: HostProcess, time_of_day: Str, order: Str) -> Text {
-  wait_until(time_of_day)
-  seen = timer.stdout().size
-  timer.type_text("{order}\n")
-  wait(100ms)
-  timer.stdout()[seen..].trim()
-}
 
 test "two fleets start on time, and then the program ends" {
   with_timer(timer => {
@@ -330,18 +284,6 @@ test "after a halt, the officer postpones and then resumes" {
   })
 }
 
-// Laser starts at 10:06, but the horn's answers are lost, so the countdown halts at 10:06:01.
-fn with_start_in_doubt(later_fleets: Str, scene: fn(HostProcess)) {
-  with_timer("Laser 10:06\n{later_fleets}", timer => {
-    expect order_at(timer, "10:05:30", "started") == "10:05:30 refused: no start is in doubt"
-    Boat.set(:horn, :mute)
-    wait_until("10:06:02")
-    Boat.set(:horn, :prompt)
-    expect last_line(timer.stdout()).starts_with("10:06:01 ALERT: start for Laser")
-    scene(timer)
-  })
-}
-
 fn with_laser_counted(scene: fn(HostProcess)) {
   with_start_in_doubt("Finn 10:11", timer => {
     sent = Boat.received().size
@@ -524,8 +466,6 @@ test "the flag can't be changed while a start is in doubt, but can after a recal
     expect order_at(timer, "10:06:06", "recall\nprep u").contains("accepted: prep")
   })
 }
-
-const laser_and_finn = "Laser 10:06\nFinn 10:11 i"
 
 test "X goes up 3 seconds after the start, and flies through the next countdown for 4 minutes" {
   with_timer(laser_and_finn, timer => {
@@ -721,19 +661,6 @@ test "a jump of the clock neither shortens nor stretches the 3 seconds before X"
     wait(200ms)
     expect last_line(done_by(:flags)).ends_with("show X")
   })
-}
-
-// Laser starts at 10:06, and X goes up 4 seconds later.
-fn with_x_up(later_fleets: Str, scene: fn(HostProcess)) {
-  with_timer("Laser 10:06\n{later_fleets}", timer => {
-    expect order_at(timer, "10:06:04", "x").ends_with("signal: individual recall for Laser")
-    scene(timer)
-  })
-}
-
-// Every message since that time, whether or not a controller acted on it.
-fn received_since(time_of_day: Str) -> List<Text> {
-  Boat.received().filter(message => message.at >= at(time_of_day)).map(message => message.words)
 }
 
 test "X flies under AP, and comes down alone after 4 minutes" {
@@ -990,9 +917,6 @@ test "the day's end waits for such a try, but not for an X that's left flying" {
     )
   })
 }
-
-const three_fleets = "Laser 10:06\nFinn 10:11 I\nStar 11:00"
-const expected_a_time = "expected a time such as 11:00, 11:00:30 or 2027-03-01T11:00:00+01:00"
 
 // Laser's countdown is postponed at 10:02.
 fn with_ap_up(scene: fn(HostProcess)) {
@@ -1298,18 +1222,6 @@ test "a machine that stalls past a signal's time doesn't send it late" {
   })
 }
 
-// Freezes the program for 4 seconds, and has the officer act a second before it wakes. Returns
-// what it then prints.
-fn told_on_waking(timer: HostProcess, frozen_at: Str, act: fn()) -> Text {
-  wait_until(frozen_at)
-  seen = timer.stdout().size
-  main_host().pause(4s)
-  wait(3s)
-  act()
-  wait(1100ms)
-  timer.stdout()[seen..].trim()
-}
-
 const missed_start =
   "ALERT: start for Laser, warning for Finn: too late to send. {halted} {laser_in_doubt}"
 
@@ -1454,18 +1366,6 @@ test "writes that stall don't hold up the alert" {
     expect last_line(timer.stdout())
       == "09:00:11 ALERT: warning for Laser: neither controller confirmed it in time. {halted}"
   })
-}
-
-type StopRequest = quit | end_of_input | ctrl_c | sigterm | hangup
-
-fn ask_to_stop(timer: HostProcess, request: StopRequest) {
-  match request {
-    :quit => timer.type_text("quit\npostpone\n")  // Nothing after quit is obeyed.
-    :end_of_input => timer.close_input()
-    :ctrl_c => timer.signal(:int)
-    :sigterm => timer.signal(:term)
-    :hangup => timer.signal(:hup)
-  }
 }
 
 test "asked to stop, it ends at once, and drops the retries that were waiting" {
@@ -1723,25 +1623,6 @@ test "the horn doesn't take a new run's signal for a repeat of an earlier run's"
   })
 }
 
-// The number of the signal that a message belongs to.
-fn signal_number(message: Received) -> Int {
-  message.id.split('.').get(1)?.to_int() else panic("an id has three parts")
-}
-
-fn sent_messages() -> List<Text> { Udp.write.calls.map(call => call.args.bytes.utf8_lossy()) }
-
-// A controller ignores a message whose number is lower than one that it has seen.
-fn expect_numbers_count_up() { expect Boat.received().map(signal_number).is_sorted() }
-
-fn expect_no_signal_sounded_twice() {
-  sounded = Boat.received().filter(message => message.by == :horn and message.was_done)
-  expect Set.of(sounded.map(signal_number)).size == sounded.size
-
-  // The horn ignores a repeated id, but that mustn't be what saves the program.
-  commands = sent_messages().filter(text => text.contains(" sound "))
-  expect Set.of(commands).size == commands.size
-}
-
 test "an order, a retry and a late answer may all come at the same instant" {
   with_timer(timer => {
     Boat.set(:flags, :slow(250ms))
@@ -1815,37 +1696,6 @@ test "a day of eight fleets has every signal, though the sixth is recalled" {
     expect done_by(:flags) == flags.join("\n")
     expect done_by(:horn).lines().map(line => line[..8]) == flags.map(line => line[..8])
   })
-}
-
-// Anything that a generated test does as the officer, the clock or a controller. Whole minutes keep
-// a day close to the times at which signals are under way.
-type Happening =
-  | minutes(Minutes)
-  | instant(u8)
-  | trouble(Controller, Trouble)
-  | order(Order)
-  | resume_in(Lead)
-  | status
-  | typo(Typo)
-  | stop(StopRequest)
-
-type Minutes = Int where 1 <= it <= 4
-type Lead = Int where 355 <= it <= 375  // Seconds, around the least that `resume` accepts.
-
-table Typo  | text: Str {
-  nonsense  | "ahoy"
-  bad_flag  | "prep q"
-  bad_time  | "resume soon"
-  two_times | "resume 10:30 10:40"
-}
-
-table Trouble | behavior: Behavior {
-  over        | :prompt
-  slow        | :slow(600ms)
-  late        | :slow(1100ms)
-  mute        | :mute
-  busy        | :busy
-  deaf        | :deaf
 }
 
 // What the flags were asked to show, with one message for each signal, and for each lowering of X.
@@ -1971,21 +1821,6 @@ fn last_listed_flag(timer: HostProcess) -> Text {
   list = display.lines().last_where(line => line.contains(" starts: ")) else panic("it's listed")
   word = list.words().last() else panic("the line isn't empty")
   if word.contains(":") { "P" } else { word }
-}
-
-fn perform(timer: HostProcess, happening: Happening) {
-  match happening {
-    :minutes(count) => wait(count * 1m)
-    :instant(length) => wait(Int(length) * 4ms)
-    :trouble(controller, trouble) => Boat.set(controller, trouble.behavior)
-    :order(:prep(flag)) => timer.type_text("prep {flag.word}\n")
-    :order(:resume_at(start)) => timer.type_text("resume {start}\n")
-    :order(order) => timer.type_text("{wording.order_name(order)}\n")
-    :resume_in(seconds) => timer.type_text("resume {Clock.now() + seconds * 1s}\n")
-    :status => timer.type_text("status\n")
-    :typo(typo) => timer.type_text("{typo.text}\n")
-    :stop(request) => ask_to_stop(timer, request)
-  }
 }
 
 // A day has to be finished, so it has no request to stop, and none of its steps is spent on a line
