@@ -152,7 +152,7 @@ test "a prompt resume is accepted, but the flag stays up for 10 seconds" {
   })
 }
 
-test "a jump of the clock neither shortens nor stretches those 10 seconds" {
+test "a jump of the clock neither shortens nor stretches the 10 seconds before AP comes down" {
   with_timer(timer => {
     _ = order_at(timer, "09:03:00.500", "postpone")
     move_clock(each(1h, 5s, -5s, -2m))
@@ -318,7 +318,7 @@ test "the alert and the status say that a start is in doubt, until `started` or 
   })
 }
 
-test "each later alert says so too, even one that halts nothing" {
+test "each later alert says that a start is in doubt, even one that halts nothing" {
   with_start_in_doubt("Finn 10:11", timer => {
     Boat.set(:flags, :deaf)
     _ = order_at(timer, "10:06:10", "postpone")
@@ -386,7 +386,7 @@ test "after `started` for the last fleet, the program ends 2 minutes after its s
   })
 }
 
-test "it ends at once if those 2 minutes have passed" {
+test "`started` for the last fleet ends the program at once if its time for a recall is over" {
   with_start_in_doubt("", timer => {
     expect order_at(timer, "10:09:00", "started") == """
       10:09:00 accepted: started
@@ -459,7 +459,7 @@ test "`prep` leaves a signal that's under way alone" {
   })
 }
 
-test "the flag can't be changed while a start is in doubt, but can after a recall" {
+test "the preparatory flag can't be changed while a start is in doubt, but can after a recall" {
   with_start_in_doubt("Finn 10:11", timer => {
     if each(true, false) { _ = order_at(timer, "10:06:03", "postpone") }
     expect order_at(timer, "10:06:05", "prep u") == "10:06:05 refused: too late to change the flag"
@@ -685,7 +685,7 @@ test "the day doesn't end until X is down" {
   })
 }
 
-test "a lowering that isn't confirmed is retried for 5 seconds, and halts nothing" {
+test "a lowering of X that isn't confirmed is retried for 5 seconds, and halts nothing" {
   with_x_up(each("", "Finn 10:20"), timer => {
     Boat.set(:flags, each(Behavior.deaf, :busy))
     wait_until("10:10:06")
@@ -697,7 +697,7 @@ test "a lowering that isn't confirmed is retried for 5 seconds, and halts nothin
   })
 }
 
-test "a signal that falls due before the lowering is confirmed takes over, on time" {
+test "a signal that falls due before X's lowering is confirmed takes over, on time" {
   // Finn's warning is at 10:10:02.
   with_x_up("Finn 10:15:02", timer => {
     Boat.set(:flags, each(Behavior.deaf, :slow(2100ms)))
@@ -710,7 +710,7 @@ test "a signal that falls due before the lowering is confirmed takes over, on ti
   })
 }
 
-test "so does a postponement, but `resume` leaves the lowering its 5 seconds" {
+test "a postponement takes over from lowering X, but `resume` leaves the lowering its 5 seconds" {
   with_x_up("Finn 10:20", timer => {
     is_resumed = each(true, false)
     if is_resumed { _ = order_at(timer, "10:07:00", "postpone") }
@@ -752,7 +752,7 @@ test "a jump forward uses up X's 4 minutes, and a jump back adds nothing" {
   })
 }
 
-test "a jump of the clock during the lowering ends it only if the countdown halts" {
+test "a jump of the clock during X's lowering ends it only if the countdown halts" {
   later_fleets = each("", "Finn 10:20")
   with_x_up(later_fleets, timer => {
     Boat.set(:flags, :deaf)
@@ -817,7 +817,7 @@ test "during a halt, `clear` sends nothing, and the next signal lowers X" {
   })
 }
 
-test "asked to stop, it leaves X up" {
+test "asked to stop, the program leaves X up" {
   with_x_up("", timer => {
     Boat.set(:flags, :deaf)
     wait_until(each("10:09:00.100", "10:10:01.100"))
@@ -848,7 +848,7 @@ test "after the alert for lowering X, `clear` tries again, until the flags confi
   })
 }
 
-test "each `clear` then gets 5 seconds of tries, and the alert comes again" {
+test "each `clear` of a stuck X gets 5 seconds of tries, and the alert comes again" {
   with_x_stuck(timer => {
     Boat.set(:flags, :deaf)
     _ = order_at(timer, "10:11:00", "clear")
@@ -864,7 +864,7 @@ test "each `clear` then gets 5 seconds of tries, and the alert comes again" {
   })
 }
 
-test "the next signal lowers that X, and `clear` is accepted until it's sent" {
+test "the next signal lowers a stuck X, and `clear` is accepted until it's sent" {
   with_x_stuck(timer => {
     if each(true, false) {
       _ = order_at(timer, "10:10:30", "resume")
@@ -881,7 +881,7 @@ test "the next signal lowers that X, and `clear` is accepted until it's sent" {
   })
 }
 
-test "a signal that was too late to send leaves that X to `clear`, which a halt keeps silent" {
+test "a signal that was too late to send leaves a stuck X to `clear`, which a halt keeps silent" {
   with_x_stuck(timer => {
     _ = order_at(timer, "10:10:30", "resume 10:30")
     expect last_line(told_on_waking(timer, "10:23:59", () => timer.type_text("clear\n")))
@@ -892,7 +892,7 @@ test "a signal that was too late to send leaves that X to `clear`, which a halt 
   })
 }
 
-test "a signal that's already due when `clear` is obeyed doesn't show that X again" {
+test "a signal that's already due when `clear` is obeyed doesn't show a stuck X again" {
   with_x_stuck(timer => {
     _ = order_at(timer, "10:10:30", "resume 10:30")
     expect told_on_waking(timer, "10:23:56.500", () => timer.type_text("clear\n"))
@@ -901,7 +901,7 @@ test "a signal that's already due when `clear` is obeyed doesn't show that X aga
   })
 }
 
-test "the day's end waits for such a try, but not for an X that's left flying" {
+test "the day's end waits for a new try at lowering X, but not for an X that's left flying" {
   with_x_up("", timer => {
     Boat.set(:flags, :deaf)
     _ = order_at(timer, "10:06:20", "clear")
@@ -1099,7 +1099,7 @@ test "a fleet can't be recalled from a start that the clock jumped over" {
   })
 }
 
-test "nor is a start in doubt if the jump came in its last second" {
+test "a start isn't in doubt if the clock jumped over it in the second before" {
   with_timer(three_fleets, timer => {
     wait_until("10:05:59.200")
     move_clock(10m)
@@ -1116,7 +1116,7 @@ test "nor is a start in doubt if the jump came in its last second" {
   })
 }
 
-test "a start that was sent before the jump is in doubt" {
+test "a start that was sent before a jump of the clock is in doubt" {
   with_timer(three_fleets, timer => {
     wait_until("10:05:59")
     Boat.set(:horn, :mute)
@@ -1261,7 +1261,7 @@ test "`status` doesn't list the starts once a signal has been missed" {
   })
 }
 
-test "asked to stop while it's frozen, it gives the alert first, and sends nothing" {
+test "asked to stop while it's frozen, the program gives the alert first, and sends nothing" {
   with_timer(three_fleets, timer => {
     expect told_on_waking(timer, "10:05:59", () => ask_to_stop(timer, each(StopRequest.all)))
       == "10:06:03 {missed_start}\n10:06:03 {wording.stopped_early}"
@@ -1368,7 +1368,7 @@ test "writes that stall don't hold up the alert" {
   })
 }
 
-test "asked to stop, it ends at once, and drops the retries that were waiting" {
+test "asked to stop, the program ends at once, and drops the retries that were waiting" {
   with_timer(timer => {
     Boat.set(:flags, :deaf)
     Boat.set(:horn, :busy)
@@ -1417,7 +1417,7 @@ test "a dead controller holds up a stop for at most 5 seconds" {
   })
 }
 
-test "it stops when the officer's display is gone, but signals a postponement first" {
+test "the program stops when the officer's display is gone, but signals a postponement first" {
   with_timer(timer => {
     wait(1s)
     timer.close_output()
@@ -1887,14 +1887,17 @@ test "whatever the officer and the controllers do, the rules hold and the day ca
   expect_day_to_finish(happenings)
 }
 
-test "the same goes for a day that has come to a start in doubt" (is_last: Bool, happenings: Day) {
+test "whatever follows a start in doubt, the rules hold and the day can be finished" (
+  is_last: Bool,
+  happenings: Day,
+) {
   set_time_limit(120s)
   var opening = List.filled(if is_last { 10 } else { 5 }, Happening.minutes(1))
   opening.append([:trouble(:horn, :mute), :instant(250), :instant(50), :trouble(:horn, :over)])
   expect_day_to_finish(opening + happenings)
 }
 
-test "the same goes for a day that has come to an individual recall" (
+test "whatever follows an individual recall, the rules hold and the day can be finished" (
   is_last: Bool,
   flag: Preparatory,
   is_up: Bool,
@@ -1919,7 +1922,7 @@ fn leaving_x_stuck(is_last: Bool, is_postponed: Bool) -> List<Happening> {
   opening
 }
 
-test "the same goes for a day on which X has failed to come down" (
+test "whatever follows X's failure to come down, the rules hold and the day can be finished" (
   is_last: Bool,
   is_postponed: Bool,
   flags: Trouble,
@@ -1958,7 +1961,10 @@ test "whatever has happened, the officer can lower an X that's really flying" (
   })
 }
 
-test "the same goes for a day that has been resumed with a time" (lead: Lead, happenings: Day) {
+test "whatever follows `resume` with a time, the rules hold and the day can be finished" (
+  lead: Lead,
+  happenings: Day,
+) {
   set_time_limit(120s)
   opening: List<Happening> = [:order(:postpone), :minutes(1), :resume_in(lead)]
   expect_day_to_finish(opening + happenings)
@@ -2006,7 +2012,7 @@ test "the last alert and the status tell of a doubt exactly when `started` would
   })
 }
 
-test "whatever fails while X goes up and down, it sounds once, and the next signal is on time" {
+test "whatever fails while X goes up and down, X sounds once, and the next signal is on time" {
   with_timer(timer => {
     wait_until("09:05:12")
     simulate(() => {
