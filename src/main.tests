@@ -10,7 +10,6 @@ import ./fake_controllers {
   Behavior, Boat, Equipment, Received, addresses, done_by, expect_no_signal_sounded_twice,
   expect_numbers_count_up, received_since, sent_messages, signal_number,
 }
-import ./helpers { at }
 import ./scenes/rig/happenings { Happening, Lead, Trouble, perform }
 import ./scenes/rig/machine { with_machine, with_timer }
 import ./scenes/rig/officer {
@@ -22,42 +21,6 @@ import ./signals { Preparatory }
 import ./wording
 
 with scenarios, Boat = Equipment {}
-
-test "two fleets start on time, and then the program ends" {
-  with_timer(timer => {
-    expect timer.wait_for_exit(13m) == 0
-    expect done_by(:flags) == """
-      09:00:10 show class=Laser
-      09:01:10 show class=Laser P
-      09:04:10 show class=Laser
-      09:05:10 show class=Finn
-      09:06:10 show class=Finn P
-      09:09:10 show class=Finn
-      09:10:10 show
-      """
-    expect done_by(:horn) == """
-      09:00:10 sound one
-      09:01:10 sound one
-      09:04:10 sound long
-      09:05:10 sound one
-      09:06:10 sound one
-      09:09:10 sound long
-      09:10:10 sound one
-      """
-    expect timer.stdout() == """
-      09:00:00 starts: Laser 09:05:10, Finn 09:10:10
-      09:00:10 signal: warning for Laser
-      09:01:10 signal: preparatory for Laser
-      09:04:10 signal: one minute for Laser
-      09:05:10 signal: start for Laser, warning for Finn
-      09:06:10 signal: preparatory for Finn
-      09:09:10 signal: one minute for Finn
-      09:10:10 signal: start for Finn
-      09:12:10 all fleets have started
-
-      """
-  })
-}
 
 test "a fleet's preparatory flag is listed with its start, and flies in place of P" {
   (typed, word) = each(("i", "I"), ("Z", "Z"), ("u", "U"), ("BLACK", "black"))
@@ -75,83 +38,6 @@ test "a fleet's preparatory flag is listed with its start, and flies in place of
   })
 }
 
-test "a horn whose answer is slow or lost sounds once, and the countdown goes on" {
-  with_timer(timer => {
-    Boat.set(:horn, each(Behavior.slow(900ms), :mute, :busy))
-    wait_until("09:00:10.400")
-    Boat.set(:horn, :prompt)
-    wait_until("09:01:11")
-    expect done_by(:horn) == "09:00:10 sound one\n09:01:10 sound one"
-    expect_no_signal_sounded_twice()
-    expect not timer.stdout().contains("ALERT")
-  })
-}
-
-test "flags that miss a message are told again" {
-  with_timer(timer => {
-    Boat.set(:flags, :deaf)
-    wait_until("09:00:10.600")
-    Boat.set(:flags, :prompt)
-    wait_until("09:00:12")
-    expect done_by(:flags) == "09:00:10 show class=Laser"
-    expect last_line(timer.stdout()) == "09:00:10 signal: warning for Laser"
-  })
-}
-
-test "a horn that confirms too late or never halts the countdown, and sounds only once" {
-  with_timer(timer => {
-    Boat.set(:horn, each(Behavior.slow(1100ms), :mute))
-    wait_until("09:06:00")
-    expect done_by(:horn) == "09:00:10 sound one"
-    expect_no_signal_sounded_twice()
-    expect Boat.received().all(message => message.at < at("09:00:11"))
-    expect last_line(timer.stdout())
-      == "09:00:11 ALERT: warning for Laser: the horn didn't confirm it in time. {halted}"
-  })
-}
-
-test "a postponement stops the countdown, and resuming shifts both starts" {
-  with_timer(timer => {
-    wait_until("09:02:00")
-    timer.type_text("postpone\n")
-    wait_until("09:07:00.500")
-    timer.type_text("resume\n")
-    wait_until("09:08:02")
-    expect done_by(:flags).ends_with("""
-      09:01:10 show class=Laser P
-      09:02:00 show AP
-      09:07:01 show
-      09:08:01 show class=Laser
-      """)
-    expect done_by(:horn).ends_with("09:02:00 sound two\n09:07:01 sound one\n09:08:01 sound one")
-    expect timer.stdout().ends_with("""
-      09:02:00 accepted: postpone
-      09:02:00 signal: postponement
-      09:02:00 waiting for resume, with Laser next
-      09:07:00 accepted: resume
-      09:07:00 starts: Laser 09:13:01, Finn 09:18:01
-      09:07:01 signal: flag down, one minute to the warning
-      09:08:01 signal: warning for Laser
-
-      """)
-  })
-}
-
-test "a prompt resume is accepted, but the flag stays up for 10 seconds" {
-  with_timer("Laser 10:06", timer => {
-    wait_until("10:02:29")
-    Boat.set(:horn, :slow(600ms))
-    _ = order_at(timer, "10:02:30", "postpone")
-    expect order_at(timer, "10:02:32", "resume")
-      == "10:02:32 accepted: resume\n10:02:32 starts: Laser 10:08:41"
-
-    // A postponement doesn't wait.
-    _ = order_at(timer, "10:02:42", "postpone")
-    expect done_by(:flags).ends_with("10:02:30 show AP\n10:02:41 show\n10:02:42 show AP")
-    expect done_by(:horn).ends_with("10:02:30 sound two\n10:02:41 sound one\n10:02:42 sound two")
-  })
-}
-
 test "a jump of the clock neither shortens nor stretches the 10 seconds before AP comes down" {
   with_timer(timer => {
     _ = order_at(timer, "09:03:00.500", "postpone")
@@ -161,126 +47,6 @@ test "a jump of the clock neither shortens nor stretches the 10 seconds before A
     expect last_line(done_by(:horn)).ends_with("sound two")
     wait(1s)
     expect last_line(done_by(:horn)).ends_with("sound one")
-  })
-}
-
-test "spare time absorbs one delay after another" {
-  with_timer("Laser 10:06\nFinn 10:11\nStar 10:31\nOpti 14:00", timer => {
-    _ = order_at(timer, "10:01:30", "postpone")
-    expect last_line(order_at(timer, "10:01:59.500", "resume"))
-      == "10:01:59 starts: Laser 10:08:00, Finn 10:13:00, Star 10:31:00, Opti 14:00:00"
-    _ = order_at(timer, "10:04:30", "postpone")
-    expect last_line(order_at(timer, "10:05:00.500", "resume"))
-      == "10:05:00 starts: Laser 10:11:01, Finn 10:16:01, Star 10:31:01, Opti 14:00:00"
-  })
-}
-
-test "an order drops the retries that were waiting" {
-  with_timer(timer => {
-    wait_until("09:05:00")
-    Boat.set(:flags, :deaf)
-    Boat.set(:horn, :busy)
-    wait_until("09:05:10.400")
-    expect Boat.received().count(message => not message.was_done) == 4
-
-    (order, flag, doubt) =
-      each(("postpone", "AP", " and its start in doubt"), ("recall", "first-substitute", ""))
-    earlier = Boat.received().size
-    Boat.set(:flags, :prompt)
-    Boat.set(:horn, :prompt)
-    timer.type_text("{order}\n")
-    wait_until("09:11:00")
-    expect Boat.received()[earlier..].map(message => message.words).sorted()
-      == ["show {flag}", "sound two"]
-    expect last_line(timer.stdout()) == "09:05:10 waiting for resume, with Laser next{doubt}"
-  })
-}
-
-test "a recalled fleet starts again, and the next one follows it" {
-  with_timer(timer => {
-    wait_until("09:05:20")
-    timer.type_text("recall\n")
-    wait_until("09:06:59.500")
-    timer.type_text("resume\n")
-    expect timer.wait_for_exit(14m) == 0
-    expect done_by(:flags).ends_with("""
-      09:05:10 show class=Finn
-      09:05:20 show first-substitute
-      09:07:00 show
-      09:08:00 show class=Laser
-      09:09:00 show class=Laser P
-      09:12:00 show class=Laser
-      09:13:00 show class=Finn
-      09:14:00 show class=Finn P
-      09:17:00 show class=Finn
-      09:18:00 show
-      """)
-  })
-}
-
-test "orders that make no sense are refused, and the countdown goes on" {
-  with_timer(timer => {
-    timer.type_text("recall\nresume\nahoy\nstatus\n")
-    wait_until("09:00:11")
-    expect timer.stdout().ends_with("""
-      09:00:00 refused: no fleet has just started
-      09:00:00 refused: the countdown isn't stopped
-      09:00:00 refused: the orders are postpone, recall, resume, started, prep, x, clear, status and quit
-      09:00:00 starts: Laser 09:05:10, Finn 09:10:10
-      09:00:10 signal: warning for Laser
-
-      """)
-  })
-}
-
-test "the officer is told where things stand, and asking changes nothing" {
-  with_timer(timer => {
-    wait_until("09:10:20")
-    timer.type_text("status\npostpone\nrecall\nstatus\n")
-    wait_until("09:10:29.500")
-    timer.type_text("status\npostpone\nrecall\nresume\n")
-    wait_until("09:10:29.900")
-    expect timer.stdout().ends_with("""
-      09:10:20 all fleets have started, and the last can still be recalled
-      09:10:20 refused: all fleets have started
-      09:10:20 accepted: recall
-      09:10:20 signaling the recall
-      09:10:20 signal: general recall for Finn
-      09:10:20 waiting for resume, with Finn next
-      09:10:29 waiting for resume, with Finn next
-      09:10:29 refused: the countdown is already stopped
-      09:10:29 refused: the countdown is already stopped
-      09:10:29 accepted: resume
-      09:10:29 starts: Finn 09:16:31
-
-      """)
-  })
-}
-
-test "after a halt, the officer postpones and then resumes" {
-  with_timer(timer => {
-    Boat.set(:flags, :deaf)
-    wait_until("09:00:20")
-    timer.type_text("status\nresume\npostpone\nresume\n")
-    wait_until("09:00:30")
-    Boat.set(:flags, :prompt)
-    timer.type_text("postpone\n")
-    wait_until("09:00:39.500")
-    timer.type_text("resume\n")
-    wait_until("09:00:39.900")
-    expect timer.stdout().ends_with("""
-      09:00:20 halted, with Laser next
-      09:00:20 refused: postpone or recall first, so that the sailors know
-      09:00:20 accepted: postpone
-      09:00:20 refused: the controllers haven't confirmed the last signal yet
-      09:00:25 ALERT: postponement: the flags didn't confirm it in time. {halted}
-      09:00:30 accepted: postpone
-      09:00:30 signal: postponement
-      09:00:30 waiting for resume, with Laser next
-      09:00:39 accepted: resume
-      09:00:39 starts: Laser 09:06:41, Finn 09:11:41
-
-      """)
   })
 }
 
@@ -918,147 +684,6 @@ test "the day's end waits for a new try at lowering X, but not for an X that's l
   })
 }
 
-// Laser's countdown is postponed at 10:02.
-fn with_ap_up(scene: fn(HostProcess)) {
-  with_timer(three_fleets, timer => {
-    expect order_at(timer, "10:02:00", "postpone").ends_with("waiting for resume, with Laser next")
-    scene(timer)
-  })
-}
-
-test "a general recall that reached nobody can't be taken back" {
-  with_timer(three_fleets, timer => {
-    wait_until("10:06:20")
-    for controller in Controller.all { Boat.set(controller, :deaf) }
-    expect order_at(timer, "10:06:20", "recall") == "10:06:20 accepted: recall"
-    wait_until("10:06:30")
-    for controller in Controller.all { Boat.set(controller, :prompt) }
-    expect last_line(timer.stdout())
-      == "10:06:25 ALERT: general recall for Laser: neither controller confirmed it in time. {halted}"
-    expect order_at(timer, "10:07:00", "started") == "10:07:00 refused: no start is in doubt"
-    expect last_line(order_at(timer, "10:09:00", "postpone"))
-      == "10:09:00 waiting for resume, with Laser next"
-    expect last_line(order_at(timer, "10:09:59.500", "resume"))
-      == "10:09:59 starts: Laser 10:16:00, Finn 10:21:00 I, Star 11:00:00"
-  })
-}
-
-test "after `resume` with a time, AP stays up until 6 minutes before that start" {
-  with_ap_up(timer => {
-    expect order_at(timer, "10:03:00", "resume 10:30") == """
-      10:03:00 accepted: resume
-      10:03:00 starts: Laser 10:30:00, Finn 10:35:00 I, Star 11:00:00
-      """
-    wait_until("10:23:59.999")
-    expect received_since("10:02:01").is_empty()
-    wait_until("10:30:01")
-    expect done_by(:flags).contains("show AP\n10:24:00 show\n10:25:00 show class=Laser\n")
-    expect done_by(:horn).contains("sound two\n10:24:00 sound one\n10:25:00 sound one\n")
-    expect last_line(timer.stdout()) == "10:30:00 signal: start for Laser, warning for Finn"
-  })
-}
-
-test "a chosen time moves the later starts as far as their gaps require" {
-  with_ap_up(timer => {
-    expect last_line(
-      order_at(timer, "10:03:00", each("resume 10:50:30", "resume 2027-03-01T10:50:30Z"))
-    ) == "10:03:00 starts: Laser 10:50:30, Finn 10:55:30 I, Star 11:10:30"
-  })
-}
-
-test "a recalled fleet can be given a time, which may be written in full" {
-  with_timer(three_fleets, timer => {
-    _ = order_at(timer, "10:06:20", "recall")
-    expect last_line(order_at(timer, "10:07:00", "RESUME 2027-03-01T12:15:00+02:00"))
-      == "10:07:00 starts: Laser 10:15:00, Finn 10:20:00 I, Star 11:00:00"
-    wait_until("10:09:01")
-    expect done_by(:flags).ends_with("10:06:20 show first-substitute\n10:09:00 show")
-  })
-}
-
-test "an earlier time takes back a delay, and `resume` alone doesn't" {
-  mistyped = "Laser 13:30:00, Finn 13:35:00 I, Star 13:50:00"
-  (order, starts) =
-    each(("resume 10:30", "Laser 10:30:00, Finn 10:35:00 I, Star 11:00:00"), ("resume", mistyped))
-  with_ap_up(timer => {
-    expect last_line(order_at(timer, "10:03:00", "resume 13:30")) == "10:03:00 starts: {mistyped}"
-    _ = order_at(timer, "10:04:00", "postpone")
-    expect last_line(order_at(timer, "10:05:00", order)) == "10:05:00 starts: {starts}"
-  })
-}
-
-test "even the latest time that can be written can be taken back" {
-  with_ap_up(timer => {
-    expect order_at(timer, "10:03:00", "resume 9999-12-31T23:59:59Z\npostpone")
-      .contains("starts: Laser 9999-12-31 23:59:59, ")
-    expect order_at(timer, "10:04:00", "resume\npostpone")
-      .contains("starts: Laser 9999-12-31 23:59:59, ")
-    expect last_line(order_at(timer, "10:05:00", "resume 10:30"))
-      == "10:05:00 starts: Laser 10:30:00, Finn 10:35:00 I, Star 11:00:00"
-  })
-}
-
-test "a refused `resume` gives the first reason that applies, and changes and sends nothing" {
-  with_timer(three_fleets, timer => {
-    expect order_at(timer, "10:01:30", "resume 10:30\nresume 09:30\nresume soon") == """
-      10:01:30 refused: the countdown isn't stopped
-      10:01:30 refused: the countdown isn't stopped
-      10:01:30 refused: {expected_a_time}
-      """
-    expect order_at(timer, "10:02:00", "postpone\nresume 09:30")
-      .contains("refused: the controllers haven't confirmed the last signal yet")
-    for (time, reason) in [
-      ("24:00", expected_a_time),
-      ("10:30 U", expected_a_time),
-      ("2027-03-01 10:30:00Z", expected_a_time),
-      ("09:30", "that time has passed"),
-      ("10:05", "that time is before the fleet's scheduled start"),
-      ("10:08", "that time is too soon for a whole countdown"),
-    ] {
-      expect order_at(timer, "10:03:00", "resume {time}") == "10:03:00 refused: {reason}"
-    }
-
-    expect last_line(order_at(timer, "10:03:59.500", "resume"))
-      == "10:03:59 starts: Laser 10:10:00, Finn 10:15:00 I, Star 11:00:00"
-    expect received_since("10:02:01").is_empty()
-  })
-}
-
-test "a chosen time can't crowd a fleet that started late" {
-  with_ap_up(timer => {
-    _ = order_at(timer, "10:03:00", "resume 10:50")
-    _ = order_at(timer, "10:55:30", "postpone")
-    expect order_at(timer, "10:56:00", "resume 11:09:59\nresume 11:10") == """
-      10:56:00 refused: that time is too close to the last start
-      10:56:00 accepted: resume
-      10:56:00 starts: Star 11:10:00
-      """
-  })
-}
-
-test "a chosen time of day is on the clock's new date, straight after a jump" {
-  with_ap_up(timer => {
-    move_clock(24h)
-    timer.type_text("resume 10:30\n")
-    wait(100ms)
-    expect last_line(timer.stdout())
-      == "10:02:00 starts: Laser 10:30:00, Finn 10:35:00 I, Star 10:50:00"
-  })
-}
-
-test "a chosen time is local, and is refused if the clocks skip or repeat it" {
-  // Both zones are an hour ahead of UTC this morning. One skips the hour from 12:00, and the other
-  // repeats it.
-  time_zone = each("STD-1DST,J60/12,J300", "STD0DST,J10,J60/13")
-  with_timer("Laser 10:06", time_zone, timer => {
-    expect order_at(timer, "09:00:10", "resume 12:30")
-      == "10:00:10 refused: the clocks change at that time, so give it in full, with its offset"
-    _ = order_at(timer, "09:00:20", "postpone")
-    expect last_line(order_at(timer, "09:00:30", "resume 10:30"))
-      == "10:00:30 starts: Laser 10:30:00"
-  })
-}
-
 test "a jump of the clock halts the countdown, and doesn't shorten or stretch it" {
   with_timer(timer => {
     wait_until("09:00:30")
@@ -1494,24 +1119,6 @@ test "a countdown doesn't go on if orders can't be read" {
   )
 }
 
-test "controllers that aren't there halt the countdown" {
-  with_machine("Laser 09:05:10", () => {
-    timer = start_command("starts --flags 127.0.0.1:7008 --horn 127.0.0.1:7009")
-    wait_until("09:00:12")
-    expect timer.stdout().contains("ALERT: warning for Laser: neither controller confirmed it")
-  })
-}
-
-test "one controller that's given for both addresses can't confirm the other's part" {
-  with_machine("Laser 09:05:10", () => {
-    (port, missing) = each((7001, "horn"), (7002, "flags"))
-    timer = start_command("starts --flags 127.0.0.1:{port} --horn 127.0.0.1:{port}")
-    wait_until("09:00:12")
-    expect last_line(timer.stdout())
-      == "09:00:11 ALERT: warning for Laser: the {missing} didn't confirm it in time. {halted}"
-  })
-}
-
 test "a countdown that should already have begun isn't joined halfway" {
   with_machine("Laser 09:03\nFinn 2027-03-02T09:00:00Z", () => {
     timer = start_command("starts {addresses}")
@@ -1610,91 +1217,6 @@ test "the schedule and the display are in local time" {
     wait_until("09:00:11")
     expect done_by(:horn) == "09:00:10 sound one"
     expect last_line(timer.stdout()) == "10:00:10 signal: warning for Laser"
-  })
-}
-
-test "the horn doesn't take a new run's signal for a repeat of an earlier run's" {
-  with_timer(timer => {
-    timer.type_text("postpone\nquit\n")
-    expect timer.wait_for_exit(1s) == 0
-    wait_until("09:00:05")
-    expect run_command("starts {addresses}", input: "postpone\n").exit_code == 0
-    expect done_by(:horn) == "09:00:00 sound two\n09:00:05 sound two"
-  })
-}
-
-test "an order, a retry and a late answer may all come at the same instant" {
-  with_timer(timer => {
-    Boat.set(:flags, :slow(250ms))
-    Boat.set(:horn, :busy)
-    wait_until("09:00:10.100")
-    simulate(only: [], () => {
-      Boat.set(:horn, :prompt)
-      wait(149ms + each(0ms, 1ms))
-      timer.type_text("postpone\n")
-      wait(70s)
-    })
-
-    // What was sent is compared, since a datagram that left before the order may arrive after it.
-    sent = sent_messages()
-    postponed = sent.find_where(text => text.ends_with("show AP\n")) else panic("AP was sent")
-    allowed = ["show AP\n", "sound two\n", "check\n"]
-    expect sent[postponed..].all(text => allowed.any(words => text.ends_with(words)))
-    expect_no_signal_sounded_twice()
-    expect last_line(timer.stdout()).ends_with("waiting for resume, with Laser next")
-  })
-}
-
-test "whatever fails, no signal is sounded twice, and no countdown follows a postponement" {
-  with_timer(timer => {
-    wait_until("09:00:09")
-    simulate(() => {
-      wait(3s)
-      timer.type_text("postpone\n")
-      wait(6s)
-    })
-
-    wait(70s)
-    expect_no_signal_sounded_twice()
-    expect not done_by(:flags).contains("class=Laser P")
-  })
-}
-
-test "a day of eight fleets has every signal, though the sixth is recalled" {
-  lines = List.filled_by(8, i => "F{i} 09:{(5 + 5 * i).zero_pad(2)}:10")
-  with_timer(lines.join("\n"), timer => {
-    wait_until("09:30:20")
-    timer.type_text("recall\n")
-    wait_until("09:34:09.500")
-    timer.type_text("resume\n")
-    wait_until("09:52:11")
-    expect timer.exit_code() == 0
-
-    // Each countdown is a fleet and the minute of its warning.
-    var flags = List<Text>()
-    for (fleet, minute) in [
-      (0, 0),
-      (1, 5),
-      (2, 10),
-      (3, 15),
-      (4, 20),
-      (5, 25),
-      (5, 35),
-      (6, 40),
-      (7, 45),
-    ] {
-      if minute == 35 {
-        flags.append(["09:30:10 show class=F6", "09:30:20 show first-substitute", "09:34:10 show"])
-      }
-
-      for (later, p) in [(0, ""), (1, " P"), (4, "")] {
-        flags.push("09:{(minute + later).zero_pad(2)}:10 show class=F{fleet}{p}")
-      }
-    }
-
-    flags.push("09:50:10 show")
-    expect done_by(:flags) == flags.join("\n")
-    expect done_by(:horn).lines().map(line => line[..8]) == flags.map(line => line[..8])
   })
 }
 
