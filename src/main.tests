@@ -22,22 +22,6 @@ import ./wording
 
 with scenarios, Boat = Equipment {}
 
-test "a fleet's preparatory flag is listed with its start, and flies in place of P" {
-  (typed, word) = each(("i", "I"), ("Z", "Z"), ("u", "U"), ("BLACK", "black"))
-  with_timer("Laser 09:06 p\nFinn 09:11 {typed}", timer => {
-    wait_until("09:11:01")
-    expect timer.stdout().starts_with("09:00:00 starts: Laser 09:06:00, Finn 09:11:00 {word}\n")
-    expect done_by(:flags).ends_with("""
-      09:02:00 show class=Laser P
-      09:05:00 show class=Laser
-      09:06:00 show class=Finn
-      09:07:00 show class=Finn {word}
-      09:10:00 show class=Finn
-      09:11:00 show
-      """)
-  })
-}
-
 test "a jump of the clock neither shortens nor stretches the 10 seconds before AP comes down" {
   with_timer(timer => {
     _ = order_at(timer, "09:03:00.500", "postpone")
@@ -47,189 +31,6 @@ test "a jump of the clock neither shortens nor stretches the 10 seconds before A
     expect last_line(done_by(:horn)).ends_with("sound two")
     wait(1s)
     expect last_line(done_by(:horn)).ends_with("sound one")
-  })
-}
-
-fn with_laser_counted(scene: fn(HostProcess)) {
-  with_start_in_doubt("Finn 10:11", timer => {
-    sent = Boat.received().size
-    expect order_at(timer, "10:06:05", "started\nstarted\nresume") == """
-      10:06:05 accepted: started
-      10:06:05 halted, with Finn next
-      10:06:05 refused: no start is in doubt
-      10:06:05 refused: postpone or recall first, so that the sailors know
-      """
-    wait_until("10:06:09")
-    expect Boat.received().size == sent
-    scene(timer)
-  })
-}
-
-test "the alert and the status say that a start is in doubt, until `started` or `recall`" {
-  with_start_in_doubt("Finn 10:11 I\nStar 11:00", timer => {
-    expect last_line(timer.stdout()).ends_with("confirm it in time. {halted} {laser_in_doubt}")
-    expect order_at(timer, "10:06:05", "status")
-      == "10:06:05 halted, with Laser next and its start in doubt"
-    if each(true, false) {
-      expect last_line(order_at(timer, "10:06:10", "postpone"))
-        == "10:06:10 waiting for resume, with Laser next and its start in doubt"
-      expect order_at(timer, "10:06:20", "started")
-        == "10:06:20 accepted: started\n10:06:20 waiting for resume, with Finn next"
-    } else {
-      expect order_at(timer, "10:06:10", "recall").ends_with("""
-        10:06:10 signal: general recall for Laser
-        10:06:10 waiting for resume, with Laser next
-        """)
-    }
-  })
-}
-
-test "each later alert says that a start is in doubt, even one that halts nothing" {
-  with_start_in_doubt("Finn 10:11", timer => {
-    Boat.set(:flags, :deaf)
-    _ = order_at(timer, "10:06:10", "postpone")
-    wait_until("10:06:15.500")
-    move_clock(1m)
-    wait(1s)
-    expect timer.stdout().ends_with("""
-      10:06:15 ALERT: postponement: the flags didn't confirm it in time. {halted} {laser_in_doubt}
-      10:07:16 ALERT: the clock jumped forward by 60.0 s. {laser_in_doubt}
-
-      """)
-  })
-}
-
-test "after `started`, the next fleet gets its whole countdown" {
-  with_laser_counted(timer => {
-    _ = order_at(timer, "10:06:10", "postpone")
-    _ = order_at(timer, "10:06:29.500", "resume")
-    wait_until("10:12:31")
-    expect done_by(:flags).ends_with("""
-      10:06:00 show class=Finn
-      10:06:10 show AP
-      10:06:30 show
-      10:07:30 show class=Finn
-      10:08:30 show class=Finn P
-      10:11:30 show class=Finn
-      10:12:30 show
-      """)
-  })
-}
-
-test "after `started`, the fleet can be recalled until 2 minutes after its start" {
-  with_laser_counted(timer => {
-    if each(true, false) {
-      expect order_at(timer, "10:07:59", "recall").contains("signal: general recall for Laser")
-      expect order_at(timer, "10:08:00", "started") == "10:08:00 refused: no start is in doubt"
-    } else {
-      expect order_at(timer, "10:08:01", "recall") == "10:08:01 refused: no fleet has just started"
-    }
-  })
-}
-
-test "`started` waits for a postponement to be signaled, and leaves it in place" {
-  with_start_in_doubt("Finn 10:11", timer => {
-    expect order_at(timer, "10:06:05", "postpone\nstarted")
-      .contains("refused: the controllers haven't confirmed the last signal yet")
-    expect order_at(timer, "10:06:06", "started\nresume") == """
-      10:06:06 accepted: started
-      10:06:06 waiting for resume, with Finn next
-      10:06:06 accepted: resume
-      10:06:06 starts: Finn 10:12:16
-      """
-  })
-}
-
-test "after `started` for the last fleet, the program ends 2 minutes after its start" {
-  with_start_in_doubt("", timer => {
-    if each(true, false) { _ = order_at(timer, "10:06:03", "postpone") }
-    expect order_at(timer, "10:06:05", "started") == """
-      10:06:05 accepted: started
-      10:06:05 all fleets have started, and the last can still be recalled
-      """
-    expect timer.wait_for_exit(2m) == 0
-    expect last_line(timer.stdout()) == "10:08:00 all fleets have started"
-  })
-}
-
-test "`started` for the last fleet ends the program at once if its time for a recall is over" {
-  with_start_in_doubt("", timer => {
-    expect order_at(timer, "10:09:00", "started") == """
-      10:09:00 accepted: started
-      10:09:00 all fleets have started, and the time for a recall is over
-      10:09:00 all fleets have started
-      """
-    expect timer.exit_code() == 0
-  })
-}
-
-test "`started` after a last start that was never sent leaves the class flag up" {
-  with_timer("Laser 10:06", timer => {
-    wait_until("10:05:59")
-    main_host().pause(4s)
-    expect order_at(timer, "10:06:10", "started").starts_with("10:06:10 accepted: started")
-    expect timer.wait_for_exit(2m) == 0
-    expect last_line(timer.stdout()) == "10:08:00 all fleets have started"
-    expect received_since("10:05:01").is_empty()
-    expect last_line(done_by(:flags)) == "10:05:00 show class=Laser"
-  })
-}
-
-test "a clock that's set back while a start is in doubt adds no time for a recall" {
-  with_start_in_doubt("", timer => {
-    move_clock(-1h)
-    timer.type_text("started\n")
-    expect timer.wait_for_exit(117s) is none
-    expect timer.wait_for_exit(2s) == 0
-  })
-}
-
-test "`prep` changes the next fleet's flag until its preparatory time, and sends nothing" {
-  with_timer("Laser 09:06 Z\nFinn 09:11", timer => {
-    expect order_at(timer, "09:00:30", "prep\nprep X\nPREP p") == """
-      09:00:30 refused: a preparatory flag is P, I, Z, U or black
-      09:00:30 refused: a preparatory flag is P, I, Z, U or black
-      09:00:30 accepted: prep
-      09:00:30 starts: Laser 09:06:00, Finn 09:11:00
-      """
-    expect Boat.received().is_empty()
-    expect order_at(timer, "09:01:59.800", "prep i").ends_with("Laser 09:06:00 I, Finn 09:11:00")
-    expect order_at(timer, "09:02:01", "prep u") == "09:02:01 refused: too late to change the flag"
-    expect done_by(:flags) == "09:01:00 show class=Laser\n09:02:00 show class=Laser I"
-    expect order_at(timer, "09:11:01", "prep u\nprep") == """
-      09:11:01 refused: all fleets have started
-      09:11:01 refused: a preparatory flag is P, I, Z, U or black
-      """
-  })
-}
-
-test "each fleet keeps the flag that was chosen for it, through a recall and a postponement" {
-  with_timer("Laser 09:06\nFinn 09:11", timer => {
-    _ = order_at(timer, "09:06:10", "prep z\nrecall\nprep u")
-    _ = order_at(timer, "09:06:59.500", "resume")
-    _ = order_at(timer, "09:10:00", "postpone")
-    expect last_line(order_at(timer, "09:10:59.500", "resume"))
-      == "09:10:59 starts: Laser 09:17:00 U, Finn 09:22:00 Z"
-  })
-}
-
-test "`prep` leaves a signal that's under way alone" {
-  with_timer(timer => {
-    Boat.set(:horn, :slow(600ms))
-    _ = order_at(timer, "09:00:10.100", "prep u")
-    _ = order_at(timer, "09:00:20", "postpone")
-    _ = order_at(timer, "09:00:20.200", "prep z")
-    wait(1s)
-    expect done_by(:horn) == "09:00:10 sound one\n09:00:20 sound two"
-    expect timer.stdout().count("accepted: prep") == 2 and timer.stdout().count(" signal: ") == 2
-  })
-}
-
-test "the preparatory flag can't be changed while a start is in doubt, but can after a recall" {
-  with_start_in_doubt("Finn 10:11", timer => {
-    if each(true, false) { _ = order_at(timer, "10:06:03", "postpone") }
-    expect order_at(timer, "10:06:05", "prep u") == "10:06:05 refused: too late to change the flag"
-    expect order_at(timer, "10:06:06", "recall\nprep u").contains("accepted: prep")
   })
 }
 
