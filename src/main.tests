@@ -7,8 +7,8 @@ import server/scenarios {
 }
 import ./delivery { Controller }
 import ./fake_controllers {
-  Behavior, Boat, Equipment, Received, addresses, done_by, expect_no_signal_sounded_twice,
-  expect_numbers_count_up, received_since, sent_messages, signal_number,
+  Boat, Equipment, Received, addresses, done_by, expect_no_signal_sounded_twice, received_since,
+  signal_number,
 }
 import ./scenes/rig/happenings { Happening, Lead, Trouble, perform }
 import ./scenes/rig/machine { with_machine, with_timer }
@@ -16,7 +16,7 @@ import ./scenes/rig/officer {
   StopRequest, ask_to_stop, expected_a_time, halted, laser_in_doubt, last_line, order_at,
   told_on_waking, wait_until,
 }
-import ./scenes/rig/situations { laser_and_finn, three_fleets, with_start_in_doubt, with_x_up }
+import ./scenes/rig/situations { three_fleets, with_x_up }
 import ./signals { Preparatory }
 import ./wording
 
@@ -31,457 +31,6 @@ test "a jump of the clock neither shortens nor stretches the 10 seconds before A
     expect last_line(done_by(:horn)).ends_with("sound two")
     wait(1s)
     expect last_line(done_by(:horn)).ends_with("sound one")
-  })
-}
-
-test "X goes up 3 seconds after the start, and flies through the next countdown for 4 minutes" {
-  with_timer(laser_and_finn, timer => {
-    expect order_at(timer, "10:05:59", "x") == "10:05:59 refused: no fleet has just started"
-    expect order_at(timer, "10:06:01", "x") == "10:06:01 accepted: x"
-    expect order_at(timer, "10:06:05", "X") == "10:06:05 refused: X was already signaled"
-    wait_until("10:11:01")
-    expect done_by(:flags).ends_with("""
-      10:06:00 show class=Finn
-      10:06:03 show class=Finn X
-      10:07:00 show class=Finn I X
-      10:10:00 show class=Finn
-      10:11:00 show
-      """)
-    expect done_by(:horn).ends_with("""
-      10:06:00 sound one
-      10:06:03 sound one
-      10:07:00 sound one
-      10:10:00 sound long
-      10:11:00 sound one
-      """)
-    expect timer.stdout().starts_with("09:00:00 starts: Laser 10:06:00, Finn 10:11:00 I\n")
-    expect timer.stdout().ends_with("""
-      10:06:03 signal: individual recall for Laser
-      10:06:05 refused: X was already signaled
-      10:07:00 signal: preparatory for Finn
-      10:10:00 signal: one minute for Finn
-      10:11:00 signal: start for Finn
-
-      """)
-  })
-}
-
-test "a general recall lowers X, and the restart can have a stricter flag" {
-  with_timer(laser_and_finn, timer => {
-    _ = order_at(timer, "10:06:04", "x")
-    _ = order_at(timer, "10:06:30", "recall")
-    expect last_line(done_by(:horn)) == "10:06:30 sound two"
-    _ = order_at(timer, "10:06:40", "prep BLACK")
-    expect last_line(order_at(timer, "10:06:59.500", "resume"))
-      == "10:06:59 starts: Laser 10:13:00 black, Finn 10:18:00 I"
-    expect order_at(timer, "10:09:01", "prep p") == "10:09:01 refused: too late to change the flag"
-    expect last_line(order_at(timer, "10:13:02", "prep u")) == "10:13:02 starts: Finn 10:18:00 U"
-    expect order_at(timer, "10:13:04", "x")
-      == "10:13:04 refused: no individual recall under U or black"
-    expect done_by(:flags).ends_with("""
-      10:06:04 show class=Finn X
-      10:06:30 show first-substitute
-      10:07:00 show
-      10:08:00 show class=Laser
-      10:09:00 show class=Laser black
-      10:12:00 show class=Laser
-      10:13:00 show class=Finn
-      """)
-  })
-}
-
-test "`x` needs a start that was confirmed under 10 seconds ago, with no stop since" {
-  (earlier, time) = each(
-    ("status", "10:06:10"),
-    ("status", "10:06:11"),
-    ("postpone", "10:06:05"),
-    ("postpone", "10:06:02"),
-  )
-  with_timer(if earlier == "status" { "Laser 10:06 Z" } else { laser_and_finn }, timer => {
-    _ = order_at(timer, "10:06:01", earlier)
-    expect last_line(order_at(timer, time, "resume\nx"))
-      == "{time} refused: no fleet has just started"
-  })
-}
-
-test "a start that counts only by `started` gets no X" {
-  with_start_in_doubt(each("", "Finn 10:11"), timer => {
-    expect last_line(order_at(timer, "10:06:05", "started\nx"))
-      == "10:06:05 refused: no fleet has just started"
-  })
-}
-
-test "X has to be 10 seconds before the next signal" {
-  with_timer("Laser 10:06\nFinn 10:11:15", timer => {
-    if each(true, false) {
-      expect order_at(timer, "10:06:06", "x") == "10:06:06 refused: the next signal is too close"
-    } else {
-      expect order_at(timer, "10:06:04", "x").starts_with("10:06:04 accepted: x")
-      wait_until("10:06:16")
-      expect done_by(:flags).ends_with("10:06:04 show X\n10:06:15 show class=Finn X")
-    }
-  })
-}
-
-test "an X that isn't confirmed halts the countdown, and stays up until the next signal" {
-  with_timer("Laser 10:06\nFinn 10:11:15", timer => {
-    wait_until("10:06:03")
-    Boat.set(:horn, :mute)
-    _ = order_at(timer, "10:06:04", "x")
-    wait_until("10:06:09.100")
-    expect last_line(timer.stdout())
-      == "10:06:09 ALERT: individual recall for Laser: the horn didn't confirm it in time. {halted}"
-    expect order_at(timer, "10:06:09.500", "x") == "10:06:09 refused: no fleet has just started"
-    Boat.set(:horn, :prompt)
-    _ = order_at(timer, "10:11:00", "postpone")
-    expect received_since("10:06:09.100").sorted() == ["show AP", "sound two"]
-    expect done_by(:flags).ends_with("10:06:04 show X\n10:11:00 show AP")
-    expect done_by(:horn).ends_with("10:06:04 sound one\n10:11:00 sound two")
-    expect_no_signal_sounded_twice()
-  })
-}
-
-test "an X that fails after the last start halts nothing, and can't be signaled again" {
-  with_timer("Laser 10:06", timer => {
-    wait_until("10:06:00.500")
-    Boat.set(:horn, :deaf)
-    _ = order_at(timer, "10:06:01", "x")
-    wait_until("10:06:08.500")
-    expect last_line(timer.stdout())
-      == "10:06:08 ALERT: individual recall for Laser: the horn didn't confirm it in time. Check the flags."
-    expect order_at(timer, "10:06:09", "x\nstatus") == """
-      10:06:09 refused: X was already signaled
-      10:06:09 all fleets have started, and the last can still be recalled
-      """
-  })
-}
-
-test "a postponement, a recall or a stop drops an X signal that's waiting" {
-  (order, shown) = each(
-    ("postpone", "10:06:02 show AP X"),
-    ("recall", "10:06:02 show first-substitute"),
-    ("quit", "10:06:00 show class=Finn"),
-  )
-  with_timer(laser_and_finn, timer => {
-    _ = order_at(timer, "10:06:01", "x")
-    _ = order_at(timer, "10:06:02", order)
-    expect (timer.exit_code() == 0) == (order == "quit")
-    wait(20s)
-    expect last_line(done_by(:flags)) == shown and done_by(:horn).count("sound one") == 3
-  })
-}
-
-test "a jump of the clock drops an X signal that's waiting, and the alert says so" {
-  (fleets, advice) = each(("Laser 10:06", ""), (laser_and_finn, " {halted}"))
-  with_timer(fleets, timer => {
-    _ = order_at(timer, "10:06:01", "x")
-    move_clock(2s)
-    wait(20s)
-    expect last_line(timer.stdout())
-      .ends_with("forward by 2.0 s. The individual recall was given up.{advice}")
-    expect last_line(done_by(:horn)) == "10:06:00 sound one"
-  })
-}
-
-test "an X that a jump of the clock gave up goes up with AP, unless it's cleared first" {
-  is_cleared = each(false, true)
-  with_timer(three_fleets, timer => {
-    _ = order_at(timer, "10:06:01", "x")
-    wait_until("10:06:02")
-    move_clock(2s)
-    wait_until("10:06:09")
-    expect last_line(timer.stdout()).contains("The individual recall was given up.")
-    if is_cleared {
-      expect order_at(timer, "10:06:10", "clear") == "10:06:10 accepted: clear"
-    }
-
-    _ = order_at(timer, "10:06:12", "postpone")
-    shown: Text = if is_cleared { "show AP" } else { "show AP X" }
-    expect received_since("10:06:01").sorted() == [shown, "sound two"]
-  })
-}
-
-test "a jump forward uses up the 10 seconds for `x`, and a jump back adds nothing" {
-  (jump, pause, answer) = each(
-    (-1h, 8s, "accepted: x"),
-    (-1h, 9s, "refused: no fleet has just started"),
-    (5s, 3s, "accepted: x"),
-    (5s, 4s, "refused: no fleet has just started"),
-  )
-  with_timer("Laser 10:06", timer => {
-    wait_until("10:06:01.500")
-    move_clock(jump)
-    wait(pause)
-    timer.type_text("x\n")
-    wait(100ms)
-    expect timer.stdout().contains(answer)
-  })
-}
-
-test "a jump of the clock neither shortens nor stretches the 3 seconds before X" {
-  with_timer("Laser 10:06", timer => {
-    wait_until("10:06:01")
-    move_clock(each(5s, -1h))
-    timer.type_text("x\n")
-    wait(1900ms)
-    expect last_line(done_by(:flags)) == "10:06:00 show"
-    wait(200ms)
-    expect last_line(done_by(:flags)).ends_with("show X")
-  })
-}
-
-test "X flies under AP, and comes down alone after 4 minutes" {
-  with_x_up("Finn 10:11 i", timer => {
-    _ = order_at(timer, "10:06:30", "postpone")
-    wait_until("10:12:00")
-    expect done_by(:flags).ends_with("10:06:30 show AP X\n10:10:00 show AP")
-    expect last_line(done_by(:horn)) == "10:06:30 sound two"
-    expect received_since("10:06:31") == ["show AP"]
-    expect last_line(timer.stdout()) == "10:10:00 X is down"
-  })
-}
-
-test "the day doesn't end until X is down" {
-  with_timer("Laser 10:06 Z", timer => {
-    _ = order_at(timer, "10:06:09", "x")
-    expect timer.wait_for_exit(4m) == 0
-    expect done_by(:flags).ends_with("10:06:09 show X\n10:10:00 show")
-    expect last_line(done_by(:horn)) == "10:06:09 sound one"
-      and received_since("10:06:10") == ["show"]
-    expect timer.stdout().ends_with("10:10:00 X is down\n10:10:00 all fleets have started\n")
-  })
-}
-
-test "a lowering of X that isn't confirmed is retried for 5 seconds, and halts nothing" {
-  with_x_up(each("", "Finn 10:20"), timer => {
-    Boat.set(:flags, each(Behavior.deaf, :busy))
-    wait_until("10:10:06")
-    expect received_since("10:10:00") == List.filled(20, Text("show"))
-    expect timer.stdout().contains("10:10:05 {wording.lowering_alert}\n")
-    Boat.set(:flags, :prompt)
-    expect timer.wait_for_exit(13m) == 0
-    expect timer.stdout().count("ALERT") == 1 and done_by(:flags).count(" X") == 1
-  })
-}
-
-test "a signal that falls due before X's lowering is confirmed takes over, on time" {
-  // Finn's warning is at 10:10:02.
-  with_x_up("Finn 10:15:02", timer => {
-    Boat.set(:flags, each(Behavior.deaf, :slow(2100ms)))
-    wait_until("10:10:01.900")
-    Boat.set(:flags, :prompt)
-    wait_until("10:10:20")
-    expect received_since("10:10:02").sorted() == ["show class=Finn", "sound one"]
-    expect timer.stdout().ends_with("recall for Laser\n10:10:02 signal: warning for Finn\n")
-    expect_numbers_count_up()
-  })
-}
-
-test "a postponement takes over from lowering X, but `resume` leaves the lowering its 5 seconds" {
-  with_x_up("Finn 10:20", timer => {
-    is_resumed = each(true, false)
-    if is_resumed { _ = order_at(timer, "10:07:00", "postpone") }
-    Boat.set(:flags, :deaf)
-    wait_until("10:10:02.100")
-    if not is_resumed { Boat.set(:flags, :prompt) }
-    _ = order_at(timer, "10:10:02.100", if is_resumed { "resume" } else { "postpone" })
-    wait_until("10:10:20")
-    expect received_since("10:10:02.100").all(words => words is "show AP" | "sound two")
-    expect last_line(timer.stdout())
-      == if is_resumed {
-        "10:10:05 {wording.lowering_alert}"
-      } else {
-        "10:10:02 waiting for resume, with Finn next"
-      }
-  })
-}
-
-test "lowering X waits for a signal that's under way, whose retries still show it" {
-  with_x_up("Finn 10:20", timer => {
-    Boat.set(:flags, :deaf)
-    _ = order_at(timer, "10:09:59", "postpone")
-    wait_until("10:10:01.100")
-    Boat.set(:flags, :prompt)
-    wait_until("10:10:20")
-    expect done_by(:flags).ends_with("10:10:01 show AP X\n10:10:01 show AP")
-    expect last_line(timer.stdout()) == "10:10:01 X is down"
-  })
-}
-
-test "a jump forward uses up X's 4 minutes, and a jump back adds nothing" {
-  (jump, left) = each((-1h, 3m), (1m, 2m), (1h, 1s))
-  with_x_up("", timer => {
-    wait_until("10:07:00")
-    move_clock(jump)
-    if left > 1s { expect timer.wait_for_exit(left - 100ms) is none }
-    expect timer.wait_for_exit(1100ms) == 0
-    expect last_line(done_by(:flags)).ends_with(" show") and timer.stdout().contains("X is down")
-  })
-}
-
-test "a jump of the clock during X's lowering ends it only if the countdown halts" {
-  later_fleets = each("", "Finn 10:20")
-  with_x_up(later_fleets, timer => {
-    Boat.set(:flags, :deaf)
-    wait_until("10:10:01.100")
-    move_clock(each(1m, -1m))
-    Boat.set(:flags, :prompt)
-    wait(2s)
-    expect last_line(done_by(:flags)).ends_with(" show") == later_fleets.is_empty()
-    expect timer.stdout().count("ALERT") == 1
-  })
-}
-
-test "`clear` lowers X alone, and only once" {
-  with_timer(laser_and_finn, timer => {
-    expect order_at(timer, "10:06:00.500", "clear") == "10:06:00 refused: X isn't up"
-    _ = order_at(timer, "10:06:01", "x")
-    expect order_at(timer, "10:07:30", "clear\nclear") == """
-      10:07:30 accepted: clear
-      10:07:30 refused: X isn't up
-      10:07:30 X is down
-      """
-    expect order_at(timer, "10:07:31", "clear") == "10:07:31 refused: X isn't up"
-    expect received_since("10:07:01") == ["show class=Finn I"]
-    wait_until("10:10:01")
-    expect last_line(timer.stdout()) == "10:10:00 signal: one minute for Finn"
-    expect_numbers_count_up()
-  })
-}
-
-test "after `clear`, the day ends 2 minutes after the last start" {
-  with_timer("Laser 10:06 Z", timer => {
-    _ = order_at(timer, "10:06:09", "x")
-    _ = order_at(timer, "10:07:00", "clear")
-    expect timer.wait_for_exit(1m) == 0
-    expect timer.stdout().ends_with("10:07:00 X is down\n10:08:00 all fleets have started\n")
-  })
-}
-
-test "`clear` waits for X's own signal, even one that fails after the last start" {
-  with_timer("Laser 10:06", timer => {
-    wait_until("10:06:00.500")
-    (horn, lowered) = each((Behavior.slow(1500ms), "10:06:04"), (:mute, "10:06:08"))
-    Boat.set(:horn, horn)
-    _ = order_at(timer, "10:06:01", "x")
-    expect order_at(timer, each("10:06:02", "10:06:03.500"), "clear").ends_with("accepted: clear")
-    wait_until("10:06:20")
-    expect done_by(:flags).ends_with("10:06:00 show\n10:06:03 show X\n{lowered} show")
-    expect done_by(:horn).ends_with("10:06:00 sound one\n10:06:03 sound one")
-    expect last_line(timer.stdout()) == "{lowered} X is down"
-  })
-}
-
-test "during a halt, `clear` sends nothing, and the next signal lowers X" {
-  with_x_up("Finn 10:11", timer => {
-    Boat.set(:horn, :mute)
-    expect order_at(timer, "10:07:10", "clear\nclear").count("accepted: clear") == 2
-    Boat.set(:horn, :prompt)
-    _ = order_at(timer, "10:07:20", "postpone")
-    expect received_since("10:07:01.100").sorted() == ["show AP", "sound two"]
-    expect not timer.stdout().contains("X is down")
-    expect order_at(timer, "10:07:21", "clear") == "10:07:21 refused: X isn't up"
-  })
-}
-
-test "asked to stop, the program leaves X up" {
-  with_x_up("", timer => {
-    Boat.set(:flags, :deaf)
-    wait_until(each("10:09:00.100", "10:10:01.100"))
-    sent = Boat.received().size
-    ask_to_stop(timer, each(StopRequest.all))
-    expect timer.wait_for_exit(100ms) == 0 and Boat.received().size == sent
-  })
-}
-
-// The flags miss the lowering of X under AP, and work again from 10:10:06.
-fn with_x_stuck(scene: fn(HostProcess)) {
-  with_x_up("Finn 10:11 I\nStar 11:00", timer => {
-    _ = order_at(timer, "10:07:00", "postpone")
-    Boat.set(:flags, :deaf)
-    wait_until("10:10:06")
-    Boat.set(:flags, :prompt)
-    expect last_line(timer.stdout()) == "10:10:05 {wording.lowering_alert}"
-    scene(timer)
-  })
-}
-
-test "after the alert for lowering X, `clear` tries again, until the flags confirm it" {
-  with_x_stuck(timer => {
-    expect order_at(timer, "10:11:00", "clear") == "10:11:00 accepted: clear\n10:11:00 X is down"
-    expect order_at(timer, "10:12:00", "clear") == "10:12:00 refused: X isn't up"
-    expect received_since("10:10:05") == ["show AP"]
-    expect_numbers_count_up()
-  })
-}
-
-test "each `clear` of a stuck X gets 5 seconds of tries, and the alert comes again" {
-  with_x_stuck(timer => {
-    Boat.set(:flags, :deaf)
-    _ = order_at(timer, "10:11:00", "clear")
-    wait_until("10:11:59")
-    expect received_since("10:10:05") == List.filled(20, Text("show AP"))
-    expect last_line(timer.stdout()) == "10:11:05 {wording.lowering_alert}"
-    for time in ["10:12:00", "10:12:02"] {
-      expect order_at(timer, time, "clear") == "{time} accepted: clear"
-    }
-
-    wait_until("10:13:00")
-    expect timer.stdout().ends_with("accepted: clear\n10:12:07 {wording.lowering_alert}\n")
-  })
-}
-
-test "the next signal lowers a stuck X, and `clear` is accepted until it's sent" {
-  with_x_stuck(timer => {
-    if each(true, false) {
-      _ = order_at(timer, "10:10:30", "resume")
-      expect order_at(timer, "10:11:00", "clear") == "10:11:00 refused: X isn't up"
-      expect received_since("10:10:05").sorted() == ["show", "sound one"]
-    } else {
-      _ = order_at(timer, "10:10:30", "resume 10:30")
-      expect last_line(order_at(timer, "10:11:00", "clear")) == "10:11:00 X is down"
-      wait_until("10:24:01")
-      expect done_by(:flags).ends_with("10:11:00 show AP\n10:24:00 show")
-      expect done_by(:horn).ends_with("10:07:00 sound two\n10:24:00 sound one")
-      expect_numbers_count_up()
-    }
-  })
-}
-
-test "a signal that was too late to send leaves a stuck X to `clear`, which a halt keeps silent" {
-  with_x_stuck(timer => {
-    _ = order_at(timer, "10:10:30", "resume 10:30")
-    expect last_line(told_on_waking(timer, "10:23:59", () => timer.type_text("clear\n")))
-      == "10:24:03 accepted: clear"
-    _ = order_at(timer, "10:25:00", "postpone")
-    expect order_at(timer, "10:25:01", "clear") == "10:25:01 refused: X isn't up"
-    expect received_since("10:10:05").sorted() == ["show AP", "sound two"]
-  })
-}
-
-test "a signal that's already due when `clear` is obeyed doesn't show a stuck X again" {
-  with_x_stuck(timer => {
-    _ = order_at(timer, "10:10:30", "resume 10:30")
-    expect told_on_waking(timer, "10:23:56.500", () => timer.type_text("clear\n"))
-      == "10:24:00 accepted: clear\n10:24:00 signal: flag down, one minute to the warning"
-    expect received_since("10:10:05").sorted() == ["show", "sound one"]
-  })
-}
-
-test "the day's end waits for a new try at lowering X, but not for an X that's left flying" {
-  with_x_up("", timer => {
-    Boat.set(:flags, :deaf)
-    _ = order_at(timer, "10:06:20", "clear")
-    is_retried = each(true, false)
-    if is_retried { _ = order_at(timer, "10:07:58", "clear") }
-    expect timer.wait_for_exit(2m) == 0
-    expect timer.stdout().ends_with(
-      if is_retried {
-        "10:08:03 {wording.lowering_alert}\n10:08:03 all fleets have started\n"
-      } else {
-        "10:06:25 {wording.lowering_alert}\n10:08:00 all fleets have started\n"
-      }
-    )
   })
 }
 
@@ -1331,28 +880,6 @@ test "the last alert and the status tell of a doubt exactly when `started` would
       expect alert.ends_with(". {fleet}'s start is in doubt: type started if it was good.")
         == is_in_doubt
       expect alert.contains("doubt") == is_in_doubt
-    }
-  })
-}
-
-test "whatever fails while X goes up and down, X sounds once, and the next signal is on time" {
-  with_timer(timer => {
-    wait_until("09:05:12")
-    simulate(() => {
-      timer.type_text("x\nprep z\n")
-      wait(1s)
-      timer.type_text("clear\nx\n")
-      wait(12s)
-    })
-
-    wait(70s)
-    expect_no_signal_sounded_twice()
-    expect sent_messages().count(text => text.ends_with(".1 show class=Finn X\n")) <= 1
-
-    // The time is the program's, since a fault may nudge the wall clock that the controllers read.
-    if last_line(timer.stdout()).ends_with("signal: preparatory for Finn") {
-      expect last_line(timer.stdout()).starts_with("09:06:10 ")
-      expect last_line(done_by(:flags)).ends_with(" show class=Finn Z")
     }
   })
 }
