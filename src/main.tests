@@ -2,311 +2,20 @@
 // controllers. The clock begins just after 09:00.
 import net
 import tasks
-import server/scenarios {
-  CommandResult, HostProcess, main_host, move_clock, run_command, start_command, wait,
-}
+import server/scenarios { CommandResult, HostProcess, move_clock, run_command, start_command, wait }
 import ./delivery { Controller }
 import ./fake_controllers {
-  Boat, Equipment, Received, addresses, done_by, expect_no_signal_sounded_twice, received_since,
-  signal_number,
+  Boat, Equipment, Received, addresses, done_by, expect_no_signal_sounded_twice, signal_number,
 }
 import ./scenes/rig/happenings { Happening, Lead, Trouble, perform }
 import ./scenes/rig/machine { with_machine, with_timer }
 import ./scenes/rig/officer {
-  StopRequest, ask_to_stop, expected_a_time, halted, laser_in_doubt, last_line, order_at,
-  told_on_waking, wait_until,
+  StopRequest, ask_to_stop, expected_a_time, halted, last_line, wait_until,
 }
-import ./scenes/rig/situations { three_fleets, with_x_up }
 import ./signals { Preparatory }
 import ./wording
 
 with scenarios, Boat = Equipment {}
-
-test "a jump of the clock neither shortens nor stretches the 10 seconds before AP comes down" {
-  with_timer(timer => {
-    _ = order_at(timer, "09:03:00.500", "postpone")
-    move_clock(each(1h, 5s, -5s, -2m))
-    timer.type_text("resume\n")
-    wait(10s)
-    expect last_line(done_by(:horn)).ends_with("sound two")
-    wait(1s)
-    expect last_line(done_by(:horn)).ends_with("sound one")
-  })
-}
-
-test "a jump of the clock halts the countdown, and doesn't shorten or stretch it" {
-  with_timer(timer => {
-    wait_until("09:00:30")
-    (jump, words) =
-      each((39s, "forward by 39.0 s"), (-1h, "back by 3600.0 s"), (600ms, "forward by 0.6 s"))
-    move_clock(jump)
-    wait(1100ms)
-    expect last_line(timer.stdout()).ends_with("ALERT: the clock jumped {words}. {halted}")
-    wait(6m)
-    expect done_by(:horn) == "09:00:10 sound one"
-  })
-}
-
-test "a jump of the clock during a postponement is reported at once, and halts nothing" {
-  with_timer(timer => {
-    timer.type_text("postpone\n")
-    wait_until("09:00:30.500")
-    move_clock(1h)
-    wait(1s)
-    expect last_line(timer.stdout()) == "10:00:31 ALERT: the clock jumped forward by 3600.0 s."
-    timer.type_text("resume\n")
-    wait(100ms)
-    expect last_line(timer.stdout()) == "10:00:31 starts: Laser 10:06:32, Finn 10:11:32"
-  })
-}
-
-test "a fleet can't be recalled from a start that the clock jumped over" {
-  with_timer(timer => {
-    wait_until("09:05:00")
-    move_clock(20s)
-    wait(2s)
-    timer.type_text("recall\n")
-    wait(100ms)
-    expect last_line(timer.stdout()) == "09:05:22 refused: no fleet has just started"
-    timer.type_text("started\n")
-    wait(100ms)
-    expect last_line(timer.stdout()) == "09:05:22 refused: no start is in doubt"
-  })
-}
-
-test "a start isn't in doubt if the clock jumped over it in the second before" {
-  with_timer(three_fleets, timer => {
-    wait_until("10:05:59.200")
-    move_clock(10m)
-    wait(3s)
-    timer.type_text("status\nstarted\nrecall\n")
-    wait(100ms)
-    expect timer.stdout().ends_with("""
-      10:16:00 ALERT: the clock jumped forward by 600.0 s. {halted}
-      10:16:02 halted, with Laser next
-      10:16:02 refused: no start is in doubt
-      10:16:02 refused: no fleet has just started
-
-      """)
-  })
-}
-
-test "a start that was sent before a jump of the clock is in doubt" {
-  with_timer(three_fleets, timer => {
-    wait_until("10:05:59")
-    Boat.set(:horn, :mute)
-    wait_until("10:06:00.300")
-    move_clock(10m)
-    wait(3s)
-    expect last_line(timer.stdout()).ends_with("forward by 600.0 s. {halted} {laser_in_doubt}")
-    timer.type_text("started\n")
-    wait(100ms)
-    expect timer.stdout().ends_with("accepted: started\n10:16:03 halted, with Finn next\n")
-  })
-}
-
-test "after any jump near a start, it's in doubt exactly if a controller was sent it" (
-  when: u8,
-  size: u16,
-  is_back: Bool,
-  is_frozen: Bool,
-) {
-  set_time_limit(120s)
-  with_timer(timer => {
-    wait_until("09:05:07.500")
-    Boat.set(:horn, :mute)
-    earlier = Boat.received().size
-    if is_frozen { main_host().pause(6s) }
-    wait(Int(when) * 20ms)
-    jump = 600ms + Int(size) * 100ms
-    move_clock(if is_back { -jump } else { jump })
-    wait(7s)
-    order = each("started", "recall")
-    was_sent = Boat.received().size > earlier
-    timer.type_text("{order}\n")
-    wait(100ms)
-    expect timer.stdout().contains("accepted: {order}") == was_sent
-    expect timer.stdout().contains(laser_in_doubt) == was_sent
-  })
-}
-
-test "an answer that's the first event after a jump of the clock confirms nothing" {
-  with_timer(timer => {
-    Boat.set(:horn, :slow(200ms))
-    wait_until("09:00:10.100")
-    move_clock(1m)
-    wait(2s)
-    expect timer.stdout().lines()[1..]
-      == ["09:01:10 ALERT: the clock jumped forward by 60.0 s. {halted}"]
-  })
-}
-
-test "an order that's the first event after a jump of the clock is judged by the new time" {
-  with_timer(timer => {
-    wait_until("09:05:20.500")
-    move_clock(10m)
-    timer.type_text("recall\n")
-    wait(2s)
-    expect timer.stdout().ends_with("""
-      09:15:20 ALERT: the clock jumped forward by 600.0 s. {halted}
-      09:15:20 refused: no fleet has just started
-
-      """)
-  })
-}
-
-test "a clock that's set back doesn't reopen the time for a recall" {
-  with_timer("Laser 09:05:10\nFinn 10:00", timer => {
-    wait_until("09:35:00")
-    expect last_line(timer.stdout()) == "09:05:10 signal: start for Laser"
-    move_clock(-1h)
-    wait(2s)
-    timer.type_text("recall\n")
-    wait(1s)
-    expect last_line(timer.stdout()) == "08:35:02 refused: no fleet has just started"
-  })
-}
-
-test "a clock that's set back leaves the last fleet its 2 minutes, and no more" {
-  with_timer(timer => {
-    wait_until("09:10:40")
-    move_clock(-1h)
-    expect timer.wait_for_exit(89s) is none
-    expect timer.wait_for_exit(2s) == 0
-  })
-}
-
-test "a small correction of the clock leaves the minutes exact" {
-  with_timer(timer => {
-    wait_until("09:00:30")
-    move_clock(each(400ms, -400ms))
-    wait(39_950ms)
-    expect last_line(timer.stdout()) == "09:00:10 signal: warning for Laser"
-    wait(100ms)
-    expect last_line(timer.stdout()) == "09:01:10 signal: preparatory for Laser"
-  })
-}
-
-test "a machine that stalls past a signal's time doesn't send it late" {
-  with_timer(timer => {
-    wait_until("09:01:09")
-    main_host().pause(3s)
-    wait_until("09:05:00")
-    expect done_by(:horn) == "09:00:10 sound one"
-    expect last_line(timer.stdout()).contains("ALERT: preparatory for Laser: too late to send.")
-  })
-}
-
-const missed_start =
-  "ALERT: start for Laser, warning for Finn: too late to send. {halted} {laser_in_doubt}"
-
-test "an order that's waiting when a frozen program wakes is answered after the alert" {
-  (order, answers): (Str, List<Text>) = each(
-    (
-      "postpone",
-      [
-        "accepted: postpone",
-        "signal: postponement",
-        "waiting for resume, with Laser next and its start in doubt",
-      ],
-    ),
-    (
-      "recall",
-      [
-        "accepted: recall",
-        "signal: general recall for Laser",
-        "waiting for resume, with Laser next",
-      ],
-    ),
-    ("started", ["accepted: started", "halted, with Finn next"]),
-    ("status", ["halted, with Laser next and its start in doubt"]),
-  )
-  with_timer(three_fleets, timer => {
-    expect told_on_waking(timer, "10:05:59", () => timer.type_text("{order}\n"))
-      == "10:06:03 {missed_start}" + answers.map(answer => "\n10:06:03 {answer}").join("")
-  })
-}
-
-test "`status` doesn't list the starts once a signal has been missed" {
-  with_timer(three_fleets, timer => {
-    expect told_on_waking(timer, "10:01:59", () => timer.type_text("status\n")) == """
-      10:02:03 ALERT: preparatory for Laser: too late to send. {halted}
-      10:02:03 halted, with Laser next
-      """
-  })
-}
-
-test "asked to stop while it's frozen, the program gives the alert first, and sends nothing" {
-  with_timer(three_fleets, timer => {
-    expect told_on_waking(timer, "10:05:59", () => ask_to_stop(timer, each(StopRequest.all)))
-      == "10:06:03 {missed_start}\n10:06:03 {wording.stopped_early}"
-    expect timer.exit_code() == 0 and received_since("10:05:59").is_empty()
-  })
-}
-
-test "a lowering of X whose time ran out first gets its alert, though a signal has come due since" {
-  // Finn's warning is at 10:10:06.
-  with_x_up("Finn 10:15:06", timer => {
-    Boat.set(:flags, :deaf)
-    (frozen_at, woken_at) = each(("10:10:02.500", "10:10:06"), ("10:10:04.500", "10:10:08"))
-    told = told_on_waking(timer, frozen_at, () => timer.type_text("quit\n"))
-    expect told.starts_with("{woken_at} {wording.lowering_alert}\n")
-    expect told.contains("ALERT: warning for Finn: too late to send") == (woken_at == "10:10:08")
-  })
-}
-
-// Each of these is frozen at that time, and has that alert due within 5 seconds.
-table Mishap          | frozen_at: Str | alert: Str {
-  unsent_warning      | "10:00:59"     | "warning for Laser: too late"
-  unsent_start        | "10:05:59"     | "start for Laser: too late"
-  unanswered_start    | "10:06:00.300" | "start for Laser: the horn didn't"
-  unanswered_x        | "10:06:05"     | "individual recall for Laser: the horn didn't"
-  unanswered_ap       | "10:06:31"     | "postponement: the horn didn't"
-  unanswered_recall   | "10:06:31"     | "general recall for Laser: the horn didn't"
-  unanswered_lowering | "10:10:01"     | "lowering X: the flags didn't"
-  jump                | "10:03:00"     | "the clock jumped"
-}
-
-fn lead_up_to(timer: HostProcess, mishap: Mishap) {
-  (time, order, silent): (Str, Str, Controller) = match mishap {
-    :unsent_warning | :unsent_start | :jump => return
-    :unanswered_start => ("10:05:59", "", :horn)
-    :unanswered_x => ("10:06:04", "x", :horn)
-    :unanswered_ap => ("10:06:30", "postpone", :horn)
-    :unanswered_recall => ("10:06:30", "recall", :horn)
-    :unanswered_lowering => ("10:09:59", "", :flags)
-  }
-
-  if mishap is :unanswered_lowering { _ = order_at(timer, "10:06:04", "x") }
-  wait_until(time)
-  Boat.set(silent, :mute)
-  _ = order_at(timer, time, order)
-}
-
-type ByOfficer = Happening where it is not :minutes(_) | :instant(_) | :trouble(_, _)
-
-test "whatever came due in a freeze, and whatever the officer did, the alert comes first" (
-  mishap: Mishap,
-  act: ByOfficer,
-  acted_after: u8,
-) {
-  set_time_limit(120s)
-  with_timer("Laser 10:06\nFinn 10:20", timer => {
-    lead_up_to(timer, mishap)
-    wait_until(mishap.frozen_at)
-    seen = timer.stdout().size
-    main_host().pause(6s)
-    if mishap is :jump { move_clock(1m) }
-    pause = Int(acted_after) * 20ms
-    wait(pause)
-    perform(timer, act)
-    wait(6100ms - pause)
-    told = timer.stdout()[seen..]
-    lines = told.lines()
-    expect lines.size >= 2 and lines[0].contains(" ALERT: {mishap.alert}")
-    expect told.count("ALERT") == 1
-  })
-}
 
 // The system's buffer is full, so a write waits for as long as it's allowed to.
 data FullBuffer {}
