@@ -38,7 +38,7 @@ type Recallable =
   | in_doubt(until: Moment)
   | recalled  // The next fleet has been recalled already.
 
-// Why an order can't be carried out.
+// Why the countdown can't carry out an order.
 pub type Refusal =
   | already_stopped
   | all_started
@@ -52,10 +52,6 @@ pub type Refusal =
   | nobody_to_recall
   | not_in_doubt
   | too_late_for_flag
-  | no_x_under_flag
-  | x_already_signaled
-  | next_too_close
-  | x_not_up
 
 pub type Countdown {
   pub readonly schedule: Schedule,

@@ -1,6 +1,5 @@
 // Flag X, which recalls the boats that started early: when it may go up, and when it comes down.
 // It flies beside the countdown's flags, and never changes the countdown's times.
-import ./countdown { Refusal }
 import ./delivery { Answer, Lowering, Message }
 import ./schedule { Time }
 import ./signals { Flag, Preparatory, Signal, min_pause }
@@ -9,6 +8,9 @@ import ./signals { Flag, Preparatory, Signal, min_pause }
 const min_wait = 3s  // Any sooner, the start's blast and X's could sound like a general recall.
 const time_to_order = 10s
 const time_up = 4m
+
+// Why `x` or `clear` can't be carried out.
+pub type XRefusal = no_recent_start | under_u_or_black | already_signaled | next_too_close | not_up
 
 // A start that both controllers confirmed.
 pub data Start {
@@ -62,12 +64,12 @@ pub fn FlagX.next_signal(self, take planned: Signal?) -> Signal? {
 pub fn FlagX.raise(edit self, planned: Signal?, now: Time) {
   claim if fails { self == old self }
 
-  start = @start else fail Refusal.nobody_to_recall
-  if now >= start.time + time_to_order { fail Refusal.nobody_to_recall }
-  if start.flag is :u | :black { fail Refusal.no_x_under_flag }
-  if start.was_signaled { fail Refusal.x_already_signaled }
+  start = @start else fail XRefusal.no_recent_start
+  if now >= start.time + time_to_order { fail XRefusal.no_recent_start }
+  if start.flag is :u | :black { fail XRefusal.under_u_or_black }
+  if start.was_signaled { fail XRefusal.already_signaled }
   due = max(now, start.earliest_x)
-  if planned is some(next) and next.due < due + min_pause { fail Refusal.next_too_close }
+  if planned is some(next) and next.due < due + min_pause { fail XRefusal.next_too_close }
 
   signal = Signal { meaning: :individual_recall(start.fleet, @other_flags), due, has_x: true }
   @position = :raising(start.time + time_up, signal)
@@ -83,7 +85,7 @@ pub fn FlagX.clear(edit self, soonest: Moment, is_halted: Bool) {
     _ if @is_stuck => :up(soonest)
     :raising(until, own) if soonest < until => :raising(soonest, own)
     :up(until) if soonest < until or is_halted => :up(min(until, soonest))
-    :raising(_, _) | :up(_) | :lowering(_, _) | :down => fail Refusal.x_not_up
+    :raising(_, _) | :up(_) | :lowering(_, _) | :down => fail XRefusal.not_up
   }
 }
 

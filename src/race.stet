@@ -432,7 +432,7 @@ pub fn Race.hear(edit self, answer: Answer, now: Time) -> Signal? {
   made
 }
 
-// Fails with a Refusal, and changes nothing, if the order makes no sense now.
+// Fails with a Refusal or an XRefusal, and changes nothing, if the order makes no sense now.
 pub fn Race.obey(edit self, order: Order, now: Time) {
   claim if fails { self == old self }
   claim if order == :postpone and old @countdown.phase is :counting(_) | :halted { succeeds }

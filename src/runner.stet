@@ -4,8 +4,10 @@ import sockets
 import tasks
 import zone
 import ./controllers { Controllers }
+import ./countdown { Refusal }
 import ./delivery { Answer, Id }
 import ./display { Display }
+import ./flag_x { XRefusal }
 import ./orders
 import ./race { Order, Race }
 import ./schedule { Problem, Schedule, Time }
@@ -270,8 +272,13 @@ fn Runner.resume_at(edit self, text: Str, now: Time) {
 fn Runner.obey(edit self, order: Order, now: Time) {
   proved require @stop_reason is none
 
-  @race.obey(order, now) catch refusal {
-    @tell("refused: {wording.reason(refusal)}")
+  @race.obey(order, now) catch failure {
+    reason = match failure {
+      Refusal(refusal) => wording.reason(refusal)
+      XRefusal(refusal) => wording.x_reason(refusal)
+    }
+
+    @tell("refused: {reason}")
     return
   }
 

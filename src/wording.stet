@@ -1,6 +1,7 @@
 // The words in which the officer is told what's happening.
 import zone
 import ./countdown { Countdown, Refusal }
+import ./flag_x { XRefusal }
 import ./race { Missed, Order }
 import ./signals { Meaning }
 
@@ -86,10 +87,14 @@ pub table reason(refusal: Refusal) -> Str {
   :nobody_to_recall        => "no fleet has just started"
   :not_in_doubt            => "no start is in doubt"
   :too_late_for_flag       => "too late to change the flag"
-  :no_x_under_flag         => "no individual recall under U or black"
-  :x_already_signaled      => "X was already signaled"
-  :next_too_close          => "the next signal is too close"
-  :x_not_up                => "X isn't up"
+}
+
+pub table x_reason(refusal: XRefusal) -> Str {
+  :no_recent_start  => reason(:nobody_to_recall)
+  :under_u_or_black => "no individual recall under U or black"
+  :already_signaled => "X was already signaled"
+  :next_too_close   => "the next signal is too close"
+  :not_up           => "X isn't up"
 }
 
 pub fn status(plan: Countdown, local: zone.Zone, now: Moment) -> Text {
