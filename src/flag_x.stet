@@ -34,15 +34,13 @@ pub type FlagX {
   pub readonly is_stuck: Bool = false,
   // This is none once there has been another countdown signal, or the countdown has stopped.
   pub readonly start: Start? = none,
-  // What the signals so far have shown: the flags that fly now, and the latest preparatory flag.
-  pub readonly other_flags: List<Flag> = [],
-  pub readonly preparatory: Preparatory = :p,
 }
   claim if @position is :raising(_, own) {
     @start is some(start)
       and start.was_signaled
       and start.flag is :p | :i | :z
-      and own.meaning == :individual_recall(start.fleet, @other_flags)
+      and own.meaning is :individual_recall(fleet, _)
+      and fleet == start.fleet
       and own.has_x
   }
 
@@ -61,7 +59,8 @@ pub fn FlagX.next_signal(self, take planned: Signal?) -> Signal? {
   }
 }
 
-pub fn FlagX.raise(edit self, planned: Signal?, now: Time) {
+// Asks for X to go up beside these flags, before the countdown's `planned` signal.
+pub fn FlagX.raise(edit self, beside: [Flag], planned: Signal?, now: Time) {
   claim if fails { self == old self }
 
   start = @start else fail XRefusal.no_recent_start
@@ -71,7 +70,7 @@ pub fn FlagX.raise(edit self, planned: Signal?, now: Time) {
   due = max(now, start.earliest_x)
   if planned is some(next) and next.due < due + min_pause { fail XRefusal.next_too_close }
 
-  signal = Signal { meaning: :individual_recall(start.fleet, @other_flags), due, has_x: true }
+  signal = Signal { meaning: :individual_recall(start.fleet, beside), due, has_x: true }
   @position = :raising(start.time + time_up, signal)
   @start = Start { ..start, was_signaled: true }
 }
@@ -89,15 +88,14 @@ pub fn FlagX.clear(edit self, soonest: Moment, is_halted: Bool) {
   }
 }
 
-// Moves on, because this signal has been made.
-pub fn FlagX.advance(edit self, made: Signal) {
+// Moves on, because this signal has been made. If it's a start, that was under this preparatory
+// flag.
+pub fn FlagX.advance(edit self, made: Signal, flag: Preparatory) {
   if made.has_x { @stop_sending() } else { @position = :down }
-  @other_flags = made.other_flags()
-  if made.meaning is :preparatory(_, flag) { @preparatory = flag }
   match made.meaning {
     :start(fleet) | :rolling_start(fleet, _) => @start = Start {
       fleet,
-      flag: @preparatory,
+      flag,
       time: made.due,
       earliest_x: made.due + min_wait,
     }
@@ -142,12 +140,9 @@ pub fn FlagX.begin_lowering(edit self, number: Size, now: Time) {
   @position = :lowering(until, Lowering.new(number, now))
 }
 
-pub fn FlagX.next_message(edit self, now: Time) -> Message? {
-  if edit @position is :lowering(_, lowering) {
-    lowering.next_message(@other_flags, now)
-  } else {
-    none
-  }
+// Returns a message that lowers X and leaves these flags, if one has to be sent right now.
+pub fn FlagX.next_message(edit self, staying: [Flag], now: Time) -> Message? {
+  if edit @position is :lowering(_, lowering) { lowering.next_message(staying, now) } else { none }
 }
 
 // Returns whether this answer confirms that X is down.

@@ -7,7 +7,7 @@ import ./countdown {
 import ./delivery { Answer, Delivery, Id, Message, carries, is_on_time }
 import ./flag_x { FlagX }
 import ./schedule { Schedule, Time }
-import ./signals { Preparatory, Signal }
+import ./signals { LastShown, Preparatory, Signal }
 
 pub type Order =
   | postpone
@@ -25,6 +25,7 @@ pub data Missed { signal: Signal, was_sent: Bool, has_flags: Bool, has_horn: Boo
 pub type Race {
   pub readonly countdown: Countdown,
   pub readonly x: FlagX,
+  pub readonly shown: LastShown,
   // This is the only source of a signal's messages, so replacing it also drops any retry that was
   // waiting.
   pub readonly delivery: Delivery?,
@@ -42,13 +43,16 @@ pub type Race {
   claim if @x.position is :raising(_, own) and @countdown.signal() is some(next) {
     next.due >= own.due + 10s
   }
+  claim if @x.position is :raising(_, own) {
+    own.meaning is :individual_recall(_, beside) and beside == @shown.other_flags
+  }
   // X is lowered under a number of its own, and not while the flags are in doubt.
   claim if @x.position is :lowering(_, lowering) {
     @countdown.phase is not :announcing(_, _) | :halted
       and @signal_under_way() is none
       and lowering.number < @last_number
   }
-  claim if @countdown.phase is :holding(:postponement, _) { @x.other_flags == [:ap] }
+  claim if @countdown.phase is :holding(:postponement, _) { @shown.other_flags == [:ap] }
   claim if @countdown.phase is :announcing(:recall, _) { @x.position is :down or @x.is_stuck }
   claim if @countdown.phase is :holding(:recall, _) { @x.position is :down and not @x.is_stuck }
   // No signal shows an X that's stuck, and none has been sent since its lowering was given up.
@@ -72,11 +76,9 @@ pub type Race {
   // From its preparatory signal to its start, even one in doubt, a fleet has the flag that was
   // shown.
   claim if @countdown.phase is :counting(:one_minute | :start) or @countdown.doubt() is not none {
-    @countdown.flags[@countdown.started] == @x.preparatory
+    @countdown.flags[@countdown.started] == @shown.preparatory
   }
-  claim every method except [hear] {
-    @x.preparatory == old @x.preparatory and @x.other_flags == old @x.other_flags
-  }
+  claim every method except [hear] { @shown == old @shown }
   claim every method except [obey, choose_flag] { @countdown.flags == old @countdown.flags }
   // Only an order raises X or tries again to lower it, and only a confirmed start gives another
   // chance to raise it.
@@ -150,7 +152,7 @@ pub spec fn Race.is_overdue(self, now: Moment) -> Bool {
 spec fn Race.lowers_x(self, message: Message, now: Moment) -> Bool {
   @x.position is :lowering(_, lowering)
     and message.to == :flags
-    and message.action == :show(@x.other_flags)
+    and message.action == :show(@shown.other_flags)
     and message.id.signal == lowering.number
     and now < message.deadline
     and message.deadline == lowering.deadline
@@ -239,7 +241,13 @@ pub fn Race.new(take starts: Schedule) -> Race {
 
   plan = Countdown.new(starts)
   x = FlagX.new()
-  Race { delivery: delivery_for(plan, x, 1), countdown: plan, x, last_number: 1 }
+  Race {
+    delivery: delivery_for(plan, x, 1),
+    countdown: plan,
+    x,
+    shown: LastShown.new(),
+    last_number: 1,
+  }
 }
 
 fn delivery_for(plan: Countdown, x: FlagX, number: Size) -> Delivery? {
@@ -283,7 +291,7 @@ pub fn Race.next_message(edit self, now: Time) -> Message? {
   // Once it's stopped, the sailors see and hear nothing that belongs to a countdown.
   claim if @countdown.is_stopped() and result is some(message) { message.announces_stop() }
 
-  if @is_between_signals(now) { return @x.next_message(now) }
+  if @is_between_signals(now) { return @x.next_message(@shown.other_flags, now) }
   edit current = @delivery else return none
   message = try current.next_message(now)
   @x.leave_to_signal()
@@ -370,18 +378,18 @@ pub fn Race.hear(edit self, answer: Answer, now: Time) -> Signal? {
 
   // A start is made without X, under the flag of the last preparatory signal. It alone can have an
   // X.
-  claim @x.preparatory
+  claim @shown.preparatory
     == if result is some(made) and made.meaning is :preparatory(_, flag) {
       flag
     } else {
-      old @x.preparatory
+      old @shown.preparatory
     }
 
   claim if result is some(made) and made.meaning is :start(_) | :rolling_start(_, _) {
     not made.has_x
       and @x.position is :down
       and @x.start is some(start)
-      and start.flag == old @x.preparatory
+      and start.flag == old @shown.preparatory
       and start.flag == @countdown.flags[old @countdown.started]
       and start.time == made.due
       and start.earliest_x == made.due + 3s
@@ -426,7 +434,8 @@ pub fn Race.hear(edit self, answer: Answer, now: Time) -> Signal? {
   if not current.is_confirmed() { return none }
   made = current.signal
   if made.meaning is not :individual_recall(_, _) { @countdown.advance(now) }
-  @x.advance(made)
+  @shown.record(made)
+  @x.advance(made, @shown.preparatory)
   @last_number += 1
   @delivery = delivery_for(@countdown, @x, @last_number)
   made
@@ -558,7 +567,7 @@ pub fn Race.obey(edit self, order: Order, now: Time) {
     :resume => @countdown.resume(now)
     :resume_at(start) => @countdown.resume_at(start, now)
     :started => @countdown.count_as_started()
-    :x => @x.raise(@countdown.signal(), now)
+    :x => @x.raise(@shown.other_flags, @countdown.signal(), now)
     // These two abandon nothing, and to deliver a signal afresh would sound the horn again.
     :prep(flag) => {
       @choose_flag(flag, now)

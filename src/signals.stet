@@ -72,3 +72,16 @@ pub fn Signal.deadline(self) -> Moment {
   // Nobody sets a watch by these three, and the horn may first have to finish another blast.
   @due + if @meaning is :postponement | :recall(_) | :individual_recall(_, _) { 5s } else { 1s }
 }
+
+// What the signals that have been made so far have shown.
+pub type LastShown {
+  pub readonly other_flags: List<Flag> = [],   // All that fly now, apart from X.
+  pub readonly preparatory: Preparatory = :p,  // It's remembered after it has come down.
+}
+
+pub fn LastShown.new() -> LastShown { LastShown {} }
+
+pub fn LastShown.record(edit self, made: Signal) {
+  @other_flags = made.other_flags()
+  if made.meaning is :preparatory(_, flag) { @preparatory = flag }
+}
