@@ -26,12 +26,13 @@ pub type Position =
   | raising(until: Moment, Signal)     // X's own signal is waiting, or under way.
   | up(until: Moment)                  // From that time, it's due to come down.
   | lowering(until: Moment, Lowering)  // The flags are being told, between two signals.
+  | stuck(Retry)                       // They never confirmed that. No signal shows X again.
+
+// The officer's new try at lowering an X that's stuck, which `clear` asks for.
+pub type Retry = not_asked | asked(due: Moment) | under_way(due: Moment, Lowering)
 
 pub type FlagX {
   pub readonly position: Position = :down,
-  // A lowering was given up, and nothing has lowered X since, so it may still be flying. No signal
-  // shows it. It counts as down, except from a `clear` until that try ends.
-  pub readonly is_stuck: Bool = false,
   // This is none once there has been another countdown signal, or the countdown has stopped.
   pub readonly start: Start? = none,
 }
@@ -49,9 +50,8 @@ pub fn FlagX.new() -> FlagX { FlagX {} }
 // The signal to make next, if the countdown's next is `planned`.
 pub fn FlagX.next_signal(self, take planned: Signal?) -> Signal? {
   match @position {
-    :down | :lowering(_, _) => planned
+    :down | :lowering(_, _) | :stuck(_) => planned
     :raising(_, own) => own
-    :up(_) if @is_stuck => planned
     :up(until) => {
       signal = try planned
       Signal { ..signal, has_x: signal.due < until }
@@ -81,9 +81,9 @@ pub fn FlagX.clear(edit self, soonest: Moment, is_halted: Bool) {
   claim if fails { self == old self }
 
   @position = match @position {
-    _ if @is_stuck => :up(soonest)
     :raising(until, own) if soonest < until => :raising(soonest, own)
     :up(until) if soonest < until or is_halted => :up(min(until, soonest))
+    :stuck(_) => :stuck(:asked(soonest))
     :raising(_, _) | :up(_) | :lowering(_, _) | :down => fail XRefusal.not_up
   }
 }
@@ -104,9 +104,13 @@ pub fn FlagX.advance(edit self, made: Signal, flag: Preparatory) {
   }
 }
 
-// Sends no more of X's own signal, or of its lowering. Either way, X counts as up.
+// Sends no more of X's own signal, or of its lowering. Either way, X has yet to come down.
 pub fn FlagX.stop_sending(edit self) {
-  if @position is :raising(until, _) | :lowering(until, _) { @position = :up(until) }
+  match @position {
+    :raising(until, _) | :lowering(until, _) => @position = :up(until)
+    :stuck(:under_way(due, _)) => @position = :stuck(:asked(due))
+    :down | :up(_) | :stuck(:not_asked | :asked(_)) => {}
+  }
 }
 
 // The countdown has been postponed or halted.
@@ -115,58 +119,73 @@ pub fn FlagX.interrupt(edit self) {
   @start = none
 }
 
-// The whole fleet has been recalled, and that signal lowers X.
+// The whole fleet has been recalled, and that signal lowers X. One that's stuck stays so until the
+// signal is sent.
 pub fn FlagX.cancel(edit self) {
-  @position = :down
+  @position = if @position is :stuck(_) { :stuck(:not_asked) } else { :down }
   @start = none
 }
 
 // A signal has been sent, which lowers an X that was stuck or on its way down.
 pub fn FlagX.leave_to_signal(edit self) {
-  if @is_stuck or @position is :lowering(_, _) { @count_as_down() }
+  if @position is :lowering(_, _) | :stuck(_) { @position = :down }
 }
 
-fn FlagX.count_as_down(edit self) {
-  @position = :down
-  @is_stuck = false
+// Whether nothing is left to do about X, unless the officer asks.
+pub fn FlagX.is_at_rest(self) -> Bool { @position is :down | :stuck(:not_asked) }
+
+pub fn FlagX.is_due_down(self, now: Time) -> Bool {
+  @position is :up(due) | :stuck(:asked(due)) and now >= due
 }
 
-pub fn FlagX.is_due_down(self, now: Time) -> Bool { @position is :up(until) and now >= until }
+// The lowering that's under way, whether it's the first try or a later one.
+pub fn FlagX.lowering(self) -> Lowering? {
+  if @position is :lowering(_, current) | :stuck(:under_way(_, current)) { current } else { none }
+}
 
 pub fn FlagX.begin_lowering(edit self, number: Size, now: Time) {
   require @is_due_down(now)
 
-  :up(until) = @position else never
-  @position = :lowering(until, Lowering.new(number, now))
+  @position = match @position {
+    :up(until) => :lowering(until, Lowering.new(number, now))
+    :stuck(:asked(due)) => :stuck(:under_way(due, Lowering.new(number, now)))
+    else => never
+  }
 }
 
 // Returns a message that lowers X and leaves these flags, if one has to be sent right now.
 pub fn FlagX.next_message(edit self, staying: [Flag], now: Time) -> Message? {
-  if edit @position is :lowering(_, lowering) { lowering.next_message(staying, now) } else { none }
+  if edit @position is :lowering(_, current) | :stuck(:under_way(_, current)) {
+    current.next_message(staying, now)
+  } else {
+    none
+  }
 }
 
 // Returns whether this answer confirms that X is down.
 pub fn FlagX.hear(edit self, answer: Answer, now: Time) -> Bool {
-  if edit @position is :lowering(_, lowering) { lowering.hear(answer, now) }
-  is_confirmed = @position is :lowering(_, lowering) and lowering.flags.is_done
-  if is_confirmed { @count_as_down() }
+  if edit @position is :lowering(_, current) | :stuck(:under_way(_, current)) {
+    current.hear(answer, now)
+  }
+
+  is_confirmed = @lowering() is some(current) and current.flags.is_done
+  if is_confirmed { @position = :down }
   is_confirmed
 }
 
 // The flags didn't confirm the lowering in time.
 pub fn FlagX.give_up_lowering(edit self) {
-  require @position is :lowering(_, _)
+  require @lowering() is not none
 
-  @position = :down
-  @is_stuck = true
+  @position = :stuck(:not_asked)
 }
 
 // When there will next be something to do about lowering X.
 pub fn FlagX.wake_time(self) -> Moment? {
   match @position {
-    :down | :raising(_, _) => none
-    :up(until) => until
-    :lowering(_, lowering) => lowering.wake_time()
+    :down | :raising(_, _) | :stuck(:not_asked) => none
+    :up(due) | :stuck(:asked(due)) => due
+    :lowering(_, current) | :stuck(:under_way(_, current)) => current.wake_time()
   }
 }
 
@@ -176,6 +195,7 @@ pub fn FlagX.follow_jump(edit self, jump: Duration) {
   back = min(jump, 0s)
   @stop_sending()
   if @position is :up(until) { @position = :up(until + back) }
+  if @position is :stuck(:asked(due)) { @position = :stuck(:asked(due + back)) }
   if edit @start is some(start) {
     start.time += back
     start.earliest_x += jump  // Only time that was really counted keeps two blasts apart.

@@ -47,29 +47,25 @@ pub type Race {
     own.meaning is :individual_recall(_, beside) and beside == @shown.other_flags
   }
   // X is lowered under a number of its own, and not while the flags are in doubt.
-  claim if @x.position is :lowering(_, lowering) {
+  claim if @x.lowering() is some(lowering) {
     @countdown.phase is not :announcing(_, _) | :halted
       and @signal_under_way() is none
       and lowering.number < @last_number
   }
   claim if @countdown.phase is :holding(:postponement, _) { @shown.other_flags == [:ap] }
-  claim if @countdown.phase is :announcing(:recall, _) { @x.position is :down or @x.is_stuck }
-  claim if @countdown.phase is :holding(:recall, _) { @x.position is :down and not @x.is_stuck }
+  claim if @countdown.phase is :announcing(:recall, _) { @x.is_at_rest() }
+  claim if @countdown.phase is :holding(:recall, _) { @x.position is :down }
   // No signal shows an X that's stuck, and none has been sent since its lowering was given up.
-  claim if @x.is_stuck {
-    @x.position is not :raising(_, _)
-      and @signal() == @countdown.signal()
+  claim if @x.position is :stuck(_) {
+    @signal() == @countdown.signal()
       and not (@signal() is some(next) and next.has_x)
       and @signal_under_way() is none
   }
-  claim if (@x.position is not :down or @x.is_stuck) and @x.start is some(start) {
-    start.was_signaled
-  }
+  claim if @x.position is not :down and @x.start is some(start) { start.was_signaled }
   // X's time is up before the next fleet's one-minute signal.
-  claim if @x.position is :raising(until, _) | :up(until) | :lowering(until, _)
-      and not @x.is_stuck {
-        @countdown.started > 0 and until <= latest_start(@countdown) + 4m
-      }
+  claim if @x.position is :raising(until, _) | :up(until) | :lowering(until, _) {
+    @countdown.started > 0 and until <= latest_start(@countdown) + 4m
+  }
   claim if @x.start is some(start) {
     @countdown.started > 0 and start.time <= latest_start(@countdown)
   }
@@ -85,10 +81,10 @@ pub type Race {
   claim every method except [obey, clear_x] { raises_no_x(old @x, @x) }
   // X stays stuck until the flags confirm that it's down, or a signal is sent.
   claim every method except [hear_of_x, next_message] {
-    if old @x.is_stuck { @x.is_stuck }
+    if old @x.position is :stuck(_) { @x.position is :stuck(_) }
   }
   claim every method {
-    if old @x.is_stuck { @x.is_stuck or @x.position is :down }
+    if old @x.position is :stuck(_) { @x.position is :stuck(_) | :down }
   }
   claim every method except [hear] { adds_no_chance(old @x, @x) }
   claim every method { @countdown.schedule == old @countdown.schedule }
@@ -136,21 +132,21 @@ pub spec fn Race.signal(self) -> Signal? { @x.next_signal(@countdown.signal()) }
 
 // No message with a lower number is sent any more.
 pub spec fn Race.oldest_number(self) -> Int {
-  if @x.position is :lowering(_, lowering) { lowering.number } else { @last_number }
+  if @x.lowering() is some(lowering) { lowering.number } else { @last_number }
 }
 
 // Whether the time for a signal, or for lowering X, has run out, and it's yet to be given up. A
 // signal that falls due in time takes over from the lowering.
 pub spec fn Race.is_overdue(self, now: Moment) -> Bool {
   (@signal() is some(signal) and now >= signal.deadline())
-    or (@x.position is :lowering(_, lowering)
+    or (@x.lowering() is some(lowering)
       and now >= lowering.deadline
       and not (@signal() is some(next) and next.due <= lowering.deadline))
 }
 
 // Whether this message only lowers X, and leaves the other flags as the last signal had them.
 spec fn Race.lowers_x(self, message: Message, now: Moment) -> Bool {
-  @x.position is :lowering(_, lowering)
+  @x.lowering() is some(lowering)
     and message.to == :flags
     and message.action == :show(@shown.other_flags)
     and message.id.signal == lowering.number
@@ -195,7 +191,8 @@ spec fn adds_no_recall_time(before: Countdown, after: Countdown) -> Bool {
 spec fn latest_start(plan: Countdown) -> Moment { plan.start_times[plan.started - 1] }
 
 spec fn raises_no_x(before: FlagX, after: FlagX) -> Bool {
-  (before.position is not :down or after.position is :down)
+  (before.position is not :down | :stuck(:not_asked)
+      or after.position is :down | :stuck(:not_asked))
     and (after.position is not :raising(_, _) or before.position is :raising(_, _))
 }
 
@@ -268,7 +265,9 @@ pub fn Race.next_message(edit self, now: Time) -> Message? {
   }
 
   // Only a signal's message takes over from an X that's stuck.
-  claim if old @x.is_stuck { @x.is_stuck == (@signal_under_way() is none) }
+  claim if old @x.position is :stuck(_) {
+    (@x.position is :stuck(_)) == (@signal_under_way() is none)
+  }
 
   // From its time until its deadline, a signal isn't held back from either controller.
   claim if old @delivery is some(before) and is_on_time(before.signal, now) and before.is_unsent() {
@@ -327,9 +326,9 @@ pub fn Race.tend_x(edit self, now: Time) {
 // Gives up lowering X if its time ran out before the next signal fell due. Returns whether it did.
 pub fn Race.give_up_late_lowering(edit self, now: Time) -> Bool {
   claim @countdown == old @countdown and @delivery == old @delivery
-  claim if result { @x.is_stuck and @x.position is :down } else { self == old self }
+  claim if result { @x.position is :stuck(:not_asked) } else { self == old self }
 
-  :lowering(_, lowering) = @x.position else return false
+  lowering = @x.lowering() else return false
   if now < lowering.deadline { return false }
   if @delivery is some(next) and next.signal.due <= lowering.deadline { return false }
   @x.give_up_lowering()
@@ -340,7 +339,7 @@ pub fn Race.give_up_late_lowering(edit self, now: Time) -> Bool {
 pub fn Race.hear_of_x(edit self, answer: Answer, now: Time) -> Bool {
   claim @countdown == old @countdown and @delivery == old @delivery
   claim if @is_overdue(now) { (old self).is_overdue(now) }
-  claim @x.is_stuck == (old @x.is_stuck and not result)
+  claim (@x.position is :stuck(_)) == (old @x.position is :stuck(_) and not result)
 
   @is_between_signals(now) and @x.hear(answer, now)
 }
@@ -529,7 +528,7 @@ pub fn Race.obey(edit self, order: Order, now: Time) {
       and @signal() is some(own)
       and own.meaning is :individual_recall(_, _)
       and own.due == max(now, start.earliest_x)
-  } else if order == :clear and old @x.is_stuck {
+  } else if order == :clear and old @x.position is :stuck(_) {
     succeeds and @x.is_due_down(now) and @signal() == old @signal()
   } else {
     raises_no_x(old @x, @x)
@@ -598,7 +597,11 @@ fn Race.clear_x(edit self, now: Time) {
   claim if fails { self == old self }
   claim @countdown == old @countdown
   claim if old @signal_under_way() is not none { @delivery == old @delivery }
-  claim if old @x.is_stuck { succeeds and @x.is_due_down(now) } else { raises_no_x(old @x, @x) }
+  claim if old @x.position is :stuck(_) {
+    succeeds and @x.is_due_down(now)
+  } else {
+    raises_no_x(old @x, @x)
+  }
 
   // A signal that's under way keeps its flags, even if it was due at this very moment.
   under_way = @signal_under_way()
@@ -718,7 +721,7 @@ pub fn Race.is_over(self, now: Time) -> Bool {
     == (@countdown.started == @countdown.schedule.fleets.size
       and @countdown.recall_deadline() is some(until)
       and now >= until
-      and @x.position is :down)
+      and @x.position is :down | :stuck(:not_asked))
 
-  @countdown.end() is some(end) and now >= end and @x.position is :down
+  @countdown.end() is some(end) and now >= end and @x.is_at_rest()
 }
