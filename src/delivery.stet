@@ -47,11 +47,15 @@ pub fn Delivery.new(number: Size, take signal: Signal) -> Delivery {
 }
 
 pub fn Delivery.is_confirmed(self) -> Bool { @flags.is_done and @horn.is_done }
-pub fn Delivery.has_begun(self) -> Bool { @flags.attempts > 0 or @horn.attempts > 0 }
 pub fn Delivery.is_late(self, now: Moment) -> Bool { now >= @signal.deadline() }
 
-// Whether either controller has yet to be sent its first message.
-pub spec fn Delivery.is_unsent(self) -> Bool { @flags.attempts == 0 or @horn.attempts == 0 }
+// Whether any message has gone out, so that the sailors may have seen or heard the signal.
+pub fn Delivery.was_sent(self) -> Bool { @flags.attempts > 0 or @horn.attempts > 0 }
+
+// Whether either controller is still waiting for its first message.
+pub spec fn Delivery.owes_first_message(self) -> Bool {
+  @flags.attempts == 0 or @horn.attempts == 0
+}
 
 pub spec fn is_on_time(signal: Signal, now: Moment) -> Bool {
   signal.due <= now < signal.deadline()

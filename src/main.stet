@@ -29,7 +29,7 @@ claim before Controllers.send(_, _, _) {
     and after Race.hear_of_x returned _ { Race.next_message called }
     and after Race.tend_x returned _ { Race.next_message called }
     and after Race.give_up_late_lowering returned _ { Race.next_message called }
-    and after Race.halt returned _ { Race.next_message called }
+    and after Race.give_up_signal returned _ { Race.next_message called }
 }
 
 // Once an order is accepted, no message of an earlier signal is ever sent. A lowering of X that had

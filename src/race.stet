@@ -19,8 +19,8 @@ pub type Order =
   | x
   | clear
 
-// A signal that was given up, and which controllers had confirmed it.
-pub data Missed { signal: Signal, was_sent: Bool, has_flags: Bool, has_horn: Bool }
+// A signal that was given up, as far as it had got, and whether that halted the countdown.
+pub data GivenUp { delivery: Delivery, has_halted: Bool }
 
 pub type Race {
   pub readonly countdown: Countdown,
@@ -270,7 +270,9 @@ pub fn Race.next_message(edit self, now: Time) -> Message? {
   }
 
   // From its time until its deadline, a signal isn't held back from either controller.
-  claim if old @delivery is some(before) and is_on_time(before.signal, now) and before.is_unsent() {
+  claim if old @delivery is some(before)
+      and is_on_time(before.signal, now)
+      and before.owes_first_message() {
     result is not none
   }
 
@@ -612,33 +614,25 @@ fn Race.clear_x(edit self, now: Time) {
 
 // The signal that has been sent to a controller, and isn't yet confirmed or given up.
 fn Race.signal_under_way(self) -> Signal? {
-  if @delivery is some(current) and current.has_begun() { current.signal } else { none }
+  if @delivery is some(current) and current.was_sent() { current.signal } else { none }
 }
 
 // Gives up a signal that can no longer be confirmed in time, and halts the countdown if a fleet is
 // left.
-pub fn Race.halt_if_late(edit self, now: Time) -> Missed? {
+pub fn Race.halt_if_late(edit self, now: Time) -> GivenUp? {
   claim (result is not none) == (old @signal() is some(signal) and now >= signal.deadline())
   claim if result is none { self == old self } else { @is_given_up(old @countdown) }
+  claim if result is some(lost) { lost.has_halted == (old @countdown.signal() is not none) }
   claim keeps_recall(old @countdown, @countdown, now)
   claim if result is not none { @countdown.doubt() == doubt_after_stop(old @countdown, now) }
 
   current = try @delivery
-  if not current.is_late(now) { return none }
-  missed = Missed {
-    signal: current.signal,
-    was_sent: current.flags.attempts > 0,
-    has_flags: current.flags.is_done,
-    has_horn: current.horn.is_done,
-  }
-
-  _ = @halt(now, may_have_started: true)
-  missed
+  if current.is_late(now) { @give_up_signal(now, may_have_started: true) } else { none }
 }
 
-// The clock has jumped from the time `before`. Returns whether that halted the countdown.
-pub fn Race.follow_jump(edit self, before: Time, jump: Duration) -> Bool {
-  claim result == (old @countdown.signal() is not none)
+// The clock has jumped from the time `before`. That gives up any signal that's still to be made.
+pub fn Race.follow_jump(edit self, before: Time, jump: Duration) -> GivenUp? {
+  claim (result is some(lost) and lost.has_halted) == (old @countdown.signal() is not none)
   claim @signal() is none
   claim if jump < 0s and @countdown.recall_deadline() is some(until) {
     old @countdown.recall_deadline() is some(earlier) and until == earlier + jump
@@ -668,10 +662,10 @@ pub fn Race.follow_jump(edit self, before: Time, jump: Duration) -> Bool {
   }
 
   // The jump may have come long before it was noticed, so the time can't tell whether a start did.
-  has_halted = @halt(before, may_have_started: @signal_under_way() is not none)
+  given_up = @give_up_signal(before, may_have_started: @signal_under_way() is not none)
   @countdown.follow_jump(jump)
   @x.follow_jump(jump)
-  has_halted
+  given_up
 }
 
 // Whether no signal is left, and the countdown has halted unless all fleets had started.
@@ -684,22 +678,21 @@ spec fn Race.is_given_up(self, before: Countdown) -> Bool {
     }
 }
 
-// Gives up any signal that's waiting to be made. Returns whether that halted the countdown.
-fn Race.halt(edit self, now: Time, may_have_started: Bool) -> Bool {
-  claim result == (old @countdown.signal() is not none)
+// Gives up any signal that's waiting or under way, and halts the countdown if a fleet is left.
+fn Race.give_up_signal(edit self, now: Time, may_have_started: Bool) -> GivenUp? {
   claim if old @delivery is none { self == old self } else { @is_given_up(old @countdown) }
   claim keeps_recall(old @countdown, @countdown, now)
 
-  if @delivery is none { return false }
-  @delivery = none
-  if @countdown.signal() is none {
+  abandoned = try @delivery.take()
+  has_halted = @countdown.signal() is not none
+  if has_halted {
+    @countdown.halt(now, may_have_started)
+    @x.interrupt()
+  } else {
     @x.stop_sending()
-    return false
   }
 
-  @countdown.halt(now, may_have_started)
-  @x.interrupt()
-  true
+  GivenUp { delivery: abandoned, has_halted }
 }
 
 // When there will next be something to do, unless an order or an answer comes first.
@@ -707,7 +700,8 @@ pub fn Race.wake_time(self) -> Moment? {
   // It's no later than the signal's time, or once that has been sent, than its deadline.
   claim if @delivery is some(current) {
     result is some(wake)
-      and wake <= if current.is_unsent() { current.signal.due } else { current.signal.deadline() }
+      and wake
+        <= if current.owes_first_message() { current.signal.due } else { current.signal.deadline() }
   }
 
   for_x = if @is_quiet() { @x.wake_time() } else { none }

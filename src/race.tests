@@ -77,8 +77,10 @@ test "a signal that one controller never confirms halts the countdown" {
   sent = race.messages(at("10:55:00"))
   _ = race.hear(done(sent[0]), at("10:55:00"))
   expect race.halt_if_late(at("10:55:00.999")) is none
-  expect race.halt_if_late(at("10:55:01"))
-    is some(Missed { was_sent: true, has_flags: true, has_horn: false, .. })
+  expect race.halt_if_late(at("10:55:01")) is some(GivenUp { delivery: missed, has_halted: true })
+    and missed.was_sent()
+    and missed.flags.is_done
+    and not missed.horn.is_done
   expect race.hear(done(sent[1]), at("10:55:01")) is none
   expect race.messages(at("10:56:00")).is_empty() and race.wake_time() is none
 }

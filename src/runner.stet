@@ -130,9 +130,7 @@ fn Runner.checked_time(edit self) -> Time {
 
   now = @follow_clock()
   if @race.give_up_late_lowering(now) { @alert(wording.lowering_alert) }
-  if @race.halt_if_late(now) is some(missed) {
-    @alert(wording.missed_alert(missed, has_halted: @race.countdown.phase is :halted))
-  }
+  if @race.halt_if_late(now) is some(missed) { @alert(wording.missed_alert(missed)) }
 
   now
 }
@@ -151,8 +149,8 @@ fn Runner.follow_clock(edit self) -> Time {
 
   before = @clock.now()
   jump = @clock.follow_jump() else return before
-  was_raising_x = @race.x.position is :raising(_, _)
-  @alert(wording.jump_alert(jump, was_raising_x, has_halted: @race.follow_jump(before, jump)))
+  given_up = @race.follow_jump(before, jump)
+  @alert(wording.jump_alert(jump, given_up))
   @clock.now()
 }
 

@@ -1,8 +1,9 @@
 // The words in which the officer is told what's happening.
 import zone
 import ./countdown { Countdown, Refusal }
+import ./delivery { Delivery }
 import ./flag_x { XRefusal }
-import ./race { Missed, Order }
+import ./race { GivenUp, Order }
 import ./signals { Meaning }
 
 pub fn signal_name(meaning: Meaning) -> Text {
@@ -21,9 +22,9 @@ pub fn signal_name(meaning: Meaning) -> Text {
 
 const after_halt = "The countdown is halted. Check the flags, then postpone or recall."
 
-pub fn missed_alert(missed: Missed, has_halted: Bool) -> Text {
-  advice = if has_halted { after_halt } else { "Check the flags." }
-  "ALERT: {signal_name(missed.signal.meaning)}: {cause(missed)}. {advice}"
+pub fn missed_alert(missed: GivenUp) -> Text {
+  advice = if missed.has_halted { after_halt } else { "Check the flags." }
+  "ALERT: {signal_name(missed.delivery.signal.meaning)}: {cause(missed.delivery)}. {advice}"
 }
 
 table cause_by(was_sent: Bool, has_flags: Bool, has_horn: Bool) -> Str {
@@ -33,16 +34,22 @@ table cause_by(was_sent: Bool, has_flags: Bool, has_horn: Bool) -> Str {
   true  | false | false => "neither controller confirmed it in time"
 }
 
-fn cause(missed: Missed) -> Str { cause_by(missed.was_sent, missed.has_flags, missed.has_horn) }
+fn cause(missed: Delivery) -> Str {
+  cause_by(missed.was_sent(), missed.flags.is_done, missed.horn.is_done)
+}
 
 pub const lowering_alert =
   "ALERT: lowering X: the flags didn't confirm it in time. Check the flags."
 
-pub fn jump_alert(jump: Duration, was_raising_x: Bool, has_halted: Bool) -> Text {
+pub fn jump_alert(jump: Duration, given_up: GivenUp?) -> Text {
   direction = if jump > 0s { "forward" } else { "back" }
   var alert = "ALERT: the clock jumped {direction} by {jump.abs().float_seconds().to_fixed(1)} s."
-  if was_raising_x { alert.add(" The individual recall was given up.") }
-  if has_halted { "{alert} {after_halt}" } else { alert }
+  lost = given_up else return alert
+  if lost.delivery.signal.meaning is :individual_recall(_, _) {
+    alert.add(" The individual recall was given up.")
+  }
+
+  if lost.has_halted { "{alert} {after_halt}" } else { alert }
 }
 
 // Any alert, as it's printed.
