@@ -343,15 +343,15 @@ pub fn Countdown.count_as_started(edit self) {
   if @started == @schedule.fleets.size { @phase = :all_started }
 }
 
-// Changes the next fleet's preparatory flag.
-pub fn Countdown.choose_flag(edit self, flag: Preparatory, now: Time) {
+// Changes the next fleet's preparatory flag, if its preparatory signal is due after `soonest`.
+pub fn Countdown.choose_flag(edit self, flag: Preparatory, soonest: Moment) {
   claim if fails { self == old self }
   claim if old @phase is not :counting(:preparatory) { @signal() == old @signal() }
 
   is_too_late = match @phase {
     :all_started => fail Refusal.all_started
     :counting(:resumption | :warning | :preparatory) =>
-      now >= @start_time(@started) - Step.preparatory.before_start
+      soonest >= @start_time(@started) - Step.preparatory.before_start
     :counting(:one_minute | :start) => true
     :announcing(_, _) | :holding(_, _) | :halted => @recallable is :in_doubt(_)
   }

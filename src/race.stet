@@ -6,6 +6,7 @@ import ./countdown {
 }
 import ./delivery { Answer, Delivery, Id, Message, carries, is_on_time }
 import ./flag_x { FlagX }
+import ./outbox { Outbox }
 import ./schedule { Schedule, Time }
 import ./signals { LastShown, Preparatory, Signal }
 
@@ -26,14 +27,10 @@ pub type Race {
   pub readonly countdown: Countdown,
   pub readonly x: FlagX,
   pub readonly shown: LastShown,
-  // This is the only source of a signal's messages, so replacing it also drops any retry that was
-  // waiting.
-  pub readonly delivery: Delivery?,
-  pub readonly last_number: Size,
+  pub readonly outbox: Outbox,
 }
-  claim match @delivery {
-    some(current) =>
-      @signal() == current.signal and current.number == @last_number and not current.is_confirmed()
+  claim match @outbox.delivery {
+    some(current) => @signal() == current.signal and not current.is_confirmed()
     none => @signal() is none
   }
   // A start can have an X only until the countdown stops or makes its next signal.
@@ -49,8 +46,8 @@ pub type Race {
   // X is lowered under a number of its own, and not while the flags are in doubt.
   claim if @x.lowering() is some(lowering) {
     @countdown.phase is not :announcing(_, _) | :halted
-      and @signal_under_way() is none
-      and lowering.number < @last_number
+      and @outbox.signal_under_way() is none
+      and lowering.number < @outbox.last_number
   }
   claim if @countdown.phase is :holding(:postponement, _) { @shown.other_flags == [:ap] }
   claim if @countdown.phase is :announcing(:recall, _) { @x.is_at_rest() }
@@ -59,7 +56,7 @@ pub type Race {
   claim if @x.position is :stuck(_) {
     @signal() == @countdown.signal()
       and not (@signal() is some(next) and next.has_x)
-      and @signal_under_way() is none
+      and @outbox.signal_under_way() is none
   }
   claim if @x.position is not :down and @x.start is some(start) { start.was_signaled }
   // X's time is up before the next fleet's one-minute signal.
@@ -75,10 +72,10 @@ pub type Race {
     @countdown.flags[@countdown.started] == @shown.preparatory
   }
   claim every method except [hear] { @shown == old @shown }
-  claim every method except [obey, choose_flag] { @countdown.flags == old @countdown.flags }
+  claim every method except [obey] { @countdown.flags == old @countdown.flags }
   // Only an order raises X or tries again to lower it, and only a confirmed start gives another
   // chance to raise it.
-  claim every method except [obey, clear_x] { raises_no_x(old @x, @x) }
+  claim every method except [obey] { raises_no_x(old @x, @x) }
   // X stays stuck until the flags confirm that it's down, or a signal is sent.
   claim every method except [hear_of_x, next_message] {
     if old @x.position is :stuck(_) { @x.position is :stuck(_) }
@@ -93,9 +90,9 @@ pub type Race {
     @countdown.started == old @countdown.started
       and @countdown.start_times == old @countdown.start_times
   }
-  claim every method except [hear, obey, tend_x] { @last_number == old @last_number }
+  claim every method except [hear, obey, tend_x] { @outbox.last_number == old @outbox.last_number }
   claim every method {
-    @last_number >= old @last_number and @oldest_number() >= old @oldest_number()
+    @outbox.last_number >= old @outbox.last_number and @oldest_number() >= old @oldest_number()
   }
   claim every method except [hear, obey, follow_jump] {
     @countdown.phase == old @countdown.phase or @countdown.phase is :halted
@@ -103,23 +100,23 @@ pub type Race {
   // It never forgets that the horn was told to sound, and only an answer can be a refusal.
   claim every method {
     every id: Id {
-      if (old self).has_used(id) { @has_used(id) }
+      if (old @outbox).has_used(id) { @outbox.has_used(id) }
     }
   }
   claim every method except [hear] {
     every id: Id {
-      if @has_refusal(id) { (old self).has_refusal(id) }
+      if @outbox.has_refusal(id) { (old @outbox).has_refusal(id) }
     }
   }
   // Only an answer counts as a confirmation, so each new signal begins with none.
   claim every method {
-    if @delivery is some(after) and @last_number != old @last_number {
+    if @outbox.delivery is some(after) and @outbox.last_number != old @outbox.last_number {
       after.flags.attempts == 0 and after.horn.attempts == 0
     }
   }
   claim every method except [hear] {
-    if @delivery is some(after) and @last_number == old @last_number {
-      old @delivery is some(before)
+    if @outbox.delivery is some(after) and @outbox.last_number == old @outbox.last_number {
+      old @outbox.delivery is some(before)
         and after.flags.is_done == before.flags.is_done
         and after.horn.is_done == before.horn.is_done
     }
@@ -132,7 +129,7 @@ pub spec fn Race.signal(self) -> Signal? { @x.next_signal(@countdown.signal()) }
 
 // No message with a lower number is sent any more.
 pub spec fn Race.oldest_number(self) -> Int {
-  if @x.lowering() is some(lowering) { lowering.number } else { @last_number }
+  if @x.lowering() is some(lowering) { lowering.number } else { @outbox.last_number }
 }
 
 // Whether the time for a signal, or for lowering X, has run out, and it's yet to be given up. A
@@ -152,22 +149,6 @@ spec fn Race.lowers_x(self, message: Message, now: Moment) -> Bool {
     and message.id.signal == lowering.number
     and now < message.deadline
     and message.deadline == lowering.deadline
-}
-
-// Whether this id has been used for a sound, or else belongs to a signal that's over.
-pub spec fn Race.has_used(self, id: Id) -> Bool {
-  id.signal < @last_number
-    or (id.signal == @last_number and match @delivery {
-      some(current) => 1 <= id.attempt <= current.horn.attempts
-      none => true
-    })
-}
-
-// Whether this id is a try at the current signal that counts as refused by the horn.
-pub spec fn Race.has_refusal(self, id: Id) -> Bool {
-  @delivery is some(current)
-    and id.signal == @last_number
-    and 1 <= id.attempt <= current.horn.refusals
 }
 
 // Whether a fleet that could be recalled at `now` still can be, and for just as long.
@@ -219,7 +200,8 @@ spec fn doubt_after_stop(before: Countdown, now: Moment) -> Moment? {
 }
 
 spec fn doubt_after_jump(before: Race, now: Moment) -> Moment? {
-  if before.delivery is some(current) and current.flags.attempts + current.horn.attempts > 0 {
+  if before.outbox.delivery is some(current)
+      and current.flags.attempts + current.horn.attempts > 0 {
     doubt_after_stop(before.countdown, now)
   } else {
     before.countdown.doubt()
@@ -234,31 +216,27 @@ pub fn Race.new(take starts: Schedule) -> Race {
   claim result.countdown.doubt() is none
   claim result.x.position is :down and result.x.start is none
   claim result.countdown.signal() is some(first) and first.meaning is :warning(_)
-  claim result.delivery is some(first) and first.flags.attempts == 0 and first.horn.attempts == 0
+  claim result.outbox.delivery is some(first)
+    and first.flags.attempts == 0
+    and first.horn.attempts == 0
 
   plan = Countdown.new(starts)
-  x = FlagX.new()
   Race {
-    delivery: delivery_for(plan, x, 1),
+    outbox: Outbox.new(plan.signal()),
     countdown: plan,
-    x,
+    x: FlagX.new(),
     shown: LastShown.new(),
-    last_number: 1,
   }
-}
-
-fn delivery_for(plan: Countdown, x: FlagX, number: Size) -> Delivery? {
-  Delivery.new(number, try x.next_signal(plan.signal()))
 }
 
 // Returns a message that has to be sent right now, if there's one, and counts it as sent.
 pub fn Race.next_message(edit self, now: Time) -> Message? {
-  claim @countdown == old @countdown and @last_number == old @last_number
+  claim @countdown == old @countdown and @outbox.last_number == old @outbox.last_number
 
   // Only the current signal is ever sent, and only on time. Before then, X may be lowered.
   claim if result is some(message) {
     if @signal() is some(signal) and now >= signal.due {
-      carries(message, @last_number, signal) and is_on_time(signal, now)
+      carries(message, @outbox.last_number, signal) and is_on_time(signal, now)
     } else {
       @lowers_x(message, now) and @countdown.phase is not :halted | :announcing(_, _)
     }
@@ -266,18 +244,18 @@ pub fn Race.next_message(edit self, now: Time) -> Message? {
 
   // Only a signal's message takes over from an X that's stuck.
   claim if old @x.position is :stuck(_) {
-    (@x.position is :stuck(_)) == (@signal_under_way() is none)
+    (@x.position is :stuck(_)) == (@outbox.signal_under_way() is none)
   }
 
   // From its time until its deadline, a signal isn't held back from either controller.
-  claim if old @delivery is some(before)
+  claim if old @outbox.delivery is some(before)
       and is_on_time(before.signal, now)
       and before.owes_first_message() {
     result is not none
   }
 
   // The horn is told to sound only if it has refused every earlier attempt at this signal.
-  claim if old @delivery is some(before) and @delivery is some(after) {
+  claim if old @outbox.delivery is some(before) and @outbox.delivery is some(after) {
     sounds = result is some(message) and message.action is :sound(_)
     after.horn.refusals == before.horn.refusals
       and after.horn.attempts == before.horn.attempts + (if sounds { 1 } else { 0 })
@@ -286,60 +264,54 @@ pub fn Race.next_message(edit self, now: Time) -> Message? {
 
   // Each of those attempts has a new id.
   claim if result is some(message) and message.action is :sound(_) {
-    @has_used(message.id) and not (old self).has_used(message.id)
+    @outbox.has_used(message.id) and not (old @outbox).has_used(message.id)
   }
 
   // Once it's stopped, the sailors see and hear nothing that belongs to a countdown.
   claim if @countdown.is_stopped() and result is some(message) { message.announces_stop() }
 
   if @is_between_signals(now) { return @x.next_message(@shown.other_flags, now) }
-  edit current = @delivery else return none
-  message = try current.next_message(now)
+  message = try @outbox.next_message(now)
   @x.leave_to_signal()
   message
 }
 
 // Whether nothing keeps X from being lowered, until the next signal falls due.
 fn Race.is_quiet(self) -> Bool {
-  @countdown.phase is :counting(_) | :holding(_, _) | :all_started and @signal_under_way() is none
+  @countdown.phase is :counting(_) | :holding(_, _) | :all_started
+    and @outbox.signal_under_way() is none
 }
 
 fn Race.is_between_signals(self, now: Time) -> Bool {
-  @is_quiet() and not (@delivery is some(next) and now >= next.signal.due)
+  @is_quiet() and not (@outbox.delivery is some(next) and now >= next.signal.due)
 }
 
 // Begins to lower X if that's due, and no signal is.
 pub fn Race.tend_x(edit self, now: Time) {
   claim @countdown == old @countdown and @signal() == old @signal()
-  claim if old @signal_under_way() is not none { @delivery == old @delivery }
+  claim if old @outbox.signal_under_way() is not none { @outbox.delivery == old @outbox.delivery }
 
-  if not @is_between_signals(now) { return }
-
-  // A controller ignores a number that's lower than one that it has seen, so the signal that's
-  // waiting needs a new one.
-  if @x.is_due_down(now) {
-    @last_number += 1
-    @x.begin_lowering(@last_number, now)
-    @last_number += 1
-    @delivery = delivery_for(@countdown, @x, @last_number)
+  if @is_between_signals(now) and @x.is_due_down(now) {
+    number = @outbox.make_room()
+    @x.begin_lowering(number, now)
   }
 }
 
 // Gives up lowering X if its time ran out before the next signal fell due. Returns whether it did.
 pub fn Race.give_up_late_lowering(edit self, now: Time) -> Bool {
-  claim @countdown == old @countdown and @delivery == old @delivery
+  claim @countdown == old @countdown and @outbox.delivery == old @outbox.delivery
   claim if result { @x.position is :stuck(:not_asked) } else { self == old self }
 
   lowering = @x.lowering() else return false
   if now < lowering.deadline { return false }
-  if @delivery is some(next) and next.signal.due <= lowering.deadline { return false }
+  if @outbox.delivery is some(next) and next.signal.due <= lowering.deadline { return false }
   @x.give_up_lowering()
   true
 }
 
 // Returns whether this answer confirms that X is down.
 pub fn Race.hear_of_x(edit self, answer: Answer, now: Time) -> Bool {
-  claim @countdown == old @countdown and @delivery == old @delivery
+  claim @countdown == old @countdown and @outbox.delivery == old @outbox.delivery
   claim if @is_overdue(now) { (old self).is_overdue(now) }
   claim (@x.position is :stuck(_)) == (old @x.position is :stuck(_) and not result)
 
@@ -354,9 +326,11 @@ pub fn Race.hear(edit self, answer: Answer, now: Time) -> Signal? {
 
   // The countdown moves on only when its signal is confirmed in time.
   claim if result is some(signal) {
-    old @signal() == signal and now < signal.deadline() and @last_number > old @last_number
+    old @signal() == signal
+      and now < signal.deadline()
+      and @outbox.last_number > old @outbox.last_number
   } else {
-    @countdown == old @countdown and @last_number == old @last_number
+    @countdown == old @countdown and @outbox.last_number == old @outbox.last_number
   }
 
   // It then moves on by just one signal, and only a start counts a fleet as started.
@@ -405,40 +379,36 @@ pub fn Race.hear(edit self, answer: Answer, now: Time) -> Signal? {
   }
 
   // It's confirmed exactly when both controllers have said so, and neither is ever taken on trust.
-  claim if old @delivery is some(before) {
+  claim if old @outbox.delivery is some(before) {
     has_flags = before.flags.is_done or before.is_confirmed_by(:flags, answer, now)
     has_horn = before.horn.is_done or before.is_confirmed_by(:horn, answer, now)
     if has_flags and has_horn {
       result is not none
     } else {
       result is none
-        and @delivery is some(after)
+        and @outbox.delivery is some(after)
         and after.flags.is_done == has_flags
         and after.horn.is_done == has_horn
     }
   }
 
   // No answer makes it forget that the horn was told to sound.
-  claim if result is none and old @delivery is some(before) {
-    @delivery is some(after) and after.horn.attempts == before.horn.attempts
+  claim if result is none and old @outbox.delivery is some(before) {
+    @outbox.delivery is some(after) and after.horn.attempts == before.horn.attempts
   }
 
   // An attempt counts as refused only when the horn says so.
   claim every id: Id {
-    if @has_refusal(id) {
-      (old self).has_refusal(id) or answer == Answer { from: :horn, id, outcome: :busy }
+    if @outbox.has_refusal(id) {
+      (old @outbox).has_refusal(id) or answer == Answer { from: :horn, id, outcome: :busy }
     }
   }
 
-  edit current = @delivery else return none
-  current.hear(answer, now)
-  if not current.is_confirmed() { return none }
-  made = current.signal
+  made = try @outbox.hear(answer, now)
   if made.meaning is not :individual_recall(_, _) { @countdown.advance(now) }
   @shown.record(made)
   @x.advance(made, @shown.preparatory)
-  @last_number += 1
-  @delivery = delivery_for(@countdown, @x, @last_number)
+  @outbox.move_on(@x.next_signal(@countdown.signal()))
   made
 }
 
@@ -472,13 +442,16 @@ pub fn Race.obey(edit self, order: Order, now: Time) {
   claim if succeeds and order == :started {
     @countdown.started == old @countdown.started + 1
       and @countdown.recall_deadline() == old @countdown.doubt()
-      and @delivery is none
+      and @outbox.delivery is none
       and (@countdown.phase == old @countdown.phase or @countdown.phase is :all_started)
   }
 
   // The new number means that no message or answer from before the order belongs to what follows.
-  claim if succeeds and order is not :prep(_) | :clear { @last_number > old @last_number }
-  claim if succeeds and order is :postpone | :recall { @oldest_number() == @last_number }
+  claim if succeeds and order is not :prep(_) | :clear {
+    @outbox.last_number > old @outbox.last_number
+  }
+
+  claim if succeeds and order is :postpone | :recall { @oldest_number() == @outbox.last_number }
   claim if succeeds and order is :postpone | :recall | :resume | :resume_at(_) {
     @countdown.is_stopped() == (order is :postpone | :recall)
   }
@@ -550,11 +523,13 @@ pub fn Race.obey(edit self, order: Order, now: Time) {
     @countdown.phase == old @countdown.phase and @countdown.started == old @countdown.started
   }
 
-  claim if order is :prep(_) | :x | :clear
-      and old @signal_under_way() is some(signal)
-      and now >= signal.due {
-    @delivery == old @delivery
+  claim if old @outbox.signal_under_way() is some(signal)
+      and (order is :prep(_) | :clear or (order == :x and now >= signal.due)) {
+    @outbox.delivery == old @outbox.delivery
   }
+
+  claim if order is :prep(_) { @x == old @x }
+  claim if order == :clear { @countdown == old @countdown }
 
   match order {
     :postpone => {
@@ -568,53 +543,14 @@ pub fn Race.obey(edit self, order: Order, now: Time) {
     :resume => @countdown.resume(now)
     :resume_at(start) => @countdown.resume_at(start, now)
     :started => @countdown.count_as_started()
+    :prep(flag) => @countdown.choose_flag(flag, @outbox.soonest_change(now))
     :x => @x.raise(@shown.other_flags, @countdown.signal(), now)
-    // These two abandon nothing, and to deliver a signal afresh would sound the horn again.
-    :prep(flag) => {
-      @choose_flag(flag, now)
-      return
-    }
-    :clear => {
-      @clear_x(now)
-      return
-    }
+    :clear => @x.clear(@outbox.soonest_change(now), is_halted: @countdown.phase is :halted)
   }
 
-  @last_number += 1
-  @delivery = delivery_for(@countdown, @x, @last_number)
-}
-
-fn Race.choose_flag(edit self, flag: Preparatory, now: Time) {
-  claim if fails { self == old self }
-  claim @x == old @x
-  claim if old @signal_under_way() is not none { @delivery == old @delivery }
-
-  under_way = @signal_under_way()
-  if under_way?.meaning is some(:preparatory(_, _)) { fail Refusal.too_late_for_flag }
-  @countdown.choose_flag(flag, now)
-  if under_way is none { @delivery = delivery_for(@countdown, @x, @last_number) }
-}
-
-fn Race.clear_x(edit self, now: Time) {
-  claim if fails { self == old self }
-  claim @countdown == old @countdown
-  claim if old @signal_under_way() is not none { @delivery == old @delivery }
-  claim if old @x.position is :stuck(_) {
-    succeeds and @x.is_due_down(now)
-  } else {
-    raises_no_x(old @x, @x)
-  }
-
-  // A signal that's under way keeps its flags, even if it was due at this very moment.
-  under_way = @signal_under_way()
-  soonest = if under_way is some(signal) { max(now, signal.due + 1us) } else { now }
-  @x.clear(soonest, is_halted: @countdown.phase is :halted)
-  if under_way is none { @delivery = delivery_for(@countdown, @x, @last_number) }
-}
-
-// The signal that has been sent to a controller, and isn't yet confirmed or given up.
-fn Race.signal_under_way(self) -> Signal? {
-  if @delivery is some(current) and current.was_sent() { current.signal } else { none }
+  // `prep` and `clear` abandon nothing. They only change the flags of a signal that's to come.
+  next = @x.next_signal(@countdown.signal())
+  if order is :prep(_) | :clear { @outbox.revise(next) } else { @outbox.move_on(next) }
 }
 
 // Gives up a signal that can no longer be confirmed in time, and halts the countdown if a fleet is
@@ -626,7 +562,7 @@ pub fn Race.halt_if_late(edit self, now: Time) -> GivenUp? {
   claim keeps_recall(old @countdown, @countdown, now)
   claim if result is not none { @countdown.doubt() == doubt_after_stop(old @countdown, now) }
 
-  current = try @delivery
+  current = try @outbox.delivery
   if current.is_late(now) { @give_up_signal(now, may_have_started: true) } else { none }
 }
 
@@ -662,7 +598,7 @@ pub fn Race.follow_jump(edit self, before: Time, jump: Duration) -> GivenUp? {
   }
 
   // The jump may have come long before it was noticed, so the time can't tell whether a start did.
-  given_up = @give_up_signal(before, may_have_started: @signal_under_way() is not none)
+  given_up = @give_up_signal(before, may_have_started: @outbox.signal_under_way() is not none)
   @countdown.follow_jump(jump)
   @x.follow_jump(jump)
   given_up
@@ -680,10 +616,10 @@ spec fn Race.is_given_up(self, before: Countdown) -> Bool {
 
 // Gives up any signal that's waiting or under way, and halts the countdown if a fleet is left.
 fn Race.give_up_signal(edit self, now: Time, may_have_started: Bool) -> GivenUp? {
-  claim if old @delivery is none { self == old self } else { @is_given_up(old @countdown) }
+  claim if old @outbox.delivery is none { self == old self } else { @is_given_up(old @countdown) }
   claim keeps_recall(old @countdown, @countdown, now)
 
-  abandoned = try @delivery.take()
+  abandoned = try @outbox.give_up()
   has_halted = @countdown.signal() is not none
   if has_halted {
     @countdown.halt(now, may_have_started)
@@ -698,14 +634,14 @@ fn Race.give_up_signal(edit self, now: Time, may_have_started: Bool) -> GivenUp?
 // When there will next be something to do, unless an order or an answer comes first.
 pub fn Race.wake_time(self) -> Moment? {
   // It's no later than the signal's time, or once that has been sent, than its deadline.
-  claim if @delivery is some(current) {
+  claim if @outbox.delivery is some(current) {
     result is some(wake)
       and wake
         <= if current.owes_first_message() { current.signal.due } else { current.signal.deadline() }
   }
 
   for_x = if @is_quiet() { @x.wake_time() } else { none }
-  current = @delivery else return for_x else @countdown.end()
+  current = @outbox.delivery else return for_x else @countdown.end()
   if for_x is some(time) { min(time, current.wake_time()) } else { current.wake_time() }
 }
 

@@ -359,7 +359,7 @@ fn expect_same_as_model(gaps: [Gap], events: [Event]) {
 
     _ = race.halt_if_late(model.time())
     expect (race.countdown.phase is :halted) == (model.state is :halted)
-    expect race.delivery?.signal.due
+    expect race.outbox.delivery?.signal.due
       == model.to_come.first().map(next => at("11:00:00") + next.time * 1s)
     expect race.countdown.started == model.started
     expect race.is_over(model.time()) == model.is_over()

@@ -296,18 +296,19 @@ pub spec fn was_refused(id: Id) -> Bool {
 
 // Whether the Race agrees with what has been sent and heard since it was `earlier`.
 spec fn is_faithful(earlier: Race, race: Race) -> Bool {
-  race.last_number >= earlier.last_number
+  race.outbox.last_number >= earlier.outbox.last_number
     and race.oldest_number() >= earlier.oldest_number()
     and (every Race.obey(ordered, _, _) returned _ {
-      race.last_number >= ordered.last_number and race.oldest_number() >= ordered.oldest_number()
+      race.outbox.last_number >= ordered.outbox.last_number
+        and race.oldest_number() >= ordered.oldest_number()
     })
     and (every id: Id {
-      if earlier.has_used(id) { race.has_used(id) }
+      if earlier.outbox.has_used(id) { race.outbox.has_used(id) }
     })
     and (every id: Id {
-      if race.has_refusal(id) { earlier.has_refusal(id) or was_refused(id) }
+      if race.outbox.has_refusal(id) { earlier.outbox.has_refusal(id) or was_refused(id) }
     })
     and every Controllers.send(_, sent, _) returned _ {
-      if sent.action is :sound(_) { race.has_used(sent.id) }
+      if sent.action is :sound(_) { race.outbox.has_used(sent.id) }
     }
 }
