@@ -78,10 +78,10 @@ claim before Race.obey(_, _, now) { is_checked(now) }
 
 // The loop waits while it sends, and for its next event, which includes reading the input.
 spec fn is_checked(now: Moment) -> Bool {
-  last runner.Runner.checked_time returned checked
+  last runner.Runner.enforce_deadlines returned checked
     and checked == now
-    and after Controllers.send returned _ { runner.Runner.checked_time called }
-    and after runner.Runner.read_input returned _ { runner.Runner.checked_time called }
+    and after Controllers.send returned _ { runner.Runner.enforce_deadlines called }
+    and after runner.Runner.read_input returned _ { runner.Runner.enforce_deadlines called }
 }
 
 // No order can sweep away a signal whose time has run out.
@@ -91,14 +91,14 @@ claim before Race.obey(race, _, now) { not race.is_overdue(now) }
 // is owed.
 claim before runner.Runner.tell(speaker, _) {
   not runner.Runner.tell called
-    or (last runner.Runner.checked_time returned now
+    or (last runner.Runner.enforce_deadlines returned now
       and is_checked(now)
       and speaker.owes_no_alert(now))
 }
 
-claim never uses Race.follow_jump except [runner.Runner.checked_time]
-claim never uses Race.halt_if_late except [runner.Runner.checked_time]
-claim never uses Race.give_up_late_lowering except [runner.Runner.checked_time]
+claim never uses Race.follow_jump except [runner.Runner.enforce_deadlines]
+claim never uses Race.halt_if_late except [runner.Runner.enforce_deadlines]
+claim never uses Race.give_up_late_lowering except [runner.Runner.enforce_deadlines]
 claim never uses Display.add except [runner.Runner.tell, runner.Runner.alert]
 
 // These two see to it that a request to stop is respected.

@@ -66,7 +66,7 @@ pub fn run(
   loop {
     invariant is_faithful(first, runner.race)
 
-    _ = runner.checked_time()  // An alert that's due comes before the end.
+    _ = runner.enforce_deadlines()  // An alert that's due comes before the end.
 
     // Both halves of a round can end the run.
     if runner.ending() is none { runner.send_what_is_due(links) }
@@ -105,16 +105,17 @@ fn Runner.alert(self, warning: Str) {
   Display.add(@stamped(wording.full_alert(warning, @race.countdown)))
 }
 
-// Whether all that has run out of time has been given up. Only `checked_time` does that.
+// Whether all that has run out of time has been given up. Only `enforce_deadlines` does that.
 pub spec fn Runner.owes_no_alert(self, now: Moment) -> Bool { not @race.is_overdue(now) }
 
 fn Runner.tell_status(self) { @tell(wording.status(@race.countdown, @local, @clock.now())) }
 
-// Returns the time, after giving up what can no longer be done by then, with an alert for each.
-fn Runner.checked_time(edit self) -> Time {
-  claim Runner.follow_clock.calls.size == 1 and Runner.follow_clock returned result
-  claim before Race.halt_if_late(_, now) { Runner.follow_clock returned now }
-  claim before Race.give_up_late_lowering(_, now) { Runner.follow_clock returned now }
+// Gives up whatever is too late or was overtaken by a jump of the clock, which may halt the
+// countdown, and prints an alert for each. Returns the time that it went by.
+fn Runner.enforce_deadlines(edit self) -> Time {
+  claim Runner.halt_if_clock_jumped.calls.size == 1 and Runner.halt_if_clock_jumped returned result
+  claim before Race.halt_if_late(_, now) { Runner.halt_if_clock_jumped returned now }
+  claim before Race.give_up_late_lowering(_, now) { Runner.halt_if_clock_jumped returned now }
   claim never uses tasks except [Display]
   claim @owes_no_alert(result)
   claim if old @race.countdown.phase is :announcing(_, _) | :halted {
@@ -128,15 +129,15 @@ fn Runner.checked_time(edit self) -> Time {
     Runner.alert(_, wording.lowering_alert) called
   }
 
-  now = @follow_clock()
+  now = @halt_if_clock_jumped()
   if @race.give_up_late_lowering(now) { @alert(wording.lowering_alert) }
   if @race.halt_if_late(now) is some(missed) { @alert(wording.missed_alert(missed)) }
 
   now
 }
 
-// Returns the time, after halting the countdown if the clock has jumped.
-fn Runner.follow_clock(edit self) -> Time {
+// Prints an alert for a jump, even if there's no countdown to halt. Returns the time after it.
+fn Runner.halt_if_clock_jumped(edit self) -> Time {
   claim Timekeeper.follow_jump.calls.size == 1 and Timekeeper.now returned result
   claim if Timekeeper.follow_jump returned some(_) {
     @race.signal() is none
@@ -166,8 +167,8 @@ fn Runner.send_what_is_due(edit self, links: Controllers) {
   }
 
   // It leaves no alert owed, by a time that was read after its last send.
-  claim last Runner.checked_time returned now and @owes_no_alert(now)
-  claim after Controllers.send returned _ { Runner.checked_time called }
+  claim last Runner.enforce_deadlines returned now and @owes_no_alert(now)
+  claim after Controllers.send returned _ { Runner.enforce_deadlines called }
 
   // No other wait can make a time stale, or keep the officer from being heard.
   claim never uses tasks except [Controllers.send, Display]
@@ -176,7 +177,7 @@ fn Runner.send_what_is_due(edit self, links: Controllers) {
     invariant is_faithful(old @race, @race)
     invariant old @stop_reason is none or @race.countdown.phase is :announcing(_, _) | :halted
 
-    now = @checked_time()  // A send can take time, so this is read again for each.
+    now = @enforce_deadlines()  // A send can take time, so this comes before each.
     @race.tend_x(now)
     message = @race.next_message(now) else return
     links.send(message, now)
@@ -232,7 +233,7 @@ fn Runner.stop(edit self, reason: Ending) {
 fn Runner.hear(edit self, answer: Answer) {
   claim never uses tasks except [Display]
 
-  now = @checked_time()
+  now = @enforce_deadlines()
   if @race.hear_of_x(answer, now) { @tell("X is down") }
   made = @race.hear(answer, now) else return
   @tell("signal: {wording.signal_name(made.meaning)}")
@@ -244,7 +245,7 @@ fn Runner.handle(edit self, request: orders.Request) {
   claim if request == :quit { @stop_reason is not none }
 
   if @stop_reason is not none { return }
-  now = @checked_time()
+  now = @enforce_deadlines()
   match request {
     :order(order) => @obey(order, now)
     :resume_at(text) => @resume_at(text, now)
