@@ -10,7 +10,7 @@ import ./display { Display }
 import ./flag_x { XRefusal }
 import ./orders
 import ./race { Order, Race }
-import ./schedule { Problem, Schedule, Time }
+import ./schedule { Schedule, Time }
 import ./timekeeper { Timekeeper }
 import ./wording
 
@@ -71,9 +71,7 @@ pub fn run(
     // Both halves of a round can end the run.
     if runner.ending() is none { runner.send_what_is_due(links) }
     if runner.ending() is some(ending) {
-      runner.tell(
-        if ending is :finished { "all fleets have started" } else { wording.stopped_early }
-      )
+      runner.tell(if ending is :finished { wording.finished } else { wording.stopped_early })
       return ending
     }
 
@@ -97,7 +95,7 @@ fn Runner.ending(self) -> Ending? {
   if Display.is_lost() { :output_lost } else { @stop_reason }
 }
 
-fn Runner.stamped(self, line: Str) -> Text { "{@local.format("%T", @clock.now())} {line}" }
+fn Runner.stamped(self, line: Str) -> Text { wording.stamped(line, @local, @clock.now()) }
 
 fn Runner.tell(self, news: Str) { Display.add(@stamped(news)) }
 
@@ -234,9 +232,9 @@ fn Runner.hear(edit self, answer: Answer) {
   claim never uses tasks except [Display]
 
   now = @enforce_deadlines()
-  if @race.hear_of_x(answer, now) { @tell("X is down") }
+  if @race.hear_of_x(answer, now) { @tell(wording.x_is_down) }
   made = @race.hear(answer, now) else return
-  @tell("signal: {wording.signal_name(made.meaning)}")
+  @tell(wording.signal_made(made.meaning))
   if @race.countdown.phase is :holding(_, _) { @tell_status() }
 }
 
@@ -251,9 +249,9 @@ fn Runner.handle(edit self, request: orders.Request) {
     :resume_at(text) => @resume_at(text, now)
     :status => @tell_status()
     :quit => @stop(:asked_to_stop)
-    :not_one_time => @tell("refused: {Problem.bad_time.message}")
-    :unknown_flag => @tell("refused: {Problem.bad_flag.message}")
-    :unknown => @tell("refused: {wording.list_of_orders}")
+    :not_one_time => @tell(wording.misread(:bad_time))
+    :unknown_flag => @tell(wording.misread(:bad_flag))
+    :unknown => @tell(wording.unknown_order)
   }
 }
 
@@ -261,7 +259,7 @@ fn Runner.resume_at(edit self, text: Str, now: Time) {
   proved require @stop_reason is none
 
   start = schedule.parse_start(text, @local, now) catch problem {
-    @tell("refused: {problem.message}")
+    @tell(wording.misread(problem))
     return
   }
 
@@ -272,16 +270,15 @@ fn Runner.obey(edit self, order: Order, now: Time) {
   proved require @stop_reason is none
 
   @race.obey(order, now) catch failure {
-    reason = match failure {
-      Refusal(refusal) => wording.reason(refusal)
-      XRefusal(refusal) => wording.x_reason(refusal)
+    match failure {
+      Refusal(refusal) => @tell(wording.refused(refusal))
+      XRefusal(refusal) => @tell(wording.x_refused(refusal))
     }
 
-    @tell("refused: {reason}")
     return
   }
 
-  @tell("accepted: {wording.order_name(order)}")
+  @tell(wording.accepted(order))
   if order is :resume | :resume_at(_) | :started | :prep(_) { @tell_status() }
 }
 

@@ -1,12 +1,24 @@
-// The words in which the officer is told what's happening.
+// Every line that the officer's display shows.
 import zone
 import ./countdown { Countdown, Refusal }
 import ./delivery { Delivery }
 import ./flag_x { XRefusal }
 import ./race { GivenUp, Order }
+import ./schedule { Problem }
 import ./signals { Meaning }
 
-pub fn signal_name(meaning: Meaning) -> Text {
+// Each line begins with the local time.
+pub fn stamped(line: Str, local: zone.Zone, now: Moment) -> Text {
+  "{local.format("%T", now)} {line}"
+}
+
+pub const x_is_down = "X is down"
+pub const finished = "all fleets have started"
+pub const stopped_early = "stopped: no more signals will be sent, and the flags stay as they are"
+
+pub fn signal_made(meaning: Meaning) -> Text { "signal: {signal_name(meaning)}" }
+
+fn signal_name(meaning: Meaning) -> Text {
   match meaning {
     :warning(fleet) => "warning for {fleet}"
     :preparatory(fleet, _) => "preparatory for {fleet}"
@@ -65,8 +77,15 @@ pub fn full_alert(alert: Str, plan: Countdown) -> Text {
   "{alert} {fleet}'s start is in doubt: type started if it was good."
 }
 
-pub const list_of_orders =
-  "the orders are postpone, recall, resume, started, prep, x, clear, status and quit"
+pub fn accepted(order: Order) -> Text { "accepted: {order_name(order)}" }
+pub fn refused(refusal: Refusal) -> Text { "refused: {reason(refusal)}" }
+pub fn x_refused(refusal: XRefusal) -> Text { "refused: {x_reason(refusal)}" }
+
+// An order's time or flag couldn't be read.
+pub fn misread(problem: Problem) -> Text { "refused: {problem.message}" }
+
+pub const unknown_order =
+  "refused: the orders are postpone, recall, resume, started, prep, x, clear, status and quit"
 
 pub table order_name(order: Order) -> Str {
   :postpone     => "postpone"
@@ -79,9 +98,7 @@ pub table order_name(order: Order) -> Str {
   :clear        => "clear"
 }
 
-pub const stopped_early = "stopped: no more signals will be sent, and the flags stay as they are"
-
-pub table reason(refusal: Refusal) -> Str {
+table reason(refusal: Refusal) -> Str {
   :already_stopped         => "the countdown is already stopped"
   :all_started             => "all fleets have started"
   :not_stopped             => "the countdown isn't stopped"
@@ -96,7 +113,7 @@ pub table reason(refusal: Refusal) -> Str {
   :too_late_for_flag       => "too late to change the flag"
 }
 
-pub table x_reason(refusal: XRefusal) -> Str {
+table x_reason(refusal: XRefusal) -> Str {
   :no_recent_start  => reason(:nobody_to_recall)
   :under_u_or_black => "no individual recall under U or black"
   :already_signaled => "X was already signaled"
