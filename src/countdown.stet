@@ -55,8 +55,8 @@ pub type Refusal =
 
 pub type Countdown {
   pub readonly schedule: Schedule,
-  // Each fleet's preparatory flag, which is the schedule's unless the officer has changed it.
-  pub readonly flags: List<Preparatory>,
+  // Each fleet's is the schedule's, unless the officer has changed it.
+  pub readonly preparatory_flags: List<Preparatory>,
   pub readonly phase: Phase = :counting(:warning),
   // How many fleets have started, which is also the position of the next one.
   pub readonly started: Size = 0,
@@ -64,7 +64,7 @@ pub type Countdown {
   pub readonly start_times: List<Moment>,
   recallable: Recallable = :nobody,
 }
-  claim @flags.size == @schedule.fleets.size
+  claim @preparatory_flags.size == @schedule.fleets.size
   claim @started <= @schedule.fleets.size
   claim is_spaced(@schedule, @start_times, @started)
   claim (@phase is :all_started) == (@started == @schedule.fleets.size)
@@ -79,7 +79,7 @@ pub type Countdown {
 
 pub fn Countdown.new(take starts: Schedule) -> Countdown {
   Countdown {
-    flags: starts.fleets.map(fleet => fleet.flag),
+    preparatory_flags: starts.fleets.map(fleet => fleet.flag),
     start_times: starts.fleets.map(fleet => fleet.start),
     schedule: starts,
   }
@@ -178,7 +178,8 @@ pub fn Countdown.signal(self) -> Signal? {
     match signal.meaning {
       :resumption => time_left == 6m
       :warning(named) => named == fleet and time_left == 5m
-      :preparatory(named, flag) => named == fleet and time_left == 4m and flag == @flags[@started]
+      :preparatory(named, flag) =>
+        named == fleet and time_left == 4m and flag == @preparatory_flags[@started]
       :one_minute(named) => named == fleet and time_left == 1m
       :start(named) => named == fleet and time_left == 0s
       :rolling_start(named, warned) => named == fleet
@@ -212,7 +213,7 @@ fn Countdown.meaning(self, step: Step) -> Meaning {
   match step {
     :resumption => :resumption
     :warning => :warning(fleet)
-    :preparatory => :preparatory(fleet, @flags[@started])
+    :preparatory => :preparatory(fleet, @preparatory_flags[@started])
     :one_minute => :one_minute(fleet)
     :start if @is_rolling() => :rolling_start(fleet, @schedule.fleets[@started + 1].name)
     :start => :start(fleet)
@@ -272,6 +273,11 @@ fn Countdown.is_starting(self, now: Time) -> Bool {
   @phase is :counting(:start) and now >= @start_time(@started)
 }
 
+// To stop the countdown at such a time puts that start in doubt.
+fn Countdown.recallable_after_stop(self, now: Time) -> Recallable {
+  if @is_starting(now) { :in_doubt(@start_time(@started) + recall_window) } else { @recallable }
+}
+
 // Gives up on the current signal. If it's a start whose time has come, and `may_have_started`, that
 // start is in doubt.
 pub fn Countdown.halt(edit self, now: Time, may_have_started: Bool) {
@@ -279,10 +285,7 @@ pub fn Countdown.halt(edit self, now: Time, may_have_started: Bool) {
   claim @phase is :halted
   claim @schedule == old @schedule and @start_times == old @start_times and @started == old @started
 
-  if may_have_started and @is_starting(now) {
-    @recallable = :in_doubt(@start_time(@started) + recall_window)
-  }
-
+  if may_have_started { @recallable = @recallable_after_stop(now) }
   @phase = :halted
 }
 
@@ -297,10 +300,7 @@ pub fn Countdown.postpone(edit self, now: Time) {
     :all_started => fail Refusal.all_started
   }
 
-  if @is_starting(now) {
-    @recallable = :in_doubt(@start_time(@started) + recall_window)
-  }
-
+  @recallable = @recallable_after_stop(now)
   @phase = :announcing(:postponement, now)
 }
 
@@ -357,7 +357,7 @@ pub fn Countdown.choose_flag(edit self, flag: Preparatory, soonest: Moment) {
   }
 
   if is_too_late { fail Refusal.too_late_for_flag }
-  @flags[@started] = flag
+  @preparatory_flags[@started] = flag
 }
 
 // Corrects the times that run from an earlier signal, when the clock has jumped by this much.

@@ -69,10 +69,12 @@ pub type Race {
   // From its preparatory signal to its start, even one in doubt, a fleet has the flag that was
   // shown.
   claim if @countdown.phase is :counting(:one_minute | :start) or @countdown.doubt() is not none {
-    @countdown.flags[@countdown.started] == @shown.preparatory
+    @countdown.preparatory_flags[@countdown.started] == @shown.preparatory
   }
   claim every method except [hear] { @shown == old @shown }
-  claim every method except [obey] { @countdown.flags == old @countdown.flags }
+  claim every method except [obey] {
+    @countdown.preparatory_flags == old @countdown.preparatory_flags
+  }
   // Only an order raises X or tries again to lower it, and only a confirmed start gives another
   // chance to raise it.
   claim every method except [obey] { raises_no_x(old @x, @x) }
@@ -365,7 +367,7 @@ pub fn Race.hear(edit self, answer: Answer, now: Time) -> Signal? {
       and @x.position is :down
       and @x.start is some(start)
       and start.flag == old @shown.preparatory
-      and start.flag == @countdown.flags[old @countdown.started]
+      and start.flag == @countdown.preparatory_flags[old @countdown.started]
       and start.time == made.due
       and start.earliest_x == made.due + 3s
       and not start.was_signaled
@@ -511,11 +513,11 @@ pub fn Race.obey(edit self, order: Order, now: Time) {
 
   // Only `prep` changes a flag, and just the next fleet's.
   claim if succeeds and order is :prep(flag) {
-    every i, chosen in @countdown.flags {
-      chosen == if i == @countdown.started { flag } else { (old @countdown.flags)[i] }
+    every i, chosen in @countdown.preparatory_flags {
+      chosen == if i == @countdown.started { flag } else { (old @countdown.preparatory_flags)[i] }
     }
   } else {
-    @countdown.flags == old @countdown.flags
+    @countdown.preparatory_flags == old @countdown.preparatory_flags
   }
 
   // None of these moves the countdown, or begins a signal again once its time has come.

@@ -152,7 +152,7 @@ fn starts(plan: Countdown, local: zone.Zone, now: Moment) -> Text {
     start = plan.start_time(position)
     is_today = local.to_local(start).date == local.to_local(now).date
     shown = local.format(if is_today { "%T" } else { "%F %T" }, start)
-    flag = plan.flags[position]
+    flag = plan.preparatory_flags[position]
     suffix: Text = if flag == :p { "" } else { " {flag.word}" }
     entries.push("{plan.schedule.fleets[position].name} {shown}{suffix}")
   }
