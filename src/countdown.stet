@@ -2,6 +2,7 @@
 // on only when it's told that a signal has been made.
 import ./schedule { Schedule, Time, countdown_length }
 import ./signals { Meaning, Preparatory, Signal, min_pause }
+import ./spacing { is_spaced, least_gap }
 
 pub table Step | before_start: Duration {
   resumption   | countdown_length + 1m
@@ -13,12 +14,6 @@ pub table Step | before_start: Duration {
 
 // How long after its start a fleet can be recalled.
 const recall_window = 2m
-
-// A delay keeps this much of the gap between two starts. Any more is spare time, which absorbs it.
-const max_kept_gap = 15m
-
-// No two Times are this far apart. It's here so that proofs know that no sum is clamped.
-const max_delay = 24h * 366 * 8100
 
 pub type Stop = postponement | recall
 
@@ -83,18 +78,6 @@ pub fn Countdown.new(take starts: Schedule) -> Countdown {
     start_times: starts.fleets.map(fleet => fleet.start),
     schedule: starts,
   }
-}
-
-// Whether no start is early, and each keeps its scheduled gap, or 15 minutes of a longer one. From
-// the fleet at `next` on, a gap of 15 minutes or less is kept exactly.
-spec fn is_spaced(plan: Schedule, times: [Moment], next: Int) -> Bool {
-  times.size == plan.fleets.size
-    and (every i in 0..times.size { 0s <= times[i] - plan.fleets[i].start <= max_delay })
-    and every i in 1..times.size {
-      scheduled = plan.fleets[i].start - plan.fleets[i - 1].start
-      gap = times[i] - times[i - 1]
-      gap >= min(scheduled, 15m) and (i <= next or scheduled > 15m or gap == scheduled)
-    }
 }
 
 // When the fleet at this position started, or is to start.
@@ -314,12 +297,7 @@ pub fn Countdown.recall(edit self, now: Time) {
   @started = @fleet_to_recall(now) else fail Refusal.nobody_to_recall
   @recallable = :recalled  // If the recall's own signal fails, the officer can order it again.
   @phase = :announcing(:recall, now)
-
-  // The fleet behind it may have been delayed since it started, and a short gap is kept exactly.
-  behind = @started + 1
-  if behind < @schedule.fleets.size and @schedule.gap_before(behind) <= max_kept_gap {
-    @start_times[@started] = @start_times[behind] - @schedule.gap_before(behind)
-  }
+  spacing.close_up(@schedule, edit @start_times, @started)
 }
 
 fn Countdown.fleet_to_recall(self, now: Time) -> Size? {
@@ -404,7 +382,9 @@ pub fn Countdown.resume(edit self, now: Time) {
 
   soonest = @soonest_start(now)
   planned = @start_time(@started)
-  @restart(planned + max((soonest - planned).round_up(1s), 0s), keeps_delays: true)
+  start = planned + max((soonest - planned).round_up(1s), 0s)
+  @restart()
+  spacing.delay(@schedule, edit @start_times, @started, start)
 }
 
 // Begins the next fleet's countdown again, for the start that the officer chose. That takes back
@@ -425,7 +405,8 @@ pub fn Countdown.resume_at(edit self, start: Time, now: Time) {
   }
 
   if start < soonest { fail Refusal.no_time_for_countdown }
-  @restart(start, keeps_delays: false)
+  @restart()
+  spacing.replan(@schedule, edit @start_times, @started, start)
 }
 
 // The earliest start that leaves room for the pause and a whole countdown. Fails with a Refusal if
@@ -444,57 +425,10 @@ fn Countdown.soonest_start(self, now: Time) -> Moment {
   earliest_signal + Step.resumption.before_start
 }
 
-fn Countdown.restart(edit self, start: Moment, keeps_delays: Bool) {
-  proved require can_move(@schedule, @start_times, @started, start, keeps_delays)
+// Sets the countdown going from the top, which ends any doubt or recall.
+fn Countdown.restart(edit self) {
+  require @started < @schedule.fleets.size
 
-  move_starts(@schedule, edit @start_times, @started, start, keeps_delays)
   if @recallable is :in_doubt(_) | :recalled { @recallable = :nobody }
   @phase = :counting(:resumption)
-}
-
-// Whether the starts can stay spaced when the fleet at `next` is given this one.
-spec fn can_move(
-  plan: Schedule,
-  times: [Moment],
-  next: Size,
-  start: Moment,
-  keeps_delays: Bool,
-) -> Bool {
-  next < times.size
-    and 0s <= start - plan.fleets[next].start <= max_delay
-    and (next == 0 or start - times[next - 1] >= least_gap(plan, next))
-    and (start >= times[next] or not keeps_delays)
-}
-
-// Gives the fleet at `next` this start, and delays each later one as far as its gap requires, from
-// its present time if `keeps_delays`, or else from its scheduled time.
-fn move_starts(
-  plan: Schedule,
-  edit times: List<Moment>,
-  next: Size,
-  start: Moment,
-  keeps_delays: Bool,
-) {
-  proved require is_spaced(plan, times, next) and can_move(plan, times, next, start, keeps_delays)
-  claim is_spaced(plan, times, next) and times[next] == start
-  claim every i in 0..next { times[i] == (old times)[i] }
-  claim every i in next + 1..times.size {
-    times[i] == max(
-      times[i - 1] + least_gap(plan, i),
-      if keeps_delays { (old times)[i] } else { plan.fleets[i].start },
-    )
-  }
-
-  times[next] = start
-  for i in next + 1..times.size {
-    earliest: Moment = if keeps_delays { times[i] } else { plan.fleets[i].start }
-    times[i] = max(earliest, times[i - 1] + least_gap(plan, i))
-  }
-}
-
-// The fleet at this position starts at least this long after the one before it.
-fn least_gap(plan: Schedule, position: Size) -> Duration {
-  require 0 < position < plan.fleets.size
-
-  min(plan.gap_before(position), max_kept_gap)
 }
