@@ -11,32 +11,32 @@ pub type Outbox {
 }
   claim if @delivery is some(current) { current.number == @last_number }
 
-pub fn Outbox.new(take first: Signal?) -> Outbox { Outbox.numbered(1, first) }
-
-fn Outbox.numbered(number: Size, take signal: Signal?) -> Outbox {
-  Outbox {
-    delivery: if take signal is some(next) { Delivery.new(number, next) } else { none },
-    last_number: number,
-  }
+pub fn Outbox.new(take first: Signal?) -> Outbox {
+  Outbox { delivery: delivery_of(first, 1), last_number: 1 }
 }
+
+fn delivery_of(take signal: Signal?, number: Size) -> Delivery? { Delivery.new(number, try signal) }
 
 // Leaves the current signal behind. The next gets a new number, so that no message or answer from
 // before belongs to it.
 pub fn Outbox.move_on(edit self, take next: Signal?) {
-  self = Outbox.numbered(@last_number + 1, next)
+  @last_number += 1
+  @delivery = delivery_of(next, @last_number)
 }
 
 // Changes the signal that's waiting, under the same number. One that's under way is left alone,
 // since to deliver it afresh would sound the horn again.
 pub fn Outbox.revise(edit self, take revised: Signal?) {
-  if @signal_under_way() is none { self = Outbox.numbered(@last_number, revised) }
+  if @signal_under_way() is none { @delivery = delivery_of(revised, @last_number) }
 }
 
 // Returns a number for messages that go out before the waiting signal. A controller ignores a
 // number that's lower than one that it has seen, so that signal gets a new one too.
 pub fn Outbox.make_room(edit self) -> Size {
-  spare = @last_number + 1
-  self = Outbox.numbered(spare + 1, @delivery?.signal)
+  waiting = @delivery?.signal
+  @move_on(none)
+  spare = @last_number
+  @move_on(waiting)
   spare
 }
 

@@ -50,7 +50,7 @@ pub type Race {
       and lowering.number < @outbox.last_number
   }
   claim if @countdown.phase is :holding(:postponement, _) { @shown.other_flags == [:ap] }
-  claim if @countdown.phase is :announcing(:recall, _) { @x.is_at_rest() }
+  claim if @countdown.phase is :announcing(:recall, _) { @x.position is :down | :stuck(_) }
   claim if @countdown.phase is :holding(:recall, _) { @x.position is :down }
   // No signal shows an X that's stuck, and none has been sent since its lowering was given up.
   claim if @x.position is :stuck(_) {
