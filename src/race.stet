@@ -1,5 +1,9 @@
 // All of the program's state: the countdown, flag X, and the delivery of the current signal. Every
 // event comes here with its time, and nothing here uses a port.
+//
+// The longer claims name a rule, which one of these parts spells out.
+part rules/signals, rules/starts, rules/x, rules/flags
+
 import ./countdown {
   Countdown, Refusal, follows, keeps_past_starts, moves_no_more_than_needed,
   moves_only_recalled_fleet,
@@ -29,186 +33,35 @@ pub type Race {
   pub readonly shown: LastShown,
   pub readonly outbox: Outbox,
 }
-  claim match @outbox.delivery {
-    some(current) => @signal() == current.signal and not current.is_confirmed()
-    none => @signal() is none
-  }
-  // A start can have an X only until the countdown stops or makes its next signal.
-  claim if @x.start is not none {
-    @countdown.phase is :counting(:warning | :preparatory) | :all_started
-  }
-  claim if @x.position is :raising(_, own) and @countdown.signal() is some(next) {
-    next.due >= own.due + 10s
-  }
-  claim if @x.position is :raising(_, own) {
-    own.meaning is :individual_recall(_, beside) and beside == @shown.other_flags
-  }
-  // X is lowered under a number of its own, and not while the flags are in doubt.
-  claim if @x.lowering() is some(lowering) {
-    @countdown.phase is not :announcing(_, _) | :halted
-      and @outbox.signal_under_way() is none
-      and lowering.number < @outbox.last_number
-  }
-  claim if @countdown.phase is :holding(:postponement, _) { @shown.other_flags == [:ap] }
-  claim if @countdown.phase is :announcing(:recall, _) { @x.position is :down | :stuck(_) }
-  claim if @countdown.phase is :holding(:recall, _) { @x.position is :down }
-  // No signal shows an X that's stuck, and none has been sent since its lowering was given up.
-  claim if @x.position is :stuck(_) {
-    @signal() == @countdown.signal()
-      and not (@signal() is some(next) and next.has_x)
-      and @outbox.signal_under_way() is none
-  }
-  claim if @x.position is not :down and @x.start is some(start) { start.was_signaled }
-  // X's time is up before the next fleet's one-minute signal.
-  claim if @x.position is :raising(until, _) | :up(until) | :lowering(until, _) {
-    @countdown.started > 0 and until <= latest_start(@countdown) + 4m
-  }
-  claim if @x.start is some(start) {
-    @countdown.started > 0 and start.time <= latest_start(@countdown)
-  }
-  // From its preparatory signal to its start, even one in doubt, a fleet has the flag that was
-  // shown.
-  claim if @countdown.phase is :counting(:one_minute | :start) or @countdown.doubt() is not none {
-    @countdown.preparatory_flags[@countdown.started] == @shown.preparatory
-  }
+  // Signals and their numbers, in rules/signals.stet.
+  claim delivers_next_signal(self)
+  claim every method { numbers_count_up(old self, self) }
+  claim every method except [hear, obey, tend_x] { @outbox.last_number == old @outbox.last_number }
+  claim every method { forgets_no_sound(old @outbox, @outbox) }
+  claim every method { begins_signal_untried(old @outbox, @outbox) }
+  claim every method except [hear] { invents_no_answer(old @outbox, @outbox) }
+  // Starts and general recalls, in rules/starts.stet.
+  claim every method { @countdown.schedule == old @countdown.schedule }
+  claim every method except [hear, obey] { moves_no_start(old @countdown, @countdown) }
+  claim every method except [hear, obey] { adds_no_recall_time(old @countdown, @countdown) }
+  claim every method except [hear, obey, follow_jump] { at_most_halts(old @countdown, @countdown) }
+  // Flag X, in rules/x.stet.
+  claim x_belongs_to_last_start(self)
+  claim x_signal_fits_in(self)
+  claim x_is_lowered_between_signals(self)
+  claim recall_lowers_x(self)
+  claim no_signal_shows_stuck_x(self)
+  claim every method except [obey] { raises_no_x(old @x, @x) }
+  claim every method except [hear] { adds_no_chance_of_x(old @x, @x) }
+  claim every method { stuck_x_only_comes_down(old @x, @x) }
+  claim every method except [hear_of_x, next_message] { stuck_x_stays_stuck(old @x, @x) }
+  // The other flags, in rules/flags.stet.
+  claim ap_flies_while_postponed(self)
+  claim fleet_has_flag_that_was_shown(self)
   claim every method except [hear] { @shown == old @shown }
   claim every method except [obey] {
     @countdown.preparatory_flags == old @countdown.preparatory_flags
   }
-  // Only an order raises X or tries again to lower it, and only a confirmed start gives another
-  // chance to raise it.
-  claim every method except [obey] { raises_no_x(old @x, @x) }
-  // X stays stuck until the flags confirm that it's down, or a signal is sent.
-  claim every method except [hear_of_x, next_message] {
-    if old @x.position is :stuck(_) { @x.position is :stuck(_) }
-  }
-  claim every method {
-    if old @x.position is :stuck(_) { @x.position is :stuck(_) | :down }
-  }
-  claim every method except [hear] { adds_no_chance(old @x, @x) }
-  claim every method { @countdown.schedule == old @countdown.schedule }
-  // Only a confirmation or an order moves the countdown. Anything else can at most halt it.
-  claim every method except [hear, obey] {
-    @countdown.started == old @countdown.started
-      and @countdown.start_times == old @countdown.start_times
-  }
-  claim every method except [hear, obey, tend_x] { @outbox.last_number == old @outbox.last_number }
-  claim every method {
-    @outbox.last_number >= old @outbox.last_number and @oldest_number() >= old @oldest_number()
-  }
-  claim every method except [hear, obey, follow_jump] {
-    @countdown.phase == old @countdown.phase or @countdown.phase is :halted
-  }
-  // It never forgets that the horn was told to sound, and only an answer can be a refusal.
-  claim every method {
-    every id: Id {
-      if (old @outbox).has_used(id) { @outbox.has_used(id) }
-    }
-  }
-  claim every method except [hear] {
-    every id: Id {
-      if @outbox.has_refusal(id) { (old @outbox).has_refusal(id) }
-    }
-  }
-  // Only an answer counts as a confirmation, so each new signal begins with none.
-  claim every method {
-    if @outbox.delivery is some(after) and @outbox.last_number != old @outbox.last_number {
-      after.flags.attempts == 0 and after.horn.attempts == 0
-    }
-  }
-  claim every method except [hear] {
-    if @outbox.delivery is some(after) and @outbox.last_number == old @outbox.last_number {
-      old @outbox.delivery is some(before)
-        and after.flags.is_done == before.flags.is_done
-        and after.horn.is_done == before.horn.is_done
-    }
-  }
-  // Only a start gives any more time for a recall.
-  claim every method except [hear, obey] { adds_no_recall_time(old @countdown, @countdown) }
-
-// The only signal that may be made next, if there's one.
-pub spec fn Race.signal(self) -> Signal? { @x.next_signal(@countdown.signal()) }
-
-// No message with a lower number is sent any more.
-pub spec fn Race.oldest_number(self) -> Int {
-  if @x.lowering() is some(lowering) { lowering.number } else { @outbox.last_number }
-}
-
-// Whether the time for a signal, or for lowering X, has run out, and it's yet to be given up. A
-// signal that falls due in time takes over from the lowering.
-pub spec fn Race.is_overdue(self, now: Moment) -> Bool {
-  (@signal() is some(signal) and now >= signal.deadline())
-    or (@x.lowering() is some(lowering)
-      and now >= lowering.deadline
-      and not (@signal() is some(next) and next.due <= lowering.deadline))
-}
-
-// Whether this message only lowers X, and leaves the other flags as the last signal had them.
-spec fn Race.lowers_x(self, message: Message, now: Moment) -> Bool {
-  @x.lowering() is some(lowering)
-    and message.to == :flags
-    and message.action == :show(@shown.other_flags)
-    and message.id.signal == lowering.number
-    and now < message.deadline
-    and message.deadline == lowering.deadline
-}
-
-// Whether a fleet that could be recalled at `now` still can be, and for just as long.
-spec fn keeps_recall(before: Countdown, after: Countdown, now: Moment) -> Bool {
-  if before.recall_deadline() is some(until) and now < until {
-    after.recall_deadline() == until
-  } else {
-    true
-  }
-}
-
-spec fn adds_no_recall_time(before: Countdown, after: Countdown) -> Bool {
-  if after.recall_deadline() is some(until) {
-    before.recall_deadline() is some(earlier) and until <= earlier
-  } else {
-    true
-  }
-}
-
-// When the last fleet to start did so.
-spec fn latest_start(plan: Countdown) -> Moment { plan.start_times[plan.started - 1] }
-
-spec fn raises_no_x(before: FlagX, after: FlagX) -> Bool {
-  (before.position is not :down | :stuck(:not_asked)
-      or after.position is :down | :stuck(:not_asked))
-    and (after.position is not :raising(_, _) or before.position is :raising(_, _))
-}
-
-spec fn adds_no_chance(before: FlagX, after: FlagX) -> Bool {
-  if after.start is some(start) {
-    before.start is some(earlier)
-      and start.flag == earlier.flag
-      and start.time <= earlier.time
-      and (start.was_signaled or not earlier.was_signaled)
-  } else {
-    true
-  }
-}
-
-// A halt or a postponement puts a start in doubt if that signal was due, and not yet confirmed.
-spec fn doubt_after_stop(before: Countdown, now: Moment) -> Moment? {
-  if before.signal() is some(signal)
-      and signal.meaning is :start(_) | :rolling_start(_, _)
-      and now >= signal.due {
-    signal.due + 2m
-  } else {
-    before.doubt()
-  }
-}
-
-spec fn doubt_after_jump(before: Race, now: Moment) -> Moment? {
-  if before.outbox.delivery is some(current)
-      and current.flags.attempts + current.horn.attempts > 0 {
-    doubt_after_stop(before.countdown, now)
-  } else {
-    before.countdown.doubt()
-  }
-}
 
 pub fn Race.new(take starts: Schedule) -> Race {
   // The day begins with the first fleet's warning, as scheduled.
@@ -372,7 +225,7 @@ pub fn Race.hear(edit self, answer: Answer, now: Time) -> Signal? {
       and start.earliest_x == made.due + 3s
       and not start.was_signaled
   } else {
-    adds_no_chance(old @x, @x)
+    adds_no_chance_of_x(old @x, @x)
   }
 
   // The pause after a postponement or a recall runs from its confirmation.
@@ -604,16 +457,6 @@ pub fn Race.follow_jump(edit self, before: Time, jump: Duration) -> GivenUp? {
   @countdown.follow_jump(jump)
   @x.follow_jump(jump)
   given_up
-}
-
-// Whether no signal is left, and the countdown has halted unless all fleets had started.
-spec fn Race.is_given_up(self, before: Countdown) -> Bool {
-  @signal() is none
-    and if before.phase is :all_started {
-      @countdown == before
-    } else {
-      @countdown.phase is :halted
-    }
 }
 
 // Gives up any signal that's waiting or under way, and halts the countdown if a fleet is left.

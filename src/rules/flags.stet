@@ -1,0 +1,16 @@
+// The rules of a Race about AP and the preparatory flag.
+part of race
+
+spec fn ap_flies_while_postponed(race: Race) -> Bool {
+  race.countdown.phase is not :holding(:postponement, _) or race.shown.other_flags == [:ap]
+}
+
+// From its preparatory signal to its start, even one in doubt, a fleet has the flag that was shown.
+spec fn fleet_has_flag_that_was_shown(race: Race) -> Bool {
+  plan = race.countdown
+  if plan.phase is :counting(:one_minute | :start) or plan.doubt() is not none {
+    plan.preparatory_flags[plan.started] == race.shown.preparatory
+  } else {
+    true
+  }
+}

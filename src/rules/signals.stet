@@ -1,0 +1,73 @@
+// The rules of a Race about which signal is sent, how it's numbered and what confirms it.
+part of race
+
+// The only signal that may be made next, if there's one.
+pub spec fn Race.signal(self) -> Signal? { @x.next_signal(@countdown.signal()) }
+
+// No message with a lower number is sent any more.
+pub spec fn Race.oldest_number(self) -> Int {
+  if @x.lowering() is some(lowering) { lowering.number } else { @outbox.last_number }
+}
+
+// Whether the time for a signal, or for lowering X, has run out, and it's yet to be given up. A
+// signal that falls due in time takes over from the lowering.
+pub spec fn Race.is_overdue(self, now: Moment) -> Bool {
+  (@signal() is some(signal) and now >= signal.deadline())
+    or (@x.lowering() is some(lowering)
+      and now >= lowering.deadline
+      and not (@signal() is some(next) and next.due <= lowering.deadline))
+}
+
+// Whether no signal is left, and the countdown has halted unless all fleets had started.
+spec fn Race.is_given_up(self, before: Countdown) -> Bool {
+  @signal() is none
+    and if before.phase is :all_started {
+      @countdown == before
+    } else {
+      @countdown.phase is :halted
+    }
+}
+
+// That one signal is what's being delivered, and it's left behind as soon as it's confirmed.
+spec fn delivers_next_signal(race: Race) -> Bool {
+  match race.outbox.delivery {
+    some(current) => race.signal() == current.signal and not current.is_confirmed()
+    none => race.signal() is none
+  }
+}
+
+// A number that has been left behind never comes back.
+spec fn numbers_count_up(before: Race, after: Race) -> Bool {
+  after.outbox.last_number >= before.outbox.last_number
+    and after.oldest_number() >= before.oldest_number()
+}
+
+// It's never forgotten that the horn was told to sound.
+spec fn forgets_no_sound(before: Outbox, after: Outbox) -> Bool {
+  every id: Id {
+    if before.has_used(id) { after.has_used(id) }
+  }
+}
+
+// A signal with a new number has had no attempts, and so no answers.
+spec fn begins_signal_untried(before: Outbox, after: Outbox) -> Bool {
+  if after.delivery is some(next) and after.last_number != before.last_number {
+    next.flags.attempts == 0 and next.horn.attempts == 0
+  } else {
+    true
+  }
+}
+
+// Nothing new counts as refused or confirmed.
+spec fn invents_no_answer(before: Outbox, after: Outbox) -> Bool {
+  (every id: Id {
+    if after.has_refusal(id) { before.has_refusal(id) }
+  })
+    and if after.delivery is some(later) and after.last_number == before.last_number {
+      before.delivery is some(earlier)
+        and later.flags.is_done == earlier.flags.is_done
+        and later.horn.is_done == earlier.horn.is_done
+    } else {
+      true
+    }
+}
