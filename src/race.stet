@@ -270,121 +270,38 @@ pub fn Race.hear(edit self, answer: Answer, now: Time) -> Signal? {
 // Fails with a Refusal or an XRefusal, and changes nothing, if the order makes no sense now.
 pub fn Race.obey(edit self, order: Order, now: Time) {
   claim if fails { self == old self }
+
+  // When an order is accepted.
   claim if order == :postpone and old @countdown.phase is :counting(_) | :halted { succeeds }
+  claim if order == :recall and can_recall_last_start(old @countdown, now) { succeeds }
   claim if order == :resume { succeeds == (old @countdown.phase is :holding(_, _)) }
+  claim if order is :resume_at(start) { succeeds == (old @countdown).can_start_at(start, now) }
+  claim if order == :started { succeeds == can_count_start(old @countdown) }
+  claim if order == :x { succeeds == can_raise_x(old self, now) }
+  claim if order == :clear and old @x.position is :stuck(_) { succeeds }
+
+  // What it does to the signals and their numbers.
+  claim if succeeds { order_sets_signal(old self, self, order, now) }
+  claim if succeeds { order_renumbers(old self, self, order) }
   claim if @is_overdue(now) { (old self).is_overdue(now) }
 
-  // A recall brings back the last fleet to start for as long as its time lasts, and no longer.
-  claim (@countdown.started == old @countdown.started - 1)
-    == (order == :recall and old @countdown.recall_deadline() is some(until) and now < until)
-  claim if order != :recall { keeps_recall(old @countdown, @countdown, now) }
-  claim if order != :started { adds_no_recall_time(old @countdown, @countdown) }
+  // What it does to the starts, the time for a recall and a doubt.
+  claim if succeeds {
+    @countdown.started == started_after_order(old @countdown, order, now)
+  }
 
-  // The officer's word counts only for a start in doubt. `recall` and `resume` end the doubt.
-  claim if order == :started {
-    succeeds == old (@countdown.doubt() is not none and @countdown.signal() is none)
+  claim if succeeds { order_moves_starts(old @countdown, @countdown, order) }
+  claim if succeeds {
+    order_sets_recall_time(old @countdown, @countdown, order, now)
   }
 
   claim if succeeds {
-    @countdown.doubt() == match order {
-      :postpone => doubt_after_stop(old @countdown, now)
-      :recall | :resume | :resume_at(_) | :started => none
-      :prep(_) | :x | :clear => old @countdown.doubt()
-    }
+    @countdown.doubt() == doubt_after_order(old @countdown, order, now)
   }
 
-  // It counts that one fleet, sends nothing, and leaves any other fleet halted or postponed.
-  claim if succeeds and order == :started {
-    @countdown.started == old @countdown.started + 1
-      and @countdown.recall_deadline() == old @countdown.doubt()
-      and @outbox.delivery is none
-      and (@countdown.phase == old @countdown.phase or @countdown.phase is :all_started)
-  }
-
-  // The new number means that no message or answer from before the order belongs to what follows.
-  claim if succeeds and order is not :prep(_) | :clear {
-    @outbox.last_number > old @outbox.last_number
-  }
-
-  claim if succeeds and order is :postpone | :recall { @oldest_number() == @outbox.last_number }
-  claim if succeeds and order is :postpone | :recall | :resume | :resume_at(_) {
-    @countdown.is_stopped() == (order is :postpone | :recall)
-  }
-
-  // No other order skips a fleet or a signal.
-  claim if succeeds and order is :postpone | :recall | :resume | :resume_at(_) {
-    started = old @countdown.started
-    @countdown.signal() is some(next) and match order {
-      :postpone =>
-        next == Signal { meaning: :postponement, due: now } and @countdown.started == started
-      :recall => next.meaning is :recall(_)
-        and next.due == now
-        and started - 1 <= @countdown.started <= started
-      :resume | :resume_at(_) =>
-        next.meaning == :resumption and next.due >= now and @countdown.started == started
-      :started | :prep(_) | :x | :clear => false
-    }
-  }
-
-  // Only `resume` with a time can bring a start forward.
-  claim if order is not :resume | :resume_at(_) | :recall {
-    @countdown.start_times == old @countdown.start_times
-  }
-
-  claim if order == :recall { moves_only_recalled_fleet(old @countdown, @countdown) }
-  claim if order == :resume and succeeds { moves_no_more_than_needed(old @countdown, @countdown) }
-  claim keeps_past_starts(old @countdown, @countdown)
-
-  // A chosen start is kept exactly, or else refused.
-  claim if order is :resume_at(start) {
-    succeeds == (old @countdown).can_start_at(start, now)
-      and (fails or @countdown.is_planned_from(start))
-  }
-
-  // X can be raised once for a start, within 10 seconds, and never under U or black.
-  claim if order == :x {
-    succeeds
-      == (old @x.start is some(start)
-        and now < start.time + 10s
-        and start.flag is not :u | :black
-        and not start.was_signaled
-        and not (old @countdown.signal() is some(next)
-          and next.due < max(now, start.earliest_x) + 10s))
-  }
-
-  claim if succeeds and order == :x {
-    @x.start is some(start)
-      and start.was_signaled
-      and @signal() is some(own)
-      and own.meaning is :individual_recall(_, _)
-      and own.due == max(now, start.earliest_x)
-  } else if order == :clear and old @x.position is :stuck(_) {
-    succeeds and @x.is_due_down(now) and @signal() == old @signal()
-  } else {
-    raises_no_x(old @x, @x)
-  }
-
-  // Only `prep` changes a flag, and just the next fleet's.
-  claim if succeeds and order is :prep(flag) {
-    every i, chosen in @countdown.preparatory_flags {
-      chosen == if i == @countdown.started { flag } else { (old @countdown.preparatory_flags)[i] }
-    }
-  } else {
-    @countdown.preparatory_flags == old @countdown.preparatory_flags
-  }
-
-  // None of these moves the countdown, or begins a signal again once its time has come.
-  claim if order is :prep(_) | :x | :clear {
-    @countdown.phase == old @countdown.phase and @countdown.started == old @countdown.started
-  }
-
-  claim if old @outbox.signal_under_way() is some(signal)
-      and (order is :prep(_) | :clear or (order == :x and now >= signal.due)) {
-    @outbox.delivery == old @outbox.delivery
-  }
-
-  claim if order is :prep(_) { @x == old @x }
-  claim if order == :clear { @countdown == old @countdown }
+  // What it does to X and the preparatory flags.
+  claim if succeeds { order_moves_x(old self, self, order, now) }
+  claim if succeeds { order_chooses_flag(old @countdown, @countdown, order) }
 
   match order {
     :postpone => {

@@ -14,3 +14,11 @@ spec fn fleet_has_flag_that_was_shown(race: Race) -> Bool {
     true
   }
 }
+
+// Only `prep` changes a preparatory flag, and just the next fleet's.
+spec fn order_chooses_flag(before: Countdown, after: Countdown, order: Order) -> Bool {
+  :prep(flag) = order else return after.preparatory_flags == before.preparatory_flags
+  every i, chosen in after.preparatory_flags {
+    chosen == if i == after.started { flag } else { before.preparatory_flags[i] }
+  }
+}

@@ -71,3 +71,35 @@ spec fn invents_no_answer(before: Outbox, after: Outbox) -> Bool {
       true
     }
 }
+
+// Which signal comes after an order that's accepted. None is skipped, and none is begun again once
+// its time has come.
+spec fn order_sets_signal(before: Race, after: Race, order: Order, now: Moment) -> Bool {
+  planned = after.countdown.signal()
+  keeps_phase = after.countdown.phase == before.countdown.phase
+  under_way = before.outbox.signal_under_way()
+  keeps_delivery = after.outbox.delivery == before.outbox.delivery
+  match order {
+    :postpone => planned == Signal { meaning: :postponement, due: now }
+    :recall => planned is some(next) and next.meaning is :recall(_) and next.due == now
+    :resume | :resume_at(_) =>
+      planned is some(next) and next.meaning == :resumption and next.due >= now
+    // It sends nothing, and leaves any other fleet halted or postponed.
+    :started =>
+      after.outbox.delivery is none and (keeps_phase or after.countdown.phase is :all_started)
+    :prep(_) => keeps_phase and (keeps_delivery or under_way is none)
+    :x => keeps_phase and (keeps_delivery or not (under_way is some(sent) and now >= sent.due))
+    :clear => after.countdown == before.countdown and (keeps_delivery or under_way is none)
+  }
+}
+
+// A new number means that no message or answer from before the order belongs to what follows. A
+// postponement or a recall leaves a lowering of X behind too.
+spec fn order_renumbers(before: Race, after: Race, order: Order) -> Bool {
+  is_new = after.outbox.last_number > before.outbox.last_number
+  match order {
+    :postpone | :recall => is_new and after.oldest_number() == after.outbox.last_number
+    :resume | :resume_at(_) | :started | :x => is_new
+    :prep(_) | :clear => true
+  }
+}

@@ -93,3 +93,28 @@ spec fn adds_no_chance_of_x(before: FlagX, after: FlagX) -> Bool {
     and start.time <= earlier.time
     and (start.was_signaled or not earlier.was_signaled)
 }
+
+// X can be raised once for a start, within 10 seconds, and never under U or black. Its signal has
+// to leave 10 seconds before the next.
+spec fn can_raise_x(race: Race, now: Moment) -> Bool {
+  race.x.start is some(start)
+    and now < start.time + 10s
+    and start.flag is not :u | :black
+    and not start.was_signaled
+    and not (race.countdown.signal() is some(next) and next.due < max(now, start.earliest_x) + 10s)
+}
+
+// Only `x` raises X, and only `clear` tries again to lower one that's stuck.
+spec fn order_moves_x(before: Race, after: Race, order: Order, now: Time) -> Bool {
+  match order {
+    :x => after.x.start is some(start)
+      and start.was_signaled
+      and after.signal() is some(own)
+      and own.meaning is :individual_recall(_, _)
+      and own.due == max(now, start.earliest_x)
+    :clear if before.x.position is :stuck(_) =>
+      after.x.is_due_down(now) and after.signal() == before.signal()
+    :prep(_) => after.x == before.x
+    else => raises_no_x(before.x, after.x)
+  }
+}
