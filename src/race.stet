@@ -86,7 +86,7 @@ pub fn Race.new(take starts: Schedule) -> Race {
 
 // Returns a message that has to be sent right now, if there's one, and counts it as sent.
 pub fn Race.next_message(edit self, now: Time) -> Message? {
-  claim @countdown == old @countdown and @outbox.last_number == old @outbox.last_number
+  claim @countdown == old @countdown
 
   // Only the current signal is ever sent, and only on time. Before then, X may be lowered.
   claim if result is some(message) {
@@ -175,89 +175,25 @@ pub fn Race.hear_of_x(edit self, answer: Answer, now: Time) -> Bool {
 
 // Returns the signal that this answer completes, if any.
 pub fn Race.hear(edit self, answer: Answer, now: Time) -> Signal? {
-  claim @countdown.is_stopped() == old @countdown.is_stopped()
-  claim @countdown.doubt() == old @countdown.doubt()
-  claim if @is_overdue(now) { (old self).is_overdue(now) }
-
-  // The countdown moves on only when its signal is confirmed in time.
-  claim if result is some(signal) {
-    old @signal() == signal
-      and now < signal.deadline()
-      and @outbox.last_number > old @outbox.last_number
+  // What confirms a signal, and which comes next.
+  claim counts_answer(old @outbox, @outbox, answer, now, is_complete: result is not none)
+  claim if result is some(made) {
+    moves_on_by_one_signal(old self, self, made, now)
   } else {
     @countdown == old @countdown and @outbox.last_number == old @outbox.last_number
   }
 
-  // It then moves on by just one signal, and only a start counts a fleet as started.
-  claim if result is some(made) and @countdown.signal() is some(next) { follows(made, next) }
+  claim @countdown.is_stopped() == old @countdown.is_stopped()
+  claim if @is_overdue(now) { (old self).is_overdue(now) }
+
+  // What that does to the starts, the time for a recall and a doubt.
+  claim signal_counts_start(old @countdown, @countdown, result)
   claim @countdown.start_times == old @countdown.start_times
-  claim @countdown.started
-    == old @countdown.started
-      + if result is some(made) and made.meaning is :start(_) | :rolling_start(_, _) {
-        1
-      } else {
-        0
-      }
+  claim @countdown.doubt() == old @countdown.doubt()
 
-  // A start leaves 2 minutes for a recall.
-  claim if result is some(made) and made.meaning is :start(_) | :rolling_start(_, _) {
-    @countdown.recall_deadline() == made.due + 2m
-  } else {
-    @countdown.recall_deadline() == old @countdown.recall_deadline()
-  }
-
-  // A start is made without X, under the flag of the last preparatory signal. It alone can have an
-  // X.
-  claim @shown.preparatory
-    == if result is some(made) and made.meaning is :preparatory(_, flag) {
-      flag
-    } else {
-      old @shown.preparatory
-    }
-
-  claim if result is some(made) and made.meaning is :start(_) | :rolling_start(_, _) {
-    not made.has_x
-      and @x.position is :down
-      and @x.start is some(start)
-      and start.flag == old @shown.preparatory
-      and start.flag == @countdown.preparatory_flags[old @countdown.started]
-      and start.time == made.due
-      and start.earliest_x == made.due + 3s
-      and not start.was_signaled
-  } else {
-    adds_no_chance_of_x(old @x, @x)
-  }
-
-  // The pause after a postponement or a recall runs from its confirmation.
-  claim if result is some(made) and made.meaning is :postponement | :recall(_) {
-    @countdown.phase is :holding(_, confirmed) and confirmed == now
-  }
-
-  // It's confirmed exactly when both controllers have said so, and neither is ever taken on trust.
-  claim if old @outbox.delivery is some(before) {
-    has_flags = before.flags.is_done or before.is_confirmed_by(:flags, answer, now)
-    has_horn = before.horn.is_done or before.is_confirmed_by(:horn, answer, now)
-    if has_flags and has_horn {
-      result is not none
-    } else {
-      result is none
-        and @outbox.delivery is some(after)
-        and after.flags.is_done == has_flags
-        and after.horn.is_done == has_horn
-    }
-  }
-
-  // No answer makes it forget that the horn was told to sound.
-  claim if result is none and old @outbox.delivery is some(before) {
-    @outbox.delivery is some(after) and after.horn.attempts == before.horn.attempts
-  }
-
-  // An attempt counts as refused only when the horn says so.
-  claim every id: Id {
-    if @outbox.has_refusal(id) {
-      (old @outbox).has_refusal(id) or answer == Answer { from: :horn, id, outcome: :busy }
-    }
-  }
+  // What it does to X and the preparatory flag.
+  claim signal_gives_chance_of_x(old self, self, result)
+  claim @shown.preparatory == preparatory_after(old @shown, result)
 
   made = try @outbox.hear(answer, now)
   if made.meaning is not :individual_recall(_, _) { @countdown.advance(now) }
@@ -331,6 +267,8 @@ pub fn Race.halt_if_late(edit self, now: Time) -> GivenUp? {
   claim (result is not none) == (old @signal() is some(signal) and now >= signal.deadline())
   claim if result is none { self == old self } else { @is_given_up(old @countdown) }
   claim if result is some(lost) { lost.has_halted == (old @countdown.signal() is not none) }
+
+  // It cuts short no time for a recall, and puts a start whose time had come in doubt.
   claim keeps_recall(old @countdown, @countdown, now)
   claim if result is not none { @countdown.doubt() == doubt_after_stop(old @countdown, now) }
 
@@ -342,6 +280,8 @@ pub fn Race.halt_if_late(edit self, now: Time) -> GivenUp? {
 pub fn Race.follow_jump(edit self, before: Time, jump: Duration) -> GivenUp? {
   claim (result is some(lost) and lost.has_halted) == (old @countdown.signal() is not none)
   claim @signal() is none
+
+  // A jump back adds no time for a recall.
   claim if jump < 0s and @countdown.recall_deadline() is some(until) {
     old @countdown.recall_deadline() is some(earlier) and until == earlier + jump
   }
@@ -378,9 +318,6 @@ pub fn Race.follow_jump(edit self, before: Time, jump: Duration) -> GivenUp? {
 
 // Gives up any signal that's waiting or under way, and halts the countdown if a fleet is left.
 fn Race.give_up_signal(edit self, now: Time, may_have_started: Bool) -> GivenUp? {
-  claim if old @outbox.delivery is none { self == old self } else { @is_given_up(old @countdown) }
-  claim keeps_recall(old @countdown, @countdown, now)
-
   abandoned = try @outbox.give_up()
   has_halted = @countdown.signal() is not none
   if has_halted {

@@ -15,6 +15,15 @@ spec fn fleet_has_flag_that_was_shown(race: Race) -> Bool {
   }
 }
 
+// The flag that counts as shown is that of the last preparatory signal to be made.
+spec fn preparatory_after(before: LastShown, made: Signal?) -> Preparatory {
+  if made is some(signal) and signal.meaning is :preparatory(_, flag) {
+    flag
+  } else {
+    before.preparatory
+  }
+}
+
 // Only `prep` changes a preparatory flag, and just the next fleet's.
 spec fn order_chooses_flag(before: Countdown, after: Countdown, order: Order) -> Bool {
   :prep(flag) = order else return after.preparatory_flags == before.preparatory_flags

@@ -72,6 +72,41 @@ spec fn invents_no_answer(before: Outbox, after: Outbox) -> Bool {
     }
 }
 
+// A signal is complete exactly when both controllers have confirmed it, and neither is ever taken
+// on trust. An attempt counts as refused only when the horn says so, and no answer makes one
+// forgotten.
+spec fn counts_answer(
+  before: Outbox,
+  after: Outbox,
+  answer: Answer,
+  now: Moment,
+  is_complete: Bool,
+) -> Bool {
+  earlier = before.delivery else return not is_complete and after == before
+  has_flags = earlier.flags.is_done or earlier.is_confirmed_by(:flags, answer, now)
+  has_horn = earlier.horn.is_done or earlier.is_confirmed_by(:horn, answer, now)
+  waits_for_rest = after.delivery is some(later)
+    and later.flags.is_done == has_flags
+    and later.horn.is_done == has_horn
+    and later.horn.attempts == earlier.horn.attempts
+  is_complete == (has_flags and has_horn) and (is_complete or waits_for_rest) and every id: Id {
+    if after.has_refusal(id) {
+      before.has_refusal(id) or answer == Answer { from: :horn, id, outcome: :busy }
+    }
+  }
+}
+
+// Only the current signal counts as made, and only in time. The next is the one that follows it,
+// and the pause after a postponement or a recall runs from this confirmation.
+spec fn moves_on_by_one_signal(before: Race, after: Race, made: Signal, now: Moment) -> Bool {
+  before.signal() == made
+    and now < made.deadline()
+    and after.outbox.last_number > before.outbox.last_number
+    and not (after.countdown.signal() is some(next) and not follows(made, next))
+    and (made.meaning is not :postponement | :recall(_)
+      or (after.countdown.phase is :holding(_, confirmed) and confirmed == now))
+}
+
 // Which signal comes after an order that's accepted. None is skipped, and none is begun again once
 // its time has come.
 spec fn order_sets_signal(before: Race, after: Race, order: Order, now: Moment) -> Bool {

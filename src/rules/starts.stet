@@ -12,6 +12,15 @@ spec fn at_most_halts(before: Countdown, after: Countdown) -> Bool {
   after.phase == before.phase or after.phase is :halted
 }
 
+// Of all signals, only a start counts a fleet as started. It leaves 2 minutes for a recall.
+spec fn signal_counts_start(before: Countdown, after: Countdown, made: Signal?) -> Bool {
+  if made is some(signal) and signal.meaning is :start(_) | :rolling_start(_, _) {
+    after.started == before.started + 1 and after.recall_deadline() == signal.due + 2m
+  } else {
+    after.started == before.started and after.recall_deadline() == before.recall_deadline()
+  }
+}
+
 // `started` counts one fleet, and a recall brings back the last to start, for as long as its time
 // lasts and no longer. No order skips a fleet.
 spec fn started_after_order(before: Countdown, order: Order, now: Moment) -> Int {

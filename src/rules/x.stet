@@ -94,6 +94,23 @@ spec fn adds_no_chance_of_x(before: FlagX, after: FlagX) -> Bool {
     and (start.was_signaled or not earlier.was_signaled)
 }
 
+// A start is made without X, under the flag of the last preparatory signal. It alone can have an X,
+// from 3 seconds after it.
+spec fn signal_gives_chance_of_x(before: Race, after: Race, made: Signal?) -> Bool {
+  if made is some(signal) and signal.meaning is :start(_) | :rolling_start(_, _) {
+    not signal.has_x
+      and after.x.position is :down
+      and after.x.start is some(start)
+      and start.flag == before.shown.preparatory
+      and start.flag == after.countdown.preparatory_flags[before.countdown.started]
+      and start.time == signal.due
+      and start.earliest_x == signal.due + 3s
+      and not start.was_signaled
+  } else {
+    adds_no_chance_of_x(before.x, after.x)
+  }
+}
+
 // X can be raised once for a start, within 10 seconds, and never under U or black. Its signal has
 // to leave 10 seconds before the next.
 spec fn can_raise_x(race: Race, now: Moment) -> Bool {
